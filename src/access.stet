@@ -1,0 +1,68 @@
+// Who is calling, and which rows they may reach. A statement takes each table from one of these
+// functions, and a function that allows writes asks for the caller who may make them.
+
+import json { Json }
+import keys
+import sql { Row }
+import server/auth
+import server/http { Staff }
+import server/row_ids
+import server/tables
+
+// ## Callers
+
+// The library knows a role by its number, and takes the last for its staff.
+pub type Role = writer | engineer | manager
+pub Role is Json
+pub Role is Row
+
+pub type Manager = Staff<Text>
+
+// The first migration adds this account, which is a manager.
+const admin_id: Str = "1"
+
+data TokenOwner is Row { id: Int, role: Role }
+
+// The admin's token is a setting. Every other is stored, as its hash.
+pub fn sign_in(request: http.SignInRequest, admin_token: keys.Key) -> auth.SignIn<Text> {
+  proof = auth.verify_key("ADMIN_TOKEN", request.bearer(), admin_token) catch e {
+    return auth.key_unavailable(e)
+  }
+
+  if proof is not none {
+    return auth.by_proof_lookup(proof, _ => :found(copy admin_id, Int(Role.manager)))
+  }
+
+  auth.by_hash(request.bearer(), hash => {
+    owner = Accounts.whole().find_by_token<TokenOwner>("token_hash", hash) else return :unknown
+    :found("{owner.id}", Int(owner.role))
+  })
+}
+
+// ## Tables
+// The whole team works on the same rows, so only an account has an owner.
+
+pub type Writable<T> = sql.Writable<T, sql.Everyone>
+
+pub type Accounts {}
+
+Accounts is tables.OfMember {
+  name = "account"
+  member_column = "id"
+}
+
+pub fn edit_accounts(manager: Manager) -> Writable<Accounts> { Accounts.whole().for_staff(manager) }
+
+pub type Releases {}
+
+Releases is tables.Shared {
+  name = "release"
+  fixed = ["channel", "version", "sort_key"]
+}
+
+pub Releases is row_ids.Table {
+  Key = Int
+  fn column() -> row_ids.Column { Releases.whole().ids_in("id") }
+}
+
+pub fn edit_releases(_: Manager) -> Writable<Releases> { Releases.rows() }
