@@ -1,13 +1,15 @@
 // Who is calling, and which rows they may reach. A statement takes each table from one of these
 // functions, and a function that allows writes asks for the caller who may make them.
 
+import error
 import json { Json }
 import keys
 import sql { Row }
 import server/auth
-import server/http { Staff }
+import server/http { SignedIn, Staff }
 import server/row_ids
 import server/tables
+import server/verbs
 
 // ## Callers
 
@@ -16,7 +18,25 @@ pub type Role = writer | engineer | manager
 pub Role is Json
 pub Role is Row
 
+// Anyone with an account. They may read everything.
+pub type Member = SignedIn<Text>
+
+// A manager may also act as an engineer or a writer.
 pub type Manager = Staff<Text>
+
+pub check Engineer { account_id: Text }
+
+pub Engineer is verbs.Caller<Text> {
+  checks = ["engineer"]
+  fn admit(take by: Member, _given: (), edit _tx: verbs.NoDatabase) -> Engineer {
+    require_role(by, :engineer)
+    Engineer { account_id: by.id }
+  }
+}
+
+fn require_role(member: Member, role: Role) {
+  if member.role != Int(role) and member.role != Int(Role.manager) { fail error.forbidden() }
+}
 
 // The first migration adds this account, which is a manager.
 const admin_id: Str = "1"
@@ -66,3 +86,14 @@ pub Releases is row_ids.Table {
 }
 
 pub fn edit_releases(_: Manager) -> Writable<Releases> { Releases.rows() }
+
+pub type Bugs {}
+Bugs is tables.Shared { name = "bug" }
+
+pub Bugs is row_ids.Table {
+  Key = Int
+  fn column() -> row_ids.Column { Bugs.whole().ids_in("id") }
+}
+
+pub fn bugs() -> sql.Rows<Bugs> { Bugs.rows().read_only() }
+pub fn edit_bugs(_: Engineer) -> Writable<Bugs> { Bugs.rows() }

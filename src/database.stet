@@ -38,5 +38,18 @@ pub Migrations is db.Schema {
           unique (id, channel))
         """,
     ),
+    // A duplicate points straight at its main bug, so bugs that were merged share a main_id.
+    db.step(
+      "create_bug",
+      """
+        create table bug (
+          id bigint primary key,
+          title text not null,
+          is_restricted boolean not null,
+          duplicate_of bigint references bug check (duplicate_of <> id),
+          main_id bigint not null generated always as (coalesce(duplicate_of, id)) stored);
+        create index bug_by_main on bug (main_id)
+        """,
+    ),
   ]
 }

@@ -11,12 +11,14 @@ import server/db { Db, Tx }
 import server/http
 import ./access { Role }
 import ./accounts
+import ./bugs
 import ./database
 import ./releases
 
 fn add_routes(edit router: http.Router<Text>) {
   accounts.add_routes(edit router)
   releases.add_routes(edit router)
+  bugs.add_routes(edit router)
   router.health("/healthz", () => true)
 }
 

@@ -33,3 +33,19 @@ pub fn try_plan(channel: Str, version: Str) -> Reply {
 pub fn plan(channel: Str, versions: [Str]) {
   for version in versions { expect try_plan(channel, version).status() == 201 }
 }
+
+pub fn add_bug(id: Int, is_restricted: Bool = false) {
+  body = json.object().put("id", id).put("title", "Bug {id}").put("is_restricted", is_restricted)
+  expect admin().post("/bugs", body.finish()).status() == 201
+}
+
+pub fn restrict(bug: Int, is_restricted: Bool) {
+  body = json.object().put("is_restricted", is_restricted).finish()
+  expect admin().patch("/bugs/{bug}", body).status() == 200
+}
+
+pub fn try_merge(bug: Int, into: Int) -> Reply {
+  admin().post("/bugs/{bug}/merge", json.object().put("into", into).finish())
+}
+
+pub fn merge(bug: Int, into: Int) { expect try_merge(bug, into).status() == 200 }
