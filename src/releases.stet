@@ -7,6 +7,7 @@ import server/http { Created }
 import server/row_ids { Id }
 import server/verbs { Verbs }
 import ./access { Manager, Releases }
+import ./timeline { State }
 import ./versions { Version }
 
 pub fn add_routes(edit router: http.Router<Text>) { router.change("POST /releases", plan_release) }
@@ -16,10 +17,6 @@ pub type ChannelName = Text where is_channel_name(it), "must be 1 to 40 of a-z, 
 fn is_channel_name(text: Str) -> Bool {
   1 <= text.size <= 40 and text.bytes.all(byte => byte is 'a'..='z' | '0'..='9' | '-')
 }
-
-pub type State = planned | published | canceled
-pub State is Json
-pub State is Row
 
 pub data Release is Json, Row { id: Id<Releases>, channel: Text, version: Text, state: State }
 

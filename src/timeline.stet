@@ -1,0 +1,87 @@
+// The rules for what each version of one channel contains, and where a note belongs.
+//
+// A release is known here by its position in the channel, from the lowest version up. So the
+// channel is a list of its releases' states, and a fix is a list with a History for each change.
+import json { Json }
+import sql { Row }
+
+pub type State = planned | published | canceled
+pub State is Json
+pub State is Row
+
+// What has been said about one change: whether it's present, at each position that has a record.
+pub data History { marks: Map<Size, Bool> = Map() }
+
+// A release with no record of its own is like the one before it, even if that one was canceled.
+spec fn is_present(history: History, at: Int) -> Bool {
+  if at < 0 { return false }
+  history.marks.get(at) else is_present(history, at - 1)
+}
+
+proof fn unmarked_releases_inherit(history: History, from: Int, to: Int) {
+  require -1 <= from <= to
+  require every marked, _ in history.marks { marked <= from or marked > to }
+  claim is_present(history, to) == is_present(history, from)
+
+  if from < to { unmarked_releases_inherit(history, from, to - 1) }
+}
+
+pub fn History.is_in(self, at: Size) -> Bool {
+  claim result == is_present(self, at)
+
+  var latest = -1
+  for marked, _ in @marks {
+    if latest < marked <= at { latest = marked }
+  }
+
+  proof unmarked_releases_inherit(self, latest, at)
+  latest >= 0 and @marks[latest]
+}
+
+// A bug with no changes hasn't been fixed anywhere.
+spec fn is_complete(fix: [History], at: Int) -> Bool {
+  fix.size > 0 and every change in fix { is_present(change, at) }
+}
+
+fn has_fix(fix: [History], at: Size) -> Bool {
+  claim result == is_complete(fix, at)
+
+  not fix.is_empty() and fix.all(change => change.is_in(at))
+}
+
+spec fn delivers(states: [State], fix: [History], at: Int) -> Bool {
+  0 <= at < states.size and states[at] != :canceled and is_complete(fix, at)
+}
+
+spec fn is_first(states: [State], fix: [History], at: Int) -> Bool {
+  delivers(states, fix, at) and every earlier in 0..at { not delivers(states, fix, earlier) }
+}
+
+// The first release that isn't canceled and has all of the fix.
+pub fn first_with(states: [State], fix: [History]) -> Size? {
+  claim if result is some(at) { is_first(states, fix, at) }
+  claim if result is none {
+    every at in 0..states.size { not delivers(states, fix, at) }
+  }
+
+  // Nobody is told of a fix in a version that will never ship, or that lacks any part of it.
+  claim if result is some(at) {
+    states.get(at) is some(:planned | :published) and every change in fix { is_present(change, at) }
+  }
+
+  for at, state in states {
+    if state != :canceled and has_fix(fix, at) { return at }
+  }
+
+  none
+}
+
+// The one release of the channel that shows a note.
+pub fn place_note(states: [State], fix: [History], published_at: Size?) -> Size? {
+  claim if published_at is not none { result == published_at }
+  claim if published_at is none {
+    every at in 0..states.size { (result == some(at)) == is_first(states, fix, at) }
+  }
+
+  published_at else first_with(states, fix)
+}

@@ -1,0 +1,34 @@
+// Reads a character for each release: + for a landing, - for a backout and . for no record.
+fn history(drawn: Str) -> History {
+  var marks = Map<Size, Bool>()
+  for at, mark in drawn.bytes {
+    if mark != '.' { marks[at] = mark == '+' }
+  }
+
+  History { marks }
+}
+
+const all_planned: List<State> = [:planned, :planned, :planned, :planned]
+
+test "a change stays until it's backed out" {
+  change = history(".+.-.+")
+  expect List.filled_by(7, at => change.is_in(at)) == [false, true, true, false, false, true, true]
+}
+
+test "a note waits for all of its changes to be present together" {
+  expect first_with(all_planned, [history("+..."), history("..+.")]) == 2
+  expect first_with(all_planned, [history("+-.+"), history("..+.")]) == 3
+  expect first_with(all_planned, [history("+-.."), history("..+.")]) is none
+  expect first_with(all_planned, []) is none
+  expect first_with([], [history("+")]) is none
+}
+
+test "a canceled release passes its changes on" {
+  expect first_with([:canceled, :canceled, :planned], [history("+..")]) == 2
+  expect first_with([:planned, :canceled], [history(".+")]) is none
+}
+
+test "a draft follows an uplift, and a published note doesn't" {
+  expect place_note([:planned, :published], [history("++")], none) == 0
+  expect place_note([:planned, :published], [history("++")], 1) == 1
+}
