@@ -85,6 +85,7 @@ pub Releases is row_ids.Table {
   fn column() -> row_ids.Column { Releases.whole().ids_in("id") }
 }
 
+pub fn releases() -> sql.Rows<Releases> { Releases.rows().read_only() }
 pub fn edit_releases(_: Manager) -> Writable<Releases> { Releases.rows() }
 
 pub type Bugs {}
@@ -97,3 +98,20 @@ pub Bugs is row_ids.Table {
 
 pub fn bugs() -> sql.Rows<Bugs> { Bugs.rows().read_only() }
 pub fn edit_bugs(_: Engineer) -> Writable<Bugs> { Bugs.rows() }
+
+pub type Changes {}
+Changes is tables.Shared { name = "change" }
+
+pub Changes is row_ids.Table {
+  Key = Int
+  fn column() -> row_ids.Column { Changes.whole().ids_in("id") }
+}
+
+pub fn changes() -> sql.Rows<Changes> { Changes.rows().read_only() }
+pub fn edit_changes(_: Engineer) -> Writable<Changes> { Changes.rows() }
+
+pub type Landings {}
+Landings is tables.Shared { name = "landing" }
+
+pub fn landings() -> sql.Rows<Landings> { Landings.rows().read_only() }
+pub fn edit_landings(_: Engineer) -> Writable<Landings> { Landings.rows() }

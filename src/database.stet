@@ -51,5 +51,22 @@ pub Migrations is db.Schema {
         create index bug_by_main on bug (main_id)
         """,
     ),
+    db.step(
+      "create_change",
+      """
+        create table change (
+          id bigserial primary key,
+          bug_id bigint not null references bug,
+          summary text not null,
+          is_obsolete boolean not null default false);
+        create index change_by_bug on change (bug_id, id);
+        create table landing (
+          change_id bigint not null references change,
+          release_id bigint not null references release,
+          state text not null check (state in ('landed', 'backed_out', 'absent')),
+          primary key (change_id, release_id));
+        create index landing_by_release on landing (release_id, state)
+        """,
+    ),
   ]
 }

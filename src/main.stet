@@ -12,13 +12,17 @@ import server/http
 import ./access { Role }
 import ./accounts
 import ./bugs
+import ./changes
 import ./database
+import ./landings
 import ./releases
 
 fn add_routes(edit router: http.Router<Text>) {
   accounts.add_routes(edit router)
   releases.add_routes(edit router)
   bugs.add_routes(edit router)
+  changes.add_routes(edit router)
+  landings.add_routes(edit router)
   router.health("/healthz", () => true)
 }
 

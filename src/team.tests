@@ -49,3 +49,28 @@ pub fn try_merge(bug: Int, into: Int) -> Reply {
 }
 
 pub fn merge(bug: Int, into: Int) { expect try_merge(bug, into).status() == 200 }
+
+pub fn add_change(bug: Int) -> Int {
+  admin().post("/bugs/{bug}/changes", `{"summary":"A patch"}`).int_at("id")
+}
+
+// A release is named as in a path, such as "stable/128".
+pub fn try_record(change: Int, release: Str, state: Str) -> Reply {
+  admin().put("/releases/{release}/changes/{change}", json.object().put("state", state).finish())
+}
+
+pub fn land(change: Int, release: Str) {
+  expect try_record(change, release, "landed").status() == 204
+}
+
+pub fn back_out(change: Int, release: Str) {
+  expect try_record(change, release, "backed_out").status() == 204
+}
+
+// Records a bug with one change that has landed, and returns that change.
+pub fn add_fix(bug: Int, release: Str) -> Int {
+  add_bug(bug)
+  change = add_change(bug)
+  land(change, release)
+  change
+}

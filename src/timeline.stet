@@ -38,6 +38,73 @@ pub fn History.is_in(self, at: Size) -> Bool {
   latest >= 0 and @marks[latest]
 }
 
+// Sets the record at one release, or removes it. A record in a release that's still to come can't
+// alter a higher version that has already shipped. If it would, the next published release gets a
+// record of what it had, and its position is returned.
+pub fn History.record(edit self, states: [State], at: Size, mark: Bool?) -> Size? {
+  require at < states.size
+
+  claim @marks.get(at) == mark
+  claim every other: Size {
+    if other != at and result != some(other) { @marks.get(other) == (old @marks).get(other) }
+  }
+
+  claim if result is some(kept) {
+    states[at] != :published and at < kept < states.size and states[kept] == :published
+  }
+
+  // Work on an unpublished release never changes what a published one contains.
+  claim if states[at] != :published {
+    every shipped in 0..states.size {
+      if states[shipped] == :published {
+        is_present(self, shipped) == is_present(old self, shipped)
+      }
+    }
+  }
+
+  before = copy self
+  if mark is some(is_landed) { @marks[at] = is_landed } else { _ = @marks.swap_remove(at) }
+  if states[at] == :published { return none }
+
+  prove every earlier in 0..at { is_present(self, earlier) == is_present(before, earlier) } by {
+    same_marks_agree(self, before, -1, earlier)
+  }
+
+  next = try next_published(states, at)
+  had = before.is_in(next)
+  is_altered = @is_in(next) != had
+  if is_altered { @marks[next] = had }
+
+  prove every earlier in 0..at { is_present(self, earlier) == is_present(before, earlier) } by {
+    same_marks_agree(self, before, -1, earlier)
+  }
+
+  prove every later in next..states.size {
+    is_present(self, later) == is_present(before, later)
+  } by {
+    same_marks_agree(self, before, next, later)
+  }
+
+  if is_altered { next } else { none }
+}
+
+fn next_published(states: [State], after: Size) -> Size? {
+  for at in after + 1..states.size {
+    if states[at] == :published { return at }
+  }
+
+  none
+}
+
+proof fn same_marks_agree(one: History, other: History, from: Int, to: Int) {
+  require -1 <= from <= to
+  require is_present(one, from) == is_present(other, from)
+  require every at in from + 1..=to { one.marks.get(at) == other.marks.get(at) }
+  claim is_present(one, to) == is_present(other, to)
+
+  if from < to { same_marks_agree(one, other, from, to - 1) }
+}
+
 // A bug with no changes hasn't been fixed anywhere.
 spec fn is_complete(fix: [History], at: Int) -> Bool {
   fix.size > 0 and every change in fix { is_present(change, at) }

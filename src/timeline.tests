@@ -32,3 +32,15 @@ test "a draft follows an uplift, and a published note doesn't" {
   expect place_note([:planned, :published], [history("++")], none) == 0
   expect place_note([:planned, :published], [history("++")], 1) == 1
 }
+
+test "a record in a planned release leaves a higher published one as it shipped" {
+  states: List<State> = [:published, :planned, :published, :planned]
+  var change = history("+...")
+  expect change.record(states, 1, false) == 2
+  expect change == history("+-+.")
+
+  // A late record in a published release says what did ship, so it reaches the later ones.
+  var forgotten = history("....")
+  expect forgotten.record(states, 0, true) is none
+  expect forgotten == history("+...")
+}

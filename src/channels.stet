@@ -1,0 +1,62 @@
+// Reads a channel's releases and landings into the form that timeline.stet's rules take.
+import error
+import sql { Row }
+import server/db { Tx }
+import server/row_ids { Id }
+import ./access { Changes, Releases }
+import ./releases { Release }
+import ./timeline { History, State }
+import ./versions { Version }
+
+pub type Channel {
+  pub readonly name: Text,
+  pub readonly releases: List<Release>,  // From the lowest version up.
+  pub readonly states: List<State>,
+  positions: Map<Id<Releases>, Size>,
+}
+
+pub fn load(edit tx: Tx, name: Str) -> Channel {
+  in_order =
+    tx.all<Release>("select * from {access.releases()} where channel = {name} order by sort_key")
+  var positions = Map<Id<Releases>, Size>()
+  for at, release in in_order { positions[release.id] = at }
+  Channel { name, states: in_order.map(release => release.state), releases: in_order, positions }
+}
+
+pub fn Channel.position(self, release: Id<Releases>) -> Size {
+  @positions.get(release) else panic("the release is in another channel")
+}
+
+// One release, among the others of its channel.
+pub data Location { channel: Channel, at: Size }
+
+pub fn Location.release(self) -> Release { @channel.releases[@at] }
+
+// Fails with 404 if there's no such release.
+pub fn locate(edit tx: Tx, name: Str, version: Version) -> Location {
+  id = error.found(tx.one<Id<Releases>>("""
+    select id from {access.releases()}
+    where channel = {name} and sort_key = {versions.sort_key(version)}
+    """))
+
+  channel = load(edit tx, name)
+  Location { at: channel.position(id), channel }
+}
+
+data Mark is Row { change_id: Id<Changes>, release_id: Id<Releases>, is_landed: Bool }
+
+// Has an entry for each of the changes, even one with no record in this channel.
+pub fn Channel.histories(self, edit tx: Tx, changes: [Id<Changes>]) -> Map<Id<Changes>, History> {
+  marks = tx.all<Mark>("""
+    select change_id, release_id, landing.state = 'landed' as is_landed
+    from {access.landings()} join {access.releases()} on release.id = landing.release_id
+    where change_id = any({changes}) and release.channel = {@name}
+    """)
+
+  var histories = Map.of(changes, change => (change, History {}))
+  for mark in marks {
+    histories[mark.change_id].marks[@position(mark.release_id)] = mark.is_landed
+  }
+
+  histories
+}

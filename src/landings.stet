@@ -1,0 +1,93 @@
+// Engineers record which releases contain a change.
+import json { Json }
+import sql { Row }
+import server/db { Tx }
+import server/http
+import server/row_ids { Id }
+import server/verbs { Verbs }
+import ./access { Changes, Engineer, Member }
+import ./changes
+import ./channels { Location }
+import ./releases { ChannelName, Release }
+import ./versions { Version }
+
+pub fn add_routes(edit router: http.Router<Text>) {
+  router.query("GET /changes/:id/landings", list_landings)
+  router.change("PUT /releases/:channel/:version/changes/:id", set_landing)
+  router.change("DELETE /releases/:channel/:version/changes/:id", remove_landing)
+}
+
+// `absent` says that the release never had the change. The rules treat it as they do a backout.
+type Presence = landed | backed_out | absent
+Presence is Json
+Presence is Row
+
+data Landing is Json, Row { channel: Text, version: Text, state: Presence }
+
+fn list_landings(_: Member, edit tx: Tx, id: Id<Changes>) -> List<Landing> {
+  change = changes.find(edit tx, id)
+  tx.all<Landing>("""
+    select channel, version, landing.state
+    from {access.landings()} join {access.releases()} on release.id = landing.release_id
+    where change_id = {change.id} order by channel, sort_key
+    """)
+}
+
+data NewLanding is Json { state: Presence }
+
+fn set_landing(
+  engineer: Engineer,
+  edit tx: Tx,
+  channel: ChannelName,
+  version: Version,
+  id: Id<Changes>,
+  new: NewLanding,
+) {
+  here = channels.locate(edit tx, channel, version)
+  record(engineer, edit tx, here, changes.find(edit tx, id).id, new.state)
+}
+
+fn remove_landing(
+  engineer: Engineer,
+  edit tx: Tx,
+  channel: ChannelName,
+  version: Version,
+  id: Id<Changes>,
+) {
+  here = channels.locate(edit tx, channel, version)
+  record(engineer, edit tx, here, changes.find(edit tx, id).id, none)
+}
+
+fn record(
+  engineer: Engineer,
+  edit tx: Tx,
+  here: Location,
+  change: Id<Changes>,
+  presence: Presence?,
+) {
+  var history = copy here.channel.histories(edit tx, [change])[change]
+  kept = history.record(here.channel.states, here.at, presence.map(state => state == :landed))
+  save(engineer, edit tx, change, here.release(), presence)
+  if kept is some(at) {
+    shipped: Presence = if history.is_in(at) { :landed } else { :absent }
+    save(engineer, edit tx, change, here.channel.releases[at], shipped)
+  }
+}
+
+fn save(
+  engineer: Engineer,
+  edit tx: Tx,
+  change: Id<Changes>,
+  release: Release,
+  presence: Presence?,
+) {
+  rows = access.edit_landings(engineer)
+  if presence is some(state) {
+    tx.execute("""
+      insert into {rows} (change_id, release_id, state) values ({change}, {release.id}, {state})
+      on conflict (change_id, release_id) do update set state = excluded.state
+      """)
+  } else {
+    tx.must_change("delete from {rows} where change_id = {change} and release_id = {release.id}")
+  }
+}
