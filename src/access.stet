@@ -34,6 +34,16 @@ pub Engineer is verbs.Caller<Text> {
   }
 }
 
+pub check Writer { account_id: Text }
+
+pub Writer is verbs.Caller<Text> {
+  checks = ["writer"]
+  fn admit(take by: Member, _given: (), edit _tx: verbs.NoDatabase) -> Writer {
+    require_role(by, :writer)
+    Writer { account_id: by.id }
+  }
+}
+
 fn require_role(member: Member, role: Role) {
   if member.role != Int(role) and member.role != Int(Role.manager) { fail error.forbidden() }
 }
@@ -115,3 +125,20 @@ Landings is tables.Shared { name = "landing" }
 
 pub fn landings() -> sql.Rows<Landings> { Landings.rows().read_only() }
 pub fn edit_landings(_: Engineer) -> Writable<Landings> { Landings.rows() }
+
+pub type Notes {}
+Notes is tables.Shared { name = "note" }
+
+pub Notes is row_ids.Table {
+  Key = Int
+  fn column() -> row_ids.Column { Notes.whole().ids_in("id") }
+}
+
+pub fn notes() -> sql.Rows<Notes> { Notes.rows().read_only() }
+pub fn edit_notes(_: Writer) -> Writable<Notes> { Notes.rows() }
+
+pub type NoteBugs {}
+NoteBugs is tables.Shared { name = "note_bug" }
+
+pub fn note_bugs() -> sql.Rows<NoteBugs> { NoteBugs.rows().read_only() }
+pub fn edit_note_bugs(_: Writer) -> Writable<NoteBugs> { NoteBugs.rows() }

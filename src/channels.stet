@@ -15,6 +15,10 @@ pub type Channel {
   positions: Map<Id<Releases>, Size>,
 }
 
+pub fn names(edit tx: Tx) -> List<Text> {
+  tx.all<Text>("select distinct channel from {access.releases()} order by channel")
+}
+
 pub fn load(edit tx: Tx, name: Str) -> Channel {
   in_order =
     tx.all<Release>("select * from {access.releases()} where channel = {name} order by sort_key")

@@ -68,5 +68,16 @@ pub Migrations is db.Schema {
         create index landing_by_release on landing (release_id, state)
         """,
     ),
+    db.step(
+      "create_note",
+      """
+        create table note (id bigserial primary key, text text not null);
+        create table note_bug (
+          note_id bigint not null references note on delete cascade,
+          bug_id bigint not null references bug,
+          primary key (note_id, bug_id));
+        create index note_bug_by_bug on note_bug (bug_id)
+        """,
+    ),
   ]
 }

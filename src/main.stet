@@ -15,6 +15,7 @@ import ./bugs
 import ./changes
 import ./database
 import ./landings
+import ./notes
 import ./releases
 
 fn add_routes(edit router: http.Router<Text>) {
@@ -23,6 +24,7 @@ fn add_routes(edit router: http.Router<Text>) {
   bugs.add_routes(edit router)
   changes.add_routes(edit router)
   landings.add_routes(edit router)
+  notes.add_routes(edit router)
   router.health("/healthz", () => true)
 }
 

@@ -74,3 +74,17 @@ pub fn add_fix(bug: Int, release: Str) -> Int {
   land(change, release)
   change
 }
+
+pub fn add_note(text: Str, bugs: List<Int>) -> Int {
+  admin().post("/notes", json.object().put("text", text).put("bugs", bugs).finish()).int_at("id")
+}
+
+// The releases that show a note, as in "beta/129 stable/128".
+pub fn places(note: Int) -> Text {
+  reply = admin().get("/notes/{note}")
+  List
+    .filled_by(reply.int_at("places.size"), at => {
+      "{reply.text_at("places.{at}.channel")}/{reply.text_at("places.{at}.version")}"
+    })
+    .join(" ")
+}

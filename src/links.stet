@@ -1,0 +1,44 @@
+// How notes, bugs and changes are tied together once merges are followed. Bugs that were merged
+// count as one, whichever of them a note or a change names.
+import sql { Row }
+import server/row_ids { Id }
+import ./access { Bugs, Changes, Notes }
+
+data Link is Row { note_id: Id<Notes>, bug_id: Id<Bugs>, is_restricted: Bool }
+
+// A note is linked to the bugs that it names, and to all that were merged with those.
+fn links() -> sql.Rows<Link> {
+  """
+    select note_bug.note_id, merged.id as bug_id, merged.is_restricted
+    from {access.note_bugs()}
+    join {access.bugs()} named on named.id = note_bug.bug_id
+    join {access.bugs()} merged on merged.main_id = named.main_id
+    """
+}
+
+pub data LinkedNote is Row {
+  id: Id<Notes>,
+  text: Text,
+  bugs: List<Id<Bugs>>,  // Those that its writer named.
+  is_private: Bool,
+  needs: List<Id<Changes>>,
+}
+
+pub fn notes() -> sql.Rows<LinkedNote> {
+  """
+    select note.id, note.text,
+      array(
+        select note_bug.bug_id from {access.note_bugs()} where note_bug.note_id = note.id
+        order by note_bug.bug_id
+      ) as bugs,
+      exists (
+        select 1 from {links()} link where link.note_id = note.id and link.is_restricted
+      ) as is_private,
+      array(
+        select distinct change.id
+        from {links()} link join {access.changes()} on change.bug_id = link.bug_id
+        where link.note_id = note.id and not change.is_obsolete
+      ) as needs
+    from {access.notes()}
+    """
+}
