@@ -1,12 +1,20 @@
 // Reads a channel's releases and landings into the form that timeline.stet's rules take.
 import error
+import json { Json }
 import sql { Row }
 import server/db { Tx }
 import server/row_ids { Id }
 import ./access { Changes, Releases }
-import ./releases { Release }
 import ./timeline { History, State }
 import ./versions { Version }
+
+pub type ChannelName = Text where is_channel_name(it), "must be 1 to 40 of a-z, 0-9 and -"
+
+fn is_channel_name(text: Str) -> Bool {
+  1 <= text.size <= 40 and text.bytes.all(byte => byte is 'a'..='z' | '0'..='9' | '-')
+}
+
+pub data Release is Json, Row { id: Id<Releases>, channel: Text, version: Text, state: State }
 
 pub type Channel {
   pub readonly name: Text,
@@ -35,6 +43,12 @@ pub fn Channel.position(self, release: Id<Releases>) -> Size {
 pub data Location { channel: Channel, at: Size }
 
 pub fn Location.release(self) -> Release { @channel.releases[@at] }
+
+pub fn Location.require_not_canceled(self) {
+  if @release().state == :canceled {
+    fail error.conflict("That release was canceled.", code: "release_canceled")
+  }
+}
 
 // Fails with 404 if there's no such release.
 pub fn locate(edit tx: Tx, name: Str, version: Version) -> Location {

@@ -7,8 +7,7 @@ import server/row_ids { Id }
 import server/verbs { Verbs }
 import ./access { Changes, Engineer, Member }
 import ./changes
-import ./channels { Location }
-import ./releases { ChannelName, Release }
+import ./channels { ChannelName, Location, Release }
 import ./versions { Version }
 
 pub fn add_routes(edit router: http.Router<Text>) {
@@ -44,6 +43,7 @@ fn set_landing(
   new: NewLanding,
 ) {
   here = channels.locate(edit tx, channel, version)
+  here.require_not_canceled()
   record(engineer, edit tx, here, changes.find(edit tx, id).id, new.state)
 }
 

@@ -1,8 +1,9 @@
 // How notes, bugs and changes are tied together once merges are followed. Bugs that were merged
 // count as one, whichever of them a note or a change names.
 import sql { Row }
+import server/db { Tx }
 import server/row_ids { Id }
-import ./access { Bugs, Changes, Notes }
+import ./access { Bugs, Changes, Notes, Releases }
 
 data Link is Row { note_id: Id<Notes>, bug_id: Id<Bugs>, is_restricted: Bool }
 
@@ -41,4 +42,48 @@ pub fn notes() -> sql.Rows<LinkedNote> {
       ) as needs
     from {access.notes()}
     """
+}
+
+// A main bug, together with its duplicates.
+pub data Fix is Row {
+  id: Id<Bugs>,
+  title: Text,
+  is_private: Bool,
+  has_note: Bool,
+  needs: List<Id<Changes>>,
+}
+
+pub fn fixes() -> sql.Rows<Fix> {
+  """
+    select main.id, main.title,
+      exists (
+        select 1 from {access.bugs()} where bug.main_id = main.id and bug.is_restricted
+      ) as is_private,
+      exists (
+        select 1 from {access.bugs()} join {access.note_bugs()} on note_bug.bug_id = bug.id
+        where bug.main_id = main.id
+      ) as has_note,
+      array(
+        select change.id from {access.bugs()} join {access.changes()} on change.bug_id = bug.id
+        where bug.main_id = main.id and not change.is_obsolete
+      ) as needs
+    from {access.bugs()} main where main.duplicate_of is null
+    """
+}
+
+pub fn notes_of(edit tx: Tx, main_bugs: [Id<Bugs>]) -> List<Id<Notes>> {
+  tx.all<Id<Notes>>("""
+    select distinct note_id from {access.bugs()} join {access.note_bugs()} on bug_id = bug.id
+    where bug.main_id = any({main_bugs})
+    """)
+}
+
+// The main bugs that had a change land in any of these releases.
+pub fn landed_in(edit tx: Tx, releases: [Id<Releases>]) -> List<Id<Bugs>> {
+  tx.all<Id<Bugs>>("""
+    select distinct bug.main_id from {access.landings()}
+    join {access.changes()} on change.id = landing.change_id
+    join {access.bugs()} on bug.id = change.bug_id
+    where landing.release_id = any({releases}) and landing.state = 'landed'
+    """)
 }

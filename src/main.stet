@@ -17,6 +17,7 @@ import ./database
 import ./landings
 import ./notes
 import ./releases
+import ./views
 
 fn add_routes(edit router: http.Router<Text>) {
   accounts.add_routes(edit router)
@@ -25,6 +26,7 @@ fn add_routes(edit router: http.Router<Text>) {
   changes.add_routes(edit router)
   landings.add_routes(edit router)
   notes.add_routes(edit router)
+  views.add_routes(edit router)
   router.health("/healthz", () => true)
 }
 

@@ -1,24 +1,30 @@
 // Release managers plan the versions of each channel.
 import error
 import json { Json }
-import sql { Row }
-import server/db { Tx }
+import sql
+import server/db { Page, Tx }
 import server/http { Created }
-import server/row_ids { Id }
+import server/owned
 import server/verbs { Verbs }
-import ./access { Manager, Releases }
-import ./timeline { State }
+import ./access { Manager, Member, Releases }
+import ./channels { ChannelName, Release }
 import ./versions { Version }
 
-pub fn add_routes(edit router: http.Router<Text>) { router.change("POST /releases", plan_release) }
-
-pub type ChannelName = Text where is_channel_name(it), "must be 1 to 40 of a-z, 0-9 and -"
-
-fn is_channel_name(text: Str) -> Bool {
-  1 <= text.size <= 40 and text.bytes.all(byte => byte is 'a'..='z' | '0'..='9' | '-')
+pub fn add_routes(edit router: http.Router<Text>) {
+  router.read("GET /releases", list_releases)
+  router.change("POST /releases", plan_release)
+  router.change("POST /releases/:channel/:version/cancel", cancel_release)
 }
 
-pub data Release is Json, Row { id: Id<Releases>, channel: Text, version: Text, state: State }
+data Filter is http.Query { channel: ChannelName? = none }
+data Sorted is sql.Row { release: Release, sort_key: Text }
+
+fn list_releases(_: Member, filter: Filter, paging: owned.Wanted<100>) -> Page<Release> {
+  var rows = access.releases()
+  if filter.channel is some(name) { rows = rows.where("channel = {name}") }
+  page = db.page<Sorted>(rows, "channel, sort_key", paging.page())
+  Page { items: page.items.map(item => item.release), next: page.next }
+}
 
 data NewRelease is Json { channel: ChannelName, version: Version }
 
@@ -31,4 +37,17 @@ fn plan_release(manager: Manager, edit tx: Tx, new: NewRelease) -> Created<Relea
     else fail error.conflict("The channel already has that version.", code: "version_taken")
 
   Created(release)
+}
+
+fn cancel_release(
+  manager: Manager,
+  edit tx: Tx,
+  channel: ChannelName,
+  version: Version,
+) -> Release {
+  release = channels.locate(edit tx, channel, version).release()
+  tx.must_change(
+    "update {access.edit_releases(manager)} set state = 'canceled' where id = {release.id}"
+  )
+  Release { ..release, state: :canceled }
 }

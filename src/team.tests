@@ -88,3 +88,14 @@ pub fn places(note: Int) -> Text {
     })
     .join(" ")
 }
+
+pub fn try_cancel(release: Str) -> Reply { admin().post("/releases/{release}/cancel", "") }
+
+pub fn cancel(release: Str) { expect try_cancel(release).status() == 200 }
+
+pub fn view(release: Str) -> Reply { admin().get("/releases/{release}") }
+
+// The ids in one of a reply's lists.
+pub fn ids(reply: Reply, list: Str) -> List<Int> {
+  List.filled_by(reply.int_at("{list}.size"), at => reply.int_at("{list}.{at}.id"))
+}

@@ -143,6 +143,41 @@ pub fn first_with(states: [State], fix: [History]) -> Size? {
   none
 }
 
+// A fix can only arrive at a release if one of its changes landed there, or in the canceled
+// releases just before it. This is where those begin, so a view needn't read any earlier landing.
+pub fn arrivals_start(states: [State], at: Size) -> Size {
+  require at < states.size
+  claim result <= at and (result == 0 or states[result - 1] != :canceled)
+
+  var start = at
+  while start > 0 and states[start - 1] == :canceled { start -= 1 }
+  start
+}
+
+pub proof fn no_arrival_is_missed(states: List<State>, fix: [History], at: Size) {
+  require is_first(states, fix, at)
+  claim any change in fix {
+    any landed in arrivals_start(states, at)..=at { change.marks.get(landed) == some(true) }
+  }
+
+  before = arrivals_start(states, at) - 1
+  prove not delivers(states, fix, before)
+  prove every change in fix {
+    if is_present(change, at) and not is_present(change, before) {
+      any landed in before + 1..=at { change.marks.get(landed) == some(true) }
+    }
+  } by {
+    appearing_takes_a_landing(change, before, at)
+  }
+}
+
+proof fn appearing_takes_a_landing(change: History, from: Int, to: Int) {
+  require -1 <= from <= to, is_present(change, to), not is_present(change, from)
+  claim any landed in from + 1..=to { change.marks.get(landed) == some(true) }
+
+  if change.marks.get(to) is none { appearing_takes_a_landing(change, from, to - 1) }
+}
+
 // The one release of the channel that shows a note.
 pub fn place_note(states: [State], fix: [History], published_at: Size?) -> Size? {
   claim if published_at is not none { result == published_at }
