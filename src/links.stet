@@ -23,6 +23,7 @@ pub data LinkedNote is Row {
   bugs: List<Id<Bugs>>,  // Those that its writer named.
   is_private: Bool,
   needs: List<Id<Changes>>,
+  has_unfixed_bug: Bool,  // One of its bugs has no change yet, so `needs` is incomplete.
 }
 
 pub fn notes() -> sql.Rows<LinkedNote> {
@@ -39,7 +40,13 @@ pub fn notes() -> sql.Rows<LinkedNote> {
         select distinct change.id
         from {links()} link join {access.changes()} on change.bug_id = link.bug_id
         where link.note_id = note.id and not change.is_obsolete
-      ) as needs
+      ) as needs,
+      exists (
+        select 1 from {access.note_bugs()} join {access.bugs()} named on named.id = note_bug.bug_id
+        where note_bug.note_id = note.id and not exists (
+          select 1 from {access.bugs()} join {access.changes()} on change.bug_id = bug.id
+          where bug.main_id = named.main_id and not change.is_obsolete)
+      ) as has_unfixed_bug
     from {access.notes()}
     """
 }

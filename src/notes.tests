@@ -71,3 +71,16 @@ test "a draft follows a merge, and takes on the other bug's restriction" {
     expect admin().get("/notes/{note}").json_at("is_private") == "true"
   })
 }
+
+test "a draft waits for a bug that has no change yet" {
+  with_server(() => {
+    plan("stable", ["128", "129"])
+    _ = add_fix(1, "stable/128")
+    add_bug(2)
+    note = team.add_note("Faster tabs", [1, 2])
+    expect places(note) == ""
+
+    land(add_change(2), "stable/129")
+    expect places(note) == "stable/129"
+  })
+}

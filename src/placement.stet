@@ -5,7 +5,7 @@ import server/row_ids { Id }
 import ./access { Bugs }
 import ./channels { Channel, Location }
 import ./links { Fix, LinkedNote }
-import ./timeline
+import ./timeline { History }
 
 pub data Placed { note: LinkedNote, at: Size }
 
@@ -13,7 +13,12 @@ pub data Placed { note: LinkedNote, at: Size }
 pub fn place(edit tx: Tx, channel: Channel, notes: [LinkedNote]) -> List<Placed> {
   histories = channel.histories(edit tx, notes.flat_map(note => note.needs))
   notes.filter_map(note => {
-    fix = note.needs.map(change => histories[change])
+    fix: List<History> = if note.has_unfixed_bug {
+      []
+    } else {
+      note.needs.map(change => histories[change])
+    }
+
     Placed { note, at: try timeline.place_note(channel.states, fix, none) }
   })
 }
