@@ -142,3 +142,9 @@ NoteBugs is tables.Shared { name = "note_bug" }
 
 pub fn note_bugs() -> sql.Rows<NoteBugs> { NoteBugs.rows().read_only() }
 pub fn edit_note_bugs(_: Writer) -> Writable<NoteBugs> { NoteBugs.rows() }
+
+pub type Publications {}
+Publications is tables.Shared { name = "publication" }
+
+pub fn publications() -> sql.Rows<Publications> { Publications.rows().read_only() }
+pub fn edit_publications(_: Manager) -> Writable<Publications> { Publications.rows() }

@@ -1,5 +1,6 @@
 // The tables. `stet test` checks every statement in the program against them.
 import server/db
+import server/db_rules
 import server/idempotency_sql
 
 pub type Migrations {}
@@ -78,6 +79,30 @@ pub Migrations is db.Schema {
           primary key (note_id, bug_id));
         create index note_bug_by_bug on note_bug (bug_id)
         """,
+    ),
+    // A note's text and changes as they were when it was published. The key allows one per channel.
+    db.step(
+      "create_publication",
+      """
+        create table publication (
+          note_id bigint not null references note,
+          channel text not null,
+          release_id bigint not null,
+          text text not null,
+          needs bigint[] not null,
+          primary key (note_id, channel),
+          foreign key (release_id, channel) references release (id, channel));
+        create index publication_by_release on publication (release_id)
+        """,
+    ),
+    db_rules.on_update("publication_never_changes", "publication", "false"),
+    db_rules.on_delete("publication_never_erased", "publication", "false"),
+    db_rules.on_update("release_state_is_final", "release", "old.state in ('planned', new.state)"),
+    // Dropping a restricted bug from a published note would show its text to the public.
+    db_rules.on_delete(
+      "published_note_keeps_bugs",
+      "note_bug",
+      "not exists (select 1 from publication where publication.note_id = old.note_id)",
     ),
   ]
 }

@@ -52,13 +52,7 @@ pub fn notes() -> sql.Rows<LinkedNote> {
 }
 
 // A main bug, together with its duplicates.
-pub data Fix is Row {
-  id: Id<Bugs>,
-  title: Text,
-  is_private: Bool,
-  has_note: Bool,
-  needs: List<Id<Changes>>,
-}
+pub data Fix is Row { id: Id<Bugs>, title: Text, is_private: Bool, needs: List<Id<Changes>> }
 
 pub fn fixes() -> sql.Rows<Fix> {
   """
@@ -66,10 +60,6 @@ pub fn fixes() -> sql.Rows<Fix> {
       exists (
         select 1 from {access.bugs()} where bug.main_id = main.id and bug.is_restricted
       ) as is_private,
-      exists (
-        select 1 from {access.bugs()} join {access.note_bugs()} on note_bug.bug_id = bug.id
-        where bug.main_id = main.id
-      ) as has_note,
       array(
         select change.id from {access.bugs()} join {access.changes()} on change.bug_id = bug.id
         where bug.main_id = main.id and not change.is_obsolete

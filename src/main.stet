@@ -16,6 +16,7 @@ import ./changes
 import ./database
 import ./landings
 import ./notes
+import ./publishing
 import ./releases
 import ./views
 
@@ -27,6 +28,7 @@ fn add_routes(edit router: http.Router<Text>) {
   landings.add_routes(edit router)
   notes.add_routes(edit router)
   views.add_routes(edit router)
+  publishing.add_routes(edit router)
   router.health("/healthz", () => true)
 }
 

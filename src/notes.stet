@@ -37,7 +37,7 @@ fn list_notes(_: Member, paging: owned.Wanted<100>) -> Page<Note> {
   db.page<Note>(links.notes(), "id", paging.page())
 }
 
-data Place is Json { channel: Text, version: Text }
+data Place is Json { channel: Text, version: Text, is_published: Bool }
 data NoteWithPlaces is Json { note: format.Flat<Note>, places: List<Place> }
 
 fn show_note(_: Member, edit tx: Tx, id: Id<Notes>) -> NoteWithPlaces {
@@ -46,7 +46,8 @@ fn show_note(_: Member, edit tx: Tx, id: Id<Notes>) -> NoteWithPlaces {
   for name in channels.names(edit tx) {
     channel = channels.load(edit tx, name)
     for placed in placement.place(edit tx, channel, linked) {
-      places.push(Place { channel: name, version: channel.releases[placed.at].version })
+      version = channel.releases[placed.at].version
+      places.push(Place { channel: name, version, is_published: placed.is_published })
     }
   }
 
@@ -68,11 +69,15 @@ fn edit_note(writer: Writer, edit tx: Tx, id: Id<Notes>, patch: http.Patch<Edita
   note = find(edit tx, id)
   wanted = patch.applied_to(Editable { text: note.text, bugs: note.bugs })
   tx.must_change("update {access.edit_notes(writer)} set text = {wanted.text} where id = {id}")
-  if Set.of(wanted.bugs) != Set.of(note.bugs) {
-    tx.execute("delete from {access.edit_note_bugs(writer)} where note_id = {id}")
-    attach(writer, edit tx, id, wanted.bugs)
+  dropped = note.bugs.filter(bug => not wanted.bugs.has(bug))
+  if not dropped.is_empty() {
+    require_unpublished(edit tx, id)
+    tx.execute(
+      "delete from {access.edit_note_bugs(writer)} where note_id = {id} and bug_id = any({dropped})"
+    )
   }
 
+  attach(writer, edit tx, id, wanted.bugs.filter(bug => not note.bugs.has(bug)))
   find(edit tx, id)
 }
 
@@ -91,5 +96,12 @@ fn attach(writer: Writer, edit tx: Tx, note_id: Id<Notes>, bugs: [Id<Bugs>]) {
 }
 
 fn delete_note(writer: Writer, edit tx: Tx, id: Id<Notes>) {
+  require_unpublished(edit tx, id)
   tx.must_change("delete from {access.edit_notes(writer)} where id = {id}")
+}
+
+fn require_unpublished(edit tx: Tx, id: Id<Notes>) {
+  if tx.one<Int>("select 1 from {access.publications()} where note_id = {id} limit 1") is not none {
+    fail error.conflict("A published note can't be deleted or lose a bug.", code: "note_published")
+  }
 }

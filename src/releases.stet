@@ -46,6 +46,10 @@ fn cancel_release(
   version: Version,
 ) -> Release {
   release = channels.locate(edit tx, channel, version).release()
+  if release.state == :published {
+    fail error.conflict("A published release can't be canceled.", code: "release_published")
+  }
+
   tx.must_change(
     "update {access.edit_releases(manager)} set state = 'canceled' where id = {release.id}"
   )

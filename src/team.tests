@@ -1,5 +1,6 @@
 // Helpers for the scenes, which run the real server beside an empty database.
 import json
+import sql
 import server/db { Schema }
 import server/scenarios { Reply, TestClient, as_user }
 import server/test_db
@@ -98,4 +99,20 @@ pub fn view(release: Str) -> Reply { admin().get("/releases/{release}") }
 // The ids in one of a reply's lists.
 pub fn ids(reply: Reply, list: Str) -> List<Int> {
   List.filled_by(reply.int_at("{list}.size"), at => reply.int_at("{list}.{at}.id"))
+}
+
+pub fn try_publish(release: Str) -> Reply { admin().post("/releases/{release}/publish", "") }
+
+pub fn publish(release: Str) { expect try_publish(release).status() == 200 }
+
+// Whether the database itself accepts a statement that no route would send.
+pub fn database_allows(statement: sql.Statement) -> Bool {
+  with db.Pool = db.new_pool(), db.Db = test_db.of_scene() {
+    _ = db.must_change(statement) catch e {
+      expect e.status != 404
+      return false
+    }
+  }
+
+  true
 }

@@ -1,5 +1,6 @@
 // A release's view.
 import json { Json }
+import sql { Row }
 import server/db { Tx }
 import server/http
 import server/row_ids { Id }
@@ -14,7 +15,14 @@ pub fn add_routes(edit router: http.Router<Text>) {
   router.query("GET /releases/:channel/:version", show_release)
 }
 
-pub data NoteEntry is Json { id: Id<Notes>, text: Text, bugs: List<Id<Bugs>>, is_private: Bool }
+pub data NoteEntry is Json, Row {
+  id: Id<Notes>,
+  text: Text,
+  bugs: List<Id<Bugs>>,
+  is_private: Bool,
+  is_published: Bool,
+}
+
 pub data BugEntry is Json { id: Id<Bugs>, title: Text, is_private: Bool }
 
 data View is Json { release: Release, notes: List<NoteEntry>, fixes_without_text: List<BugEntry> }
@@ -23,15 +31,28 @@ fn show_release(_: Member, edit tx: Tx, channel: ChannelName, version: Version) 
   here = channels.locate(edit tx, channel, version)
   View {
     release: here.release(),
-    notes: draft_notes(edit tx, here),
+    notes: published_notes(edit tx, here) + draft_notes(edit tx, here),
     fixes_without_text: placement.fixes_without_text(edit tx, here).map(bug_entry),
   }
 }
 
+fn published_notes(edit tx: Tx, here: Location) -> List<NoteEntry> {
+  tx.all<NoteEntry>("""
+    select linked.id, publication.text, linked.bugs, linked.is_private, true as is_published
+    from {access.publications()} join {links.notes()} linked on linked.id = publication.note_id
+    where publication.release_id = {here.release().id} order by linked.id
+    """)
+}
+
 fn draft_notes(edit tx: Tx, here: Location) -> List<NoteEntry> {
-  placement.notes_at(edit tx, here).map(placed => {
-    note = placed.note
-    NoteEntry { id: note.id, text: note.text, bugs: note.bugs, is_private: note.is_private }
+  placement.drafts_at(edit tx, here).map(note => {
+    NoteEntry {
+      id: note.id,
+      text: note.text,
+      bugs: note.bugs,
+      is_private: note.is_private,
+      is_published: false,
+    }
   })
 }
 

@@ -1,0 +1,52 @@
+// A release manager publishes a release, which pins its drafts there for good.
+import json { Json }
+import sql { Row }
+import server/db { Tx }
+import server/http
+import server/row_ids { Id }
+import server/verbs { Verbs }
+import ./access { Changes, Manager, Notes, Releases }
+import ./channels { ChannelName, Release }
+import ./placement
+import ./versions { Version }
+
+pub fn add_routes(edit router: http.Router<Text>) {
+  router.change("POST /releases/:channel/:version/publish", publish_release)
+}
+
+data Publication is Row {
+  note_id: Id<Notes>,
+  channel: Text,
+  release_id: Id<Releases>,
+  text: Text,
+  needs: List<Id<Changes>>,
+}
+
+data Outcome is Json { release: Release, published: List<Id<Notes>>, withheld: List<Id<Notes>> }
+
+// Private notes stay drafts. Publishing again adds the drafts that have come or been cleared since.
+fn publish_release(
+  manager: Manager,
+  edit tx: Tx,
+  channel: ChannelName,
+  version: Version,
+) -> Outcome {
+  here = channels.locate(edit tx, channel, version)
+  here.require_not_canceled()
+  release_id = here.release().id
+  drafts = placement.drafts_at(edit tx, here)
+  publications = drafts.filter(note => not note.is_private).map(note => {
+    Publication { note_id: note.id, channel, release_id, text: note.text, needs: note.needs }
+  })
+
+  tx.must_change(
+    "update {access.edit_releases(manager)} set state = 'published' where id = {release_id}"
+  )
+  _ = tx.insert_all(access.edit_publications(manager), publications)
+
+  Outcome {
+    release: Release { ..here.release(), state: :published },
+    published: publications.map(publication => publication.note_id),
+    withheld: drafts.filter(note => note.is_private).map(note => note.id),
+  }
+}
