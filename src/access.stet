@@ -148,3 +148,11 @@ Publications is tables.Shared { name = "publication" }
 
 pub fn publications() -> sql.Rows<Publications> { Publications.rows().read_only() }
 pub fn edit_publications(_: Manager) -> Writable<Publications> { Publications.rows() }
+
+pub type Corrections {}
+Corrections is tables.Shared { name = "correction" }
+
+pub fn corrections() -> sql.Rows<Corrections> { Corrections.rows().read_only() }
+
+// The service writes these itself. package.stet lets only corrections.stet call this.
+pub fn edit_corrections() -> Writable<Corrections> { Corrections.rows() }

@@ -39,6 +39,10 @@ pub fn Channel.position(self, release: Id<Releases>) -> Size {
   @positions.get(release) else panic("the release is in another channel")
 }
 
+pub fn Channel.version(self, release: Id<Releases>) -> Text {
+  @releases[@position(release)].version
+}
+
 // One release, among the others of its channel.
 pub data Location { channel: Channel, at: Size }
 

@@ -104,5 +104,21 @@ pub Migrations is db.Schema {
       "note_bug",
       "not exists (select 1 from publication where publication.note_id = old.note_id)",
     ),
+    db.step(
+      "create_correction",
+      """
+        create table correction (
+          id bigserial primary key,
+          note_id bigint not null,
+          channel text not null,
+          release_id bigint not null,
+          kind text not null check (kind in ('backed_out', 'restored')),
+          foreign key (note_id, channel) references publication,
+          foreign key (release_id, channel) references release (id, channel));
+        create index correction_by_note on correction (note_id, channel)
+        """,
+    ),
+    db_rules.on_update("correction_never_changes", "correction", "false"),
+    db_rules.on_delete("correction_never_erased", "correction", "false"),
   ]
 }

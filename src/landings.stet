@@ -8,6 +8,7 @@ import server/verbs { Verbs }
 import ./access { Changes, Engineer, Member }
 import ./changes
 import ./channels { ChannelName, Location, Release }
+import ./corrections
 import ./versions { Version }
 
 pub fn add_routes(edit router: http.Router<Text>) {
@@ -71,6 +72,12 @@ fn record(
   if kept is some(at) {
     shipped: Presence = if history.is_in(at) { :landed } else { :absent }
     save(engineer, edit tx, change, here.channel.releases[at], shipped)
+  }
+
+  // Only a record in a published release can change what one contains.
+  if here.release().state == :published {
+    affected = access.publications().where("{change} = any(needs)")
+    corrections.publish_due(edit tx, here.channel, affected)
   }
 }
 

@@ -7,6 +7,7 @@ import server/row_ids { Id }
 import server/verbs { Verbs }
 import ./access { Changes, Manager, Notes, Releases }
 import ./channels { ChannelName, Release }
+import ./corrections
 import ./placement
 import ./versions { Version }
 
@@ -43,6 +44,9 @@ fn publish_release(
     "update {access.edit_releases(manager)} set state = 'published' where id = {release_id}"
   )
   _ = tx.insert_all(access.edit_publications(manager), publications)
+
+  // The channel is read again, since this release now counts as published.
+  corrections.publish_due(edit tx, channels.load(edit tx, channel), corrections.at_risk())
 
   Outcome {
     release: Release { ..here.release(), state: :published },

@@ -187,3 +187,78 @@ pub fn place_note(states: [State], fix: [History], published_at: Size?) -> Size?
 
   published_at else first_with(states, fix)
 }
+
+// The releases that readers are told about: those that have shipped, or all that are going to.
+pub type Scope = shipped | upcoming
+
+table covers(scope: Scope, state: State) -> Bool {
+  _         | :published => true
+  :upcoming | :planned   => true
+  _         | _          => false
+}
+
+// Here self is what readers have been told of a note's fix, by the note and its corrections. This
+// brings that into line with the facts, and returns the releases that took a new correction.
+pub fn History.correct(
+  edit self,
+  states: [State],
+  fix: [History],
+  published_at: Size,
+  scope: Scope,
+) -> List<Size> {
+  // No reader is left believing something false, from the note's release onward.
+  claim every at in published_at..states.size {
+    if states[at] == :published or (states[at] == :planned and scope == :upcoming) {
+      is_present(self, at) == is_complete(fix, at)
+    }
+  }
+
+  // There's no false alarm, and no correction for a release outside the scope.
+  claim every at in result {
+    published_at <= at < states.size
+      and (states[at] == :published or (states[at] == :planned and scope == :upcoming))
+      and @marks.get(at) == some(is_complete(fix, at))
+  }
+
+  claim every at: Size {
+    if not result.has(at) { @marks.get(at) == (old @marks).get(at) }
+  }
+
+  // What's already right isn't corrected again.
+  claim if result.first() is some(at) { is_present(old self, at) != is_complete(fix, at) }
+
+  var corrected = List<Size>()
+  for at in published_at..states.size {
+    invariant every done in published_at..at {
+      if covers(scope, states[done]) { is_present(self, done) == is_complete(fix, done) }
+    }
+
+    invariant every done in corrected {
+      published_at <= done < at
+        and covers(scope, states[done])
+        and @marks.get(done) == some(is_complete(fix, done))
+    }
+
+    invariant every other: Size {
+      if not corrected.has(other) { @marks.get(other) == (old @marks).get(other) }
+    }
+
+    invariant if corrected.first() is some(first) {
+      is_present(old self, first) != is_complete(fix, first)
+    } else {
+      identical(self, old self)
+    }
+
+    is_there = has_fix(fix, at)
+    if covers(scope, states[at]) and @is_in(at) != is_there {
+      spec before = self
+      @marks[at] = is_there
+      corrected.push(at)
+      prove every done in 0..at { is_present(self, done) == is_present(before, done) } by {
+        same_marks_agree(self, before, -1, done)
+      }
+    }
+  }
+
+  corrected
+}

@@ -44,3 +44,12 @@ test "a record in a planned release leaves a higher published one as it shipped"
   expect forgotten.record(states, 0, true) is none
   expect forgotten == history("+...")
 }
+
+test "a correction falls on the first release in scope that differs from what readers were told" {
+  states: List<State> = [:published, :canceled, :planned, :published, :published]
+  fix = [history("+-..+")]
+  var shipped = history("+"), upcoming = history("+")
+  expect shipped.correct(states, fix, 0, :shipped) == [3, 4]
+  expect shipped.correct(states, fix, 0, :shipped) == []
+  expect upcoming.correct(states, fix, 0, :upcoming) == [2, 4]
+}

@@ -7,6 +7,7 @@ import server/row_ids { Id }
 import server/verbs { Verbs }
 import ./access { Bugs, Member, Notes }
 import ./channels { ChannelName, Location, Release }
+import ./corrections { Correction }
 import ./links { Fix }
 import ./placement
 import ./versions { Version }
@@ -25,13 +26,19 @@ pub data NoteEntry is Json, Row {
 
 pub data BugEntry is Json { id: Id<Bugs>, title: Text, is_private: Bool }
 
-data View is Json { release: Release, notes: List<NoteEntry>, fixes_without_text: List<BugEntry> }
+data View is Json {
+  release: Release,
+  notes: List<NoteEntry>,
+  corrections: List<Correction>,
+  fixes_without_text: List<BugEntry>,
+}
 
 fn show_release(_: Member, edit tx: Tx, channel: ChannelName, version: Version) -> View {
   here = channels.locate(edit tx, channel, version)
   View {
     release: here.release(),
     notes: published_notes(edit tx, here) + draft_notes(edit tx, here),
+    corrections: corrections.published(edit tx, here) + corrections.drafts(edit tx, here),
     fixes_without_text: placement.fixes_without_text(edit tx, here).map(bug_entry),
   }
 }

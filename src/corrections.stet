@@ -1,0 +1,132 @@
+// A published note is never changed, so its readers get a correction when its fix is backed out,
+// and another if it's restored. Like a note, a correction is a draft that follows the landings
+// until the release where it takes effect is published. It's then stored for good.
+import json { Json }
+import sql { Row }
+import server/db { Tx }
+import server/row_ids { Id }
+import ./access { Changes, Notes, Publications, Releases }
+import ./channels { Channel, Location }
+import ./links
+import ./timeline { History, Scope }
+
+pub type Kind = backed_out | restored
+pub Kind is Json
+pub Kind is Row
+
+pub data Correction is Json {
+  note_id: Id<Notes>,
+  note_version: Text,  // Where the note was published.
+  version: Text,       // Where the correction takes effect.
+  kind: Kind,
+  is_private: Bool,
+  is_published: Bool,
+}
+
+data Stored is Row { note_id: Id<Notes>, channel: Text, release_id: Id<Releases>, kind: Kind }
+data Event is Row { row: Stored, note_release_id: Id<Releases> }
+
+// The publications that may have a correction coming. Any other is true of its own release, or it
+// would have been corrected, and has no change that's taken out later.
+pub fn at_risk() -> sql.Rows<Publications> {
+  access.publications().where("""
+    exists (
+      select 1 from {access.landings()}
+      where landing.change_id = any(publication.needs) and landing.state <> 'landed')
+    or exists (select 1 from {access.corrections()} where correction.note_id = publication.note_id)
+    """)
+}
+
+// Stores the corrections that published releases call for, to any of these publications.
+pub fn publish_due(edit tx: Tx, channel: Channel, among: sql.Rows<Publications>) {
+  rows = due(edit tx, channel, among, :shipped).map(event => event.row)
+  _ = tx.insert_all(access.edit_corrections(), rows)
+}
+
+// A release shows the corrections to its own notes, and those that take effect in it.
+pub fn published(edit tx: Tx, here: Location) -> List<Correction> {
+  events = tx.all<Event>("""
+    select correction.*, publication.release_id as note_release_id
+    from {access.corrections()} join {access.publications()} using (note_id, channel)
+    where {here.release().id} in (correction.release_id, publication.release_id)
+    order by correction.id
+    """)
+
+  describe(edit tx, here.channel, events, is_published: true)
+}
+
+// The same, for those that will be published if the planned releases ship as they are.
+pub fn drafts(edit tx: Tx, here: Location) -> List<Correction> {
+  id = here.release().id
+  events = due(edit tx, here.channel, at_risk(), :upcoming)
+    .filter(event => event.row.release_id == id or event.note_release_id == id)
+
+  describe(edit tx, here.channel, events, is_published: false)
+}
+
+data Announced is Row { note_id: Id<Notes>, release_id: Id<Releases>, needs: List<Id<Changes>> }
+
+fn due(edit tx: Tx, channel: Channel, among: sql.Rows<Publications>, scope: Scope) -> List<Event> {
+  notes = tx.all<Announced>("select * from {among} where channel = {channel.name} order by note_id")
+  histories = channel.histories(edit tx, notes.flat_map(note => note.needs))
+  var told = what_readers_know(edit tx, channel, notes), events = List<Event>()
+  for note in notes {
+    fix = note.needs.map(change => histories[change])
+    edit story = told[note.note_id]
+    corrected = story.correct(channel.states, fix, channel.position(note.release_id), scope)
+    for at in corrected {
+      kind: Kind = if story.is_in(at) { :restored } else { :backed_out }
+      row = Stored {
+        note_id: note.note_id,
+        channel: channel.name,
+        release_id: channel.releases[at].id,
+        kind,
+      }
+
+      events.push(Event { row, note_release_id: note.release_id })
+    }
+  }
+
+  events
+}
+
+// A note says that its fix is in its release. Of two corrections in one release, the later stands.
+fn what_readers_know(edit tx: Tx, channel: Channel, notes: [Announced]) -> Map<Id<Notes>, History> {
+  stored = tx.all<Stored>("""
+    select * from {access.corrections()}
+    where channel = {channel.name} and note_id = any({notes.map(note => note.note_id)}) order by id
+    """)
+
+  var told = Map.of(notes, note => (note.note_id, History {}))
+  for note in notes {
+    told[note.note_id].marks[channel.position(note.release_id)] = true
+  }
+
+  for row in stored {
+    told[row.note_id].marks[channel.position(row.release_id)] = row.kind == :restored
+  }
+
+  told
+}
+
+fn describe(
+  edit tx: Tx,
+  channel: Channel,
+  events: [Event],
+  is_published: Bool,
+) -> List<Correction> {
+  ids = events.map(event => event.row.note_id)
+  public = Set.of(
+    tx.all<Id<Notes>>(
+      "select id from {links.notes()} linked where id = any({ids}) and not is_private"
+    )
+  )
+  events.sorted_by(event => channel.position(event.row.release_id)).map(event => Correction {
+    note_id: event.row.note_id,
+    note_version: channel.version(event.note_release_id),
+    version: channel.version(event.row.release_id),
+    kind: event.row.kind,
+    is_private: not public.has(event.row.note_id),
+    is_published,
+  })
+}

@@ -1,0 +1,106 @@
+import tasks
+import server/scenarios
+import ./team {
+  add_fix, add_note, admin, back_out, cancel, database_allows, ids, land, plan, publish, view,
+  with_server,
+}
+
+with scenarios
+
+// Publishes note 1 in the first of three releases, and returns its change.
+fn publish_a_note() -> Int {
+  plan("stable", ["128", "129", "130"])
+  change = add_fix(1, "stable/128")
+  _ = add_note("Words", [1])
+  publish("stable/128")
+  change
+}
+
+fn shown(version: Str) -> List<Text> {
+  json.decode<List<Correction>>(view("stable/{version}").json_at("corrections")).map(entry => {
+    "{entry.kind} in {entry.version}{if entry.is_published { "" } else { ", draft" }}"
+  })
+}
+
+test "a backout from a published release adds a correction at once, and only once" {
+  with_server(() => {
+    change = publish_a_note()
+    for _ in 0..2 { back_out(change, "stable/128") }
+    expect shown("128") == ["backed_out in 128"] and ids(view("stable/128"), "notes") == [1]
+
+    land(change, "stable/128")
+    expect shown("128") == ["backed_out in 128", "restored in 128"]
+    expect not database_allows("delete from correction")
+    expect not database_allows("update correction set kind = 'restored'")
+  })
+}
+
+test "a correction follows a backout until its release is published" {
+  with_server(() => {
+    change = publish_a_note()
+    back_out(change, "stable/129")
+    expect shown("128") == ["backed_out in 129, draft"] and shown("129") == shown("128")
+
+    land(change, "stable/129")
+    expect shown("128") == []
+
+    back_out(change, "stable/129")
+    cancel("stable/129")
+    publish("stable/130")
+    expect shown("128") == ["backed_out in 130"] and shown("130") == shown("128")
+    expect shown("129") == []
+  })
+}
+
+test "a fix that's moved after publishing is corrected, and its note isn't repeated" {
+  with_server(() => {
+    change = publish_a_note()
+    expect admin().delete("/releases/stable/128/changes/{change}").status() == 204
+    land(change, "stable/130")
+    publish("stable/130")
+    expect shown("128") == ["backed_out in 128", "restored in 130"]
+    expect ids(view("stable/130"), "notes") == []
+  })
+}
+
+test "a backout from a dot release says nothing false of a higher version that has shipped" {
+  with_server(() => {
+    change = publish_a_note()
+    publish("stable/129")
+    plan("stable", ["128.1"])
+    back_out(change, "stable/128.1")
+    publish("stable/128.1")
+    expect shown("128") == ["backed_out in 128.1", "restored in 129"]
+  })
+}
+
+test "a backout that races the publishing either stops the note or corrects it" {
+  with_server(() => {
+    plan("stable", ["128"])
+    change = add_fix(1, "stable/128")
+    _ = add_note("Words", [1])
+    _ = simulate(
+      only: [],
+      () => tasks.all(() => back_out(change, "stable/128"), () => publish("stable/128")),
+    )
+    expected: List<Text> = if ids(view("stable/128"), "notes") == [] {
+      []
+    } else {
+      ["backed_out in 128"]
+    }
+
+    expect shown("128") == expected
+  })
+}
+
+test "whatever fails while a release is published, a retry leaves one note and one correction" {
+  set_time_limit(5m)
+  with_server(() => {
+    back_out(publish_a_note(), "stable/129")
+    _ = add_fix(2, "stable/129")
+    note = add_note("More words", [2])
+    _ = simulate(() => team.try_publish("stable/129"))
+    publish("stable/129")
+    expect shown("129") == ["backed_out in 129"] and ids(view("stable/129"), "notes") == [note]
+  })
+}
