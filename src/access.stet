@@ -156,3 +156,9 @@ pub fn corrections() -> sql.Rows<Corrections> { Corrections.rows().read_only() }
 
 // The service writes these itself. package.stet lets only corrections.stet call this.
 pub fn edit_corrections() -> Writable<Corrections> { Corrections.rows() }
+
+pub type Sightings {}
+Sightings is tables.Shared { name = "sighting" }
+
+pub fn sightings() -> sql.Rows<Sightings> { Sightings.rows().read_only() }
+pub fn edit_sightings(_: Engineer) -> Writable<Sightings> { Sightings.rows() }

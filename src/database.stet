@@ -120,5 +120,14 @@ pub Migrations is db.Schema {
     ),
     db_rules.on_update("correction_never_changes", "correction", "false"),
     db_rules.on_delete("correction_never_erased", "correction", "false"),
+    db.step(
+      "create_sighting",
+      """
+        create table sighting (
+          bug_id bigint not null references bug,
+          release_id bigint not null references release,
+          primary key (release_id, bug_id))
+        """,
+    ),
   ]
 }

@@ -14,6 +14,7 @@ import ./accounts
 import ./bugs
 import ./changes
 import ./database
+import ./known_issues
 import ./landings
 import ./notes
 import ./publishing
@@ -29,6 +30,7 @@ fn add_routes(edit router: http.Router<Text>) {
   notes.add_routes(edit router)
   views.add_routes(edit router)
   publishing.add_routes(edit router)
+  known_issues.add_routes(edit router)
   router.health("/healthz", () => true)
 }
 

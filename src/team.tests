@@ -116,3 +116,9 @@ pub fn database_allows(statement: sql.Statement) -> Bool {
 
   true
 }
+
+pub fn try_report(bug: Int, release: Str) -> Reply {
+  admin().put("/releases/{release}/known-issues/{bug}", "")
+}
+
+pub fn report(bug: Int, release: Str) { expect try_report(bug, release).status() == 204 }

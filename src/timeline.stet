@@ -262,3 +262,30 @@ pub fn History.correct(
 
   corrected
 }
+
+// A bug is a known issue from where it was seen, or where a change that had shipped was taken out,
+// until its fix is complete.
+pub fn is_known_issue(states: [State], fix: [History], seen_in: [Size], at: Size) -> Bool {
+  require at < states.size
+
+  claim result
+    == (states[at] != :canceled
+      and not is_complete(fix, at)
+      and ((any seen in seen_in { seen <= at }) or any change in fix {
+        not is_present(change, at) and any shipped in 0..at {
+          states[shipped] == :published and is_present(change, shipped)
+        }
+      }))
+
+  if states[at] == :canceled or has_fix(fix, at) { return false }
+  seen_in.any(seen => seen <= at) or fix.any(change => change.was_pulled(states, at))
+}
+
+fn History.was_pulled(self, states: [State], at: Size) -> Bool {
+  if @is_in(at) { return false }
+  for shipped in 0..at {
+    if states[shipped] == :published and @is_in(shipped) { return true }
+  }
+
+  false
+}

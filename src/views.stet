@@ -8,6 +8,7 @@ import server/verbs { Verbs }
 import ./access { Bugs, Member, Notes }
 import ./channels { ChannelName, Location, Release }
 import ./corrections { Correction }
+import ./known_issues
 import ./links { Fix }
 import ./placement
 import ./versions { Version }
@@ -30,6 +31,7 @@ data View is Json {
   release: Release,
   notes: List<NoteEntry>,
   corrections: List<Correction>,
+  known_issues: List<BugEntry>,
   fixes_without_text: List<BugEntry>,
 }
 
@@ -39,6 +41,7 @@ fn show_release(_: Member, edit tx: Tx, channel: ChannelName, version: Version) 
     release: here.release(),
     notes: published_notes(edit tx, here) + draft_notes(edit tx, here),
     corrections: corrections.published(edit tx, here) + corrections.drafts(edit tx, here),
+    known_issues: known_issues.of(edit tx, here).map(bug_entry),
     fixes_without_text: placement.fixes_without_text(edit tx, here).map(bug_entry),
   }
 }
