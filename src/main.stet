@@ -17,6 +17,7 @@ import ./database
 import ./known_issues
 import ./landings
 import ./notes
+import ./public
 import ./publishing
 import ./releases
 import ./views
@@ -31,6 +32,7 @@ fn add_routes(edit router: http.Router<Text>) {
   views.add_routes(edit router)
   publishing.add_routes(edit router)
   known_issues.add_routes(edit router)
+  public.add_routes(edit router)
   router.health("/healthz", () => true)
 }
 

@@ -16,13 +16,21 @@ pub fn add_routes(edit router: http.Router<Text>) {
   router.change("POST /releases/:channel/:version/cancel", cancel_release)
 }
 
-data Filter is http.Query { channel: ChannelName? = none }
+pub data Filter is http.Query { channel: ChannelName? = none }
 data Sorted is sql.Row { release: Release, sort_key: Text }
 
 fn list_releases(_: Member, filter: Filter, paging: owned.Wanted<100>) -> Page<Release> {
-  var rows = access.releases()
+  page_of(access.releases(), filter, paging.page())
+}
+
+pub fn page_of(
+  take visible: sql.Rows<Releases>,
+  filter: Filter,
+  wanted: db.PageRequest,
+) -> Page<Release> {
+  var rows = visible
   if filter.channel is some(name) { rows = rows.where("channel = {name}") }
-  page = db.page<Sorted>(rows, "channel, sort_key", paging.page())
+  page = db.page<Sorted>(rows, "channel, sort_key", wanted)
   Page { items: page.items.map(item => item.release), next: page.next }
 }
 

@@ -2,7 +2,7 @@
 import json
 import sql
 import server/db { Schema }
-import server/scenarios { Reply, TestClient, as_user }
+import server/scenarios { Reply, TestClient, anonymous, as_user }
 import server/test_db
 import ./access { Role }
 import ./database
@@ -122,3 +122,5 @@ pub fn try_report(bug: Int, release: Str) -> Reply {
 }
 
 pub fn report(bug: Int, release: Str) { expect try_report(bug, release).status() == 204 }
+
+pub fn public_view(release: Str) -> Reply { anonymous().get("/public/releases/{release}") }

@@ -1,4 +1,4 @@
-// A release's view.
+// A release as the team sees it, with its drafts and all that's private.
 import json { Json }
 import sql { Row }
 import server/db { Tx }
@@ -46,7 +46,7 @@ fn show_release(_: Member, edit tx: Tx, channel: ChannelName, version: Version) 
   }
 }
 
-fn published_notes(edit tx: Tx, here: Location) -> List<NoteEntry> {
+pub fn published_notes(edit tx: Tx, here: Location) -> List<NoteEntry> {
   tx.all<NoteEntry>("""
     select linked.id, publication.text, linked.bugs, linked.is_private, true as is_published
     from {access.publications()} join {links.notes()} linked on linked.id = publication.note_id
@@ -66,6 +66,6 @@ fn draft_notes(edit tx: Tx, here: Location) -> List<NoteEntry> {
   })
 }
 
-fn bug_entry(fix: Fix) -> BugEntry {
+pub fn bug_entry(fix: Fix) -> BugEntry {
   BugEntry { id: fix.id, title: fix.title, is_private: fix.is_private }
 }
