@@ -162,3 +162,20 @@ Sightings is tables.Shared { name = "sighting" }
 
 pub fn sightings() -> sql.Rows<Sightings> { Sightings.rows().read_only() }
 pub fn edit_sightings(_: Engineer) -> Writable<Sightings> { Sightings.rows() }
+
+pub type Translations {}
+Translations is tables.Shared { name = "translation" }
+
+pub fn translations() -> sql.Rows<Translations> { Translations.rows().read_only() }
+pub fn edit_translations(_: Writer) -> Writable<Translations> { Translations.rows() }
+
+pub type PublishedTranslations {}
+PublishedTranslations is tables.Shared { name = "published_translation" }
+
+pub fn published_translations() -> sql.Rows<PublishedTranslations> {
+  PublishedTranslations.rows().read_only()
+}
+
+pub fn edit_published_translations(_: Manager) -> Writable<PublishedTranslations> {
+  PublishedTranslations.rows()
+}

@@ -129,5 +129,25 @@ pub Migrations is db.Schema {
           primary key (release_id, bug_id))
         """,
     ),
+    db.step(
+      "create_translation",
+      """
+        create table translation (
+          note_id bigint not null references note on delete cascade,
+          locale text not null,
+          text text not null,
+          original text not null,
+          primary key (note_id, locale));
+        create table published_translation (
+          note_id bigint not null,
+          channel text not null,
+          locale text not null,
+          text text not null,
+          primary key (note_id, channel, locale),
+          foreign key (note_id, channel) references publication)
+        """,
+    ),
+    db_rules.on_update("published_translation_never_changes", "published_translation", "false"),
+    db_rules.on_delete("published_translation_never_erased", "published_translation", "false"),
   ]
 }

@@ -20,6 +20,7 @@ import ./notes
 import ./public
 import ./publishing
 import ./releases
+import ./translations
 import ./views
 
 fn add_routes(edit router: http.Router<Text>) {
@@ -33,6 +34,7 @@ fn add_routes(edit router: http.Router<Text>) {
   publishing.add_routes(edit router)
   known_issues.add_routes(edit router)
   public.add_routes(edit router)
+  translations.add_routes(edit router)
   router.health("/healthz", () => true)
 }
 

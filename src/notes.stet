@@ -27,11 +27,11 @@ pub type Wording = Text
 
 type BugList = List<Id<Bugs>> where 1 <= it.size <= 200
 
-data Note is Json, Row { id: Id<Notes>, text: Wording, bugs: BugList, is_private: Bool }
+pub data Note is Json, Row { id: Id<Notes>, text: Wording, bugs: BugList, is_private: Bool }
 data Editable is Json { text: Wording, bugs: BugList }
 
 // Fails with 404 if there's no such note.
-fn find(edit tx: Tx, id: Id<Notes>) -> Note { error.found(tx.find<Note>(links.notes(), id)) }
+pub fn find(edit tx: Tx, id: Id<Notes>) -> Note { error.found(tx.find<Note>(links.notes(), id)) }
 
 fn list_notes(_: Member, paging: owned.Wanted<100>) -> Page<Note> {
   db.page<Note>(links.notes(), "id", paging.page())

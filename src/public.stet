@@ -9,6 +9,7 @@ import ./access
 import ./channels { ChannelName, Release }
 import ./corrections { Correction }
 import ./known_issues
+import ./locales { Language }
 import ./releases { Filter }
 import ./versions { Version }
 import ./views { BugEntry, NoteEntry }
@@ -35,14 +36,20 @@ type PublicView {
 
 PublicView is Json
 
-fn show_release(_: Anyone, edit tx: Tx, channel: ChannelName, version: Version) -> PublicView {
+fn show_release(
+  _: Anyone,
+  edit tx: Tx,
+  channel: ChannelName,
+  version: Version,
+  language: Language,
+) -> PublicView {
   here = channels.locate(edit tx, channel, version)
   release = here.release()
   if release.state != :published { fail error.not_found() }
 
   PublicView {
     release,
-    notes: views.published_notes(edit tx, here)
+    notes: views.published_notes(edit tx, here, language)
       .filter(note => note.is_published and not note.is_private),
     corrections: corrections.published(edit tx, here)
       .filter(entry => entry.is_published and not entry.is_private),

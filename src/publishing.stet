@@ -9,6 +9,7 @@ import ./access { Changes, Manager, Notes, Releases }
 import ./channels { ChannelName, Release }
 import ./corrections
 import ./placement
+import ./translations
 import ./versions { Version }
 
 pub fn add_routes(edit router: http.Router<Text>) {
@@ -44,6 +45,7 @@ fn publish_release(
     "update {access.edit_releases(manager)} set state = 'published' where id = {release_id}"
   )
   _ = tx.insert_all(access.edit_publications(manager), publications)
+  translations.publish_new(manager, edit tx, release_id)
 
   // The channel is read again, since this release now counts as published.
   corrections.publish_due(edit tx, channels.load(edit tx, channel), corrections.at_risk())

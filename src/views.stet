@@ -10,20 +10,25 @@ import ./channels { ChannelName, Location, Release }
 import ./corrections { Correction }
 import ./known_issues
 import ./links { Fix }
+import ./locales { Language }
 import ./placement
+import ./translations { Translated }
 import ./versions { Version }
 
 pub fn add_routes(edit router: http.Router<Text>) {
   router.query("GET /releases/:channel/:version", show_release)
 }
 
-pub data NoteEntry is Json, Row {
+pub data NoteEntry is Json {
   id: Id<Notes>,
   text: Text,
+  locale: Text? = none,  // Set if the text is a translation.
   bugs: List<Id<Bugs>>,
   is_private: Bool,
   is_published: Bool,
 }
+
+NoteEntry is Row { skip locale }
 
 pub data BugEntry is Json { id: Id<Bugs>, title: Text, is_private: Bool }
 
@@ -35,27 +40,36 @@ data View is Json {
   fixes_without_text: List<BugEntry>,
 }
 
-fn show_release(_: Member, edit tx: Tx, channel: ChannelName, version: Version) -> View {
+fn show_release(
+  _: Member,
+  edit tx: Tx,
+  channel: ChannelName,
+  version: Version,
+  language: Language,
+) -> View {
   here = channels.locate(edit tx, channel, version)
   View {
     release: here.release(),
-    notes: published_notes(edit tx, here) + draft_notes(edit tx, here),
+    notes: published_notes(edit tx, here, language) + draft_notes(edit tx, here, language),
     corrections: corrections.published(edit tx, here) + corrections.drafts(edit tx, here),
     known_issues: known_issues.of(edit tx, here).map(bug_entry),
     fixes_without_text: placement.fixes_without_text(edit tx, here).map(bug_entry),
   }
 }
 
-pub fn published_notes(edit tx: Tx, here: Location) -> List<NoteEntry> {
-  tx.all<NoteEntry>("""
+pub fn published_notes(edit tx: Tx, here: Location, language: Language) -> List<NoteEntry> {
+  notes = tx.all<NoteEntry>("""
     select linked.id, publication.text, linked.bugs, linked.is_private, true as is_published
     from {access.publications()} join {links.notes()} linked on linked.id = publication.note_id
     where publication.release_id = {here.release().id} order by linked.id
     """)
+
+  ids = notes.map(note => note.id)
+  translate(notes, translations.of_published(edit tx, ids, here.channel.name, language))
 }
 
-fn draft_notes(edit tx: Tx, here: Location) -> List<NoteEntry> {
-  placement.drafts_at(edit tx, here).map(note => {
+fn draft_notes(edit tx: Tx, here: Location, language: Language) -> List<NoteEntry> {
+  notes = placement.drafts_at(edit tx, here).map(note => {
     NoteEntry {
       id: note.id,
       text: note.text,
@@ -64,6 +78,20 @@ fn draft_notes(edit tx: Tx, here: Location) -> List<NoteEntry> {
       is_published: false,
     }
   })
+
+  ids = notes.map(note => note.id)
+  translate(notes, translations.of_drafts(edit tx, ids, language))
+}
+
+fn translate(take notes: List<NoteEntry>, found: [Translated]) -> List<NoteEntry> {
+  by_note = Map.of(found, translated => (translated.note_id, translated))
+  for edit note in notes {
+    translated = by_note.get(note.id) else continue
+    note.text = translated.text
+    note.locale = translated.locale
+  }
+
+  notes
 }
 
 pub fn bug_entry(fix: Fix) -> BugEntry {
