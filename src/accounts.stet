@@ -2,17 +2,26 @@
 import json { Json }
 import sql { Row }
 import server/auth
-import server/db { Tx }
+import server/db { Page, Tx }
 import server/http { Created }
+import server/owned
 import server/row
 import server/verbs { Verbs }
 import ./access { Manager, Role }
 
 pub fn add_routes(edit router: http.Router<Text>) {
+  router.read("GET /accounts", list_accounts)
   router.change("POST /accounts", add_account)
 
   // A token is never stored, so a retry can't be sent the same one. It gets a new one.
   router.change("POST /accounts/:id/token", replace_token, key: :ignored)
+  router.change("DELETE /accounts/:id/token", revoke_token)
+}
+
+data Account is Json, Row { id: Int, name: Text, role: Role }
+
+fn list_accounts(manager: Manager, paging: owned.Wanted<100>) -> Page<Account> {
+  db.page<Account>(access.edit_accounts(manager), "id", paging.page())
 }
 
 type Name = Text where 1 <= it.char_count() <= 100
@@ -34,4 +43,8 @@ fn replace_token(manager: Manager, edit tx: Tx, id: Int) -> http.Response {
     "update {access.edit_accounts(manager)} set token_hash = {token.hash} where id = {id}"
   )
   http.json_with_token(201, "token", token)
+}
+
+fn revoke_token(manager: Manager, edit tx: Tx, id: Int) {
+  tx.must_change("update {access.edit_accounts(manager)} set token_hash = null where id = {id}")
 }

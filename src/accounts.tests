@@ -12,3 +12,13 @@ test "only managers hand out tokens, and a new token ends the last one" {
     expect writer.post("/accounts/2/token", "").status() == 401
   })
 }
+
+test "someone whose token is revoked can read nothing more" {
+  with_server(() => {
+    engineer = add_member(:engineer)
+    expect engineer.get("/bugs").status() == 200
+    id = admin().get("/accounts").int_at("items.1.id")
+    expect admin().delete("/accounts/{id}/token").status() == 204
+    expect engineer.get("/bugs").status() == 401
+  })
+}
