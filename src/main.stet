@@ -30,12 +30,16 @@ fn add_routes(edit router: http.Router<Text>) {
   changes.add_routes(edit router)
   landings.add_routes(edit router)
   notes.add_routes(edit router)
-  views.add_routes(edit router)
-  publishing.add_routes(edit router)
   known_issues.add_routes(edit router)
   public.add_routes(edit router)
   translations.add_routes(edit router)
   router.health("/healthz", () => true)
+
+  // These place every draft of a release, and a large one has thousands.
+  router.with(http.Options { cpu: 2s }, group => {
+    views.add_routes(edit group)
+    publishing.add_routes(edit group)
+  })
 }
 
 // HOSTS lists the names that the server answers to, and DATABASE_URL names the database.
@@ -48,7 +52,8 @@ fn main() {
     fail config.invalid("ADMIN_TOKEN", "it's under 16 bytes, so it could be guessed")
   }
 
-  http_config = http.Config { max_body: 65_536, staff_role: Int(Role.manager) }
+  // The longest translation and its original fit, even with every character escaped.
+  http_config = http.Config { max_body: 131_072, staff_role: Int(Role.manager) }
 
   // Check the settings first, since a migration can't be undone.
   http_config.validate(host)

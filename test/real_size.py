@@ -1,0 +1,125 @@
+#!/usr/bin/env python3
+"""Runs the built server on a long history with one very large release, and many callers at once."""
+import json
+import os
+import subprocess
+import time
+import urllib.error
+import urllib.request
+from concurrent.futures import ThreadPoolExecutor
+
+TOKEN = "the-admin-token-for-this-script"
+LONGEST_TEXT = "\U0001F98A" * 5000
+
+# Versions 1 to 200 are published, with 500 fixes and 50 notes each. One fix in 20 was backed out of
+# the next version and restored in the one after. Version 201 has 10,000 fixes and 2,000 drafts.
+HISTORY = """
+insert into bug (id, title, is_restricted)
+  select n, 'Bug ' || n, n % 100 = 0 from generate_series(1, 110000) n;
+insert into change (bug_id, summary) select id, 'A patch' from bug order by id;
+insert into landing select id, least(201, 1 + (id - 1) / 500), 'landed' from change;
+insert into landing select change_id, release_id + later, undone.state
+  from landing, (values (1, 'backed_out'), (2, 'landed')) undone (later, state)
+  where change_id % 20 = 0 and release_id < 199;
+insert into note select id, 'Note ' || id from bug where id % 10 = 0 or id > 100000 and id % 5 = 0;
+select setval('note_id_seq', 110000);
+insert into note_bug select id, id from note;
+insert into translation select id, 'l' || n, 'Translated', text
+  from note, generate_series(1, 50) n where id > 100000;
+insert into publication select id, 'stable', 1 + (id - 1) / 500, text, array[id]
+  from note where id <= 100000;
+insert into correction (note_id, channel, release_id, kind)
+  select note_id, channel, release_id + later, kind
+  from publication, (values (1, 'backed_out'), (2, 'restored')) undone (later, kind)
+  where note_id % 20 = 0 and release_id < 199;
+update release set state = 'published' where id <= 200;
+analyze
+"""
+
+
+def call(method, path, body=None):
+    request = urllib.request.Request(
+        os.environ["URL"] + path,
+        data=None if body is None else json.dumps(body).encode(),
+        headers={"Authorization": "Bearer " + TOKEN, "Content-Type": "application/json"},
+        method=method,
+    )
+    with urllib.request.urlopen(request, timeout=60) as reply:
+        return json.loads(reply.read() or "null")
+
+
+def timed(method, path, body=None):
+    started = time.monotonic()
+    reply = call(method, path, body)
+    print(f"{time.monotonic() - started:6.2f} s  {method} {path}", flush=True)
+    return reply
+
+
+def wait_until_ready():
+    for _ in range(300):
+        try:
+            return call("GET", "/releases")
+        except urllib.error.URLError:
+            time.sleep(0.1)
+    raise SystemExit("the server didn't start")
+
+
+def check_large_release():
+    view = timed("GET", "/releases/stable/201?locale=l7")
+    assert (len(view["notes"]), len(view["fixes_without_text"])) == (2000, 8000)
+
+    timed("POST", "/releases/stable/201/cancel")
+    outcome = timed("POST", "/releases/stable/202/publish")
+    assert (len(outcome["published"]), len(outcome["withheld"])) == (1900, 100)
+
+    timed("PUT", "/releases/stable/202/changes/10", {"state": "backed_out"})
+    view = timed("GET", "/public/releases/stable/202?locale=l7")
+    assert [note["text"] for note in view["notes"]] == ["Translated"] * 1900
+    assert [entry["note_id"] for entry in view["corrections"]] == [10]
+    assert [issue["id"] for issue in view["known_issues"]] == [10]
+
+    for path in ["/public/releases/stable/200", "/releases/stable/200", "/notes", "/notes/10"]:
+        timed("GET", path)
+
+
+def check_largest_note():
+    note = timed("POST", "/notes", {"text": LONGEST_TEXT, "bugs": list(range(1, 201))})
+    translation = {"text": LONGEST_TEXT, "original": LONGEST_TEXT}
+    timed("PUT", f"/notes/{note['id']}/translations/de", translation)
+    assert timed("GET", f"/notes/{note['id']}")["places"][0]["version"] == "1"
+
+
+def add_noted_fix(bug):
+    call("POST", "/bugs", {"id": bug, "title": "x" * 500, "is_restricted": False})
+    change = call("POST", f"/bugs/{bug}/changes", {"summary": "x" * 500})
+    call("PUT", f"/releases/stable/203/changes/{change['id']}", {"state": "landed"})
+    return call("POST", "/notes", {"text": "Words", "bugs": [bug]})["id"]
+
+
+def check_many_callers():
+    with ThreadPoolExecutor(8) as pool:
+        added = pool.map(add_noted_fix, range(200_001, 200_201))
+        for _ in range(3):
+            timed("POST", "/releases/stable/203/publish")
+        notes = sorted(added)
+
+    call("POST", "/releases/stable/203/publish")
+    assert [note["id"] for note in call("GET", "/public/releases/stable/203")["notes"]] == notes
+
+
+server = subprocess.Popen([os.environ["PROGRAM"]], env={**os.environ, "ADMIN_TOKEN": TOKEN})
+try:
+    wait_until_ready()
+    for version in range(1, 204):
+        call("POST", "/releases", {"channel": "stable", "version": str(version)})
+    subprocess.run(
+        ["psql", "-Xq", os.environ["DATABASE_URL"], "-c", HISTORY],
+        check=True,
+        stdout=subprocess.DEVNULL,
+    )
+    check_large_release()
+    check_largest_note()
+    check_many_callers()
+finally:
+    server.terminate()
+    server.wait()
