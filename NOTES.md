@@ -23,3 +23,26 @@
 4. If a published note's fix is backed out, its readers are told, and they aren't told so otherwise.
 5. The public never sees a restricted bug, a note that's linked to one, or a draft.
 6. No fix goes out unnoticed: if no note covers it, its release lists it as lacking text.
+
+## Other rules
+
+- 128, 128.0 and 128.0.0 are one version. A canceled version can't be planned again.
+- Releases may be published in any order. A published one can't be canceled.
+- A canceled release takes no new landing or known issue, but its old ones can be removed.
+- A record in a published release is a late report of what shipped, so higher versions inherit it
+  even if they're published too.
+- A record in an unpublished release never alters a published one. Where it would, the next
+  published release gets a `landed` or `absent` record that says what it had.
+- A bug with no changes, or only obsolete ones, isn't fixed anywhere, and its notes wait for it.
+- A merge is final. Views name only the main bug, and both bugs' notes are kept.
+- A published note can gain bugs, but can't lose one or be deleted. Editing it only alters its
+  drafts in other channels.
+- A published note answers for the changes that it needed then. Only those cause corrections, even
+  if they're made obsolete, and a later change to its bug is listed as lacking text. So record a
+  relanding on the same change.
+- A draft counts as text for each of its bugs, even while it's private or waits for another bug.
+- A known issue in a published release is public at once, by its bug's current title.
+- A backout that replaces a change's only landing corrects its note, but isn't a known issue until
+  someone records the bug as seen.
+- A missing release and an unpublished one look the same to the public.
+- ADMIN_TOKEN can't be revoked by a route. Restart the server with another.

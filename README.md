@@ -1,3 +1,101 @@
 # Release Notes That Follow
 
 An HTTP service, on Postgres, that keeps each release note attached to the right browser version.
+
+Engineers record bugs, their changes and the releases that those land in. Writers attach notes to
+bugs. In each channel, a draft shows in the first version that has all of its bugs' changes, so it
+follows uplifts, backouts, merges and cancellations by itself. Publishing a release pins its notes
+in place, and a later backout adds a correction.
+
+## Running it
+
+It needs Postgres 14 or later. `stet release` builds it into out/, to run with DATABASE_URL and
+ADMIN_TOKEN set (and optionally HOST, PORT and HOSTS). To try it on a development database:
+
+    export ADMIN_TOKEN=$(openssl rand -hex 16)
+    stet run
+
+Then, in a shell with the same ADMIN_TOKEN:
+
+    api() { curl -s -X "$1" "127.0.0.1:8080$2" -H "Authorization: Bearer $ADMIN_TOKEN" \
+      -H 'Content-Type: application/json' -d "$3"; echo; }
+
+    api POST /releases '{"channel": "stable", "version": "128.0"}'
+    api POST /releases '{"channel": "stable", "version": "129.0"}'
+    api POST /bugs '{"id": 4001, "title": "Tabs are slow", "is_restricted": false}'
+    api POST /bugs/4001/changes '{"summary": "Cache the tab strip"}'
+    api POST /notes '{"text": "Tabs open faster.", "bugs": [4001]}'
+    api PUT /notes/1/translations/de '{"text": "Tabs öffnen schneller."}'
+
+    api PUT /releases/stable/129.0/changes/1 '{"state": "landed"}'
+    api GET /notes/1    # It's in 129.0.
+    api PUT /releases/stable/128.0/changes/1 '{"state": "landed"}'
+    api GET /notes/1    # Now it's in 128.0.
+
+    api POST /releases/stable/128.0/publish
+    api PUT /releases/stable/128.0/changes/1 '{"state": "backed_out"}'
+    curl -s '127.0.0.1:8080/public/releases/stable/128.0?locale=de'    # It has a correction.
+
+## Routes
+
+An account is a `writer`, an `engineer` or a `manager`. A manager may do everything, and ADMIN_TOKEN
+signs in as one. Below, R stands for `/releases/:channel/:version`.
+
+| Who | Route | Body, or what it does |
+|-|-|-|
+| Anyone | `GET /public/releases?channel=` | The published releases |
+| | `GET /public/releases/:channel/:version?locale=` | `notes`, `corrections` and `known_issues`, with no drafts and nothing private |
+| Any account | `GET R?locale=` | All of those, and `fixes_without_text` |
+| | `GET /notes/:id` | The note, and its place in each channel |
+| | `GET /releases?channel=`, `/bugs`, `/bugs/:id`, `/bugs/:id/changes`, `/changes/:id/landings`, `/notes`, `/notes/:id/translations` | |
+| Engineer | `POST /bugs`, `PATCH /bugs/:id` | `id` (when adding), `title`, `is_restricted` |
+| | `POST /bugs/:id/merge` | `into`: the bug that this one duplicates |
+| | `POST /bugs/:id/changes`, `PATCH /changes/:id` | `summary`, and later `is_obsolete` if the fix no longer needs it |
+| | `PUT`, `DELETE R/changes/:id` | `state`: `landed`, `backed_out` or `absent`. It holds for higher versions too, up to the next record |
+| | `PUT`, `DELETE R/known-issues/:bug` | Says that the bug was seen in this release |
+| Writer | `POST /notes`, `PATCH`, `DELETE /notes/:id` | `text`, `bugs` |
+| | `PUT`, `DELETE /notes/:id/translations/:locale` | `text`, and optionally the `original` text that it translates |
+| Manager | `POST /releases` | `channel`, and a `version` such as 128, 128.0.1, 129.0a1, 129.0b3 or 129.0rc1 |
+| | `POST R/publish` | Publishes the drafts that aren't private. Repeat it to add late notes and languages |
+| | `POST R/cancel` | |
+| | `GET`, `POST /accounts` | `name`, `role` |
+| | `POST`, `DELETE /accounts/:id/token` | Replaces or revokes the account's token |
+
+- **A correction** is `backed_out` or `restored`. It shows in its note's release and in the one where
+  it takes effect, and is a draft until the latter is published.
+- **A known issue** is a bug that isn't fixed in a release, and either was seen there or earlier, or
+  has lost a change that an earlier published release had.
+- **A translation** is only used beside the words that it was made from. `de-AT` falls back to `de`,
+  and then to the original.
+- Lists, apart from a change's landings, return `items` and `next`, and take `limit` and `after`.
+  A write with an `Idempotency-Key` header is safe to retry. A 409 has a `code` that says why.
+- A title may have 500 characters, and a note 5,000 characters and 200 bugs.
+
+## What's checked
+
+NOTES.md lists the rules, and what was decided where the spec is silent.
+
+**Proved** of the rules in src/timeline.stet, for any releases and landings that they're given:
+
+- A draft's place is exactly the first release that isn't canceled and has all of its changes. A
+  published note's place is where it was published.
+- Once a note's due corrections are added, what readers have been told is true of every published
+  release from the note's onward. If it was already true, none is added.
+- A record in an unpublished release doesn't change what any published one contains.
+- A bug counts as a known issue exactly as described above, and never in a canceled release.
+- A fix can't first appear in a release without a landing there or in the canceled ones just before
+  it, which are the only landings that a view searches for drafts and for fixes without text.
+
+It's also proved that a public view is of a published release, and has no entry that's marked as
+private or as a draft.
+
+**Enforced by the database,** on every write: a note is published once in a channel; published
+notes, translations and corrections are never changed or deleted; a published note keeps its bugs;
+and a published or canceled release stays so.
+
+**Only tested:** all of the SQL that feeds those rules and saves their answers. That includes which
+changes a note needs, which entries are marked private, which notes are examined for corrections and
+which fixes lack text. So are roles, merges, translations and the order of versions. The tests
+compare the server with a plain model over random histories, race callers against each other and
+crash it while it publishes. test/real_size.py runs it with 110,000 bugs, where a release of 10,000
+fixes and 2,000 notes takes about a second to show or publish.
