@@ -182,7 +182,7 @@ proof fn appearing_takes_a_landing(change: History, from: Int, to: Int) {
 pub fn place_note(states: [State], fix: [History], published_at: Size?) -> Size? {
   claim if published_at is not none { result == published_at }
   claim if published_at is none {
-    every at in 0..states.size { (result == some(at)) == is_first(states, fix, at) }
+    every at: Size { (result == some(at)) == is_first(states, fix, at) }
   }
 
   published_at else first_with(states, fix)
