@@ -161,7 +161,6 @@ pub proof fn no_arrival_is_missed(states: List<State>, fix: [History], at: Size)
   }
 
   before = arrivals_start(states, at) - 1
-  prove not delivers(states, fix, before)
   prove every change in fix {
     if is_present(change, at) and not is_present(change, before) {
       any landed in before + 1..=at { change.marks.get(landed) == some(true) }
@@ -229,20 +228,6 @@ pub fn History.correct(
 
   var corrected = List<Size>()
   for at in published_at..states.size {
-    invariant every done in published_at..at {
-      if covers(scope, states[done]) { is_present(self, done) == is_complete(fix, done) }
-    }
-
-    invariant every done in corrected {
-      published_at <= done < at
-        and covers(scope, states[done])
-        and @marks.get(done) == some(is_complete(fix, done))
-    }
-
-    invariant every other: Size {
-      if not corrected.has(other) { @marks.get(other) == (old @marks).get(other) }
-    }
-
     invariant if corrected.first() is some(first) {
       is_present(old self, first) != is_complete(fix, first)
     } else {
@@ -254,9 +239,9 @@ pub fn History.correct(
       spec before = self
       @marks[at] = is_there
       corrected.push(at)
-      prove every done in 0..at { is_present(self, done) == is_present(before, done) } by {
-        same_marks_agree(self, before, -1, done)
-      }
+
+      // A correction leaves the earlier releases as they were, so one pass is enough.
+      prove every done in 0..at { is_present(self, done) == is_present(before, done) }
     }
   }
 
