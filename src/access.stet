@@ -24,23 +24,23 @@ pub type Member = SignedIn<Text>
 // A manager may also act as an engineer or a writer.
 pub type Manager = Staff<Text>
 
-pub check Engineer { account_id: Text }
+pub check Engineer {}
 
 pub Engineer is verbs.Caller<Text> {
   checks = ["engineer"]
   fn admit(take by: Member, _given: (), edit _tx: verbs.NoDatabase) -> Engineer {
     require_role(by, :engineer)
-    Engineer { account_id: by.id }
+    Engineer {}
   }
 }
 
-pub check Writer { account_id: Text }
+pub check Writer {}
 
 pub Writer is verbs.Caller<Text> {
   checks = ["writer"]
   fn admit(take by: Member, _given: (), edit _tx: verbs.NoDatabase) -> Writer {
     require_role(by, :writer)
-    Writer { account_id: by.id }
+    Writer {}
   }
 }
 
