@@ -9,7 +9,6 @@ with scenarios
 
 // A release's version is its index. Bugs, changes and notes are numbered from 1.
 const release_count = 5
-const bug_count = 6
 
 data Change { bug: Int, is_obsolete: Bool = false, records: Map<Int, Bool> = Map() }
 data Told { version: Int, is_fixed: Bool }
@@ -18,10 +17,12 @@ data Note {
   bugs: List<Int>,
   published_in: Int? = none,
   published_changes: List<Int> = [],
+  earlier_sightings: Int = 0,  // How many there were when it was published.
   corrections: List<Told> = [],
 }
 
 data Model {
+  bug_count: Size,
   published: Set<Int> = Set(),
   canceled: Set<Int> = Set(),
   restricted: Set<Int> = Set(),
@@ -33,7 +34,7 @@ data Model {
 
 fn all_versions() -> List<Int> { List.filled_by(release_count, at => at) }
 
-fn all_bugs() -> List<Int> { List.filled_by(bug_count, at => at + 1) }
+fn Model.all_bugs(self) -> List<Int> { List.filled_by(@bug_count, at => at + 1) }
 
 fn Model.main_bug(self, bug: Int) -> Int { @main_bug(@duplicate_of.get(bug) else return bug) }
 
@@ -74,8 +75,23 @@ fn Model.lacks_text(self, version: Int, bug: Int) -> Bool {
   })
 }
 
+fn Model.stands(self, note: Note, version: Int, bug: Int) -> Bool {
+  home = note.published_in else return false
+  changes = note.published_changes.filter(id => @is_linked([bug], @changes[id].bug))
+  home <= version and changes.size > 0 and changes.all(change => @contains(version, change))
+}
+
 fn Model.is_known_issue(self, version: Int, bug: Int) -> Bool {
-  was_seen = @sightings.any(((seen, since)) => since <= version and @is_linked([bug], seen))
+  standing = @notes.values().filter(note => @stands(note, version, bug))
+  var was_seen = false
+  for order, (seen, since) in @sightings {
+    is_news = standing.all(note => {
+      note.published_in is some(home) and since >= home and order >= note.earlier_sightings
+    })
+
+    if is_news and since <= version and @is_linked([bug], seen) { was_seen = true }
+  }
+
   was_pulled = @needs([bug]).any(change => {
     not @contains(version, change)
       and @published.any(past => past < version and @contains(past, change))
@@ -106,6 +122,7 @@ fn Model.publish(edit self, version: Int) {
     if @notes[id].published_in is not none or @is_private(@notes[id].bugs) { continue }
     @notes[id].published_changes = @needs(@notes[id].bugs)
     @notes[id].published_in = version
+    @notes[id].earlier_sightings = @sightings.size
   }
 }
 
@@ -143,7 +160,7 @@ fn corrections_of(reply: Reply) -> List<Correction> {
 }
 
 fn Model.compare(self, version: Int) {
-  main_bugs = all_bugs().filter(bug => not @duplicate_of.has(bug))
+  main_bugs = @all_bugs().filter(bug => not @duplicate_of.has(bug))
   issues = main_bugs.filter(bug => @is_known_issue(version, bug))
   live = all_versions().filter(other => not @canceled.has(other))
 
@@ -164,23 +181,23 @@ fn Model.compare(self, version: Int) {
     == @corrections_in(version, []).filter(entry => public.has(entry.note_id))
 }
 
-table Step   | weight: Int {
-  land       | 8
-  back_out   | 5
-  forget     | 2
-  add_change | 1
-  obsolete   | 1
-  add_note   | 3
-  merge      | 1
-  restrict   | 2
-  report     | 1
-  cancel     | 1
-  publish    | 4
+// How often each step is taken, in a history of everything and in one that's about known issues.
+table Step   | weight: Int | issue_weight: Int {
+  land       | 8           | 6
+  back_out   | 5           | 3
+  forget     | 2           | 1
+  add_change | 1           | 3
+  obsolete   | 1           | 2
+  add_note   | 3           | 2
+  merge      | 1           | 1
+  restrict   | 2           | 1
+  report     | 1           | 4
+  cancel     | 1           | 1
+  publish    | 4           | 6
 }
 
-fn Model.take_step(edit self, edit rng: random.Rng) {
-  steps = Step.all.flat_map(step => List.filled(step.weight, step))
-  (bug, other) = (1 + rng.below(bug_count), 1 + rng.below(bug_count))
+fn Model.take_step(edit self, edit rng: random.Rng, steps: [Step]) {
+  (bug, other) = (1 + rng.below(@bug_count), 1 + rng.below(@bug_count))
   change = 1 + rng.below(@changes.size)
   version = rng.below(release_count)
   release = "stable/{version}"
@@ -240,21 +257,55 @@ fn is_accepted(reply: Reply, is_allowed: Bool) -> Bool {
   is_allowed
 }
 
+fn start_model(bug_count: Size) -> Model {
+  var model = Model { bug_count }
+  for version in all_versions() { team.plan("stable", ["{version}"]) }
+
+  // Another channel has every change from the start, and mustn't affect this one.
+  team.plan("beta", ["0"])
+  for bug in model.all_bugs() { model.changes[team.add_fix(bug, "beta/0")] = Change { bug } }
+  model
+}
+
+fn Model.play(edit self, seed: Int, turns: Int, weight: fn(Step) -> Int) {
+  var rng = random.new(seed)
+  steps = Step.all.flat_map(step => List.filled(weight(step), step))
+  for turn in 0..turns {
+    @take_step(edit rng, steps)
+    if turn % 20 == 19 { team.publish("beta/0") }
+    for version in all_versions() { @compare(version) }
+  }
+}
+
 test "the service agrees with the model" {
   set_time_limit(10m)
-  var rng = random.new(each(0..8))
+  seed = each(0..8)
   with_server(() => {
-    var model = Model {}
-    for version in all_versions() { team.plan("stable", ["{version}"]) }
+    var model = start_model(bug_count: 6)
+    model.play(seed, turns: 60, step => step.weight)
+  })
+}
 
-    // Another channel has every change from the start, and mustn't affect this one.
-    team.plan("beta", ["0"])
-    for bug in all_bugs() { model.changes[team.add_fix(bug, "beta/0")] = Change { bug } }
+test "the service agrees with the model as work goes on after fixes have shipped" {
+  set_time_limit(10m)
+  seed = each(0..12)
+  with_server(() => {
+    var model = start_model(bug_count: 3)
+    for bug in model.all_bugs() {
+      for change in model.needs([bug]) {
+        team.land(change, "stable/1")
+        model.record(change, 1, true)
+      }
 
-    for turn in 0..60 {
-      model.take_step(edit rng)
-      if turn % 20 == 19 { team.publish("beta/0") }
-      for version in all_versions() { model.compare(version) }
+      model.notes[team.add_note("Words", [bug])] = Note { bugs: [bug] }
+
+      // The bugs were seen below, in and above the version that fixes them.
+      team.report(bug, "stable/{bug - 1}")
+      model.sightings.push((bug, bug - 1))
     }
+
+    team.publish("stable/1")
+    model.publish(1)
+    model.play(seed, turns: 40, step => step.issue_weight)
   })
 }
