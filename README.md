@@ -52,7 +52,7 @@ signs in as one. Below, R stands for `/releases/:channel/:version`.
 | | `POST /bugs/:id/merge` | `into`: the bug that this one duplicates |
 | | `POST /bugs/:id/changes`, `PATCH /changes/:id` | `summary`, and later `is_obsolete` if the fix no longer needs it |
 | | `PUT`, `DELETE R/changes/:id` | `state`: `landed`, `backed_out` or `absent`. It holds for higher versions too, up to the next record |
-| | `PUT`, `DELETE R/known-issues/:bug` | Says that the bug was seen in this release |
+| | `PUT`, `DELETE R/known-issues/:bug` | Reports that the bug was seen in this release. Repeat it to say that a published fix didn't work |
 | Writer | `POST /notes`, `PATCH`, `DELETE /notes/:id` | `text`, `bugs` |
 | | `PUT`, `DELETE /notes/:id/translations/:locale` | `text`, and optionally the `original` text that it translates |
 | Manager | `POST /releases` | `channel`, and a `version` such as 128, 128.0.1, 129.0a1, 129.0b3 or 129.0rc1 |
@@ -63,8 +63,14 @@ signs in as one. Below, R stands for `/releases/:channel/:version`.
 
 - **A correction** is `backed_out` or `restored`. It shows in its note's release and in the one where
   it takes effect, and is a draft until the latter is published.
-- **A known issue** is a bug that isn't fixed in a release, and either was seen there or earlier, or
-  has lost a change that an earlier published release had.
+- **A published note stands** for a bug in a release if it was published in that version or a lower
+  one of the channel, with at least one of the bug's changes, and the release has all of the bug's
+  changes that it was published with. Merged bugs count as one. A private note can stand too.
+- **A known issue** is a bug whose whole fix isn't in a release that's planned or published, and:
+  - It was reported as seen there or earlier. The report has to name the version of each note that
+    stands, or a higher one, and have been recorded, or recorded again, after that note was published
+    in the channel. Publishing a release again doesn't cancel a report.
+  - Or the release has lost a change that an earlier published release had, and that isn't obsolete.
 - **A translation** is only used beside the words that it was made from. `de-AT` falls back to `de`,
   and then to the original.
 - Lists, apart from a change's landings, return `items` and `next`, and take `limit` and `after`.

@@ -149,5 +149,24 @@ pub Migrations is db.Schema {
     ),
     db_rules.on_update("published_translation_never_changes", "published_translation", "false"),
     db_rules.on_delete("published_translation_never_erased", "published_translation", "false"),
+    // Serials give the order of a channel's publications, and those from before this step share 1.
+    // They commit in order, since two transactions that publish in one channel always conflict.
+    db.step(
+      "add_publication_serial",
+      """
+        alter table publication add column serial bigint not null default 1;
+        create sequence publication_serial start 2 owned by publication.serial;
+        alter table publication alter column serial set default nextval('publication_serial')
+        """,
+    ),
+    db.step(
+      "index_publication_by_serial",
+      "create index concurrently if not exists publication_by_serial on publication (channel, serial)",
+    ),
+    // The channel's highest serial when the sighting was last recorded. 0 is before every note.
+    db.step(
+      "add_sighting_after_serial",
+      "alter table sighting add column after_serial bigint not null default 0",
+    ),
   ]
 }

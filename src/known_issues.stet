@@ -1,14 +1,15 @@
-// Engineers say which release a bug was seen in. It's a known issue from there until it's fixed.
+// Engineers say which release a bug was seen in. This records that, and gathers the evidence that
+// timeline.is_known_issue weighs.
 import sql { Row }
 import server/db { Tx }
 import server/http
 import server/row_ids { Id }
 import server/verbs { Verbs }
-import ./access { Bugs, Engineer, Releases }
+import ./access { Bugs, Changes, Engineer, Releases }
 import ./bugs
 import ./channels { ChannelName, Location }
 import ./links { Fix }
-import ./timeline
+import ./timeline { Announcement, Evidence, Report }
 import ./versions { Version }
 
 pub fn add_routes(edit router: http.Router<Text>) {
@@ -16,6 +17,7 @@ pub fn add_routes(edit router: http.Router<Text>) {
   router.change("DELETE /releases/:channel/:version/known-issues/:id", remove_sighting)
 }
 
+// Recording it again makes it newer than the notes published so far, to say that a fix didn't work.
 fn add_sighting(
   engineer: Engineer,
   edit tx: Tx,
@@ -26,9 +28,15 @@ fn add_sighting(
   here = channels.locate(edit tx, channel, version)
   here.require_not_canceled()
   bug = bugs.find(edit tx, id)
+  latest = tx.one<Int>("""
+    select serial from {access.publications()} where channel = {channel}
+    order by serial desc limit 1
+    """)
+
   tx.execute("""
-    insert into {access.edit_sightings(engineer)} (bug_id, release_id)
-    values ({bug.id}, {here.release().id}) on conflict (release_id, bug_id) do nothing
+    insert into {access.edit_sightings(engineer)} (bug_id, release_id, after_serial)
+    values ({bug.id}, {here.release().id}, {latest else 0})
+    on conflict (release_id, bug_id) do update set after_serial = excluded.after_serial
     """)
 }
 
@@ -48,12 +56,13 @@ fn remove_sighting(
     """)
 }
 
-data Sighting is Row { main_id: Id<Bugs>, release_id: Id<Releases> }
+data Sighting is Row { main_id: Id<Bugs>, release_id: Id<Releases>, after_serial: Int }
 
 pub fn of(edit tx: Tx, here: Location) -> List<Fix> {
   so_far = here.channel.releases[..here.at + 1].map(release => release.id)
   sightings = tx.all<Sighting>("""
-    select bug.main_id, release_id from {access.sightings()} join {access.bugs()} on bug.id = bug_id
+    select bug.main_id, release_id, after_serial
+    from {access.sightings()} join {access.bugs()} on bug.id = bug_id
     where release_id = any({so_far})
     """)
 
@@ -64,16 +73,48 @@ pub fn of(edit tx: Tx, here: Location) -> List<Fix> {
     where landing.release_id = any({so_far}) and landing.state <> 'landed'
     """)
 
-  var seen_in = Map.of(backed_out, bug => (bug, List<Size>()))
-  for sighting in sightings {
-    seen_in.get_or_insert(sighting.main_id, []).push(here.channel.position(sighting.release_id))
+  suspects = backed_out + sightings.map(sighting => sighting.main_id)
+  fixes = tx.all<Fix>("select * from {links.fixes()} fix where id = any({suspects}) order by id")
+  notes = published_notes(edit tx, here.channel.name, suspects)
+  changes = fixes.flat_map(fix => fix.needs) + notes.flat_map(note => note.changes)
+  histories = here.channel.histories(edit tx, changes)
+
+  var evidence = Map.of(fixes, fix => {
+    (fix.id, Evidence { fix: fix.needs.map(change => histories[change]), notes: [], reports: [] })
+  })
+
+  for note in notes {
+    evidence[note.main_id].notes.push(Announcement {
+      at: here.channel.position(note.release_id),
+      serial: note.serial,
+      changes: note.changes.map(change => histories[change]),
+    })
   }
 
-  fixes =
-    tx.all<Fix>("select * from {links.fixes()} fix where id = any({seen_in.keys()}) order by id")
-  histories = here.channel.histories(edit tx, fixes.flat_map(fix => fix.needs))
-  fixes.filter(fix => {
-    changes = fix.needs.map(change => histories[change])
-    timeline.is_known_issue(here.channel.states, changes, seen_in[fix.id], here.at)
-  })
+  for sighting in sightings {
+    at = here.channel.position(sighting.release_id)
+    evidence[sighting.main_id].reports.push(Report { at, after_serial: sighting.after_serial })
+  }
+
+  fixes.filter(fix => timeline.is_known_issue(here.channel.states, evidence[fix.id], here.at))
+}
+
+data PublishedNote is Row {
+  main_id: Id<Bugs>,
+  release_id: Id<Releases>,
+  serial: Int,
+  changes: List<Id<Changes>>,
+}
+
+// A note has a row for each of these bugs that it was published with any changes of.
+fn published_notes(edit tx: Tx, channel: Str, main_bugs: [Id<Bugs>]) -> List<PublishedNote> {
+  notes = links.notes_of(edit tx, main_bugs)
+  tx.all<PublishedNote>("""
+    select bug.main_id, release_id, serial, array_agg(change.id) as changes
+    from {access.publications()} cross join unnest(publication.needs) needed (id)
+    join {access.changes()} on change.id = needed.id
+    join {access.bugs()} on bug.id = change.bug_id
+    where channel = {channel} and note_id = any({notes}) and bug.main_id = any({main_bugs})
+    group by bug.main_id, note_id, release_id, serial
+    """)
 }

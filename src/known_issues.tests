@@ -1,7 +1,8 @@
+import tasks
 import server/scenarios
 import ./team {
   add_bug, add_change, add_fix, add_note, admin, back_out, ids, land, merge, plan, public_view,
-  publish, report, view, with_server,
+  publish, report, restrict, view, with_old_rows, with_server,
 }
 
 with scenarios
@@ -93,5 +94,108 @@ test "a report from before the note only counts once it's recorded again" {
 
     publish("stable/128")
     expect listed_in(1) == ["128", "129"]
+  })
+}
+
+test "a report has to be newer than each note that stands, and name its version or a higher one" {
+  with_server(() => {
+    _ = ship_fix()
+    follow_up = add_change(1)
+    report(1, "stable/127")
+    expect listed_in(1) == ["127"]
+
+    for release in ["stable/128", "stable/129"] { report(1, release) }
+    land(follow_up, "stable/129")
+    _ = add_note("Fixed again", [1])
+    publish("stable/129")
+    _ = add_change(1)
+    report(1, "stable/128")
+    expect listed_in(1) == ["127", "128"]
+
+    report(1, "stable/129")
+    expect listed_in(1) == all_versions
+  })
+}
+
+test "a late note answers the reports before it, but not as a draft or in another channel" {
+  with_server(() => {
+    _ = ship_fix()
+    change = add_fix(2, "stable/128")
+    _ = add_note("Late", [2])
+    plan("beta", ["127"])
+    land(change, "beta/127")
+    publish("beta/127")
+    report(2, "stable/128")
+    follow_up = add_change(2)
+    expect listed_in(2) == ["128", "129", "130"]
+
+    land(follow_up, "stable/128")
+    publish("stable/128")
+    _ = add_change(2)
+    expect listed_in(2) == []
+  })
+}
+
+test "a note stands for each bug by that bug's own changes, even once it's private" {
+  with_server(() => {
+    plan("stable", ["128", "129"])
+    changes = [1, 2, 3].map(bug => add_fix(bug, "stable/128"))
+    for bug in 1..=3 { report(bug, "stable/128") }
+    note = add_note("Words", [1, 2])
+    publish("stable/128")
+    expect admin().patch("/notes/{note}", `{"bugs":[1,2,3]}`).status() == 200
+    for bug in 1..=3 { _ = add_change(bug) }
+    back_out(changes[1], "stable/129")
+    restrict(2, true)
+
+    expect issues("128") == [3] and issues("129") == [2, 3]
+    page = public_view("stable/128")
+    expect ids(page, "notes") == [] and ids(page, "known_issues") == [3]
+  })
+}
+
+test "a report that races the publishing is older than a note that wasn't out yet" {
+  with_server(() => {
+    plan("stable", ["128", "129"])
+    for bug in [1, 2] {
+      _ = add_fix(bug, "stable/{127 + bug}")
+      _ = add_note("Words", [bug])
+    }
+
+    _ = simulate(only: [], () => {
+      (_, _, (was_out, is_out)) = tasks.all(
+        () => publish("stable/128"),
+        () => publish("stable/129"),
+        () => {
+          before = public_view("stable/128").status()
+          report(1, "stable/128")
+          (before == 200, public_view("stable/128").status() == 200)
+        },
+      )
+
+      _ = add_change(1)
+      if was_out { expect issues("128") == [1] }
+      if not is_out { expect issues("128") == [] }
+    })
+  })
+}
+
+const rows_without_serials: Sql = """
+  insert into release (channel, version, state, sort_key) values
+    ('stable', '128', 'published', '000000128.000000000.000000000.000000000.000000003.000000000');
+  insert into bug (id, title, is_restricted) values (1, 'Print crashes', false);
+  insert into change (bug_id, summary) values (1, 'A patch'), (1, 'A follow-up');
+  insert into landing values (1, 1, 'landed');
+  insert into note (text) values ('Words');
+  insert into note_bug values (1, 1);
+  insert into publication values (1, 'stable', 1, 'Words', array[1]);
+  insert into sighting values (1, 1)
+  """
+
+test "a report that an older build stored is older than every note, until it's recorded again" {
+  with_old_rows(migrations: 19, [rows_without_serials], () => {
+    expect issues("128") == []
+    report(1, "stable/128")
+    expect issues("128") == [1]
   })
 }

@@ -145,7 +145,8 @@ data Correction is Json { note_id: Int, version: Text, kind: Text }
 fn Model.corrections_in(self, version: Int, foreseen: [Int]) -> List<Correction> {
   var shown = List<Correction>()
   for note_id, note in @notes {
-    for told in @corrected(note, foreseen) {
+    // Drafts follow what's published, even where a higher version was published first.
+    for told in @corrected(note, foreseen).sorted_by(entry => not @published.has(entry.version)) {
       if told.version != version and note.published_in != version { continue }
       kind = if told.is_fixed { "restored" } else { "backed_out" }
       shown.push(Correction { note_id, version: "{told.version}", kind })

@@ -14,6 +14,12 @@ pub fn with_server(scene: fn()) {
   test_db.run(main.main, database.Migrations.steps, settings: ["ADMIN_TOKEN={admin_token}"], scene)
 }
 
+// Starts the server on rows from an older build, which had only the first of the migrations.
+pub fn with_old_rows(migrations: Size, inserts: [Sql], scene: fn()) {
+  steps = database.Migrations.steps[..migrations]
+  test_db.run(main.main, steps, settings: ["ADMIN_TOKEN={admin_token}"], inserts: inserts, scene)
+}
+
 fn with_token(name: Str, token: Str) -> TestClient {
   as_user(name).with_header("authorization", "Bearer {token}")
 }

@@ -248,22 +248,67 @@ pub fn History.correct(
   corrected
 }
 
-// A bug is a known issue from where it was seen, or where a change that had shipped was taken out,
-// until its fix is complete.
-pub fn is_known_issue(states: [State], fix: [History], seen_in: [Size], at: Size) -> Bool {
+// A published note, with those of one bug's changes that it was published with. A note that was
+// published later has a higher serial.
+pub data Announcement { at: Size, serial: Int, changes: List<History> }
+
+// Says that a bug was seen in a release. It was last recorded after the notes up to that serial.
+pub data Report { at: Size, after_serial: Int }
+
+// What a channel knows of one bug and its duplicates.
+pub data Evidence { fix: List<History>, notes: List<Announcement>, reports: List<Report> }
+
+spec fn stands(note: Announcement, at: Int) -> Bool {
+  note.at <= at and is_complete(note.changes, at)
+}
+
+spec fn is_reported(bug: Evidence, at: Int) -> Bool {
+  any report in bug.reports {
+    report.at <= at and every note in bug.notes {
+      if stands(note, at) { report.at >= note.at and report.after_serial >= note.serial }
+    }
+  }
+}
+
+spec fn has_lost(states: [State], changes: [History], at: Int) -> Bool {
+  any change in changes {
+    not is_present(change, at) and any shipped in 0..at {
+      states.get(shipped) is some(:published) and is_present(change, shipped)
+    }
+  }
+}
+
+// Until its fix is complete, a bug is a known issue where a change that had shipped is missing, and
+// from where it was seen, unless a note that stands answers that report.
+pub fn is_known_issue(states: [State], bug: Evidence, at: Size) -> Bool {
   require at < states.size
 
   claim result
     == (states[at] != :canceled
-      and not is_complete(fix, at)
-      and ((any seen in seen_in { seen <= at }) or any change in fix {
-        not is_present(change, at) and any shipped in 0..at {
-          states[shipped] == :published and is_present(change, shipped)
-        }
-      }))
+      and not is_complete(bug.fix, at)
+      and (is_reported(bug, at) or has_lost(states, bug.fix, at)))
 
-  if states[at] == :canceled or has_fix(fix, at) { return false }
-  seen_in.any(seen => seen <= at) or fix.any(change => change.was_pulled(states, at))
+  // Readers who were rightly told that it's fixed aren't told otherwise because more work is
+  // planned. That takes a newer report, or the loss of something that they had.
+  claim every note in bug.notes {
+    if result and stands(note, at) {
+      (any report in bug.reports { report.after_serial >= note.serial })
+        or has_lost(states, bug.fix, at)
+    }
+  }
+
+  if states[at] == :canceled or has_fix(bug.fix, at) { return false }
+  if bug.fix.any(change => change.was_pulled(states, at)) { return true }
+
+  bug.reports.any(report => {
+    report.at <= at and not bug.notes.any(note => note.stands_in(at) and note.answers(report))
+  })
+}
+
+fn Announcement.stands_in(self, at: Size) -> Bool { @at <= at and has_fix(@changes, at) }
+
+fn Announcement.answers(self, report: Report) -> Bool {
+  report.at < @at or report.after_serial < @serial
 }
 
 fn History.was_pulled(self, states: [State], at: Size) -> Bool {
