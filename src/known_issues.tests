@@ -1,8 +1,8 @@
 import tasks
 import server/scenarios
 import ./team {
-  add_bug, add_change, add_fix, add_note, admin, back_out, ids, land, merge, plan, public_view,
-  publish, report, restrict, view, with_old_rows, with_server,
+  add_bug, add_change, add_fix, add_note, admin, back_out, ids, land, make_obsolete, merge, plan,
+  public_view, publish, report, restrict, view, with_old_rows, with_server,
 }
 
 with scenarios
@@ -197,5 +197,36 @@ test "a report that an older build stored is older than every note, until it's r
     expect issues("128") == []
     report(1, "stable/128")
     expect issues("128") == [1]
+  })
+}
+
+// Publishes 129 without the fix that shipped in 128, and makes that change obsolete.
+fn withdraw_fix() {
+  shipped = ship_fix()
+  back_out(shipped, "stable/129")
+  publish("stable/129")
+  make_obsolete(shipped)
+}
+
+test "a release that lost a fix lists the bug when its replacement lands higher, and after that" {
+  with_server(() => {
+    withdraw_fix()
+    land(add_change(1), "stable/130")
+    expect listed_in(1) == ["129"]
+
+    _ = add_note("Fixed again", [1])
+    publish("stable/130")
+    _ = add_change(1)
+    expect listed_in(1) == ["129"]
+  })
+}
+
+test "a bug that was given up is a known issue only by a report" {
+  with_server(() => {
+    withdraw_fix()
+    expect listed_in(1) == []
+
+    report(1, "stable/129")
+    expect listed_in(1) == ["129", "130"]
   })
 }

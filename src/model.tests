@@ -216,7 +216,7 @@ fn Model.take_step(edit self, edit rng: random.Rng, steps: [Step]) {
     }
     :add_change => @changes[team.add_change(bug)] = Change { bug }
     :obsolete => {
-      expect admin().patch("/changes/{change}", `{"is_obsolete":true}`).status() == 200
+      team.make_obsolete(change)
       @changes[change].is_obsolete = true
     }
     :add_note => {

@@ -61,6 +61,10 @@ pub fn add_change(bug: Int) -> Int {
   admin().post("/bugs/{bug}/changes", `{"summary":"A patch"}`).int_at("id")
 }
 
+pub fn make_obsolete(change: Int) {
+  expect admin().patch("/changes/{change}", `{"is_obsolete":true}`).status() == 200
+}
+
 // A release is named as in a path, such as "stable/128".
 pub fn try_record(change: Int, release: Str, state: Str) -> Reply {
   admin().put("/releases/{release}/changes/{change}", json.object().put("state", state).finish())
