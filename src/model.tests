@@ -92,7 +92,13 @@ fn Model.is_known_issue(self, version: Int, bug: Int) -> Bool {
     if is_news and since <= version and @is_linked([bug], seen) { was_seen = true }
   }
 
-  was_pulled = @needs([bug]).any(change => {
+  losable = if standing.is_empty() and @needs([bug]).size > 0 {
+    @changes.keys().filter(id => @is_linked([bug], @changes[id].bug))
+  } else {
+    @needs([bug])
+  }
+
+  was_pulled = losable.any(change => {
     not @contains(version, change)
       and @published.any(past => past < version and @contains(past, change))
   })
