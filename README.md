@@ -70,7 +70,8 @@ signs in as one. Below, R stands for `/releases/:channel/:version`.
   - It was reported as seen there or earlier. The report has to name the version of each note that
     stands, or a higher one, and have been recorded, or recorded again, after that note was published
     in the channel. Publishing a release again doesn't cancel a report.
-  - Or the release has lost a change that an earlier published release had, and that isn't obsolete.
+  - Or the release has lost a change that an earlier published release had. If that change is
+    obsolete, it only counts where no note stands, and while the bug has a change that isn't obsolete.
 - **A translation** is only used beside the words that it was made from. `de-AT` falls back to `de`,
   and then to the original.
 - Lists, apart from a change's landings, return `items` and `next`, and take `limit` and `after`.

@@ -57,6 +57,7 @@ fn remove_sighting(
 }
 
 data Sighting is Row { main_id: Id<Bugs>, release_id: Id<Releases>, after_serial: Int }
+data Suspect is Row { fix: Fix, obsolete: List<Id<Changes>> }
 
 pub fn of(edit tx: Tx, here: Location) -> List<Fix> {
   so_far = here.channel.releases[..here.at + 1].map(release => release.id)
@@ -73,15 +74,25 @@ pub fn of(edit tx: Tx, here: Location) -> List<Fix> {
     where landing.release_id = any({so_far}) and landing.state <> 'landed'
     """)
 
-  suspects = backed_out + sightings.map(sighting => sighting.main_id)
-  fixes = tx.all<Fix>("select * from {links.fixes()} fix where id = any({suspects}) order by id")
-  notes = published_notes(edit tx, here.channel.name, suspects)
-  changes = fixes.flat_map(fix => fix.needs) + notes.flat_map(note => note.changes)
-  histories = here.channel.histories(edit tx, changes)
+  ids = backed_out + sightings.map(sighting => sighting.main_id)
+  suspects = tx.all<Suspect>("""
+    select fix.*, array(
+      select change.id from {access.bugs()} join {access.changes()} on change.bug_id = bug.id
+      where bug.main_id = fix.id and change.is_obsolete
+    ) as obsolete
+    from {links.fixes()} fix where id = any({ids}) order by id
+    """)
 
-  var evidence = Map.of(fixes, fix => {
-    (fix.id, Evidence { fix: fix.needs.map(change => histories[change]), notes: [], reports: [] })
-  })
+  notes = published_notes(edit tx, here.channel.name, ids)
+  changes = suspects.flat_map(bug => bug.fix.needs + bug.obsolete)
+  histories = here.channel.histories(edit tx, changes)
+  var evidence = Map<Id<Bugs>, Evidence>()
+  for bug in suspects {
+    evidence[bug.fix.id] = Evidence {
+      fix: bug.fix.needs.map(change => histories[change]),
+      obsolete: bug.obsolete.map(change => histories[change]),
+    }
+  }
 
   for note in notes {
     evidence[note.main_id].notes.push(Announcement {
@@ -96,7 +107,9 @@ pub fn of(edit tx: Tx, here: Location) -> List<Fix> {
     evidence[sighting.main_id].reports.push(Report { at, after_serial: sighting.after_serial })
   }
 
-  fixes.filter(fix => timeline.is_known_issue(here.channel.states, evidence[fix.id], here.at))
+  suspects
+    .map(bug => bug.fix)
+    .filter(fix => timeline.is_known_issue(here.channel.states, evidence[fix.id], here.at))
 }
 
 data PublishedNote is Row {

@@ -230,3 +230,17 @@ test "a bug that was given up is a known issue only by a report" {
     expect listed_in(1) == ["129", "130"]
   })
 }
+
+test "where a note stands, a lost follow-up only counts until it's made obsolete" {
+  with_server(() => {
+    _ = ship_fix()
+    follow_up = add_change(1)
+    land(follow_up, "stable/128")
+    back_out(follow_up, "stable/129")
+    expect listed_in(1) == ["129", "130"]
+
+    make_obsolete(follow_up)
+    land(add_change(1), "stable/130")
+    expect listed_in(1) == []
+  })
+}

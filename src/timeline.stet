@@ -256,10 +256,19 @@ pub data Announcement { at: Size, serial: Int, changes: List<History> }
 pub data Report { at: Size, after_serial: Int }
 
 // What a channel knows of one bug and its duplicates.
-pub data Evidence { fix: List<History>, notes: List<Announcement>, reports: List<Report> }
+pub data Evidence {
+  fix: List<History>,
+  obsolete: List<History>,  // The changes that the fix no longer needs.
+  notes: List<Announcement> = [],
+  reports: List<Report> = [],
+}
 
 spec fn stands(note: Announcement, at: Int) -> Bool {
   note.at <= at and is_complete(note.changes, at)
+}
+
+spec fn no_note_stands(bug: Evidence, at: Int) -> Bool {
+  every note in bug.notes { not stands(note, at) }
 }
 
 spec fn is_reported(bug: Evidence, at: Int) -> Bool {
@@ -279,14 +288,17 @@ spec fn has_lost(states: [State], changes: [History], at: Int) -> Bool {
 }
 
 // Until its fix is complete, a bug is a known issue where a change that had shipped is missing, and
-// from where it was seen, unless a note that stands answers that report.
+// from where it was seen, unless a note that stands answers that report. An obsolete change is only
+// missed where no note stands, and while the bug has another change, so it hasn't been given up.
 pub fn is_known_issue(states: [State], bug: Evidence, at: Size) -> Bool {
   require at < states.size
 
   claim result
     == (states[at] != :canceled
       and not is_complete(bug.fix, at)
-      and (is_reported(bug, at) or has_lost(states, bug.fix, at)))
+      and (is_reported(bug, at)
+        or has_lost(states, bug.fix, at)
+        or (has_lost(states, bug.obsolete, at) and bug.fix.size > 0 and no_note_stands(bug, at))))
 
   // Readers who were rightly told that it's fixed aren't told otherwise because more work is
   // planned. That takes a newer report, or the loss of something that they had.
@@ -297,8 +309,18 @@ pub fn is_known_issue(states: [State], bug: Evidence, at: Size) -> Bool {
     }
   }
 
+  // Users who lost a change, and don't have its replacement, are told so unless a note stands.
+  claim every replacement in bug.fix {
+    if has_lost(states, bug.obsolete, at) and not is_present(replacement, at) {
+      result or states[at] == :canceled or not no_note_stands(bug, at)
+    }
+  }
+
   if states[at] == :canceled or has_fix(bug.fix, at) { return false }
   if bug.fix.any(change => change.was_pulled(states, at)) { return true }
+
+  misses_obsolete = not bug.fix.is_empty() and not bug.notes.any(note => note.stands_in(at))
+  if misses_obsolete and bug.obsolete.any(change => change.was_pulled(states, at)) { return true }
 
   bug.reports.any(report => {
     report.at <= at and not bug.notes.any(note => note.stands_in(at) and note.answers(report))
