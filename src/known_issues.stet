@@ -7,7 +7,7 @@ import server/row_ids { Id }
 import server/verbs { Verbs }
 import ./access { Bugs, Changes, Engineer, Releases }
 import ./bugs
-import ./channels { ChannelName, Location }
+import ./channels { Channel, ChannelName, Location }
 import ./links { Fix }
 import ./timeline { Announcement, Evidence, Report }
 import ./versions { Version }
@@ -57,7 +57,6 @@ fn remove_sighting(
 }
 
 data Sighting is Row { main_id: Id<Bugs>, release_id: Id<Releases>, after_serial: Int }
-data Suspect is Row { fix: Fix, obsolete: List<Id<Changes>> }
 
 pub fn of(edit tx: Tx, here: Location) -> List<Fix> {
   so_far = here.channel.releases[..here.at + 1].map(release => release.id)
@@ -74,42 +73,54 @@ pub fn of(edit tx: Tx, here: Location) -> List<Fix> {
     where landing.release_id = any({so_far}) and landing.state <> 'landed'
     """)
 
-  ids = backed_out + sightings.map(sighting => sighting.main_id)
-  suspects = tx.all<Suspect>("""
-    select fix.*, array(
-      select change.id from {access.bugs()} join {access.changes()} on change.bug_id = bug.id
-      where bug.main_id = fix.id and change.is_obsolete
-    ) as obsolete
-    from {links.fixes()} fix where id = any({ids}) order by id
+  suspects = backed_out + sightings.map(sighting => sighting.main_id)
+  fixes = tx.all<Fix>("select * from {links.fixes()} fix where id = any({suspects}) order by id")
+  histories = here.channel.histories(edit tx, fixes.flat_map(fix => fix.needs))
+
+  // Most were fixed long ago, and nothing more has to be read about those.
+  unfixed =
+    fixes.filter(fix => not timeline.has_fix(fix.needs.map(change => histories[change]), here.at))
+  evidence = gather_evidence(edit tx, here.channel, unfixed.map(fix => fix.id), sightings)
+  unfixed.filter(fix => timeline.is_known_issue(here.channel.states, evidence[fix.id], here.at))
+}
+
+data BugChange is Row { id: Id<Changes>, main_id: Id<Bugs>, is_obsolete: Bool }
+
+fn gather_evidence(
+  edit tx: Tx,
+  channel: Channel,
+  main_bugs: [Id<Bugs>],
+  sightings: [Sighting],
+) -> Map<Id<Bugs>, Evidence> {
+  changes = tx.all<BugChange>("""
+    select change.id, bug.main_id, is_obsolete
+    from {access.bugs()} join {access.changes()} on change.bug_id = bug.id
+    where bug.main_id = any({main_bugs})
     """)
 
-  notes = published_notes(edit tx, here.channel.name, ids)
-  changes = suspects.flat_map(bug => bug.fix.needs + bug.obsolete)
-  histories = here.channel.histories(edit tx, changes)
-  var evidence = Map<Id<Bugs>, Evidence>()
-  for bug in suspects {
-    evidence[bug.fix.id] = Evidence {
-      fix: bug.fix.needs.map(change => histories[change]),
-      obsolete: bug.obsolete.map(change => histories[change]),
-    }
+  histories = channel.histories(edit tx, changes.map(change => change.id))
+  var evidence = Map.of(main_bugs, bug => (bug, Evidence {}))
+  for change in changes {
+    edit bug = evidence[change.main_id]
+    edit kind = if change.is_obsolete { bug.obsolete } else { bug.fix }
+    kind.push(histories[change.id])
   }
 
-  for note in notes {
+  for note in published_notes(edit tx, channel.name, main_bugs) {
     evidence[note.main_id].notes.push(Announcement {
-      at: here.channel.position(note.release_id),
+      at: channel.position(note.release_id),
       serial: note.serial,
       changes: note.changes.map(change => histories[change]),
     })
   }
 
   for sighting in sightings {
-    at = here.channel.position(sighting.release_id)
-    evidence[sighting.main_id].reports.push(Report { at, after_serial: sighting.after_serial })
+    edit bug = evidence.get(sighting.main_id) else continue
+    at = channel.position(sighting.release_id)
+    bug.reports.push(Report { at, after_serial: sighting.after_serial })
   }
 
-  suspects
-    .map(bug => bug.fix)
-    .filter(fix => timeline.is_known_issue(here.channel.states, evidence[fix.id], here.at))
+  evidence
 }
 
 data PublishedNote is Row {

@@ -110,7 +110,7 @@ spec fn is_complete(fix: [History], at: Int) -> Bool {
   fix.size > 0 and every change in fix { is_present(change, at) }
 }
 
-fn has_fix(fix: [History], at: Size) -> Bool {
+pub fn has_fix(fix: [History], at: Size) -> Bool {
   claim result == is_complete(fix, at)
 
   not fix.is_empty() and fix.all(change => change.is_in(at))
@@ -257,8 +257,8 @@ pub data Report { at: Size, after_serial: Int }
 
 // What a channel knows of one bug and its duplicates.
 pub data Evidence {
-  fix: List<History>,
-  obsolete: List<History>,  // The changes that the fix no longer needs.
+  fix: List<History> = [],
+  obsolete: List<History> = [],  // The changes that the fix no longer needs.
   notes: List<Announcement> = [],
   reports: List<Report> = [],
 }

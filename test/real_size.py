@@ -13,6 +13,7 @@ LONGEST_TEXT = "\U0001F98A" * 5000
 
 # Versions 1 to 200 are published, with 500 fixes and 50 notes each. One fix in 20 was backed out of
 # the next version and restored in the one after. Version 201 has 10,000 fixes and 2,000 drafts.
+# Each bug that has a published note was seen in that note's version, before it was published.
 HISTORY = """
 insert into bug (id, title, is_restricted)
   select n, 'Bug ' || n, n % 100 = 0 from generate_series(1, 110000) n;
@@ -32,9 +33,21 @@ insert into correction (note_id, channel, release_id, kind)
   select note_id, channel, release_id + later, kind
   from publication, (values (1, 'backed_out'), (2, 'restored')) undone (later, kind)
   where note_id % 20 = 0 and release_id < 199;
+insert into sighting select note_id, release_id from publication;
 update release set state = 'published' where id <= 200;
 analyze
 """
+
+# Every bug that was seen gets a change that has landed nowhere.
+FOLLOW_UPS = "insert into change (bug_id, summary) select bug_id, 'A follow-up' from sighting"
+
+
+def run_sql(statements):
+    subprocess.run(
+        ["psql", "-Xq", os.environ["DATABASE_URL"], "-c", statements],
+        check=True,
+        stdout=subprocess.DEVNULL,
+    )
 
 
 def call(method, path, body=None):
@@ -107,19 +120,30 @@ def check_many_callers():
     assert [note["id"] for note in call("GET", "/public/releases/stable/203")["notes"]] == notes
 
 
+def known_issues(version):
+    view = timed("GET", f"/public/releases/stable/{version}")
+    return [issue["id"] for issue in view["known_issues"]]
+
+
+def check_follow_ups():
+    run_sql(FOLLOW_UPS)
+    assert known_issues(200) == []
+
+    timed("PUT", "/releases/stable/1/known-issues/30")
+    timed("PATCH", "/changes/10", {"is_obsolete": True})
+    assert (known_issues(200), known_issues(202)) == ([30], [10, 30])
+
+
 server = subprocess.Popen([os.environ["PROGRAM"]], env={**os.environ, "ADMIN_TOKEN": TOKEN})
 try:
     wait_until_ready()
     for version in range(1, 204):
         call("POST", "/releases", {"channel": "stable", "version": str(version)})
-    subprocess.run(
-        ["psql", "-Xq", os.environ["DATABASE_URL"], "-c", HISTORY],
-        check=True,
-        stdout=subprocess.DEVNULL,
-    )
+    run_sql(HISTORY)
     check_large_release()
     check_largest_note()
     check_many_callers()
+    check_follow_ups()
 finally:
     server.terminate()
     server.wait()
