@@ -31,13 +31,13 @@ fn add_routes(edit router: http.Router<Text>) {
   landings.add_routes(edit router)
   notes.add_routes(edit router)
   known_issues.add_routes(edit router)
-  public.add_routes(edit router)
   translations.add_routes(edit router)
   router.health("/healthz", () => true)
 
-  // These place every draft of a release, and a large one has thousands.
+  // These go through every draft or unfixed bug of a release, and a large one has thousands.
   router.with(http.Options { cpu: 2s }, group => {
     views.add_routes(edit group)
+    public.add_routes(edit group)
     publishing.add_routes(edit group)
   })
 }
