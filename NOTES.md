@@ -2,18 +2,10 @@
 
 ## Open questions about the spec
 
-- **Does a version inherit the changes of earlier ones?** Here it does, within its channel, until a
-  backout is recorded. A canceled release passes its landings and its backouts on.
-- **What if a published note's bug is restricted later?** "Never erased" and "stays private" pull
-  apart. Privacy wins: the public stops seeing the note, and sees it again in the same place once
-  the restriction is lifted.
-- **What if a fix is copied to an earlier version after its note was published?** "Never moved" wins
-  over "the first version", so the note stays.
-- **Private from whom?** From the public. Everyone with an account is trusted with restricted bugs.
-- **Is a note linked to its bugs' duplicates?** Here it is, in both directions. It needs their
-  changes too, and it's private if any of them is restricted.
-- **What's a known issue?** Here it's a bug, shown by its title, in each release that it affects and
-  that lacks its fix. It isn't a note, since a note appears only once.
+- **Should a lost follow-up count once it's obsolete, if an older note still stands?** Say that A was
+  published with a note, and a follow-up B shipped too. B is backed out of 129, made obsolete and
+  replaced in 130. Rule 8 would list the bug in 129, but rule 7 says that recording the replacement
+  mustn't. Here rule 7 wins, so it takes a new report to list it.
 
 ## Rules that must always hold
 
@@ -23,9 +15,30 @@
 4. If a published note's fix is backed out, its readers are told, and they aren't told so otherwise.
 5. The public never sees a restricted bug, a note that's linked to one, or a draft.
 6. No fix goes out unnoticed: if no note covers it, its release lists it as lacking text.
+7. Recording a change, or merging in a duplicate's change, never by itself makes a bug a known issue
+   where a published note stands for it. README.md says when a note stands.
+8. A release that lost a shipped fix goes on listing the bug when a replacement lands only in a
+   higher version.
 
 ## Other rules
 
+- A version inherits the changes of earlier ones in its channel, until a backout is recorded. A
+  canceled release passes its landings and its backouts on.
+- If a published note's bug is restricted later, the public stops seeing the note, and sees it again
+  in the same place once the restriction is lifted.
+- A published note stays where it is, even if its fix is then copied to an earlier version.
+- Private means hidden from the public. Everyone with an account is trusted with restricted bugs.
+- A note is linked to its bugs' duplicates, in both directions. It needs their changes too, and it's
+  private if any of them is restricted.
+- A known issue is a bug, shown by its title, and not a note. It's listed in each release that lacks
+  its whole fix, and that has a report which no standing note answers or has lost a shipped change.
+  README.md gives the exact rule.
+- A report that was stored before publications had serials is older than every note, until it's
+  recorded again.
+- A report made after a note lists nothing while the release has the bug's whole fix. It takes effect
+  once the bug gets a change that the release lacks.
+- A duplicate brings its reports and its lost changes into a merge, and those can list the main bug
+  even where a note stands.
 - 128, 128.0 and 128.0.0 are one version. A canceled version can't be planned again.
 - Releases may be published in any order. A published one can't be canceled.
 - A canceled release takes no new landing or known issue, but its old ones can be removed.

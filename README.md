@@ -66,7 +66,7 @@ signs in as one. Below, R stands for `/releases/:channel/:version`.
 - **A published note stands** for a bug in a release if it was published in that version or a lower
   one of the channel, with at least one of the bug's changes, and the release has all of the bug's
   changes that it was published with. Merged bugs count as one. A private note can stand too.
-- **A known issue** is a bug whose whole fix isn't in a release that's planned or published, and:
+- **A known issue** is listed in a release that isn't canceled and lacks the bug's whole fix, if:
   - It was reported as seen there or earlier. The report has to name the version of each note that
     stands, or a higher one, and have been recorded, or recorded again, after that note was published
     in the channel. Publishing a release again doesn't cancel a report.
@@ -90,6 +90,9 @@ NOTES.md lists the rules, and what was decided where the spec is silent.
   release from the note's onward. If it was already true, none is added.
 - A record in an unpublished release doesn't change what any published one contains.
 - A bug counts as a known issue exactly as described above, and never in a canceled release.
+- Where a note stands, a bug is never a known issue without a newer report or a lost change that
+  isn't obsolete. Where none stands, a release that isn't canceled, and that lost a shipped change
+  and lacks its replacement, lists the bug.
 - A fix can't first appear in a release without a landing there or in the canceled ones just before
   it, which are the only landings that a view searches for drafts and for fixes without text.
 
@@ -101,8 +104,9 @@ notes, translations and corrections are never changed or deleted; a published no
 and a published or canceled release stays so.
 
 **Only tested:** all of the SQL that feeds those rules and saves their answers. That includes which
-changes a note needs, which entries are marked private, which notes are examined for corrections and
-which fixes lack text. So are roles, merges, translations and the order of versions. The tests
-compare the server with a plain model over random histories, race callers against each other and
-crash it while it publishes. test/real_size.py runs it with 110,000 bugs, where a release of 10,000
-fixes and 2,000 notes takes about a second to show or publish.
+changes a note needs, which entries are marked private, which notes are examined for corrections,
+which fixes lack text, which reports, notes and changes are found for a bug, and whether a report is
+newer than a note. So are roles, merges, translations and the order of versions. The tests compare
+the server with a plain model over random histories, race callers against each other and crash it
+while it publishes. test/real_size.py runs it with 110,000 bugs and 10,000 reports, where a release
+of 10,000 fixes and 2,000 notes takes about a second to show or publish.
