@@ -154,7 +154,9 @@ test "a note stands for each bug by that bug's own changes, even once it's priva
   })
 }
 
-test "a report that races the publishing is older than a note that wasn't out yet" {
+test "a report that races the publishing is newer than the note only if that was out" {
+  set_time_limit(5m)
+  delay = each(0s, 5s)
   with_server(() => {
     plan("stable", ["128", "129"])
     for bug in [1, 2] {
@@ -167,6 +169,7 @@ test "a report that races the publishing is older than a note that wasn't out ye
         () => publish("stable/128"),
         () => publish("stable/129"),
         () => {
+          scenarios.wait(delay)
           before = public_view("stable/128").status()
           report(1, "stable/128")
           (before == 200, public_view("stable/128").status() == 200)
