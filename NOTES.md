@@ -2,8 +2,8 @@
 
 ## Open questions about the spec
 
-- **Should a lost follow-up count once it's obsolete, if an older note still stands?** Say that A was
-  published with a note, and a follow-up B shipped too. B is backed out of 129, made obsolete and
+- **Should a lost follow-up count once it's obsolete, if an older note still stands?** Say that A
+  was published with a note, and a follow-up B shipped too. B is backed out of 129, made obsolete and
   replaced in 130. Rule 8 would list the bug in 129, but rule 7 says that recording the replacement
   mustn't. Here rule 7 wins, so it takes a new report to list it.
 
@@ -35,8 +35,8 @@
   README.md gives the exact rule.
 - A report that was stored before publications had serials is older than every note, until it's
   recorded again.
-- A report made after a note lists nothing while the release has the bug's whole fix. It takes effect
-  once the bug gets a change that the release lacks.
+- A report made after a note lists nothing while the release has the bug's whole fix. It takes
+  effect once the bug gets a change that the release lacks.
 - A duplicate brings its reports and its lost changes into a merge, and those can list the main bug
   even where a note stands.
 - 128, 128.0 and 128.0.0 are one version. A canceled version can't be planned again.
