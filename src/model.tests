@@ -1,19 +1,14 @@
-// A slow, plain model of one channel, which calls none of the service's code. The test takes random
-// steps in both, and compares what the team and the public see after each.
+// A slow, plain model of one channel, which calls none of the service's code. It says how each
+// request is answered, and what each page then shows.
 import json { Json }
-import random
-import server/scenarios { Reply }
-import ./team { admin, ids, with_server }
-
-with scenarios
 
 // A release's version is its index. Bugs, changes and notes are numbered from 1.
-const release_count = 5
+pub const release_count = 5
 
-data Change { bug: Int, is_obsolete: Bool = false, records: Map<Int, Bool> = Map() }
-data Told { version: Int, is_fixed: Bool }
+pub data Change { bug: Int, is_obsolete: Bool = false, records: Map<Int, Bool> = Map() }
+pub data Told { version: Int, is_fixed: Bool, is_published: Bool }
 
-data Note {
+pub data Note {
   bugs: List<Int>,
   published_in: Int? = none,
   published_changes: List<Int> = [],
@@ -21,7 +16,7 @@ data Note {
   corrections: List<Told> = [],
 }
 
-data Model {
+pub data Model {
   bug_count: Size,
   published: Set<Int> = Set(),
   canceled: Set<Int> = Set(),
@@ -32,9 +27,9 @@ data Model {
   notes: Map<Int, Note> = Map(),
 }
 
-fn all_versions() -> List<Int> { List.filled_by(release_count, at => at) }
+pub fn all_versions() -> List<Int> { List.filled_by(release_count, at => at) }
 
-fn Model.all_bugs(self) -> List<Int> { List.filled_by(@bug_count, at => at + 1) }
+pub fn Model.all_bugs(self) -> List<Int> { List.filled_by(@bug_count, at => at + 1) }
 
 fn Model.main_bug(self, bug: Int) -> Int { @main_bug(@duplicate_of.get(bug) else return bug) }
 
@@ -44,7 +39,7 @@ fn Model.is_linked(self, bugs: [Int], other: Int) -> Bool {
 
 fn Model.is_private(self, bugs: [Int]) -> Bool { @restricted.any(bug => @is_linked(bugs, bug)) }
 
-fn Model.needs(self, bugs: [Int]) -> List<Int> {
+pub fn Model.needs(self, bugs: [Int]) -> List<Int> {
   @changes.keys().filter(id => not @changes[id].is_obsolete and @is_linked(bugs, @changes[id].bug))
 }
 
@@ -133,186 +128,159 @@ fn Model.publish(edit self, version: Int) {
 }
 
 // A note's corrections, once those are added that the readers of these versions need.
-fn Model.corrected(self, note: Note, versions: [Int]) -> List<Told> {
+fn Model.corrected(self, note: Note, versions: [Int], is_published: Bool) -> List<Told> {
   home = note.published_in else return []
   var told = note.corrections
   for version in versions.filter(version => version >= home) {
     believed = told.last_where(entry => entry.version <= version)?.is_fixed else true
     is_fixed = note.published_changes.all(change => @contains(version, change))
-    if believed != is_fixed { told.push(Told { version, is_fixed }) }
+    if believed != is_fixed { told.push(Told { version, is_fixed, is_published }) }
     told.sort_by(entry => entry.version)
   }
 
   told
 }
 
-data Correction is Json { note_id: Int, version: Text, kind: Text }
+// ## Requests
 
-fn Model.corrections_in(self, version: Int, foreseen: [Int]) -> List<Correction> {
+pub type Request =
+  | record(change: Int, version: Int, is_landed: Bool)
+  | forget(change: Int, version: Int)
+  | add_change(bug: Int)
+  | make_obsolete(change: Int)
+  | add_note(bugs: List<Int>)
+  | merge(bug: Int, into: Int)
+  | restrict(bug: Int, is_restricted: Bool)
+  | report(bug: Int, version: Int)
+  | cancel(version: Int)
+  | publish(version: Int)
+
+pub fn Model.status(self, request: Request) -> Int {
+  match request {
+    :record(_, version, _) | :report(_, version) => if @canceled.has(version) { 409 } else { 204 }
+    :forget(change, version) => if @changes[change].records.has(version) { 204 } else { 404 }
+    :add_change(_) | :add_note(_) => 201
+    :make_obsolete(_) | :restrict(_, _) => 200
+    :merge(bug, into) => if @may_merge(bug, into) { 200 } else { 409 }
+    :cancel(version) => if @published.has(version) { 409 } else { 200 }
+    :publish(version) => if @canceled.has(version) { 409 } else { 200 }
+  }
+}
+
+fn Model.may_merge(self, bug: Int, into: Int) -> Bool {
+  if @duplicate_of.has(bug) { @is_linked([bug], into) } else { @main_bug(into) != bug }
+}
+
+// The service chooses the id of what a request adds.
+pub fn Model.apply(edit self, request: Request, new_id: Int) {
+  if @status(request) >= 400 { return }
+  match request {
+    :record(change, version, is_landed) => @record(change, version, is_landed)
+    :forget(change, version) => @record(change, version, none)
+    :add_change(bug) => @changes[new_id] = Change { bug }
+    :make_obsolete(change) => @changes[change].is_obsolete = true
+    :add_note(bugs) => @notes[new_id] = Note { bugs }
+    :merge(bug, into) => @duplicate_of[bug] = @main_bug(into)
+    :restrict(bug, true) => @restricted.add(bug)
+    :restrict(bug, false) => _ = @restricted.swap_remove(bug)
+    :report(bug, version) => @sightings.push((bug, version))
+    :cancel(version) => @canceled.add(version)
+    :publish(version) => @publish(version)
+  }
+
+  for id in @notes.keys() {
+    @notes[id].corrections = @corrected(@notes[id], @published.keys().sorted(), is_published: true)
+  }
+}
+
+// ## Pages
+
+pub data Heading { id: Int, channel: Text, version: Text, state: Text }
+pub data BugEntry { id: Int, title: Text, is_private: Bool }
+pub data NoteEntry { id: Int, text: Text, bugs: List<Int>, is_private: Bool, is_published: Bool }
+
+pub data Correction {
+  note_id: Int,
+  note_version: Text,
+  version: Text,
+  kind: Text,
+  is_private: Bool,
+  is_published: Bool,
+}
+
+pub data Page is Json {
+  release: Heading,
+  notes: List<NoteEntry>,
+  corrections: List<Correction>,
+  known_issues: List<BugEntry>,
+  fixes_without_text: List<BugEntry>? = none,
+}
+
+fn Model.note_entry(self, id: Int) -> NoteEntry {
+  note = @notes[id]
+  NoteEntry {
+    id,
+    text: "Words",
+    bugs: Set.of(note.bugs).keys().sorted(),
+    is_private: @is_private(note.bugs),
+    is_published: note.published_in is not none,
+  }
+}
+
+fn Model.corrections_in(self, version: Int) -> List<Correction> {
+  live = all_versions().filter(other => not @canceled.has(other))
   var shown = List<Correction>()
   for note_id, note in @notes {
+    home = note.published_in else continue
+
     // Drafts follow what's published, even where a higher version was published first.
-    for told in @corrected(note, foreseen).sorted_by(entry => not @published.has(entry.version)) {
-      if told.version != version and note.published_in != version { continue }
-      kind = if told.is_fixed { "restored" } else { "backed_out" }
-      shown.push(Correction { note_id, version: "{told.version}", kind })
+    for told in @corrected(note, live, false).sorted_by(entry => not entry.is_published) {
+      if told.version != version and home != version { continue }
+      shown.push(Correction {
+        note_id,
+        note_version: "{home}",
+        version: "{told.version}",
+        kind: if told.is_fixed { "restored" } else { "backed_out" },
+        is_private: @is_private(note.bugs),
+        is_published: told.is_published,
+      })
     }
   }
 
   shown
 }
 
-fn corrections_of(reply: Reply) -> List<Correction> {
-  json.decode<List<Correction>>(reply.json_at("corrections")).sorted_by(entry => entry.note_id)
+fn Model.state(self, version: Int) -> Text {
+  if @published.has(version) { return "published" }
+  if @canceled.has(version) { "canceled" } else { "planned" }
 }
 
-fn Model.compare(self, version: Int) {
-  main_bugs = @all_bugs().filter(bug => not @duplicate_of.has(bug))
-  issues = main_bugs.filter(bug => @is_known_issue(version, bug))
-  live = all_versions().filter(other => not @canceled.has(other))
+pub fn Model.team_page(self, version: Int) -> Page {
+  main_bugs = @all_bugs()
+    .filter(bug => not @duplicate_of.has(bug))
+    .map(id => BugEntry { id, title: "Bug {id}", is_private: @is_private([id]) })
 
-  inside = team.view("stable/{version}")
-  expect ids(inside, "notes").sorted() == @notes_in(version)
-  expect ids(inside, "fixes_without_text") == main_bugs.filter(bug => @lacks_text(version, bug))
-  expect ids(inside, "known_issues") == issues
-  expect corrections_of(inside) == @corrections_in(version, live)
-
-  outside = team.public_view("stable/{version}")
-  expect outside.status() == if @published.has(version) { 200 } else { 404 }
-  if not @published.has(version) { return }
-
-  public = @notes.keys().filter(id => not @is_private(@notes[id].bugs))
-  expect ids(outside, "notes") == public.filter(id => @notes[id].published_in == version)
-  expect ids(outside, "known_issues") == issues.filter(bug => not @is_private([bug]))
-  expect corrections_of(outside)
-    == @corrections_in(version, []).filter(entry => public.has(entry.note_id))
-}
-
-// How often each step is taken, in a history of everything and in one that's about known issues.
-table Step   | weight: Int | issue_weight: Int {
-  land       | 8           | 6
-  back_out   | 5           | 3
-  forget     | 2           | 1
-  add_change | 1           | 3
-  obsolete   | 1           | 2
-  add_note   | 3           | 2
-  merge      | 1           | 1
-  restrict   | 2           | 1
-  report     | 1           | 4
-  cancel     | 1           | 1
-  publish    | 4           | 6
-}
-
-fn Model.take_step(edit self, edit rng: random.Rng, steps: [Step]) {
-  (bug, other) = (1 + rng.below(@bug_count), 1 + rng.below(@bug_count))
-  change = 1 + rng.below(@changes.size)
-  version = rng.below(release_count)
-  release = "stable/{version}"
-  is_live = not @canceled.has(version)
-
-  step = steps[rng.below(steps.size)]
-  match step {
-    :land | :back_out => {
-      reply = team.try_record(change, release, if step == :land { "landed" } else { "backed_out" })
-      if is_accepted(reply, is_live) { @record(change, version, step == :land) }
-    }
-    :forget => if @changes[change].records.has(version) {
-      expect admin().delete("/releases/{release}/changes/{change}").status() == 204
-      @record(change, version, none)
-    }
-    :add_change => @changes[team.add_change(bug)] = Change { bug }
-    :obsolete => {
-      team.make_obsolete(change)
-      @changes[change].is_obsolete = true
-    }
-    :add_note => {
-      bugs: List<Int> = if rng.below(3) == 0 { [bug, other] } else { [bug] }
-      @notes[team.add_note("Words", bugs)] = Note { bugs }
-    }
-    :merge => {
-      is_allowed = if @duplicate_of.has(bug) {
-        @is_linked([bug], other)
-      } else {
-        @main_bug(other) != bug
-      }
-
-      if is_accepted(team.try_merge(bug, other), is_allowed) {
-        @duplicate_of[bug] = @main_bug(other)
-      }
-    }
-    :restrict => {
-      is_restricted = rng.below(3) == 0
-      team.restrict(bug, is_restricted)
-      if is_restricted { @restricted.add(bug) } else { _ = @restricted.swap_remove(bug) }
-    }
-    :report => if is_accepted(team.try_report(bug, release), is_live) {
-      @sightings.push((bug, version))
-    }
-    :cancel => if is_accepted(team.try_cancel(release), not @published.has(version)) {
-      @canceled.add(version)
-    }
-    :publish => if is_accepted(team.try_publish(release), is_live) { @publish(version) }
-  }
-
-  for id in @notes.keys() {
-    @notes[id].corrections = @corrected(@notes[id], @published.keys().sorted())
+  Page {
+    release: Heading {
+      id: version + 1,
+      channel: "stable",
+      version: "{version}",
+      state: @state(version),
+    },
+    notes: @notes_in(version).map(id => @note_entry(id)).sorted_by(note => not note.is_published),
+    corrections: @corrections_in(version),
+    known_issues: main_bugs.filter(bug => @is_known_issue(version, bug.id)),
+    fixes_without_text: main_bugs.filter(bug => @lacks_text(version, bug.id)),
   }
 }
 
-fn is_accepted(reply: Reply, is_allowed: Bool) -> Bool {
-  expect if is_allowed { reply.status() is 200 | 204 } else { reply.status() == 409 }
-  is_allowed
-}
-
-fn start_model(bug_count: Size) -> Model {
-  var model = Model { bug_count }
-  for version in all_versions() { team.plan("stable", ["{version}"]) }
-
-  // Another channel has every change from the start, and mustn't affect this one.
-  team.plan("beta", ["0"])
-  for bug in model.all_bugs() { model.changes[team.add_fix(bug, "beta/0")] = Change { bug } }
-  model
-}
-
-fn Model.play(edit self, seed: Int, turns: Int, weight: fn(Step) -> Int) {
-  var rng = random.new(seed)
-  steps = Step.all.flat_map(step => List.filled(weight(step), step))
-  for turn in 0..turns {
-    @take_step(edit rng, steps)
-    if turn % 20 == 19 { team.publish("beta/0") }
-    for version in all_versions() { @compare(version) }
+pub fn Model.public_page(self, version: Int) -> Page? {
+  if not @published.has(version) { return none }
+  page = @team_page(version)
+  Page {
+    release: page.release,
+    notes: page.notes.filter(note => note.is_published and not note.is_private),
+    corrections: page.corrections.filter(entry => entry.is_published and not entry.is_private),
+    known_issues: page.known_issues.filter(bug => not bug.is_private),
   }
-}
-
-test "the service agrees with the model" {
-  set_time_limit(10m)
-  seed = each(0..8)
-  with_server(() => {
-    var model = start_model(bug_count: 6)
-    model.play(seed, turns: 60, step => step.weight)
-  })
-}
-
-test "the service agrees with the model as work goes on after fixes have shipped" {
-  set_time_limit(10m)
-  seed = each(0..12)
-  with_server(() => {
-    var model = start_model(bug_count: 3)
-    for bug in model.all_bugs() {
-      for change in model.needs([bug]) {
-        team.land(change, "stable/1")
-        model.record(change, 1, true)
-      }
-
-      model.notes[team.add_note("Words", [bug])] = Note { bugs: [bug] }
-
-      // The bugs were seen below, in and above the version that fixes them.
-      team.report(bug, "stable/{bug - 1}")
-      model.sightings.push((bug, bug - 1))
-    }
-
-    team.publish("stable/1")
-    model.publish(1)
-    model.play(seed, turns: 40, step => step.issue_weight)
-  })
 }
