@@ -1,14 +1,15 @@
 // Takes random steps in the service and the model, and compares what they show after each.
 import random
 import server/scenarios
-import ./mirror { compare, perform }
-import ./model { Change, Model, Request, all_versions, release_count }
+import ./mirror { compare, perform, start_model }
+import ./model { Model, Release, Request }
 import ./team { with_server }
 
 with scenarios
 
 // How often each step is taken, in a history of everything and in one that's about known issues.
 table Step   | weight: Int | issue_weight: Int {
+  plan       | 3           | 1
   land       | 8           | 6
   back_out   | 5           | 3
   forget     | 2           | 1
@@ -22,42 +23,46 @@ table Step   | weight: Int | issue_weight: Int {
   publish    | 4           | 6
 }
 
+fn stable(version: Int) -> Release { Release { channel: "stable", version } }
+fn beta(version: Int) -> Release { Release { channel: "beta", version } }
+
+// Most steps are in one channel, so that they build on each other.
+fn draw_release(edit rng: random.Rng) -> Release {
+  if rng.below(4) == 0 { beta(rng.below(3)) } else { stable(rng.below(5)) }
+}
+
 fn draw(model: Model, edit rng: random.Rng, step: Step) -> Request {
   (bug, other) = (1 + rng.below(model.bug_count), 1 + rng.below(model.bug_count))
   change = 1 + rng.below(model.changes.size)
-  version = rng.below(release_count)
+
+  // Now and then, a step names a release that isn't planned.
+  var release = draw_release(edit rng)
+  for _ in 0..3 {
+    if model.releases.has(release) == (step == :plan) { release = draw_release(edit rng) }
+  }
+
   match step {
-    :land => :record(change, version, true)
-    :back_out => :record(change, version, false)
-    :forget => :forget(change, version)
+    :plan => :plan(release)
+    :land => :record(change, release, true)
+    :back_out => :record(change, release, false)
+    :forget => :forget(change, release)
     :add_change => :add_change(bug)
     :obsolete => :make_obsolete(change)
     :add_note => :add_note(if rng.below(3) == 0 { [bug, other] } else { [bug] })
     :merge => :merge(bug, other)
     :restrict => :restrict(bug, rng.below(3) == 0)
-    :report => :report(bug, version)
-    :cancel => :cancel(version)
-    :publish => :publish(version)
+    :report => :report(bug, release)
+    :cancel => :cancel(release)
+    :publish => :publish(release)
   }
-}
-
-fn start_model(bug_count: Size) -> Model {
-  var model = Model { bug_count }
-  for version in all_versions() { team.plan("stable", ["{version}"]) }
-
-  // Another channel has every change from the start, and mustn't affect this one.
-  team.plan("beta", ["0"])
-  for bug in model.all_bugs() { model.changes[team.add_fix(bug, "beta/0")] = Change { bug } }
-  model
 }
 
 fn play(edit model: Model, seed: Int, turns: Int, weight: fn(Step) -> Int) {
   var rng = random.new(seed)
   steps = Step.all.flat_map(step => List.filled(weight(step), step))
-  for turn in 0..turns {
+  for _ in 0..turns {
     step = steps[rng.below(steps.size)]
     perform(edit model, draw(model, edit rng, step))
-    if turn % 20 == 19 { team.publish("beta/0") }
     compare(model)
   }
 }
@@ -67,7 +72,11 @@ test "the service agrees with the model" {
   seed = each(0..8)
   with_server(() => {
     var model = start_model(bug_count: 6)
-    play(edit model, seed, turns: 60, step => step.weight)
+
+    // The other versions are planned along the way, below, between and above these.
+    for release in [stable(3), stable(1), beta(1)] { perform(edit model, :plan(release)) }
+    for change in model.changes.keys() { perform(edit model, :record(change, beta(1), true)) }
+    play(edit model, seed, turns: 80, step => step.weight)
   })
 }
 
@@ -76,15 +85,20 @@ test "the service agrees with the model as work goes on after fixes have shipped
   seed = each(0..12)
   with_server(() => {
     var model = start_model(bug_count: 3)
+    for version in 0..5 { perform(edit model, :plan(stable(version))) }
+    perform(edit model, :plan(beta(1)))
     for bug in model.all_bugs() {
-      for change in model.needs([bug]) { perform(edit model, :record(change, 1, true)) }
+      for change in model.needs([bug]) {
+        for release in [stable(1), beta(1)] { perform(edit model, :record(change, release, true)) }
+      }
+
       perform(edit model, :add_note([bug]))
 
       // The bugs were seen below, in and above the version that fixes them.
-      perform(edit model, :report(bug, bug - 1))
+      perform(edit model, :report(bug, stable(bug - 1)))
     }
 
-    perform(edit model, :publish(1))
-    play(edit model, seed, turns: 40, step => step.issue_weight)
+    perform(edit model, :publish(stable(1)))
+    play(edit model, seed, turns: 50, step => step.issue_weight)
   })
 }

@@ -1,14 +1,15 @@
 // Sends the model's requests to the service, and reads the service's pages in the model's form.
 import json
 import server/scenarios { Reply }
-import ./model { Model, Page, Request, all_versions }
+import ./model { Model, Page, Request }
 import ./team { admin }
 
 fn send(request: Request) -> Reply {
   match request {
-    :record(change, version, is_landed) =>
-      team.try_record(change, "stable/{version}", if is_landed { "landed" } else { "backed_out" })
-    :forget(change, version) => admin().delete("/releases/stable/{version}/changes/{change}")
+    :plan(release) => team.try_plan(release.channel, "{release.version}")
+    :record(change, release, is_landed) =>
+      team.try_record(change, release.path(), if is_landed { "landed" } else { "backed_out" })
+    :forget(change, release) => admin().delete("/releases/{release.path()}/changes/{change}")
     :add_change(bug) => admin().post("/bugs/{bug}/changes", `{"summary":"A patch"}`)
     :make_obsolete(change) => admin().patch("/changes/{change}", `{"is_obsolete":true}`)
     :add_note(bugs) =>
@@ -16,9 +17,9 @@ fn send(request: Request) -> Reply {
     :merge(bug, into) => team.try_merge(bug, into)
     :restrict(bug, is_restricted) =>
       admin().patch("/bugs/{bug}", json.object().put("is_restricted", is_restricted).finish())
-    :report(bug, version) => team.try_report(bug, "stable/{version}")
-    :cancel(version) => team.try_cancel("stable/{version}")
-    :publish(version) => team.try_publish("stable/{version}")
+    :report(bug, release) => team.try_report(bug, release.path())
+    :cancel(release) => team.try_cancel(release.path())
+    :publish(release) => team.try_publish(release.path())
   }
 }
 
@@ -27,6 +28,17 @@ pub fn perform(edit model: Model, request: Request) {
   reply = send(request)
   expect reply.status() == model.status(request)
   model.apply(request, if reply.status() == 201 { reply.int_at("id") } else { 0 })
+}
+
+// Records bugs 1 to `bug_count`, with a change each.
+pub fn start_model(bug_count: Size) -> Model {
+  var model = Model { bug_count }
+  for bug in model.all_bugs() {
+    team.add_bug(bug)
+    perform(edit model, :add_change(bug))
+  }
+
+  model
 }
 
 // A field that the model doesn't know is refused, since it could give something away.
@@ -39,8 +51,8 @@ fn page_of(reply: Reply) -> Page? {
 }
 
 pub fn compare(model: Model) {
-  for version in all_versions() {
-    expect page_of(team.view("stable/{version}")) == model.team_page(version)
-    expect page_of(team.public_view("stable/{version}")) == model.public_page(version)
+  for release in model.releases.keys() {
+    expect page_of(team.view(release.path())) == model.team_page(release)
+    expect page_of(team.public_view(release.path())) == model.public_page(release)
   }
 }
