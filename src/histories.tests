@@ -1,7 +1,7 @@
 // Takes random steps in the service and the model, and compares what they show after each.
 import random
 import server/scenarios
-import ./mirror { compare, perform, start_model }
+import ./mirror { compare_pages, compare_records, perform, start_model }
 import ./model { Model, Release, Request }
 import ./team { with_server }
 
@@ -11,14 +11,18 @@ with scenarios
 table Step   | weight: Int | issue_weight: Int {
   plan       | 3           | 1
   land       | 8           | 6
-  back_out   | 5           | 3
+  back_out   | 4           | 3
+  absent     | 1           | 1
   forget     | 2           | 1
   add_change | 1           | 3
   obsolete   | 1           | 2
+  revive     | 1           | 1
   add_note   | 3           | 2
   merge      | 1           | 1
   restrict   | 2           | 1
-  report     | 1           | 4
+  retitle    | 1           | 0
+  report     | 2           | 4
+  retract    | 1           | 1
   cancel     | 1           | 1
   publish    | 4           | 6
 }
@@ -41,17 +45,26 @@ fn draw(model: Model, edit rng: random.Rng, step: Step) -> Request {
     if model.releases.has(release) == (step == :plan) { release = draw_release(edit rng) }
   }
 
+  // A step that undoes something picks what there is to undo.
+  obsolete = model.changes.keys().filter(id => model.changes[id].is_obsolete)
+  recorded = copy rng.choice(model.changes[change].records.keys()) else release
+  seen_in = copy rng.choice(model.sightings)?.release else release
+
   match step {
     :plan => :plan(release)
-    :land => :record(change, release, true)
-    :back_out => :record(change, release, false)
-    :forget => :forget(change, release)
+    :land => :record(change, release, :landed)
+    :back_out => :record(change, release, :backed_out)
+    :absent => :record(change, release, :absent)
+    :forget => :forget(change, recorded)
     :add_change => :add_change(bug)
-    :obsolete => :make_obsolete(change)
+    :obsolete => :set_obsolete(change, true)
+    :revive => :set_obsolete(rng.choice(obsolete) else change, false)
     :add_note => :add_note(if rng.below(3) == 0 { [bug, other] } else { [bug] })
     :merge => :merge(bug, other)
     :restrict => :restrict(bug, rng.below(3) == 0)
+    :retitle => :retitle(bug, "Title {model.time}")
     :report => :report(bug, release)
+    :retract => :retract(bug, seen_in)
     :cancel => :cancel(release)
     :publish => :publish(release)
   }
@@ -60,10 +73,11 @@ fn draw(model: Model, edit rng: random.Rng, step: Step) -> Request {
 fn play(edit model: Model, seed: Int, turns: Int, weight: fn(Step) -> Int) {
   var rng = random.new(seed)
   steps = Step.all.flat_map(step => List.filled(weight(step), step))
-  for _ in 0..turns {
+  for turn in 1..=turns {
     step = steps[rng.below(steps.size)]
     perform(edit model, draw(model, edit rng, step))
-    compare(model)
+    compare_pages(model)
+    if turn % 10 == 0 { compare_records(model) }
   }
 }
 
@@ -75,7 +89,7 @@ test "the service agrees with the model" {
 
     // The other versions are planned along the way, below, between and above these.
     for release in [stable(3), stable(1), beta(1)] { perform(edit model, :plan(release)) }
-    for change in model.changes.keys() { perform(edit model, :record(change, beta(1), true)) }
+    for change in model.changes.keys() { perform(edit model, :record(change, beta(1), :landed)) }
     play(edit model, seed, turns: 80, step => step.weight)
   })
 }
@@ -89,7 +103,9 @@ test "the service agrees with the model as work goes on after fixes have shipped
     perform(edit model, :plan(beta(1)))
     for bug in model.all_bugs() {
       for change in model.needs([bug]) {
-        for release in [stable(1), beta(1)] { perform(edit model, :record(change, release, true)) }
+        for release in [stable(1), beta(1)] {
+          perform(edit model, :record(change, release, :landed))
+        }
       }
 
       perform(edit model, :add_note([bug]))

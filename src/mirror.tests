@@ -1,23 +1,25 @@
 // Sends the model's requests to the service, and reads the service's pages in the model's form.
 import json
 import server/scenarios { Reply }
-import ./model { Model, Page, Request }
+import ./model { Landing, Model, Page, Request }
 import ./team { admin }
 
 fn send(request: Request) -> Reply {
   match request {
     :plan(release) => team.try_plan(release.channel, "{release.version}")
-    :record(change, release, is_landed) =>
-      team.try_record(change, release.path(), if is_landed { "landed" } else { "backed_out" })
+    :record(change, release, presence) => team.try_record(change, release.path(), presence.name)
     :forget(change, release) => admin().delete("/releases/{release.path()}/changes/{change}")
     :add_change(bug) => admin().post("/bugs/{bug}/changes", `{"summary":"A patch"}`)
-    :make_obsolete(change) => admin().patch("/changes/{change}", `{"is_obsolete":true}`)
+    :set_obsolete(change, is_obsolete) =>
+      admin().patch("/changes/{change}", json.object().put("is_obsolete", is_obsolete).finish())
     :add_note(bugs) =>
       admin().post("/notes", json.object().put("text", "Words").put("bugs", bugs).finish())
     :merge(bug, into) => team.try_merge(bug, into)
     :restrict(bug, is_restricted) =>
       admin().patch("/bugs/{bug}", json.object().put("is_restricted", is_restricted).finish())
+    :retitle(bug, title) => admin().patch("/bugs/{bug}", json.object().put("title", title).finish())
     :report(bug, release) => team.try_report(bug, release.path())
+    :retract(bug, release) => admin().delete("/releases/{release.path()}/known-issues/{bug}")
     :cancel(release) => team.try_cancel(release.path())
     :publish(release) => team.try_publish(release.path())
   }
@@ -50,9 +52,16 @@ fn page_of(reply: Reply) -> Page? {
   page
 }
 
-pub fn compare(model: Model) {
+pub fn compare_pages(model: Model) {
   for release in model.releases.keys() {
     expect page_of(team.view(release.path())) == model.team_page(release)
     expect page_of(team.public_view(release.path())) == model.public_page(release)
+  }
+}
+
+pub fn compare_records(model: Model) {
+  for change in model.changes.keys() {
+    landings = json.decode<List<Landing>>(admin().get("/changes/{change}/landings").body)
+    expect landings == model.landings(change)
   }
 }

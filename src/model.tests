@@ -8,25 +8,24 @@ pub fn Release.path(self) -> Text { "{@channel}/{@version}" }
 
 pub type State = planned | published | canceled
 pub data Plan { id: Int, state: State = :planned }
-pub data Change { bug: Int, is_obsolete: Bool = false, records: Map<Release, Bool> = Map() }
+pub type Presence = landed | backed_out | absent
+pub data Change { bug: Int, is_obsolete: Bool = false, records: Map<Release, Presence> = Map() }
 pub data Told { version: Int, is_fixed: Bool, is_published: Bool }
+pub data Sighting { bug: Int, release: Release, time: Int }
 
-pub data Publication {
-  home: Release,
-  changes: List<Int>,
-  earlier_sightings: Int,  // How many there were when it was published.
-  corrections: List<Told> = [],
-}
+pub data Publication { home: Release, changes: List<Int>, time: Int, corrections: List<Told> = [] }
 
 pub data Note { bugs: List<Int>, publications: Map<Text, Publication> = Map() }
 
 // Bugs are numbered from 1.
 pub data Model {
   bug_count: Size,
+  time: Int = 0,  // Counts the requests that were accepted.
   releases: Map<Release, Plan> = Map(),
   restricted: Set<Int> = Set(),
   duplicate_of: Map<Int, Int> = Map(),
-  sightings: List<(Int, Release)> = [],
+  titles: Map<Int, Text> = Map(),
+  sightings: List<Sighting> = [],
   changes: Map<Int, Change> = Map(),
   notes: Map<Int, Note> = Map(),
 }
@@ -60,8 +59,8 @@ pub fn Model.needs(self, bugs: [Int]) -> List<Int> {
 
 fn Model.contains(self, release: Release, change: Int) -> Bool {
   if release.version < 0 { return false }
-  below = Release { ..release, version: release.version - 1 }
-  @changes[change].records.get(release) else @contains(below, change)
+  if @changes[change].records.get(release) is some(presence) { return presence == :landed }
+  @contains(Release { ..release, version: release.version - 1 }, change)
 }
 
 fn Model.is_fixed(self, release: Release, bug: Int) -> Bool {
@@ -98,15 +97,20 @@ fn Model.standing(self, release: Release, bug: Int) -> List<Publication> {
   })
 }
 
+// The bug's sightings in this release and those below it.
+fn Model.reports(self, release: Release, bug: Int) -> List<Sighting> {
+  @sightings.filter(seen => {
+    seen.release.channel == release.channel
+      and seen.release.version <= release.version
+      and @is_linked([bug], seen.bug)
+  })
+}
+
 fn Model.is_known_issue(self, release: Release, bug: Int) -> Bool {
   standing = @standing(release, bug)
-  var was_seen = false
-  for order, (seen, since) in @sightings {
-    is_news =
-      standing.all(note => since.version >= note.home.version and order >= note.earlier_sightings)
-    is_so_far = since.channel == release.channel and since.version <= release.version
-    if is_news and is_so_far and @is_linked([bug], seen) { was_seen = true }
-  }
+  was_seen = @reports(release, bug).any(seen => {
+    standing.all(note => seen.release.version >= note.home.version and seen.time > note.time)
+  })
 
   losable = if standing.is_empty() and @needs([bug]).size > 0 {
     @changes.keys().filter(id => @is_linked([bug], @changes[id].bug))
@@ -122,9 +126,9 @@ fn Model.is_known_issue(self, release: Release, bug: Int) -> Bool {
   (was_seen or was_pulled) and @state(release) != :canceled and not @is_fixed(release, bug)
 }
 
-fn Model.record(edit self, change: Int, release: Release, is_landed: Bool?) {
+fn Model.record(edit self, change: Int, release: Release, presence: Presence?) {
   shipped = @shipped(release.channel).map(other => (copy other, @contains(other, change)))
-  if is_landed is some(value) {
+  if presence is some(value) {
     @changes[change].records[release] = value
   } else {
     _ = @changes[change].records.swap_remove(release)
@@ -132,7 +136,9 @@ fn Model.record(edit self, change: Int, release: Release, is_landed: Bool?) {
 
   if @state(release) == :published { return }
   for (other, had) in shipped {
-    if @contains(other, change) != had { @changes[change].records[other] = had }
+    if @contains(other, change) != had {
+      @changes[change].records[other] = if had { :landed } else { :absent }
+    }
   }
 }
 
@@ -144,7 +150,7 @@ fn Model.publish(edit self, release: Release) {
     @notes[id].publications[release.channel] = Publication {
       home: release,
       changes: @needs(note.bugs),
-      earlier_sightings: @sightings.size,
+      time: @time,
     }
   }
 }
@@ -169,14 +175,16 @@ fn Model.corrected(self, note: Publication, releases: [Release], is_published: B
 
 pub type Request =
   | plan(release: Release)
-  | record(change: Int, release: Release, is_landed: Bool)
+  | record(change: Int, release: Release, presence: Presence)
   | forget(change: Int, release: Release)
   | add_change(bug: Int)
-  | make_obsolete(change: Int)
+  | set_obsolete(change: Int, is_obsolete: Bool)
   | add_note(bugs: List<Int>)
   | merge(bug: Int, into: Int)
   | restrict(bug: Int, is_restricted: Bool)
+  | retitle(bug: Int, title: Text)
   | report(bug: Int, release: Release)
+  | retract(bug: Int, release: Release)
   | cancel(release: Release)
   | publish(release: Release)
 
@@ -185,8 +193,13 @@ pub fn Model.status(self, request: Request) -> Int {
     :plan(release) => if @releases.has(release) { 409 } else { 201 }
     :record(_, release, _) | :report(_, release) => @refusal(release, :canceled) else 204
     :forget(change, release) => if @changes[change].records.has(release) { 204 } else { 404 }
+    :retract(bug, release) => if @sightings.any(seen => @is_sighting_of(seen, bug, release)) {
+      204
+    } else {
+      404
+    }
     :add_change(_) | :add_note(_) => 201
-    :make_obsolete(_) | :restrict(_, _) => 200
+    :set_obsolete(_, _) | :restrict(_, _) | :retitle(_, _) => 200
     :merge(bug, into) => if @may_merge(bug, into) { 200 } else { 409 }
     :cancel(release) => @refusal(release, :published) else 200
     :publish(release) => @refusal(release, :canceled) else 200
@@ -198,6 +211,10 @@ fn Model.refusal(self, release: Release, forbidden: State) -> Int? {
   if state == forbidden { 409 } else { none }
 }
 
+fn Model.is_sighting_of(self, sighting: Sighting, bug: Int, release: Release) -> Bool {
+  sighting.release == release and @is_linked([bug], sighting.bug)
+}
+
 fn Model.may_merge(self, bug: Int, into: Int) -> Bool {
   if @duplicate_of.has(bug) { @is_linked([bug], into) } else { @main_bug(into) != bug }
 }
@@ -205,17 +222,21 @@ fn Model.may_merge(self, bug: Int, into: Int) -> Bool {
 // The service chooses the id of what a request adds.
 pub fn Model.apply(edit self, request: Request, new_id: Int) {
   if @status(request) >= 400 { return }
+  @time += 1
   match request {
     :plan(release) => @releases[release] = Plan { id: new_id }
-    :record(change, release, is_landed) => @record(change, release, is_landed)
+    :record(change, release, presence) => @record(change, release, presence)
     :forget(change, release) => @record(change, release, none)
     :add_change(bug) => @changes[new_id] = Change { bug }
-    :make_obsolete(change) => @changes[change].is_obsolete = true
+    :set_obsolete(change, is_obsolete) => @changes[change].is_obsolete = is_obsolete
     :add_note(bugs) => @notes[new_id] = Note { bugs }
     :merge(bug, into) => @duplicate_of[bug] = @main_bug(into)
     :restrict(bug, true) => @restricted.add(bug)
     :restrict(bug, false) => _ = @restricted.swap_remove(bug)
-    :report(bug, release) => @sightings.push((bug, release))
+    :retitle(bug, title) => @titles[bug] = title
+    :report(bug, release) => @sightings.push(Sighting { bug, release, time: @time })
+    :retract(bug, release) =>
+      @sightings = @sightings.filter(seen => not @is_sighting_of(seen, bug, release))
     :cancel(release) => @releases[release].state = :canceled
     :publish(release) => @publish(release)
   }
@@ -288,9 +309,11 @@ fn Model.corrections_in(self, release: Release) -> List<Correction> {
 pub fn Model.team_page(self, release: Release) -> Page? {
   plan = try @releases.get(release)
   notes = @notes_in(release).map(id => @note_entry(id, release.channel))
-  main_bugs = @all_bugs()
-    .filter(bug => not @duplicate_of.has(bug))
-    .map(id => BugEntry { id, title: "Bug {id}", is_private: @is_private([id]) })
+  main_bugs = @all_bugs().filter(bug => not @duplicate_of.has(bug)).map(id => BugEntry {
+    id,
+    title: @titles.get(id) else "Bug {id}",
+    is_private: @is_private([id]),
+  })
 
   Page {
     release: Heading {
@@ -315,4 +338,18 @@ pub fn Model.public_page(self, release: Release) -> Page? {
     corrections: page.corrections.filter(entry => entry.is_published and not entry.is_private),
     known_issues: page.known_issues.filter(bug => not bug.is_private),
   }
+}
+
+// ## Other replies
+
+pub data Landing is Json { channel: Text, version: Text, state: Presence }
+
+pub fn Model.landings(self, change: Int) -> List<Landing> {
+  @changes[change].records
+    .map((release, state) => Landing {
+      channel: release.channel,
+      version: "{release.version}",
+      state,
+    })
+    .sorted_by(landing => (landing.channel[..], landing.version[..]))
 }
