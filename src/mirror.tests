@@ -1,8 +1,14 @@
 // Sends the model's requests to the service, and reads the service's pages in the model's form.
-import json
+import json { Json }
 import server/scenarios { Reply }
-import ./model { Landing, Model, Page, Request }
+import ./model { Landing, Model, Page, Place, Request }
 import ./team { admin }
+
+data Translated is Json { text: Text, original: Text? }
+
+fn note_body(text: Str, bugs: List<Int>) -> Text {
+  json.object().put("text", text).put("bugs", bugs).finish()
+}
 
 fn send(request: Request) -> Reply {
   match request {
@@ -12,8 +18,12 @@ fn send(request: Request) -> Reply {
     :add_change(bug) => admin().post("/bugs/{bug}/changes", `{"summary":"A patch"}`)
     :set_obsolete(change, is_obsolete) =>
       admin().patch("/changes/{change}", json.object().put("is_obsolete", is_obsolete).finish())
-    :add_note(bugs) =>
-      admin().post("/notes", json.object().put("text", "Words").put("bugs", bugs).finish())
+    :add_note(text, bugs) => admin().post("/notes", note_body(text, bugs))
+    :edit_note(id, text, bugs) => admin().patch("/notes/{id}", note_body(text, bugs))
+    :delete_note(id) => admin().delete("/notes/{id}")
+    :translate(id, locale, text, original) =>
+      admin().put("/notes/{id}/translations/{locale}", json.encode(Translated { text, original }))
+    :delete_translation(id, locale) => admin().delete("/notes/{id}/translations/{locale}")
     :merge(bug, into) => team.try_merge(bug, into)
     :restrict(bug, is_restricted) =>
       admin().patch("/bugs/{bug}", json.object().put("is_restricted", is_restricted).finish())
@@ -25,11 +35,22 @@ fn send(request: Request) -> Reply {
   }
 }
 
+// Applies a request that the service has answered, and returns whether the model answers the same.
+fn follow(edit model: Model, request: Request, reply: Reply) -> Bool {
+  if reply.status() != model.status(request) { return false }
+  if request is :publish(release) and reply.status() == 200 {
+    for (list, is_private) in [("published", false), ("withheld", true)] {
+      if reply.json_at(list) != json.encode(model.drafts(release, is_private)) { return false }
+    }
+  }
+
+  model.apply(request, if reply.status() == 201 { reply.int_at("id") } else { 0 })
+  true
+}
+
 // Makes the request of both the service and the model.
 pub fn perform(edit model: Model, request: Request) {
-  reply = send(request)
-  expect reply.status() == model.status(request)
-  model.apply(request, if reply.status() == 201 { reply.int_at("id") } else { 0 })
+  expect follow(edit model, request, send(request))
 }
 
 // Records bugs 1 to `bug_count`, with a change each.
@@ -52,10 +73,11 @@ fn page_of(reply: Reply) -> Page? {
   page
 }
 
-pub fn compare_pages(model: Model) {
+pub fn compare_pages(model: Model, locale: Str) {
   for release in model.releases.keys() {
-    expect page_of(team.view(release.path())) == model.team_page(release)
-    expect page_of(team.public_view(release.path())) == model.public_page(release)
+    path = "{release.path()}?locale={locale}"
+    expect page_of(team.view(path)) == model.team_page(release, locale)
+    expect page_of(team.public_view(path)) == model.public_page(release, locale)
   }
 }
 
@@ -63,5 +85,11 @@ pub fn compare_records(model: Model) {
   for change in model.changes.keys() {
     landings = json.decode<List<Landing>>(admin().get("/changes/{change}/landings").body)
     expect landings == model.landings(change)
+  }
+
+  expect team.ids(admin().get("/notes"), "items") == model.notes.keys().sorted()
+  for id in model.notes.keys() {
+    expect json.decode<List<Place>>(admin().get("/notes/{id}").json_at("places"))
+      == model.places(id)
   }
 }

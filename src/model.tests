@@ -13,9 +13,33 @@ pub data Change { bug: Int, is_obsolete: Bool = false, records: Map<Release, Pre
 pub data Told { version: Int, is_fixed: Bool, is_published: Bool }
 pub data Sighting { bug: Int, release: Release, time: Int }
 
-pub data Publication { home: Release, changes: List<Int>, time: Int, corrections: List<Told> = [] }
+pub data Publication {
+  home: Release,
+  text: Text,
+  changes: List<Int>,
+  time: Int,
+  corrections: List<Told> = [],
+  translations: Map<Text, Text> = Map(),
+}
 
-pub data Note { bugs: List<Int>, publications: Map<Text, Publication> = Map() }
+pub data Translation { text: Text, original: Text }
+
+pub data Note {
+  text: Text,
+  bugs: List<Int>,
+  translations: Map<Text, Translation> = Map(),
+  publications: Map<Text, Publication> = Map(),  // By channel.
+}
+
+// By locale.
+fn Note.translations_of(self, words: Str) -> Map<Text, Text> {
+  var found = Map<Text, Text>()
+  for locale, translation in @translations {
+    if translation.original == words { found[locale] = translation.text }
+  }
+
+  found
+}
 
 // Bugs are numbered from 1.
 pub data Model {
@@ -146,12 +170,15 @@ fn Model.publish(edit self, release: Release) {
   @releases[release].state = :published
   for id in @notes_in(release) {
     note = @notes[id]
-    if note.publications.has(release.channel) or @is_private(note.bugs) { continue }
-    @notes[id].publications[release.channel] = Publication {
-      home: release,
-      changes: @needs(note.bugs),
-      time: @time,
+    if @is_private(note.bugs) { continue }
+    var publication = copy note.publications.get(release.channel)
+      else Publication { home: release, text: note.text, changes: @needs(note.bugs), time: @time }
+
+    for locale, text in note.translations_of(publication.text) {
+      if not publication.translations.has(locale) { publication.translations[locale] = text }
     }
+
+    @notes[id].publications[release.channel] = publication
   }
 }
 
@@ -179,7 +206,11 @@ pub type Request =
   | forget(change: Int, release: Release)
   | add_change(bug: Int)
   | set_obsolete(change: Int, is_obsolete: Bool)
-  | add_note(bugs: List<Int>)
+  | add_note(text: Text, bugs: List<Int>)
+  | edit_note(note: Int, text: Text, bugs: List<Int>)
+  | delete_note(note: Int)
+  | translate(note: Int, locale: Text, text: Text, original: Text?)
+  | delete_translation(note: Int, locale: Text)
   | merge(bug: Int, into: Int)
   | restrict(bug: Int, is_restricted: Bool)
   | retitle(bug: Int, title: Text)
@@ -198,7 +229,16 @@ pub fn Model.status(self, request: Request) -> Int {
     } else {
       404
     }
-    :add_change(_) | :add_note(_) => 201
+    :add_change(_) | :add_note(_, _) => 201
+    :edit_note(id, _, bugs) => @note_refusal(id, kept: bugs) else 200
+    :delete_note(id) => @note_refusal(id, kept: []) else 204
+    :translate(id, _, _, _) => if @notes.has(id) { 204 } else { 404 }
+    :delete_translation(id, locale) => if @notes.get(id) is some(note)
+        and note.translations.has(locale) {
+      204
+    } else {
+      404
+    }
     :set_obsolete(_, _) | :restrict(_, _) | :retitle(_, _) => 200
     :merge(bug, into) => if @may_merge(bug, into) { 200 } else { 409 }
     :cancel(release) => @refusal(release, :published) else 200
@@ -209,6 +249,11 @@ pub fn Model.status(self, request: Request) -> Int {
 fn Model.refusal(self, release: Release, forbidden: State) -> Int? {
   state = @state(release) else return 404
   if state == forbidden { 409 } else { none }
+}
+
+fn Model.note_refusal(self, id: Int, kept: [Int]) -> Int? {
+  note = @notes.get(id) else return 404
+  if note.publications.is_empty() or note.bugs.all(bug => kept.has(bug)) { none } else { 409 }
 }
 
 fn Model.is_sighting_of(self, sighting: Sighting, bug: Int, release: Release) -> Bool {
@@ -229,7 +274,14 @@ pub fn Model.apply(edit self, request: Request, new_id: Int) {
     :forget(change, release) => @record(change, release, none)
     :add_change(bug) => @changes[new_id] = Change { bug }
     :set_obsolete(change, is_obsolete) => @changes[change].is_obsolete = is_obsolete
-    :add_note(bugs) => @notes[new_id] = Note { bugs }
+    :add_note(text, bugs) => @notes[new_id] = Note { text, bugs }
+    :edit_note(id, text, bugs) => @notes[id] = Note { ..@notes[id], text, bugs }
+    :delete_note(id) => _ = @notes.swap_remove(id)
+    :translate(id, locale, text, original) => @notes[id].translations[locale] = Translation {
+      text,
+      original: original else @notes[id].text,
+    }
+    :delete_translation(id, locale) => _ = @notes[id].translations.swap_remove(locale)
     :merge(bug, into) => @duplicate_of[bug] = @main_bug(into)
     :restrict(bug, true) => @restricted.add(bug)
     :restrict(bug, false) => _ = @restricted.swap_remove(bug)
@@ -253,7 +305,15 @@ pub fn Model.apply(edit self, request: Request, new_id: Int) {
 
 pub data Heading { id: Int, channel: Text, version: Text, state: Text }
 pub data BugEntry { id: Int, title: Text, is_private: Bool }
-pub data NoteEntry { id: Int, text: Text, bugs: List<Int>, is_private: Bool, is_published: Bool }
+
+pub data NoteEntry {
+  id: Int,
+  text: Text,
+  locale: Text? = none,
+  bugs: List<Int>,
+  is_private: Bool,
+  is_published: Bool,
+}
 
 pub data Correction {
   note_id: Int,
@@ -272,11 +332,20 @@ pub data Page is Json {
   fixes_without_text: List<BugEntry>? = none,
 }
 
-fn Model.note_entry(self, id: Int, channel: Str) -> NoteEntry {
+fn Model.note_entry(self, id: Int, channel: Str, asked: Str) -> NoteEntry {
   note = @notes[id]
+  (words, translations) = if note.publications.get(channel) is some(publication) {
+    (copy publication.text, copy publication.translations)
+  } else {
+    (copy note.text, note.translations_of(note.text))
+  }
+
+  tags: List<Text> = [asked, asked.cut('-').0]
+  locale = copy tags.first_where(tag => translations.has(tag))
   NoteEntry {
     id,
-    text: "Words",
+    text: if locale is some(tag) { translations[tag] } else { words },
+    locale,
     bugs: Set.of(note.bugs).keys().sorted(),
     is_private: @is_private(note.bugs),
     is_published: note.publications.has(channel),
@@ -306,9 +375,9 @@ fn Model.corrections_in(self, release: Release) -> List<Correction> {
   shown.sorted_by(entry => entry.note_id)
 }
 
-pub fn Model.team_page(self, release: Release) -> Page? {
+pub fn Model.team_page(self, release: Release, locale: Str) -> Page? {
   plan = try @releases.get(release)
-  notes = @notes_in(release).map(id => @note_entry(id, release.channel))
+  notes = @notes_in(release).map(id => @note_entry(id, release.channel, locale))
   main_bugs = @all_bugs().filter(bug => not @duplicate_of.has(bug)).map(id => BugEntry {
     id,
     title: @titles.get(id) else "Bug {id}",
@@ -329,9 +398,9 @@ pub fn Model.team_page(self, release: Release) -> Page? {
   }
 }
 
-pub fn Model.public_page(self, release: Release) -> Page? {
+pub fn Model.public_page(self, release: Release, locale: Str) -> Page? {
   if @state(release) != :published { return none }
-  page = try @team_page(release)
+  page = try @team_page(release, locale)
   Page {
     release: page.release,
     notes: page.notes.filter(note => note.is_published and not note.is_private),
@@ -352,4 +421,24 @@ pub fn Model.landings(self, change: Int) -> List<Landing> {
       state,
     })
     .sorted_by(landing => (landing.channel[..], landing.version[..]))
+}
+
+pub data Place is Json { channel: Text, version: Text, is_published: Bool }
+
+pub fn Model.places(self, id: Int) -> List<Place> {
+  @releases.keys()
+    .filter(release => @place(@notes[id], release.channel) == release)
+    .map(release => Place {
+      channel: release.channel,
+      version: "{release.version}",
+      is_published: @notes[id].publications.has(release.channel),
+    })
+    .sorted_by(place => place.channel[..])
+}
+
+// The drafts that publishing the release would either publish or withhold.
+pub fn Model.drafts(self, release: Release, is_private: Bool) -> List<Int> {
+  @notes_in(release).filter(id => {
+    not @notes[id].publications.has(release.channel) and @is_private(@notes[id].bugs) == is_private
+  })
 }
