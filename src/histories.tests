@@ -1,11 +1,8 @@
-// Takes random steps in the service and the model, and compares what they show after each.
+// Draws random histories of requests, and checks the rules at each step. mirror.tests sends such
+// histories to the service.
 import random
-import server/scenarios
-import ./mirror { compare_pages, compare_records, perform, start_model }
-import ./model { Model, Release, Request }
-import ./team { with_server }
-
-with scenarios
+import ./model { Change, Model, Release, Request }
+import ./rules { Snapshot, check_rules }
 
 // How often each step is taken, in a history of everything and in one that's about known issues.
 table Step    | weight: Int | issue_weight: Int {
@@ -31,7 +28,7 @@ table Step    | weight: Int | issue_weight: Int {
   publish     | 4           | 6
 }
 
-fn stable(version: Int) -> Release { Release { channel: "stable", version } }
+pub fn stable(version: Int) -> Release { Release { channel: "stable", version } }
 fn beta(version: Int) -> Release { Release { channel: "beta", version } }
 
 // Most steps are in one channel, so that they build on each other.
@@ -41,7 +38,7 @@ fn draw_release(edit rng: random.Rng) -> Release {
 
 fn draw(model: Model, edit rng: random.Rng, step: Step) -> Request {
   (bug, other) = (1 + rng.below(model.bug_count), 1 + rng.below(model.bug_count))
-  change = 1 + rng.below(model.changes.size)
+  change = model.changes.keys()[rng.below(model.changes.size)]
   words = "Words {model.time}"
 
   // Now and then, a step names a release that isn't planned.
@@ -76,7 +73,7 @@ fn draw(model: Model, edit rng: random.Rng, step: Step) -> Request {
   }
 }
 
-const locales: List<Text> = ["de", "de-at"]
+pub const locales: List<Text> = ["de", "de-at"]
 
 fn draw_edit(model: Model, edit rng: random.Rng, step: Step) -> Request {
   id = rng.choice(model.notes.keys()) else return :delete_note(1)
@@ -99,51 +96,61 @@ fn draw_edit(model: Model, edit rng: random.Rng, step: Step) -> Request {
   }
 }
 
-fn play(edit model: Model, seed: Int, turns: Int, weight: fn(Step) -> Int) {
-  var rng = random.new(seed)
-  steps = Step.all.flat_map(step => List.filled(weight(step), step))
-  for turn in 1..=turns {
+// A history is of everything, or of the work that goes on after fixes have shipped.
+pub table Kind | bug_count: Size | turns: Int {
+  everything   | 6               | 100
+  follow_ups   | 3               | 50
+}
+
+// At first, each bug has one change, with the same number.
+pub fn Kind.opening(self) -> List<Request> {
+  var requests = List<Request>()
+  match self {
+    :everything => {
+      // The other versions are planned along the way, below, between and above these.
+      for release in [stable(3), stable(1), beta(1)] { requests.push(:plan(release)) }
+      for bug in 1..=@bug_count { requests.push(:record(bug, beta(1), :landed)) }
+    }
+    :follow_ups => {
+      for version in 0..5 { requests.push(:plan(stable(version))) }
+      requests.push(:plan(beta(1)))
+      for bug in 1..=@bug_count {
+        for release in [stable(1), beta(1)] { requests.push(:record(bug, release, :landed)) }
+        requests.push(:add_note("Words", [bug]))
+
+        // The bugs were seen below, in and above the version that fixes them.
+        requests.push(:report(bug, stable(bug - 1)))
+      }
+
+      requests.push(:publish(stable(1)))
+    }
+  }
+
+  requests
+}
+
+// Checks the rules after each step, which `take_step` has to apply to the model.
+pub fn play(take model: Model, kind: Kind, seed: Int, take_step: fn(edit Model, Request, Int)) {
+  var rng = random.new(seed), before = Snapshot(model)
+  steps = Step.all.flat_map(step => {
+    List.filled(if kind == :everything { step.weight } else { step.issue_weight }, step)
+  })
+
+  for turn in 1..=kind.turns {
     step = steps[rng.below(steps.size)]
-    perform(edit model, draw(model, edit rng, step))
-    compare_pages(model, locales[turn % locales.size])
-    if turn % 10 == 0 { compare_records(model) }
+    request = draw(model, edit rng, step)
+    take_step(edit model, request, turn)
+    after = Snapshot(model)
+    check_rules(before, request, after)
+    before = after
   }
 }
 
-test "the service agrees with the model" {
+// With no database to wait for, this gets through many more histories than mirror.tests does.
+test "the model keeps the rules" (kind: Kind, seed: Int) {
   set_time_limit(10m)
-  seed = each(0..8)
-  with_server(() => {
-    var model = start_model(bug_count: 6)
-
-    // The other versions are planned along the way, below, between and above these.
-    for release in [stable(3), stable(1), beta(1)] { perform(edit model, :plan(release)) }
-    for change in model.changes.keys() { perform(edit model, :record(change, beta(1), :landed)) }
-    play(edit model, seed, turns: 100, step => step.weight)
-  })
-}
-
-test "the service agrees with the model as work goes on after fixes have shipped" {
-  set_time_limit(10m)
-  seed = each(0..12)
-  with_server(() => {
-    var model = start_model(bug_count: 3)
-    for version in 0..5 { perform(edit model, :plan(stable(version))) }
-    perform(edit model, :plan(beta(1)))
-    for bug in model.all_bugs() {
-      for change in model.needs([bug]) {
-        for release in [stable(1), beta(1)] {
-          perform(edit model, :record(change, release, :landed))
-        }
-      }
-
-      perform(edit model, :add_note("Words", [bug]))
-
-      // The bugs were seen below, in and above the version that fixes them.
-      perform(edit model, :report(bug, stable(bug - 1)))
-    }
-
-    perform(edit model, :publish(stable(1)))
-    play(edit model, seed, turns: 50, step => step.issue_weight)
-  })
+  var opened = Model { bug_count: kind.bug_count }
+  for bug in opened.all_bugs() { opened.changes[bug] = Change { bug } }
+  for request in kind.opening() { opened.apply(request, new_id: 100 + opened.time) }
+  play(opened, kind, seed, (model, request, _) => model.apply(request, new_id: 100 + model.time))
 }

@@ -1,8 +1,11 @@
-// Sends the model's requests to the service, and reads the service's pages in the model's form.
+// Makes the same requests of the service and the model, and compares what they show.
 import json { Json }
 import server/scenarios { Reply }
+import ./histories { Kind, locales, play }
 import ./model { Landing, Model, Page, Place, Request }
-import ./team { admin }
+import ./team { admin, with_server }
+
+with scenarios
 
 data Translated is Json { text: Text, original: Text? }
 
@@ -92,4 +95,26 @@ pub fn compare_records(model: Model) {
     expect json.decode<List<Place>>(admin().get("/notes/{id}").json_at("places"))
       == model.places(id)
   }
+}
+
+fn play_with_service(kind: Kind, seed: Int) {
+  with_server(() => {
+    var opened = start_model(kind.bug_count)
+    for request in kind.opening() { perform(edit opened, request) }
+    play(opened, kind, seed, (model, request, turn) => {
+      perform(edit model, request)
+      compare_pages(model, locales[turn % locales.size])
+      if turn % 10 == 0 { compare_records(model) }
+    })
+  })
+}
+
+test "the service agrees with the model" {
+  set_time_limit(10m)
+  play_with_service(:everything, each(0..8))
+}
+
+test "the service agrees with the model as work goes on after fixes have shipped" {
+  set_time_limit(10m)
+  play_with_service(:follow_ups, each(0..12))
 }

@@ -56,7 +56,7 @@ pub data Model {
 
 pub fn Model.all_bugs(self) -> List<Int> { List.filled_by(@bug_count, at => at + 1) }
 
-fn Model.state(self, release: Release) -> State? { @releases.get(release)?.state }
+pub fn Model.state(self, release: Release) -> State? { @releases.get(release)?.state }
 
 // From the lowest version up.
 fn Model.releases_in(self, channel: Str, states: [State]) -> List<Release> {
@@ -69,7 +69,7 @@ fn Model.shipped(self, channel: Str) -> List<Release> { @releases_in(channel, [:
 
 fn Model.live(self, channel: Str) -> List<Release> { @releases_in(channel, [:planned, :published]) }
 
-fn Model.main_bug(self, bug: Int) -> Int { @main_bug(@duplicate_of.get(bug) else return bug) }
+pub fn Model.main_bug(self, bug: Int) -> Int { @main_bug(@duplicate_of.get(bug) else return bug) }
 
 fn Model.is_linked(self, bugs: [Int], other: Int) -> Bool {
   bugs.any(bug => @main_bug(bug) == @main_bug(other))
@@ -77,14 +77,24 @@ fn Model.is_linked(self, bugs: [Int], other: Int) -> Bool {
 
 fn Model.is_private(self, bugs: [Int]) -> Bool { @restricted.any(bug => @is_linked(bugs, bug)) }
 
+pub fn Model.changes_of(self, bug: Int) -> List<Int> {
+  @changes.keys().filter(id => @is_linked([bug], @changes[id].bug))
+}
+
 pub fn Model.needs(self, bugs: [Int]) -> List<Int> {
   @changes.keys().filter(id => not @changes[id].is_obsolete and @is_linked(bugs, @changes[id].bug))
 }
 
-fn Model.contains(self, release: Release, change: Int) -> Bool {
+pub fn Model.contains(self, release: Release, change: Int) -> Bool {
   if release.version < 0 { return false }
   if @changes[change].records.get(release) is some(presence) { return presence == :landed }
   @contains(Release { ..release, version: release.version - 1 }, change)
+}
+
+pub fn Model.has_lost(self, release: Release, change: Int) -> Bool {
+  not @contains(release, change)
+    and @shipped(release.channel)
+      .any(past => past.version < release.version and @contains(past, change))
 }
 
 fn Model.is_fixed(self, release: Release, bug: Int) -> Bool {
@@ -112,7 +122,7 @@ fn Model.lacks_text(self, release: Release, bug: Int) -> Bool {
   })
 }
 
-fn Model.standing(self, release: Release, bug: Int) -> List<Publication> {
+pub fn Model.standing(self, release: Release, bug: Int) -> List<Publication> {
   @notes.values().filter_map(note => {
     publication = try note.publications.get(release.channel)
     changes = publication.changes.filter(id => @is_linked([bug], @changes[id].bug))
@@ -122,7 +132,7 @@ fn Model.standing(self, release: Release, bug: Int) -> List<Publication> {
 }
 
 // The bug's sightings in this release and those below it.
-fn Model.reports(self, release: Release, bug: Int) -> List<Sighting> {
+pub fn Model.reports(self, release: Release, bug: Int) -> List<Sighting> {
   @sightings.filter(seen => {
     seen.release.channel == release.channel
       and seen.release.version <= release.version
@@ -137,16 +147,12 @@ fn Model.is_known_issue(self, release: Release, bug: Int) -> Bool {
   })
 
   losable = if standing.is_empty() and @needs([bug]).size > 0 {
-    @changes.keys().filter(id => @is_linked([bug], @changes[id].bug))
+    @changes_of(bug)
   } else {
     @needs([bug])
   }
 
-  earlier = @shipped(release.channel).filter(past => past.version < release.version)
-  was_pulled = losable.any(change => {
-    not @contains(release, change) and earlier.any(past => @contains(past, change))
-  })
-
+  was_pulled = losable.any(change => @has_lost(release, change))
   (was_seen or was_pulled) and @state(release) != :canceled and not @is_fixed(release, bug)
 }
 

@@ -1,0 +1,114 @@
+// The rules in NOTES.md that compare the pages before a request with those after it. They don't
+// call the model's rule for a known issue, so they still object if it and the service change
+// together.
+import ./model { Model, Page, Release, Request }
+
+pub data Snapshot { model: Model, team: Map<Release, Page>, public: Map<Release, Page> }
+
+pub fn Snapshot.new(model: Model) -> Snapshot {
+  var snapshot = Snapshot { model, team: Map(), public: Map() }
+  for release in model.releases.keys() {
+    if model.team_page(release, "de") is some(page) { snapshot.team[release] = page }
+    if model.public_page(release, "de") is some(page) { snapshot.public[release] = page }
+  }
+
+  snapshot
+}
+
+pub fn check_rules(before: Snapshot, request: Request, after: Snapshot) {
+  if is_draft_work(before.model, request) { expect after.public == before.public }
+  for release, page in before.team {
+    check_nothing_published_is_lost(page, after.team[release])
+    for bug in before.model.all_bugs() {
+      if request is :add_change(_) | :merge(_, _) {
+        check_fixed_bug_stays_fixed(before, request, after, release, bug)
+      }
+
+      if is_replacement_work(request, release) {
+        check_lost_fix_stays_listed(before, after, release, bug)
+      }
+    }
+  }
+}
+
+fn Snapshot.lists(self, release: Release, bug: Int) -> Bool {
+  @team[release].known_issues.any(issue => issue.id == @model.main_bug(bug))
+}
+
+// Rule 3. A note's words only differ once it's read in a language that it didn't have.
+fn check_nothing_published_is_lost(before: Page, after: Page) {
+  for note in before.notes.filter(note => note.is_published) {
+    expect after.notes.first_where(other => other.id == note.id) is some(now)
+      and now.is_published
+      and (now.text == note.text or note.locale is none and now.locale is not none)
+  }
+
+  expect before.published_corrections().all(entry => after.published_corrections().has(entry))
+}
+
+fn Page.published_corrections(self) -> List<Text> {
+  @corrections
+    .filter(entry => entry.is_published)
+    .map(entry => "{entry.note_id} {entry.kind} in {entry.version}")
+}
+
+// Rule 5, for drafts: the public can't tell that any of these was done.
+fn is_draft_work(model: Model, request: Request) -> Bool {
+  match request {
+    :plan(_) | :cancel(_) | :add_note(_, _) | :delete_note(_) => true
+    :translate(_, _, _, _) | :delete_translation(_, _) => true
+    :edit_note(id, _, bugs) =>
+      model.notes[id].bugs == bugs or model.notes[id].publications.is_empty()
+    :record(_, release, _) | :forget(_, release) => model.state(release) != :published
+    else => false
+  }
+}
+
+// Rule 7. If a bug is newly listed where a note stood, something besides the change accounts for
+// it.
+fn check_fixed_bug_stays_fixed(
+  before: Snapshot,
+  request: Request,
+  after: Snapshot,
+  release: Release,
+  bug: Int,
+) {
+  standing = before.model.standing(release, bug)
+  if standing.is_empty() or before.lists(release, bug) { return }
+
+  now = after.model
+  has_newer_report =
+    now.reports(release, bug).any(seen => standing.all(note => seen.time > note.time))
+  if request is :add_change(_) {
+    expect not after.lists(release, bug) or has_newer_report
+    return
+  }
+
+  // A duplicate can bring a change that users lost, or that the note promised and they lack.
+  brought = now.changes_of(bug).filter(id => not before.model.changes_of(bug).has(id))
+  is_missed = brought.any(id => {
+    is_promised = standing.any(note => note.changes.has(id))
+    (is_promised and not now.contains(release, id))
+      or (now.has_lost(release, id) and not now.changes[id].is_obsolete)
+  })
+
+  expect not after.lists(release, bug) or has_newer_report or is_missed
+}
+
+fn is_replacement_work(request: Request, release: Release) -> Bool {
+  match request {
+    :add_change(_) | :set_obsolete(_, _) => true
+    :record(_, other, _) | :publish(other) => other.version > release.version
+    else => false
+  }
+}
+
+// Rule 8. NOTES.md asks whether it should also hold where a note stands.
+fn check_lost_fix_stays_listed(before: Snapshot, after: Snapshot, release: Release, bug: Int) {
+  had_lost = before.model.changes_of(bug).any(id => before.model.has_lost(release, id))
+  now = after.model
+  lacks_replacement = now.needs([bug]).any(id => not now.contains(release, id))
+  if had_lost and lacks_replacement and now.standing(release, bug).is_empty() {
+    expect after.lists(release, bug) == (now.state(release) != :canceled)
+  }
+}
