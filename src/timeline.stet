@@ -2,6 +2,8 @@
 //
 // A release is known here by its position in the channel, from the lowest version up. So the
 // channel is a list of its releases' states, and a fix is a list with a History for each change.
+part issue_proofs
+
 import json { Json }
 import sql { Row }
 
@@ -52,6 +54,9 @@ pub fn History.record(edit self, states: [State], at: Size, mark: Bool?) -> Size
   claim if result is some(kept) {
     states[at] != :published and at < kept < states.size and states[kept] == :published
   }
+
+  // What lands in a higher version, or is backed out of it, makes no difference to a lower one.
+  claim every lower in 0..at { is_present(self, lower) == is_present(old self, lower) }
 
   // Work on an unpublished release never changes what a published one contains.
   claim if states[at] != :published {
