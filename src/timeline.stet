@@ -153,6 +153,7 @@ pub fn first_with(states: [State], fix: [History]) -> Size? {
 pub fn arrivals_start(states: [State], at: Size) -> Size {
   require at < states.size
   claim result <= at and (result == 0 or states[result - 1] != :canceled)
+  claim every skipped in result..at { states[skipped] == :canceled }
 
   var start = at
   while start > 0 and states[start - 1] == :canceled { start -= 1 }
@@ -180,6 +181,15 @@ proof fn appearing_takes_a_landing(change: History, from: Int, to: Int) {
   claim any landed in from + 1..=to { change.marks.get(landed) == some(true) }
 
   if change.marks.get(to) is none { appearing_takes_a_landing(change, from, to - 1) }
+}
+
+// A change can only go missing by a record that says so. So a view only looks for lost changes, and
+// for notes that a later release has to correct, among the changes that have such a record.
+pub proof fn no_loss_is_missed(change: History, from: Size, to: Size) {
+  require from <= to, is_present(change, from), not is_present(change, to)
+  claim any removed in from + 1..=to { change.marks.get(removed) == some(false) }
+
+  if change.marks.get(to) is none { no_loss_is_missed(change, from, to - 1) }
 }
 
 // The one release of the channel that shows a note.
