@@ -75,7 +75,7 @@ fn Model.is_linked(self, bugs: [Int], other: Int) -> Bool {
   bugs.any(bug => @main_bug(bug) == @main_bug(other))
 }
 
-fn Model.is_private(self, bugs: [Int]) -> Bool { @restricted.any(bug => @is_linked(bugs, bug)) }
+pub fn Model.is_private(self, bugs: [Int]) -> Bool { @restricted.any(bug => @is_linked(bugs, bug)) }
 
 pub fn Model.changes_of(self, bug: Int) -> List<Int> {
   @changes.keys().filter(id => @is_linked([bug], @changes[id].bug))

@@ -17,6 +17,7 @@ pub fn Snapshot.new(model: Model) -> Snapshot {
 
 pub fn check_rules(before: Snapshot, request: Request, after: Snapshot) {
   if is_draft_work(before.model, request) { expect after.public == before.public }
+  if is_restricted_work(before.model, request) { expect after.public == before.public }
   for release, page in before.team {
     check_nothing_published_is_lost(page, after.team[release])
     for bug in before.model.all_bugs() {
@@ -60,6 +61,19 @@ fn is_draft_work(model: Model, request: Request) -> Bool {
     :edit_note(id, _, bugs) =>
       model.notes[id].bugs == bugs or model.notes[id].publications.is_empty()
     :record(_, release, _) | :forget(_, release) => model.state(release) != :published
+    else => false
+  }
+}
+
+// Nor can it tell of any work on restricted bugs or their notes, even those that were published.
+fn is_restricted_work(model: Model, request: Request) -> Bool {
+  match request {
+    :add_change(bug) | :retitle(bug, _) | :report(bug, _) | :retract(bug, _) =>
+      model.is_private([bug])
+    :record(change, _, _) | :forget(change, _) | :set_obsolete(change, _) =>
+      model.is_private([model.changes[change].bug])
+    :merge(bug, into) => model.is_private([bug]) and model.is_private([into])
+    :edit_note(id, _, _) => model.is_private(model.notes[id].bugs)
     else => false
   }
 }

@@ -90,6 +90,11 @@ pub fn add_note(text: Str, bugs: List<Int>) -> Int {
   admin().post("/notes", json.object().put("text", text).put("bugs", bugs).finish()).int_at("id")
 }
 
+pub fn translate(note: Int, locale: Str, text: Str) {
+  body = json.object().put("text", text).finish()
+  expect admin().put("/notes/{note}/translations/{locale}", body).status() == 204
+}
+
 // The releases that show a note, as in "beta/129 stable/128".
 pub fn places(note: Int) -> Text {
   reply = admin().get("/notes/{note}")
