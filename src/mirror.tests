@@ -13,7 +13,7 @@ fn note_body(text: Str, bugs: List<Int>) -> Text {
   json.object().put("text", text).put("bugs", bugs).finish()
 }
 
-fn send(request: Request) -> Reply {
+pub fn send(request: Request) -> Reply {
   match request {
     :plan(release) => team.try_plan(release.channel, "{release.version}")
     :record(change, release, presence) => team.try_record(change, release.path(), presence.name)
@@ -39,7 +39,7 @@ fn send(request: Request) -> Reply {
 }
 
 // Applies a request that the service has answered, and returns whether the model answers the same.
-fn follow(edit model: Model, request: Request, reply: Reply) -> Bool {
+pub fn follow(edit model: Model, request: Request, reply: Reply) -> Bool {
   if reply.status() != model.status(request) { return false }
   if request is :publish(release) and reply.status() == 200 {
     for (list, is_private) in [("published", false), ("withheld", true)] {
@@ -68,7 +68,7 @@ pub fn start_model(bug_count: Size) -> Model {
 }
 
 // A field that the model doesn't know is refused, since it could give something away.
-fn page_of(reply: Reply) -> Page? {
+pub fn page_of(reply: Reply) -> Page? {
   if reply.status() == 404 { return none }
   expect reply.status() == 200
   var page = json.decode_strict<Page>(reply.body)
@@ -76,7 +76,7 @@ fn page_of(reply: Reply) -> Page? {
   page
 }
 
-pub fn compare_pages(model: Model, locale: Str) {
+fn compare_pages(model: Model, locale: Str) {
   for release in model.releases.keys() {
     path = "{release.path()}?locale={locale}"
     expect page_of(team.view(path)) == model.team_page(release, locale)
@@ -84,7 +84,7 @@ pub fn compare_pages(model: Model, locale: Str) {
   }
 }
 
-pub fn compare_records(model: Model) {
+fn compare_records(model: Model) {
   for change in model.changes.keys() {
     landings = json.decode<List<Landing>>(admin().get("/changes/{change}/landings").body)
     expect landings == model.landings(change)
