@@ -1,7 +1,7 @@
 import server/scenarios { anonymous }
 import ./team {
-  add_bug, add_fix, add_note, back_out, cancel, ids, merge, plan, public_view, publish, report,
-  restrict, view, with_server,
+  add_bug, add_fix, add_note, admin, back_out, cancel, ids, merge, plan, public_view, publish,
+  report, restrict, translate, view, with_server,
 }
 
 with scenarios
@@ -74,5 +74,33 @@ test "one restricted bug among several keeps a note private" {
     _ = add_note("Words", [1, 2, 3])
     publish("stable/128")
     expect is_blank(public_view("stable/128"))
+  })
+}
+
+test "a published note that gains a restricted bug is hidden in every channel, and stays so" {
+  with_server(() => {
+    for channel in ["beta", "stable"] { plan(channel, ["128"]) }
+    change = add_fix(1, "beta/128")
+    team.land(change, "stable/128")
+    note = add_note("Words", [1])
+    translate(note, "de", "Worte")
+    for release in ["beta/128", "stable/128"] { publish(release) }
+    back_out(change, "beta/128")
+
+    add_bug(2, is_restricted: true)
+    expect admin().patch("/notes/{note}", `{"bugs":[1,2]}`).json_at("is_private") == "true"
+    expect admin().patch("/notes/{note}", `{"bugs":[1]}`).text_at("code") == "note_published"
+    translate(note, "fr", "Mots")
+    for release in ["beta/128", "stable/128"] {
+      publish(release)
+      expect is_blank(public_view("{release}?locale=de")) and ids(view(release), "notes") == [note]
+    }
+
+    // A language that was added while it was private still has to be published.
+    restrict(2, false)
+    expect public_view("beta/128?locale=de").text_at("notes.0.text") == "Worte"
+    expect public_view("beta/128?locale=fr").text_at("notes.0.text") == "Words"
+    expect public_view("beta/128").json_at("notes.0.bugs") == "[1,2]"
+    expect public_view("beta/128").text_at("corrections.0.kind") == "backed_out"
   })
 }
