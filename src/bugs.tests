@@ -1,6 +1,6 @@
 import tasks
 import server/scenarios
-import ./team { add_member, admin, merge, try_merge, with_server }
+import ./team { add_member, admin, database_allows, merge, try_merge, with_server }
 
 with scenarios
 
@@ -33,6 +33,18 @@ test "a merge takes a bug's duplicates along, and never makes a cycle" {
     expect try_merge(5, 5).text_at("code") == "merge_cycle"
     expect try_merge(1, 5).text_at("code") == "already_merged"
     expect try_merge(5, 9).status() == 400
+  })
+}
+
+test "no statement can undo a merge, or leave a duplicate behind" {
+  with_server(() => {
+    for id in 1..=3 { team.add_bug(id) }
+    merge(1, 2)
+    expect not database_allows("update bug set duplicate_of = null where id = 1")
+    expect not database_allows("update bug set duplicate_of = 3 where id = 1")
+    expect not database_allows("update bug set duplicate_of = 3 where id = 2")
+    expect not database_allows("update bug set duplicate_of = 1 where id = 3")
+    expect database_allows("update bug set duplicate_of = 3 where main_id = 2")
   })
 }
 

@@ -168,5 +168,46 @@ pub Migrations is db.Schema {
       "add_sighting_after_serial",
       "alter table sighting add column after_serial bigint not null default 0",
     ),
+    db_rules.on_update(
+      "published_note_swaps_no_bug",
+      "note_bug",
+      "not exists (select 1 from publication where publication.note_id = old.note_id)",
+    ),
+    db_rules.on_update(
+      "release_keeps_its_place",
+      "release",
+      "(new.channel, new.version, new.sort_key) = (old.channel, old.version, old.sort_key)",
+    ),
+    // A view takes each row of these two tables to be published.
+    db_rules.on_insert(
+      "publication_has_shipped",
+      "publication",
+      "exists (select 1 from release where id = new.release_id and state = 'published')",
+    ),
+    db_rules.on_insert(
+      "correction_has_shipped",
+      "correction",
+      "exists (select 1 from release where id = new.release_id and state = 'published')",
+    ),
+    // A restriction reaches the bugs that share a main_id. If a merge were undone, or a duplicate
+    // pointed at another duplicate, a private note could be shown.
+    db_rules.on_update(
+      "merge_is_final",
+      "bug",
+      """
+        old.duplicate_of is null
+        or new.duplicate_of = (select main_id from bug where id = old.duplicate_of)
+        """,
+    ),
+    // Only updates are checked, since no bug is added as a duplicate, and an import would crawl.
+    db_rules.on_update(
+      "merge_leaves_no_chain",
+      "bug",
+      """
+        new.duplicate_of is null
+        or (new.duplicate_of = (select main_id from bug where id = new.duplicate_of)
+          and not exists (select 1 from bug where main_id = new.id))
+        """,
+    ),
   ]
 }

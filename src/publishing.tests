@@ -50,6 +50,28 @@ test "neither a route nor a statement can undo a publication" {
   })
 }
 
+test "no statement can move a published note, swap its bugs or publish in a planned release" {
+  with_server(() => {
+    plan("stable", ["128", "129", "130"])
+    for bug in [1, 2] { _ = add_fix(bug, "stable/128") }
+    _ = add_note("Words", [1])
+    for release in ["stable/128", "stable/129"] { publish(release) }
+    _ = add_note("A draft", [1])
+
+    expect not database_allows("update note_bug set bug_id = 2 where note_id = 1")
+    expect database_allows("update note_bug set bug_id = 2 where note_id = 2")
+    expect not database_allows("update release set version = '127' where id = 1")
+    expect not database_allows("update release set sort_key = '0' where id = 1")
+
+    // Release 2 is published, and release 3 is planned.
+    expect not database_allows("insert into publication values (1, 'stable', 2, 'Words', array[1])")
+    expect not database_allows("insert into publication values (2, 'stable', 3, 'Words', array[2])")
+    expect database_allows("insert into publication values (2, 'stable', 2, 'Words', array[2])")
+    expect not database_allows("insert into correction values (1, 1, 'stable', 3, 'backed_out')")
+    expect database_allows("insert into correction values (1, 1, 'stable', 2, 'backed_out')")
+  })
+}
+
 test "a private note is withheld, until its release is published again without the restriction" {
   with_server(() => {
     plan("stable", ["128"])
