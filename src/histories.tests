@@ -4,28 +4,28 @@ import random
 import ./model { Change, Model, Release, Request }
 import ./rules { Snapshot, check_rules }
 
-// How often each step is taken, in a history of everything and in one that's about known issues.
-table Step    | weight: Int | issue_weight: Int {
-  plan        | 3           | 1
-  land        | 8           | 6
-  back_out    | 4           | 3
-  absent      | 1           | 1
-  forget      | 2           | 1
-  add_change  | 1           | 3
-  obsolete    | 1           | 2
-  revive      | 1           | 1
-  add_note    | 3           | 2
-  edit_note   | 2           | 1
-  delete_note | 1           | 0
-  translate   | 4           | 1
-  untranslate | 1           | 0
-  merge       | 1           | 1
-  restrict    | 2           | 1
-  retitle     | 1           | 0
-  report      | 2           | 4
-  retract     | 1           | 1
-  cancel      | 1           | 1
-  publish     | 4           | 6
+// How often each step is taken in each kind of history.
+table Step    | in_everything: Int | in_follow_ups: Int | in_writing: Int {
+  plan        | 3                  | 1                  | 0
+  land        | 8                  | 6                  | 2
+  back_out    | 4                  | 3                  | 1
+  absent      | 1                  | 1                  | 0
+  forget      | 2                  | 1                  | 0
+  add_change  | 1                  | 3                  | 0
+  obsolete    | 1                  | 2                  | 0
+  revive      | 1                  | 1                  | 0
+  add_note    | 3                  | 2                  | 1
+  edit_note   | 2                  | 1                  | 5
+  delete_note | 1                  | 0                  | 1
+  translate   | 4                  | 1                  | 8
+  untranslate | 1                  | 0                  | 2
+  merge       | 1                  | 1                  | 1
+  restrict    | 2                  | 1                  | 4
+  retitle     | 1                  | 0                  | 0
+  report      | 2                  | 4                  | 0
+  retract     | 1                  | 1                  | 0
+  cancel      | 1                  | 1                  | 0
+  publish     | 4                  | 6                  | 7
 }
 
 pub fn stable(version: Int) -> Release { Release { channel: "stable", version } }
@@ -96,10 +96,19 @@ fn draw_edit(model: Model, edit rng: random.Rng, step: Step) -> Request {
   }
 }
 
-// A history is of everything, or of the work that goes on after fixes have shipped.
+// A history is of everything, or of engineers' or writers' work after fixes have shipped.
 pub table Kind | bug_count: Size | turns: Int {
   everything   | 6               | 100
   follow_ups   | 3               | 50
+  writing      | 3               | 50
+}
+
+fn Kind.weight(self, step: Step) -> Int {
+  match self {
+    :everything => step.in_everything
+    :follow_ups => step.in_follow_ups
+    :writing => step.in_writing
+  }
 }
 
 // At first, each bug has one change, with the same number.
@@ -124,6 +133,15 @@ pub fn Kind.opening(self) -> List<Request> {
 
       requests.push(:publish(stable(1)))
     }
+    :writing => {
+      for release in [stable(1), beta(1)] { requests.push(:plan(release)) }
+      for bug in 1..=@bug_count {
+        for release in [stable(1), beta(1)] { requests.push(:record(bug, release, :landed)) }
+        requests.push(:add_note("Words", [bug]))
+      }
+
+      requests.push(:publish(stable(1)))
+    }
   }
 
   requests
@@ -132,10 +150,7 @@ pub fn Kind.opening(self) -> List<Request> {
 // Checks the rules after each step, which `take_step` has to apply to the model.
 pub fn play(take model: Model, kind: Kind, seed: Int, take_step: fn(edit Model, Request, Int)) {
   var rng = random.new(seed), before = Snapshot(model)
-  steps = Step.all.flat_map(step => {
-    List.filled(if kind == :everything { step.weight } else { step.issue_weight }, step)
-  })
-
+  steps = Step.all.flat_map(step => List.filled(kind.weight(step), step))
   for turn in 1..=kind.turns {
     step = steps[rng.below(steps.size)]
     request = draw(model, edit rng, step)

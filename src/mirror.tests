@@ -118,3 +118,8 @@ test "the service agrees with the model as work goes on after fixes have shipped
   set_time_limit(10m)
   play_with_service(:follow_ups, each(0..12))
 }
+
+test "the service agrees with the model as published notes are edited and translated" {
+  set_time_limit(10m)
+  play_with_service(:writing, each(0..6))
+}
