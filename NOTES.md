@@ -38,7 +38,8 @@
 - A report made after a note lists nothing while the release has the bug's whole fix. It takes
   effect once the bug gets a change that the release lacks.
 - A duplicate brings its reports and its lost changes into a merge, and those can list the main bug
-  even where a note stands.
+  even where a note stands. A note that was published for both bugs needs the changes of both once
+  they're merged, so it stops standing in a release that lacks any of those.
 - 128, 128.0 and 128.0.0 are one version. A canceled version can't be planned again.
 - Releases may be published in any order. A published one can't be canceled.
 - A canceled release takes no new landing or known issue, but its old ones can be removed.

@@ -247,3 +247,18 @@ test "where a note stands, a lost follow-up only counts until it's made obsolete
     expect listed_in(1) == []
   })
 }
+
+test "a note for two bugs stops standing if they're merged, and the release lacks one's change" {
+  with_server(() => {
+    plan("stable", ["128"])
+    changes = [1, 2].map(bug => add_fix(bug, "stable/128"))
+    report(1, "stable/128")
+    _ = add_note("Words", [1, 2])
+    publish("stable/128")
+    back_out(changes[1], "stable/128")
+    expect issues("128") == []
+
+    merge(2, 1)
+    expect issues("128") == [1] and public_view("stable/128").int_at("corrections.size") == 1
+  })
+}
