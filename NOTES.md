@@ -6,6 +6,10 @@
   was published with a note, and a follow-up B shipped too. B is backed out of 129, made obsolete and
   replaced in 130. Rule 8 would list the bug in 129, but rule 7 says that recording the replacement
   mustn't. Here rule 7 wins, so it takes a new report to list it.
+- **Should public ids hide how many notes and releases aren't public?** Ids count up, so a gap in
+  them shows that there's a note which the public can't see, though not whether it's restricted, a
+  draft or deleted. A gap in the releases' ids does the same. They're kept, since hiding that would
+  change the ids that clients have.
 
 ## Rules that must always hold
 
@@ -49,8 +53,10 @@
   published release gets a `landed` or `absent` record that says what it had.
 - A bug with no changes, or only obsolete ones, isn't fixed anywhere, and its notes wait for it.
 - A merge is final. Views name only the main bug, and both bugs' notes are kept.
-- A published note can gain bugs, but can't lose one or be deleted. Editing it only alters its
-  drafts in other channels.
+- A published note can gain bugs, but can't lose one or be deleted. The public sees those bugs at
+  once, unless one is restricted, which hides the note. Editing its text only alters its drafts in
+  other channels.
+- A private note gets no new language when its release is published again.
 - A published note answers for the changes that it needed then. Only those cause corrections, even
   if they're made obsolete, and a later change to its bug is listed as lacking text. So record a
   relanding on the same change.

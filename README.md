@@ -88,25 +88,58 @@ NOTES.md lists the rules, and what was decided where the spec is silent.
   published note's place is where it was published.
 - Once a note's due corrections are added, what readers have been told is true of every published
   release from the note's onward. If it was already true, none is added.
-- A record in an unpublished release doesn't change what any published one contains.
+- A record never changes what a lower version contains. One in an unpublished release doesn't change
+  what any published one contains.
 - A bug counts as a known issue exactly as described above, and never in a canceled release.
 - Where a note stands, a bug is never a known issue without a newer report or a lost change that
   isn't obsolete. Where none stands, a release that isn't canceled, and that lost a shipped change
   and lacks its replacement, lists the bug.
+- Comparing a bug before and after (src/issue_proofs.stet):
+  - Recording a change never takes it off a list. Where a note stands, it doesn't put it on one,
+    unless there's a report that the note doesn't answer.
+  - Where its notes stand before and after a merge, the merge only lists it by such a report, or by
+    a change of the duplicate's that the release has lost and that isn't obsolete.
+  - Where no note stands, it stays listed when a change is made obsolete and replaced by one that
+    lands only in higher versions. Where a note stands, it may not (see NOTES.md).
 - A fix can't first appear in a release without a landing there or in the canceled ones just before
-  it, which are the only landings that a view searches for drafts and for fixes without text.
+  it, and a change can't go missing without a record that says so. Views rely on both, to search
+  only those records.
 
-It's also proved that a public view is of a published release, and has no entry that's marked as
-private or as a draft.
+These proofs stop at the database. They take the lists that they're given to be right, and the three
+that compare take it that a new change, a merge or a replacement alters those lists as they
+describe.
 
-**Enforced by the database,** on every write: a note is published once in a channel; published
-notes, translations and corrections are never changed or deleted; a published note keeps its bugs;
-and a published or canceled release stays so.
+**Proved** of a release's public page, in src/public.stet: the release is published, and the page
+has every entry read for it that isn't marked as private or as a draft, and none that is. Adding a
+marked one, with any content, changes nothing in the page. That proof starts once the entries have
+been read and marked. It doesn't cover the reading, a failure during it, or the list of releases.
+
+**Enforced by the database,** at run time, on every write:
+
+- A note is published once in a channel. It and its corrections are only stored for a published
+  release.
+- Published notes, translations and corrections are never changed or deleted, and a published note
+  keeps its bugs.
+- A release keeps its channel and version, and a published or canceled one stays so.
+- A merge is never undone, and leaves each duplicate pointing at its main bug.
 
 **Only tested:** all of the SQL that feeds those rules and saves their answers. That includes which
 changes a note needs, which entries are marked private, which notes are examined for corrections,
 which fixes lack text, which reports, notes and changes are found for a bug, and whether a report is
-newer than a note. So are roles, merges, translations and the order of versions. The tests compare
-the server with a plain model over random histories, race callers against each other and crash it
-while it publishes. test/real_size.py runs it with 110,000 bugs and 10,000 reports, where a release
-of 10,000 fixes and 2,000 notes takes about a second to show or publish.
+newer than a note. So are roles, merges, translations and the order of versions. Beside the
+examples:
+
+| In src/ | What it tests |
+|-|-|
+| mirror.tests | The server against a plain model (model.tests), over random histories in two channels. Every field of every release's page is compared after each request |
+| rules.tests | Rules 3, 5, 7 and 8 from before each request to after it, in those histories and in more of the model alone |
+| secrets.tests | That a stranger gets the same bytes with and without a restricted bug, a hidden note, a draft or an unpublished release |
+| races.tests | A restriction, a merge, an edit, a deletion or a cancellation at the same time as a publishing. The gate tries only a few orders of each |
+
+Other tests race landings and reports, and crash the server while it publishes. test/real_size.py
+runs it with 110,000 bugs and 10,000 reports, where a release of 10,000 fixes and 2,000 notes takes
+a second or two to show or publish.
+
+**Not hidden from the public:** gaps in the ids of notes and releases (see NOTES.md), that a page
+has lost an entry which it used to show, and how long a reply takes. A page reads its private
+entries before it drops them, so they also count towards its CPU limit.
