@@ -1,6 +1,7 @@
 import server/scenarios
 import ./team {
-  add_bug, add_fix, add_note, cancel, ids, land, merge, plan, try_record, view, with_server,
+  add_bug, add_change, add_fix, add_note, cancel, ids, land, merge, plan, publish, try_record, view,
+  with_server,
 }
 
 with scenarios
@@ -20,6 +21,23 @@ test "a fix lacks text in its first release, until it or a duplicate has a note"
     expect ids(view("stable/128"), "fixes_without_text") == []
     expect ids(view("stable/128"), "notes") == notes
     expect ids(view("stable/129"), "notes") == []
+  })
+}
+
+test "two fixes that each have a published note don't lack text once they're merged" {
+  with_server(() => {
+    plan("stable", ["128", "129", "130"])
+    for (bug, release) in [(1, "stable/128"), (2, "stable/129")] {
+      _ = add_fix(bug, release)
+      _ = add_note("Words", [bug])
+      publish(release)
+    }
+
+    merge(2, 1)
+    expect ids(view("stable/129"), "fixes_without_text") == []
+
+    land(add_change(2), "stable/130")
+    expect ids(view("stable/130"), "fixes_without_text") == [1]
   })
 }
 
