@@ -18,6 +18,8 @@ pub fn Snapshot.new(model: Model) -> Snapshot {
 pub fn check_rules(before: Snapshot, request: Request, after: Snapshot) {
   if is_draft_work(before.model, request) { expect after.public == before.public }
   if is_restricted_work(before.model, request) { expect after.public == before.public }
+  for release, page in after.team { check_text_is_really_missing(after.model, release, page) }
+  if request is :merge(_, _) { check_merge_loses_no_text(before, after) }
   for release, page in before.team {
     check_nothing_published_is_lost(page, after.team[release])
     for bug in before.model.all_bugs() {
@@ -77,6 +79,28 @@ fn is_restricted_work(model: Model, request: Request) -> Bool {
     else => false
   }
 }
+
+// Rule 6. Writers are only asked for text if there's a change that no note has told readers of.
+fn check_text_is_really_missing(model: Model, release: Release, page: Page) {
+  told = model.notes.values()
+    .flat_map(note => { copy note.publications.get(release.channel)?.changes else [] })
+
+  for bug in page.lacking_text() { expect model.needs([bug]).any(id => not told.has(id)) }
+}
+
+// So if a fix lacks text after a merge, one of its bugs already did, somewhere in that channel.
+fn check_merge_loses_no_text(before: Snapshot, after: Snapshot) {
+  for release, page in after.team {
+    for bug in page.lacking_text() {
+      expect before.team.any((other, earlier) => {
+        other.channel == release.channel
+          and earlier.lacking_text().any(part => after.model.main_bug(part) == bug)
+      })
+    }
+  }
+}
+
+fn Page.lacking_text(self) -> List<Int> { (@fixes_without_text else []).map(fix => fix.id) }
 
 // Rule 7. If a bug is newly listed where a note stood, something besides the change accounts for
 // it.
