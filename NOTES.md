@@ -60,6 +60,7 @@
 - A published note answers for the changes that it needed then. Only those cause corrections, even
   if they're made obsolete, and a later change to its bug is listed as lacking text. So record a
   relanding on the same change.
+- A fix has text if each of its changes does, even from different notes.
 - A draft counts as text for each of its bugs, even while it's private or waits for another bug.
 - A known issue in a published release is public at once, by its bug's current title.
 - A backout that replaces a change's only landing corrects its note, but isn't a known issue until

@@ -114,12 +114,17 @@ fn Model.notes_in(self, release: Release) -> List<Int> {
   @notes.keys().filter(id => @place(@notes[id], release.channel) == release).sorted()
 }
 
-fn Model.lacks_text(self, release: Release, bug: Int) -> Bool {
-  @first_fixed(release.channel, [bug]) == release and not @notes.any((_, note) => {
-    if not @is_linked(note.bugs, bug) { return false }
-    publication = note.publications.get(release.channel) else return true
-    @needs([bug]).all(id => publication.changes.has(id))
+fn Model.has_text(self, channel: Str, change: Int) -> Bool {
+  @notes.any((_, note) => {
+    if not @is_linked(note.bugs, @changes[change].bug) { return false }
+    publication = note.publications.get(channel) else return true
+    publication.changes.has(change)
   })
+}
+
+fn Model.lacks_text(self, release: Release, bug: Int) -> Bool {
+  @first_fixed(release.channel, [bug]) == release
+    and not @needs([bug]).all(change => @has_text(release.channel, change))
 }
 
 pub fn Model.standing(self, release: Release, bug: Int) -> List<Publication> {

@@ -42,17 +42,19 @@ pub fn drafts_at(edit tx: Tx, here: Location) -> List<LinkedNote> {
     .map(placed => placed.note)
 }
 
-// The fixes that first appear in this release, and that no note covers. A published note only
-// covers the changes that it was published with.
+// The fixes that first appear in this release, and have a change that no note covers. A draft
+// covers all of its bugs' changes, and a published note those that it was published with.
 pub fn fixes_without_text(edit tx: Tx, here: Location) -> List<Fix> {
   ids = possible_arrivals(edit tx, here)
   fixes = tx.all<Fix>("""
     select * from {links.fixes()} fix
-    where id = any({ids}) and not exists (
-      select 1 from {access.bugs()} join {access.note_bugs()} on note_bug.bug_id = bug.id
-      left join {access.publications()}
-        on publication.note_id = note_bug.note_id and publication.channel = {here.channel.name}
-      where bug.main_id = fix.id and (publication.needs is null or publication.needs @> fix.needs))
+    where id = any({ids}) and exists (
+      select 1 from unnest(fix.needs) needed (id) where not exists (
+        select 1 from {access.bugs()} join {access.note_bugs()} on note_bug.bug_id = bug.id
+        left join {access.publications()}
+          on publication.note_id = note_bug.note_id and publication.channel = {here.channel.name}
+        where bug.main_id = fix.id
+          and (publication.needs is null or needed.id = any(publication.needs))))
     order by id
     """)
 
