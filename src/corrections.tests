@@ -74,6 +74,40 @@ test "a backout from a dot release says nothing false of a higher version that h
   })
 }
 
+// Publishes 128 and 129, and plans a dot release between them.
+fn plan_dot_release() {
+  plan("stable", ["128", "128.1", "129"])
+  for release in ["stable/128", "stable/129"] { publish(release) }
+}
+
+test "a landing that's recorded in the wrong release, and moved, makes no correction" {
+  is_removed_first = each(true, false)
+  with_server(() => {
+    plan_dot_release()
+    change = add_fix(1, "stable/128.1")
+    if not is_removed_first { land(change, "stable/128") }
+    expect admin().delete("/releases/stable/128.1/changes/{change}").status() == 204
+    if is_removed_first { land(change, "stable/128") }
+
+    _ = add_note("Words", [1])
+    publish("stable/128")
+    expect shown("128") == [] and ids(view("stable/129"), "known_issues") == []
+  })
+}
+
+test "a backout that's recorded in the wrong release, and moved, restores nothing" {
+  with_server(() => {
+    plan_dot_release()
+    change = add_fix(1, "stable/128")
+    _ = add_note("Words", [1])
+    publish("stable/128")
+    back_out(change, "stable/128.1")
+    expect admin().delete("/releases/stable/128.1/changes/{change}").status() == 204
+    back_out(change, "stable/128")
+    expect shown("128") == ["backed_out in 128"]
+  })
+}
+
 test "a backout that races the publishing either stops the note or corrects it" {
   with_server(() => {
     plan("stable", ["128"])
