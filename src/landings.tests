@@ -1,5 +1,9 @@
+import random
 import server/scenarios
-import ./team { add_fix, admin, back_out, land, merge, plan, try_record, with_server }
+import ./team {
+  add_bug, add_change, add_fix, add_note, admin, back_out, land, merge, plan, public_view, publish,
+  try_record, with_server,
+}
 
 with scenarios
 
@@ -34,5 +38,54 @@ test "a bug's changes include those of its duplicates" {
     for bug in 1..=3 { _ = add_fix(bug, "stable/100") }
     merge(1, 2)
     expect admin().get("/bugs/2/changes").int_at("items.size") == 2
+  })
+}
+
+const twins: List<Text> = ["quiet", "busy"]
+const dot_releases: List<Text> = ["1.1", "1.2", "2.1"]
+
+fn remove_any_record(change: Int, release: Str) {
+  expect admin().delete("/releases/{release}/changes/{change}").status() is 204 | 404
+}
+
+// Both channels get the late reports and the publishing, but only one has work in its dot releases.
+// Notes go out in version 1, since a dot release below a higher one could rightly take their
+// drafts.
+fn take_random_step(edit rng: random.Rng, change: Int) {
+  state = Presence.all[rng.below(Presence.all.size)].name
+  dot_release = "busy/{dot_releases[rng.below(dot_releases.size)]}"
+  version = max(1, rng.below(4))
+  match rng.below(10) {
+    0..=2 => expect try_record(change, dot_release, state).status() == 204
+    3 => remove_any_record(change, dot_release)
+    4 => for channel in twins { remove_any_record(change, "{channel}/1") }
+    5..=7 => for channel in twins {
+      expect try_record(change, "{channel}/{version}", state).status() == 204
+    }
+    else => for channel in twins { publish("{channel}/1") }
+  }
+}
+
+test "work in unpublished releases makes no difference to published ones, then or later" {
+  set_time_limit(5m)
+  var rng = random.new(each(0..4))
+  with_server(() => {
+    for channel in twins {
+      for version in dot_releases + ["1", "2", "3"] { plan(channel, [version]) }
+      for version in 1..=3 { publish("{channel}/{version}") }
+    }
+
+    for bug in 1..=12 {
+      add_bug(bug)
+      change = add_change(bug)
+      _ = add_note("Words", [bug])
+      for _ in 0..10 { take_random_step(edit rng, change) }
+      for version in 1..=3 {
+        (quiet, busy) = (public_view("quiet/{version}"), public_view("busy/{version}"))
+        for list in ["notes", "corrections", "known_issues"] {
+          expect quiet.json_at(list) == busy.json_at(list)
+        }
+      }
+    }
   })
 }
