@@ -49,8 +49,10 @@
 - A canceled release takes no new landing or known issue, but its old ones can be removed.
 - A record in a published release is a late report of what shipped, so higher versions inherit it
   even if they're published too.
-- A record in an unpublished release never alters a published one. Where it would, the next
-  published release gets a `landed` or `absent` record that says what it had.
+- A record in an unpublished release never alters a published one, so the next published release may
+  get a `landed` or `absent` record that says what it had. If it had that from the published release
+  below, the record follows late reports there, until an engineer replaces or removes it. One that
+  was stored before this rule counts as an engineer's.
 - A bug with no changes, or only obsolete ones, isn't fixed anywhere, and its notes wait for it.
 - A merge is final. Views name only the main bug, and both bugs' notes are kept.
 - A published note can gain bugs, but can't lose one or be deleted. The public sees those bugs at

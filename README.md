@@ -89,7 +89,8 @@ NOTES.md lists the rules, and what was decided where the spec is silent.
 - Once a note's due corrections are added, what readers have been told is true of every published
   release from the note's onward. If it was already true, none is added.
 - A record never changes what a lower version contains. One in an unpublished release doesn't change
-  what any published one contains.
+  what any published one contains, or stop it from inheriting late reports from the published
+  release below it.
 - A bug counts as a known issue exactly as described above, and never in a canceled release.
 - Where a note stands, a bug is never a known issue without a newer report or a lost change that
   isn't obsolete. Where none stands, a release that isn't canceled, and that lost a shipped change
@@ -134,6 +135,7 @@ examples:
 | mirror.tests | The server against a plain model (model.tests), over random histories in two channels. Every field of every release's page is compared after each request |
 | rules.tests | Rules 3 and 5 to 8 from before each request to after it, in those histories and in more of the model alone |
 | secrets.tests | That a stranger gets the same bytes with and without a restricted bug, a hidden note, a draft or an unpublished release |
+| landings.tests | That the public pages are the same with and without random work in planned dot releases |
 | races.tests | A restriction, a merge, an edit, a deletion or a cancellation at the same time as a publishing. The gate tries only a few orders of each |
 
 Other tests race landings and reports, and crash the server while it publishes. test/real_size.py

@@ -5,10 +5,11 @@ import server/db { Tx }
 import server/http
 import server/row_ids { Id }
 import server/verbs { Verbs }
-import ./access { Changes, Engineer, Member }
+import ./access { Changes, Engineer, Member, Releases }
 import ./changes
-import ./channels { ChannelName, Location, Release }
+import ./channels { Channel, ChannelName, Location, Release }
 import ./corrections
+import ./timeline { Ledger }
 import ./versions { Version }
 
 pub fn add_routes(edit router: http.Router<Text>) {
@@ -66,18 +67,39 @@ fn record(
   change: Id<Changes>,
   presence: Presence?,
 ) {
-  var history = copy here.channel.histories(edit tx, [change])[change]
-  kept = history.record(here.channel.states, here.at, presence.map(state => state == :landed))
+  channel = here.channel
+  before = load_ledger(edit tx, channel, change)
+  var ledger = copy before
+  ledger.record(channel.states, here.at, presence.map(state => state == :landed))
   save(engineer, edit tx, change, here.release(), presence)
-  if kept is some(at) {
-    shipped: Presence = if history.is_in(at) { :landed } else { :absent }
-    save(engineer, edit tx, change, here.channel.releases[at], shipped)
+  for at, is_landed in ledger.history.marks {
+    if at == here.at or before.history.marks.get(at) == is_landed { continue }
+    shipped: Presence = if is_landed { :landed } else { :absent }
+    source = ledger.sources.get(at).map(lower => channel.releases[lower].id)
+    save(engineer, edit tx, change, channel.releases[at], shipped, source)
   }
 
   // Only a record in a published release can change what one contains.
   if here.release().state == :published {
     affected = access.publications().where("{change} = any(needs)")
-    corrections.publish_due(edit tx, here.channel, affected)
+    corrections.publish_due(edit tx, channel, affected)
+  }
+}
+
+data Follower is Row { release_id: Id<Releases>, source_id: Id<Releases> }
+
+fn load_ledger(edit tx: Tx, channel: Channel, change: Id<Changes>) -> Ledger {
+  followers = tx.all<Follower>("""
+    select release_id, source_id
+    from {access.landings()} join {access.releases()} on release.id = landing.release_id
+    where change_id = {change} and release.channel = {channel.name} and source_id is not null
+    """)
+
+  Ledger {
+    history: channel.histories(edit tx, [change])[change],
+    sources: Map.of(followers, row => {
+      (channel.position(row.release_id), channel.position(row.source_id))
+    }),
   }
 }
 
@@ -87,12 +109,15 @@ fn save(
   change: Id<Changes>,
   release: Release,
   presence: Presence?,
+  source: Id<Releases>? = none,
 ) {
   rows = access.edit_landings(engineer)
   if presence is some(state) {
     tx.execute("""
-      insert into {rows} (change_id, release_id, state) values ({change}, {release.id}, {state})
-      on conflict (change_id, release_id) do update set state = excluded.state
+      insert into {rows} (change_id, release_id, state, source_id)
+      values ({change}, {release.id}, {state}, {source})
+      on conflict (change_id, release_id)
+      do update set state = excluded.state, source_id = excluded.source_id
       """)
   } else {
     tx.must_change("delete from {rows} where change_id = {change} and release_id = {release.id}")

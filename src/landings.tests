@@ -1,4 +1,5 @@
 import random
+import tasks
 import server/scenarios
 import ./team {
   add_bug, add_change, add_fix, add_note, admin, back_out, land, merge, plan, public_view, publish,
@@ -38,6 +39,20 @@ test "a bug's changes include those of its duplicates" {
     for bug in 1..=3 { _ = add_fix(bug, "stable/100") }
     merge(1, 2)
     expect admin().get("/bugs/2/changes").int_at("items.size") == 2
+  })
+}
+
+test "a late report that races a record in a dot release reaches the next published release" {
+  with_server(() => {
+    plan("stable", ["128", "128.1", "129"])
+    for release in ["stable/128", "stable/129"] { publish(release) }
+    add_bug(1)
+    change = add_change(1)
+    _ = simulate(only: [], () => {
+      tasks.all(() => back_out(change, "stable/128.1"), () => land(change, "stable/128"))
+    })
+
+    expect records(change) == ["128 landed", "128.1 backed_out", "129 landed"]
   })
 }
 

@@ -9,9 +9,15 @@ pub fn Release.path(self) -> Text { "{@channel}/{@version}" }
 pub type State = planned | published | canceled
 pub data Plan { id: Int, state: State = :planned }
 pub type Presence = landed | backed_out | absent
-pub data Change { bug: Int, is_obsolete: Bool = false, records: Map<Release, Presence> = Map() }
 pub data Told { version: Int, is_fixed: Bool, is_published: Bool }
 pub data Sighting { bug: Int, release: Release, time: Int }
+
+pub data Change {
+  bug: Int,
+  is_obsolete: Bool = false,
+  records: Map<Release, Presence> = Map(),
+  copies: Map<Release, Release> = Map(),  // The records that say what another release contains.
+}
 
 pub data Publication {
   home: Release,
@@ -163,18 +169,33 @@ fn Model.is_known_issue(self, release: Release, bug: Int) -> Bool {
 
 fn Model.record(edit self, change: Int, release: Release, presence: Presence?) {
   shipped = @shipped(release.channel).map(other => (copy other, @contains(other, change)))
+  if @state(release) != :published { @bridge(change, release) }
+  _ = @changes[change].copies.swap_remove(release)
   if presence is some(value) {
     @changes[change].records[release] = value
   } else {
     _ = @changes[change].records.swap_remove(release)
   }
 
-  if @state(release) == :published { return }
   for (other, had) in shipped {
-    if @contains(other, change) != had {
+    if @changes[change].copies.get(other) is some(original) {
+      @changes[change].records[other] = if @contains(original, change) { :landed } else { :absent }
+    } else if @state(release) != :published and @contains(other, change) != had {
       @changes[change].records[other] = if had { :landed } else { :absent }
     }
   }
+}
+
+// Ties the published releases on either side together, unless a record already separates them.
+fn Model.bridge(edit self, change: Int, release: Release) {
+  shipped = @shipped(release.channel)
+  below = shipped.last_where(other => other.version < release.version) else return
+  above = shipped.first_where(other => other.version > release.version) else return
+  is_separated = @changes[change].records.any((other, _) => {
+    other.channel == release.channel and below.version < other.version <= above.version
+  })
+
+  if not is_separated { @changes[change].copies[above] = below }
 }
 
 fn Model.publish(edit self, release: Release) {

@@ -40,60 +40,159 @@ pub fn History.is_in(self, at: Size) -> Bool {
   latest >= 0 and @marks[latest]
 }
 
-// Sets the record at one release, or removes it. A record in a release that's still to come can't
-// alter a higher version that has already shipped. If it would, the next published release gets a
-// record of what it had, and its position is returned.
-pub fn History.record(edit self, states: [State], at: Size, mark: Bool?) -> Size? {
+// One change's records, as they're stored. The service adds some of its own, so that a published
+// release inherits nothing from a record that's made later in an unpublished one. If the release
+// had taken the change from the published one below it, `sources` has that one's position, and the
+// record is kept in step with it.
+pub data Ledger { history: History, sources: Map<Size, Size> = Map() }
+
+spec fn is_in_step(ledger: Ledger, states: [State]) -> Bool {
+  every follower, source in ledger.sources {
+    source < follower < states.size
+      and states[source] == :published
+      and states[follower] == :published
+      and ledger.history.marks.get(follower) == some(is_present(ledger.history, source))
+  }
+}
+
+spec fn is_unmarked(history: History, after: Size, to: Size) -> Bool {
+  every at in after + 1..=to { history.marks.get(at) is none }
+}
+
+spec fn inherits(ledger: Ledger, lower: Size, higher: Size) -> Bool {
+  ledger.sources.get(higher) == some(lower) or is_unmarked(ledger.history, lower, higher)
+}
+
+// Whether `lower` is the nearest published release below `higher`.
+spec fn is_last_published(states: [State], lower: Size, higher: Size) -> Bool {
+  lower < higher < states.size
+    and states[lower] == :published
+    and every between in lower + 1..higher { states[between] != :published }
+}
+
+// Sets an engineer's record at one release, or removes it.
+pub fn Ledger.record(edit self, states: [State], at: Size, mark: Bool?) {
   require at < states.size
 
-  claim @marks.get(at) == mark
-  claim every other: Size {
-    if other != at and result != some(other) { @marks.get(other) == (old @marks).get(other) }
-  }
+  claim @history.marks.get(at) == mark and not @sources.has(at)
 
-  claim if result is some(kept) {
-    states[at] != :published and at < kept < states.size and states[kept] == :published
+  // No other record of an engineer's is touched, and the service's own go in published releases.
+  claim every other: Size {
+    if other != at and not (old @sources).has(other) {
+      if (old @history).marks.get(other) is some(said) {
+        @history.marks.get(other) == some(said) and not @sources.has(other)
+      } else {
+        not @history.marks.has(other) or states.get(other) is some(:published)
+      }
+    }
   }
 
   // What lands in a higher version, or is backed out of it, makes no difference to a lower one.
-  claim every lower in 0..at { is_present(self, lower) == is_present(old self, lower) }
+  claim every lower in 0..at {
+    is_present(@history, lower) == is_present(old @history, lower)
+  }
 
   // Work on an unpublished release never changes what a published one contains.
   claim if states[at] != :published {
     every shipped in 0..states.size {
       if states[shipped] == :published {
-        is_present(self, shipped) == is_present(old self, shipped)
+        is_present(@history, shipped) == is_present(old @history, shipped)
       }
     }
   }
 
-  before = copy self
-  if mark is some(is_landed) { @marks[at] = is_landed } else { _ = @marks.swap_remove(at) }
-  if states[at] == :published { return none }
-
-  prove every earlier in 0..at { is_present(self, earlier) == is_present(before, earlier) } by {
-    same_marks_agree(self, before, -1, earlier)
+  // Nor does it cut a published release off from late reports in the one below.
+  claim if is_in_step(old self, states) {
+    is_in_step(self, states) and every lower: Size, higher: Size {
+      if is_last_published(states, lower, higher)
+          and states[higher] == :published
+          and higher != at
+          and inherits(old self, lower, higher) {
+        inherits(self, lower, higher)
+      }
+    }
   }
 
-  next = try next_published(states, at)
-  had = before.is_in(next)
-  is_altered = @is_in(next) != had
-  if is_altered { @marks[next] = had }
-
-  prove every earlier in 0..at { is_present(self, earlier) == is_present(before, earlier) } by {
-    same_marks_agree(self, before, -1, earlier)
+  before = copy @history
+  _ = @sources.swap_remove(at)
+  if mark is some(is_landed) {
+    @history.marks[at] = is_landed
+  } else {
+    _ = @history.marks.swap_remove(at)
   }
 
-  prove every later in next..states.size {
-    is_present(self, later) == is_present(before, later)
-  } by {
-    same_marks_agree(self, before, next, later)
+  if states[at] == :published {
+    @history.pass_on(states, @sources, at)
+  } else if next_published(states, at) is some(next) {
+    prove every earlier in 0..at {
+      is_present(@history, earlier) == is_present(before, earlier)
+    } by {
+      same_marks_agree(@history, before, -1, earlier)
+    }
+
+    had = before.is_in(next)
+    source = before.inherited_from(states, next)
+    if source is some(lower) {
+      proof unmarked_releases_inherit(before, lower, next)
+      @sources[next] = lower
+    }
+
+    if source is not none or @history.is_in(next) != had { @history.marks[next] = had }
+
+    prove every later in next..states.size {
+      is_present(@history, later) == is_present(before, later)
+    } by {
+      same_marks_agree(@history, before, next, later)
+    }
   }
 
-  if is_altered { next } else { none }
+  prove every earlier in 0..at { is_present(@history, earlier) == is_present(before, earlier) } by {
+    same_marks_agree(@history, before, -1, earlier)
+  }
+}
+
+// Brings the records above a release back into step with their sources.
+fn History.pass_on(edit self, states: [State], sources: Map<Size, Size>, from: Size) {
+  claim every other: Size {
+    if other <= from or not sources.has(other) { @marks.get(other) == (old @marks).get(other) }
+  }
+
+  claim every follower, source in sources {
+    if from < follower < states.size and source < follower {
+      @marks.get(follower) == some(is_present(self, source))
+    }
+  }
+
+  for later in from + 1..states.size {
+    source = sources.get(later) else continue
+    spec before = self
+    @marks[later] = @is_in(source)
+    prove every done in 0..later { is_present(self, done) == is_present(before, done) } by {
+      same_marks_agree(self, before, -1, done)
+    }
+  }
+}
+
+// The nearest published release below this one, unless there's a record here or between the two.
+fn History.inherited_from(self, states: [State], at: Size) -> Size? {
+  require at < states.size
+  claim every lower: Size {
+    (result == some(lower))
+      == (is_last_published(states, lower, at) and is_unmarked(self, lower, at))
+  }
+
+  for lower in reverse 0..at {
+    if @marks.has(lower + 1) { return none }
+    if states[lower] == :published { return lower }
+  }
+
+  none
 }
 
 fn next_published(states: [State], after: Size) -> Size? {
+  claim if result is some(next) { after < next < states.size and states[next] == :published }
+  claim every skipped in after + 1..(result else states.size) { states[skipped] != :published }
+
   for at in after + 1..states.size {
     if states[at] == :published { return at }
   }

@@ -35,14 +35,34 @@ test "a draft follows an uplift, and a published note doesn't" {
 
 test "a record in a planned release leaves a higher published one as it shipped" {
   states: List<State> = [:published, :planned, :published, :planned]
-  var change = history("+...")
-  expect change.record(states, 1, false) == 2
-  expect change == history("+-+.")
+  var change = Ledger { history: history("+...") }
+  change.record(states, 1, false)
+  expect change == Ledger { history: history("+-+."), sources: Map.of_pairs([(2, 0)]) }
 
   // A late record in a published release says what did ship, so it reaches the later ones.
-  var forgotten = history("....")
-  expect forgotten.record(states, 0, true) is none
-  expect forgotten == history("+...")
+  var forgotten = Ledger { history: history("....") }
+  forgotten.record(states, 0, true)
+  expect forgotten == Ledger { history: history("+...") }
+}
+
+test "a late report passes through the service's own records, and stops at an engineer's" {
+  states: List<State> = [:published, :planned, :published, :canceled, :published]
+  var change = Ledger { history: history(".....") }
+  for at in [3, 1] { change.record(states, at, false) }
+  change.record(states, 0, true)
+  expect change.history == history("+-+-+")
+
+  change.record(states, 2, true)
+  change.record(states, 0, false)
+  expect change.history == history("--+-+")
+}
+
+test "a release that took a change from an unpublished one keeps it, whatever's reported below" {
+  states: List<State> = [:published, :planned, :published]
+  var change = Ledger { history: history(".+.") }
+  change.record(states, 1, none)
+  change.record(states, 0, false)
+  expect change == Ledger { history: history("-.+") }
 }
 
 test "a correction falls on the first release in scope that differs from what readers were told" {
