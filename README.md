@@ -87,7 +87,8 @@ NOTES.md lists the rules, and what was decided where the spec is silent.
 - A draft's place is exactly the first release that isn't canceled and has all of its changes. A
   published note's place is where it was published.
 - Once a note's due corrections are added, what readers have been told is true of every published
-  release from the note's onward. If it was already true, none is added.
+  release from the note's onward. If it was already true, none is added, and none only repeats what
+  readers have been told.
 - A record never changes what a lower version contains. One in an unpublished release doesn't change
   what any published one contains, or stop it from inheriting late reports from the published
   release below it.

@@ -340,6 +340,11 @@ pub fn History.correct(
   // What's already right isn't corrected again.
   claim if result.first() is some(at) { is_present(old self, at) != is_complete(fix, at) }
 
+  // Nor is a correction repeated in later releases. Each one tells its readers something new.
+  claim every at in result {
+    ((old @marks).get(at) else is_present(self, at - 1)) != is_complete(fix, at)
+  }
+
   var corrected = List<Size>()
   for at in published_at..states.size {
     invariant if corrected.first() is some(first) {
@@ -347,6 +352,13 @@ pub fn History.correct(
     } else {
       identical(self, old self)
     }
+
+    invariant every done in corrected {
+      0 <= done < at
+        and ((old @marks).get(done) else is_present(self, done - 1)) != is_complete(fix, done)
+    }
+
+    invariant every later in at..states.size { @marks.get(later) == (old @marks).get(later) }
 
     is_there = has_fix(fix, at)
     if covers(scope, states[at]) and @is_in(at) != is_there {
