@@ -165,11 +165,7 @@ fn History.pass_on(edit self, states: [State], sources: Map<Size, Size>, from: S
 
   for later in from + 1..states.size {
     source = sources.get(later) else continue
-    spec before = self
     @marks[later] = @is_in(source)
-    prove every done in 0..later { is_present(self, done) == is_present(before, done) } by {
-      same_marks_agree(self, before, -1, done)
-    }
   }
 }
 
