@@ -54,7 +54,8 @@
   below, the record follows late reports there, until an engineer replaces or removes it. One that
   was stored before this rule counts as an engineer's.
 - A bug with no changes, or only obsolete ones, isn't fixed anywhere, and its notes wait for it.
-- A merge is final. Views name only the main bug, and both bugs' notes are kept.
+- A merge is final. Known issues and fixes without text name only the main bug. Both bugs' notes are
+  kept, and go on naming the bugs that their writers chose.
 - A published note can gain bugs, but can't lose one or be deleted. The public sees those bugs at
   once, unless one is restricted, which hides the note. Editing its text only alters its drafts in
   other channels.

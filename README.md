@@ -122,8 +122,11 @@ been read and marked. It doesn't cover the reading, a failure during it, or the 
   release.
 - Published notes, translations and corrections are never changed or deleted, and a published note
   keeps its bugs.
-- A release keeps its channel and version, and a published or canceled one stays so.
-- A merge is never undone, and leaves each duplicate pointing at its main bug.
+- A release keeps its channel and version, and a published or canceled one keeps its state.
+- An update can't undo a merge, and leaves each duplicate pointing at its main bug.
+
+No route deletes a release or a bug, renumbers a bug or adds one as a duplicate, but the database
+doesn't refuse those. Deleting a restricted duplicate by hand would make its notes public.
 
 **Only tested:** all of the SQL that feeds those rules and saves their answers. That includes which
 changes a note needs, which entries are marked private, which notes are examined for corrections,
@@ -141,7 +144,8 @@ examples:
 
 Other tests race landings and reports, and crash the server while it publishes. test/real_size.py
 runs it with 110,000 bugs and 10,000 reports, where a release of 10,000 fixes and 2,000 notes takes
-a second or two to show or publish.
+a second or two to show or publish. After a large import by SQL, run `analyze`, or pages may time
+out until Postgres does so itself.
 
 **Not hidden from the public:** gaps in the ids of notes and releases (see NOTES.md), that a page
 has lost an entry which it used to show, and how long a reply takes. A page reads its private
