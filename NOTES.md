@@ -10,6 +10,29 @@
   them shows that there's a note which the public can't see, though not whether it's restricted, a
   draft or deleted. A gap in the releases' ids does the same. They're kept, since hiding that would
   change the ids that clients have.
+- **Should a release list the fixes that it ships with no note showing?** Today it shows neither a
+  note nor a fix without text if the draft waits for another bug, if the bug has since gained a
+  change that hasn't landed, or if a lower version that's still planned has the fix first. That's
+  the spec's "first version", but it weakens rule 6. A further list could name them.
+- **Should a correction say `backed_out` of a release that never had the fix?** If a fix is copied
+  to 128.1 after 129 has shipped without it, the public reads that it was backed out of 129. It also
+  reads that where a change was replaced by another in the same release. Other kinds could tell
+  these apart, but clients would have to know them.
+- **Should a backout that replaces a change's only landing list the bug?** The note is corrected,
+  but the landing is gone, so nothing counts as lost until someone reports the bug. The published
+  note could count as proof that the change had shipped.
+- **Should only a manager add a bug to a published note?** Any writer can, the public sees it at
+  once, and it can't be taken back. Adding a restricted bug by mistake hides the note for as long as
+  that bug is restricted.
+- **Should a note keep a translation for each of its wordings?** It has one for each language. If
+  its words differ between channels, translating the published ones replaces the draft's
+  translation.
+- **Should a manager's tokens for other accounts end with their own?** They don't, and nothing lists
+  which accounts have one. A manager can even make one for the `admin` account, which outlasts a new
+  ADMIN_TOKEN until `DELETE /accounts/1/token`. That route answers 204 but leaves ADMIN_TOKEN valid.
+- **Will a cache stand in front of the public pages?** Each is worked out afresh, so at real size
+  four cores serve about 15 a second. With 300 readers at once, some waited 22 s, though the team's
+  requests took under a second. A cache would go on showing a newly restricted bug for a while.
 
 ## Rules that must always hold
 
