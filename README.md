@@ -137,7 +137,7 @@ examples:
 | In src/ | What it tests |
 |-|-|
 | mirror.tests | The server against a plain model (model.tests), over random histories in two channels. Every field of every release's page is compared after each request |
-| rules.tests | Rules 3 and 5 to 8 from before each request to after it, in those histories and in more of the model alone |
+| rules.tests | Rules 3, 5, 7 and 8 from before each request to after it, and that no fix is wrongly said to lack text, in those histories and in more of the model alone |
 | secrets.tests | That a stranger gets the same bytes with and without a restricted bug, a hidden note, a draft or an unpublished release |
 | landings.tests | That the public pages are the same with and without random work in planned dot releases |
 | races.tests | A restriction, a merge, an edit, a deletion or a cancellation at the same time as a publishing. The gate tries only a few orders of each |

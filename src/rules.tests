@@ -80,7 +80,7 @@ fn is_restricted_work(model: Model, request: Request) -> Bool {
   }
 }
 
-// Rule 6. Writers are only asked for text if there's a change that no note has told readers of.
+// Writers are only asked for text if there's a change that no note has told readers of.
 fn check_text_is_really_missing(model: Model, release: Release, page: Page) {
   told = model.notes.values()
     .flat_map(note => { copy note.publications.get(release.channel)?.changes else [] })
