@@ -2,14 +2,6 @@
 
 ## Open questions about the spec
 
-- **Should a lost follow-up count once it's obsolete, if an older note still stands?** Say that A
-  was published with a note, and a follow-up B shipped too. B is backed out of 129, made obsolete and
-  replaced in 130. Rule 8 would list the bug in 129, but rule 7 says that recording the replacement
-  mustn't. Here rule 7 wins, so it takes a new report to list it.
-- **Should public ids hide how many notes and releases aren't public?** Ids count up, so a gap in
-  them shows that there's a note which the public can't see, though not whether it's restricted, a
-  draft or deleted. A gap in the releases' ids does the same. They're kept, since hiding that would
-  change the ids that clients have.
 - **Should a release list the fixes that it ships with no note showing?** Today it shows neither a
   note nor a fix without text if the draft waits for another bug, if the bug has since gained a
   change that hasn't landed, or if a lower version that's still planned has the fix first. That's
@@ -18,9 +10,6 @@
   to 128.1 after 129 has shipped without it, the public reads that it was backed out of 129. It also
   reads that where a change was replaced by another in the same release. Other kinds could tell
   these apart, but clients would have to know them.
-- **Should a backout that replaces a change's only landing list the bug?** The note is corrected,
-  but the landing is gone, so nothing counts as lost until someone reports the bug. The published
-  note could count as proof that the change had shipped.
 - **Should only a manager add a bug to a published note?** Any writer can, the public sees it at
   once, and it can't be taken back. Adding a restricted bug by mistake hides the note for as long as
   that bug is restricted.
@@ -30,9 +19,6 @@
 - **Should a manager's tokens for other accounts end with their own?** They don't, and nothing lists
   which accounts have one. A manager can even make one for the `admin` account, which outlasts a new
   ADMIN_TOKEN until `DELETE /accounts/1/token`. That route answers 204 but leaves ADMIN_TOKEN valid.
-- **Will a cache stand in front of the public pages?** Each is worked out afresh, so at real size
-  four cores serve about 15 a second. With 300 readers at once, some waited 22 s, though the team's
-  requests took under a second. A cache would go on showing a newly restricted bug for a while.
 
 ## Rules that must always hold
 
@@ -44,8 +30,8 @@
 6. No fix goes out unnoticed: if no note covers it, its release lists it as lacking text.
 7. Recording a change, or merging in a duplicate's change, never by itself makes a bug a known issue
    where a published note stands for it. README.md says when a note stands.
-8. A release that lost a shipped fix goes on listing the bug when a replacement lands only in a
-   higher version.
+8. Where no note stands, a release that lost a shipped fix goes on listing the bug when a replacement
+   lands only in a higher version. Where one does, rule 7 wins, and it takes a new report.
 
 ## Other rules
 
@@ -87,9 +73,13 @@
   if they're made obsolete, and a later change to its bug is listed as lacking text. So record a
   relanding on the same change.
 - A fix has text if each of its changes does, even from different notes.
+- A fix that isn't whole is in no list of fixes.
 - A draft counts as text for each of its bugs, even while it's private or waits for another bug.
 - A known issue in a published release is public at once, by its bug's current title.
 - A backout that replaces a change's only landing corrects its note, but isn't a known issue until
   someone records the bug as seen.
 - A missing release and an unpublished one look the same to the public.
+- The ids of notes and releases keep their gaps, which show the public that something isn't listed.
+- Public pages aren't cached, since a restriction has to hide things at once.
+- A token outlasts the token of the manager who made it.
 - ADMIN_TOKEN can't be revoked by a route. Restart the server with another.

@@ -141,7 +141,7 @@ fn is_replacement_work(request: Request, release: Release) -> Bool {
   }
 }
 
-// Rule 8. NOTES.md asks whether it should also hold where a note stands.
+// Rule 8.
 fn check_lost_fix_stays_listed(before: Snapshot, after: Snapshot, release: Release, bug: Int) {
   had_lost = before.model.changes_of(bug).any(id => before.model.has_lost(release, id))
   now = after.model

@@ -87,7 +87,7 @@ test "the public can't tell that there's a restricted bug, or a note that's with
 
 type Hiding = restricted | merged | gains_bug
 
-// Both notes take an id, so a later one has the same id in both worlds. NOTES.md asks about that.
+// Both notes take an id, so a later one has the same id in both worlds. Ids keep their gaps.
 test "the public can't tell a note that was published and then hidden from a draft that was deleted" {
   set_time_limit(5m)
   hiding = each(Hiding.all)
