@@ -1,7 +1,7 @@
 import server/scenarios
 import ./team {
-  add_bug, add_change, add_fix, add_note, cancel, ids, land, merge, plan, publish, try_record, view,
-  with_server,
+  add_bug, add_change, add_fix, add_note, cancel, ids, land, merge, places, plan, public_view,
+  publish, try_publish, try_record, view, with_server,
 }
 
 with scenarios
@@ -55,5 +55,58 @@ test "a canceled release hands its drafts and fixes to the next, even one that's
 
     plan("stable", ["128.0.1"])
     expect ids(view("stable/128.0.1"), "notes") == [note] and ids(view("stable/129"), "notes") == []
+  })
+}
+
+fn unannounced(version: Str) -> List<Int> { ids(view("stable/{version}"), "unannounced_fixes") }
+
+fn without_text(version: Str) -> List<Int> { ids(view("stable/{version}"), "fixes_without_text") }
+
+test "a fix is unannounced while its draft waits for another bug" {
+  with_server(() => {
+    plan("stable", ["128", "129"])
+    _ = add_fix(1, "stable/128")
+    _ = add_fix(2, "stable/129")
+    note = add_note("Words", [1, 2])
+    expect ids(view("stable/128"), "notes") == [] and without_text("128") == []
+    expect unannounced("128") == [1]
+
+    listed = try_publish("stable/128").json_at("unannounced_fixes")
+    expect listed == `[{"id":1,"title":"Bug 1","is_private":false}]`
+    expect not public_view("stable/128").contains("unannounced_fixes")
+    expect ids(view("stable/129"), "notes") == [note]
+    expect without_text("129") == [] and unannounced("129") == []
+  })
+}
+
+test "a fix is unannounced in the first release to ship it, while a lower planned one has it" {
+  with_server(() => {
+    versions = ["128.0.1", "129", "130"]
+    plan("stable", versions)
+    for bug in [1, 2] { _ = add_fix(bug, "stable/128.0.1") }
+    _ = add_note("Words", [1])
+    expect versions.map(unannounced) == [[], [], []]
+
+    expect ids(try_publish("stable/129"), "unannounced_fixes") == [1, 2]
+    expect versions.map(unannounced) == [[], [1, 2], []]
+
+    publish("stable/128.0.1")
+    expect versions.map(unannounced) == [[], [], []]
+    expect versions.map(without_text) == [[2], [], []]
+  })
+}
+
+test "a fix that's copied to a version below its published note is unannounced there" {
+  with_server(() => {
+    plan("stable", ["128", "129"])
+    publish("stable/128")
+    change = add_fix(1, "stable/129")
+    note = add_note("Words", [1])
+    publish("stable/129")
+
+    plan("stable", ["128.0.1"])
+    land(change, "stable/128.0.1")
+    expect places(note) == "stable/129"
+    expect ["128", "128.0.1", "129"].map(unannounced) == [[], [1], []]
   })
 }
