@@ -362,6 +362,7 @@ pub data Page is Json {
   corrections: List<Correction>,
   known_issues: List<BugEntry>,
   fixes_without_text: List<BugEntry>? = none,
+  unannounced_fixes: List<BugEntry>? = none,
 }
 
 fn Model.note_entry(self, id: Int, channel: Str, asked: Str) -> NoteEntry {

@@ -18,7 +18,13 @@ pub fn Snapshot.new(model: Model) -> Snapshot {
 pub fn check_rules(before: Snapshot, request: Request, after: Snapshot) {
   if is_draft_work(before.model, request) { expect after.public == before.public }
   if is_restricted_work(before.model, request) { expect after.public == before.public }
-  for release, page in after.team { check_text_is_really_missing(after.model, release, page) }
+  for release, page in after.team {
+    check_text_is_really_missing(after.model, release, page)
+    for bug in after.model.all_bugs() {
+      check_no_fix_ships_silently(after.model, release, page, bug)
+    }
+  }
+
   if request is :merge(_, _) { check_merge_loses_no_text(before, after) }
   for release, page in before.team {
     check_nothing_published_is_lost(page, after.team[release])
@@ -80,6 +86,28 @@ fn is_restricted_work(model: Model, request: Request) -> Bool {
   }
 }
 
+// Rule 6, for the release in which users first get a fix.
+fn check_no_fix_ships_silently(model: Model, release: Release, page: Page, bug: Int) {
+  fix = model.needs([bug])
+  shipped_with_it = model.releases.keys().filter(other => {
+    other.channel == release.channel
+      and model.state(other) == :published
+      and fix.all(change => model.contains(other, change))
+  })
+
+  if fix.is_empty() or shipped_with_it.min_by(other => other.version) != release { return }
+
+  main = model.main_bug(bug)
+  has_note = page.notes.any(note => note.bugs.any(named => model.main_bug(named) == main))
+  is_listed = page.lacking_text().has(main) or page.unannounced().has(main)
+  told_earlier = model.notes.values()
+    .filter_map(note => copy note.publications.get(release.channel))
+    .filter(publication => publication.home.version < release.version)
+    .flat_map(publication => copy publication.changes)
+
+  expect has_note or is_listed or fix.all(change => told_earlier.has(change))
+}
+
 // Writers are only asked for text if there's a change that no note has told readers of.
 fn check_text_is_really_missing(model: Model, release: Release, page: Page) {
   told = model.notes.values()
@@ -101,6 +129,8 @@ fn check_merge_loses_no_text(before: Snapshot, after: Snapshot) {
 }
 
 fn Page.lacking_text(self) -> List<Int> { (@fixes_without_text else []).map(fix => fix.id) }
+
+fn Page.unannounced(self) -> List<Int> { (@unannounced_fixes else []).map(fix => fix.id) }
 
 // Rule 7. If a bug is newly listed where a note stood, something besides the change accounts for
 // it.
