@@ -2,10 +2,6 @@
 
 ## Open questions about the spec
 
-- **Should a release list the fixes that it ships with no note showing?** Today it shows neither a
-  note nor a fix without text if the draft waits for another bug, if the bug has since gained a
-  change that hasn't landed, or if a lower version that's still planned has the fix first. That's
-  the spec's "first version", but it weakens rule 6. A further list could name them.
 - **Should a correction say `backed_out` of a release that never had the fix?** If a fix is copied
   to 128.1 after 129 has shipped without it, the public reads that it was backed out of 129. It also
   reads that where a change was replaced by another in the same release. Other kinds could tell
@@ -27,7 +23,9 @@
 3. What was published stays where it is, in the same words.
 4. If a published note's fix is backed out, its readers are told, and they aren't told so otherwise.
 5. The public never sees a restricted bug, a note that's linked to one, or a draft.
-6. No fix goes out unnoticed: if no note covers it, its release lists it as lacking text.
+6. No fix goes out unnoticed: if no note covers it, its release lists it as lacking text. The first
+   published release with a whole fix shows a note for it or lists it, unless earlier notes told of
+   all its changes.
 7. Recording a change, or merging in a duplicate's change, never by itself makes a bug a known issue
    where a published note stands for it. README.md says when a note stands.
 8. Where no note stands, a release that lost a shipped fix goes on listing the bug when a replacement
@@ -63,8 +61,8 @@
   below, the record follows late reports there, until an engineer replaces or removes it. One that
   was stored before this rule counts as an engineer's.
 - A bug with no changes, or only obsolete ones, isn't fixed anywhere, and its notes wait for it.
-- A merge is final. Known issues and fixes without text name only the main bug. Both bugs' notes are
-  kept, and go on naming the bugs that their writers chose.
+- A merge is final. Known issues and both lists of fixes name only the main bug. Both bugs' notes
+  are kept, and go on naming the bugs that their writers chose.
 - A published note can gain bugs, but can't lose one or be deleted. The public sees those bugs at
   once, unless one is restricted, which hides the note. Editing its text only alters its drafts in
   other channels.
@@ -73,8 +71,9 @@
   if they're made obsolete, and a later change to its bug is listed as lacking text. So record a
   relanding on the same change.
 - A fix has text if each of its changes does, even from different notes.
-- A fix that isn't whole is in no list of fixes.
-- A draft counts as text for each of its bugs, even while it's private or waits for another bug.
+- A fix that isn't whole is in neither list of fixes.
+- A draft counts as text for each of its bugs, even while it's private or waits for another bug. A
+  private note that a release shows the team also keeps its fix from being unannounced there.
 - A known issue in a published release is public at once, by its bug's current title.
 - A backout that replaces a change's only landing corrects its note, but isn't a known issue until
   someone records the bug as seen.

@@ -45,7 +45,7 @@ signs in as one. Below, R stands for `/releases/:channel/:version`.
 |-|-|-|
 | Anyone | `GET /public/releases?channel=` | The published releases |
 | | `GET /public/releases/:channel/:version?locale=` | `notes`, `corrections` and `known_issues`, with no drafts and nothing private |
-| Any account | `GET R?locale=` | All of those, and `fixes_without_text` |
+| Any account | `GET R?locale=` | All of those, `fixes_without_text` and `unannounced_fixes` |
 | | `GET /notes/:id` | The note, and its place in each channel |
 | | `GET /releases?channel=`, `/bugs`, `/bugs/:id`, `/bugs/:id/changes`, `/changes/:id/landings`, `/notes`, `/notes/:id/translations` | |
 | Engineer | `POST /bugs`, `PATCH /bugs/:id` | `id` (when adding), `title`, `is_restricted` |
@@ -56,11 +56,17 @@ signs in as one. Below, R stands for `/releases/:channel/:version`.
 | Writer | `POST /notes`, `PATCH`, `DELETE /notes/:id` | `text`, `bugs` |
 | | `PUT`, `DELETE /notes/:id/translations/:locale` | `text`, and optionally the `original` text that it translates |
 | Manager | `POST /releases` | `channel`, and a `version` such as 128, 128.0.1, 129.0a1, 129.0b3 or 129.0rc1 |
-| | `POST R/publish` | Publishes the drafts that aren't private. Repeat it to add late notes and languages |
+| | `POST R/publish` | Publishes the drafts that aren't private. Repeat it to add late notes and languages. Returns `published`, `withheld` and `unannounced_fixes` |
 | | `POST R/cancel` | |
 | | `GET`, `POST /accounts` | `name`, `role` |
 | | `POST`, `DELETE /accounts/:id/token` | Replaces or revokes the account's token |
 
+- **A fix lacks text** in the first release that isn't canceled and has all of it, if no note covers
+  one of its changes. A draft covers all of its bugs' changes, and a published note those that it was
+  published with.
+- **A fix is unannounced** in that release, and in the first published one that has all of it, if it
+  isn't listed there as lacking text, and one of its changes isn't covered by a note that the release
+  shows the team or that was published in a lower version. That doesn't stop the publishing.
 - **A correction** is `backed_out` or `restored`. It shows in its note's release and in the one where
   it takes effect, and is a draft until the latter is published.
 - **A published note stands** for a bug in a release if it was published in that version or a lower
@@ -86,6 +92,9 @@ NOTES.md lists the rules, and what was decided where the spec is silent.
 
 - A draft's place is exactly the first release that isn't canceled and has all of its changes. A
   published note's place is where it was published.
+- Given a fix that a release's readers haven't been told all of, the release lists it exactly if it's
+  the first that isn't canceled, or the first published one, to have all of it. Only the former lists
+  it as lacking text. Finding what readers were told, and what has text, is only tested.
 - Once a note's due corrections are added, what readers have been told is true of every published
   release from the note's onward. If it was already true, none is added, and none only repeats what
   readers have been told.
@@ -104,8 +113,8 @@ NOTES.md lists the rules, and what was decided where the spec is silent.
   - Where no note stands, it stays listed when a change is made obsolete and replaced by one that
     lands only in higher versions. Where a note stands, it may not (see NOTES.md).
 - A fix can't first appear in a release without a landing there or in the canceled ones just before
-  it, and a change can't go missing without a record that says so. Views rely on both, to search
-  only those records.
+  it, or first ship without one since the published release below. A change can't go missing without
+  a record that says so. Views rely on these, to search only those records.
 
 These proofs stop at the database. They take the lists that they're given to be right, and the three
 that compare take it that a new change, a merge or a replacement alters those lists as they
@@ -130,14 +139,14 @@ doesn't refuse those. Deleting a restricted duplicate by hand would make its not
 
 **Only tested:** all of the SQL that feeds those rules and saves their answers. That includes which
 changes a note needs, which entries are marked private, which notes are examined for corrections,
-which fixes lack text, which reports, notes and changes are found for a bug, and whether a report is
+which changes notes cover, which reports, notes and changes are found for a bug, and whether a report is
 newer than a note. So are roles, merges, translations and the order of versions. Beside the
 examples:
 
 | In src/ | What it tests |
 |-|-|
 | mirror.tests | The server against a plain model (model.tests), over random histories in two channels. Every field of every release's page is compared after each request |
-| rules.tests | Rules 3, 5, 7 and 8 from before each request to after it, and that no fix is wrongly said to lack text, in those histories and in more of the model alone |
+| rules.tests | Rules 3 and 5 to 8 from before each request to after it, and that no fix is wrongly said to lack text, in those histories and in more of the model alone |
 | secrets.tests | That a stranger gets the same bytes with and without a restricted bug, a hidden note, a draft or an unpublished release |
 | landings.tests | That the public pages are the same with and without random work in planned dot releases |
 | races.tests | A restriction, a merge, an edit, a deletion or a cancellation at the same time as a publishing. The gate tries only a few orders of each |

@@ -2,7 +2,7 @@
 import json { Json }
 import server/scenarios { Reply }
 import ./histories { Kind, locales, play }
-import ./model { Landing, Model, Page, Place, Request }
+import ./model { BugEntry, Landing, Model, Page, Place, Request }
 import ./team { admin, with_server }
 
 with scenarios
@@ -48,6 +48,11 @@ pub fn follow(edit model: Model, request: Request, reply: Reply) -> Bool {
   }
 
   model.apply(request, if reply.status() == 201 { reply.int_at("id") } else { 0 })
+  if request is :publish(release) and reply.status() == 200 {
+    listed = json.decode_strict<List<BugEntry>>(reply.json_at("unannounced_fixes"))
+    return model.team_page(release, "de") is some(page) and page.unannounced_fixes == listed
+  }
+
   true
 }
 

@@ -120,17 +120,30 @@ fn Model.notes_in(self, release: Release) -> List<Int> {
   @notes.keys().filter(id => @place(@notes[id], release.channel) == release).sorted()
 }
 
-fn Model.has_text(self, channel: Str, change: Int) -> Bool {
-  @notes.any((_, note) => {
-    if not @is_linked(note.bugs, @changes[change].bug) { return false }
-    publication = note.publications.get(channel) else return true
-    publication.changes.has(change)
-  })
+fn Model.covers(self, note: Note, channel: Str, change: Int) -> Bool {
+  if not @is_linked(note.bugs, @changes[change].bug) { return false }
+  publication = note.publications.get(channel) else return true
+  publication.changes.has(change)
 }
 
 fn Model.lacks_text(self, release: Release, bug: Int) -> Bool {
   @first_fixed(release.channel, [bug]) == release
-    and not @needs([bug]).all(change => @has_text(release.channel, change))
+    and not @needs([bug])
+      .all(change => @notes.any((_, note) => @covers(note, release.channel, change)))
+}
+
+fn Model.is_unannounced(self, release: Release, bug: Int) -> Bool {
+  channel = release.channel
+  first_shipped = copy @shipped(channel).first_where(other => @is_fixed(other, bug))
+  if @first_fixed(channel, [bug]) != release and first_shipped != release { return false }
+  if @lacks_text(release, bug) { return false }
+
+  notes = @notes.values().filter(note => {
+    @place(note, channel) == release
+      or note.publications.get(channel) is some(earlier) and earlier.home.version < release.version
+  })
+
+  @needs([bug]).any(change => not notes.any(note => @covers(note, channel, change)))
 }
 
 pub fn Model.standing(self, release: Release, bug: Int) -> List<Publication> {
@@ -336,7 +349,7 @@ pub fn Model.apply(edit self, request: Request, new_id: Int) {
 // ## Pages
 
 pub data Heading { id: Int, channel: Text, version: Text, state: Text }
-pub data BugEntry { id: Int, title: Text, is_private: Bool }
+pub data BugEntry is Json { id: Int, title: Text, is_private: Bool }
 
 pub data NoteEntry {
   id: Int,
@@ -428,6 +441,7 @@ pub fn Model.team_page(self, release: Release, locale: Str) -> Page? {
     corrections: @corrections_in(release),
     known_issues: main_bugs.filter(bug => @is_known_issue(release, bug.id)),
     fixes_without_text: main_bugs.filter(bug => @lacks_text(release, bug.id)),
+    unannounced_fixes: main_bugs.filter(bug => @is_unannounced(release, bug.id)),
   }
 }
 

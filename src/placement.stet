@@ -3,10 +3,10 @@
 import sql { Row }
 import server/db { Tx }
 import server/row_ids { Id }
-import ./access { Bugs, Notes, Releases }
+import ./access { Bugs, Changes, Notes, Releases }
 import ./channels { Channel, Location }
 import ./links { Fix, LinkedNote }
-import ./timeline { History }
+import ./timeline { History, Scope }
 
 pub data Placed { note: LinkedNote, at: Size, is_published: Bool }
 
@@ -34,7 +34,7 @@ pub fn place(edit tx: Tx, channel: Channel, notes: [LinkedNote]) -> List<Placed>
 }
 
 pub fn drafts_at(edit tx: Tx, here: Location) -> List<LinkedNote> {
-  ids = links.notes_of(edit tx, possible_arrivals(edit tx, here))
+  ids = links.notes_of(edit tx, possible_arrivals(edit tx, here, :upcoming))
   notes =
     tx.all<LinkedNote>("select * from {links.notes()} linked where id = any({ids}) order by id")
   place(edit tx, here.channel, notes)
@@ -42,29 +42,54 @@ pub fn drafts_at(edit tx: Tx, here: Location) -> List<LinkedNote> {
     .map(placed => placed.note)
 }
 
-// The fixes that first appear in this release, and have a change that no note covers. A draft
-// covers all of its bugs' changes, and a published note those that it was published with.
-pub fn fixes_without_text(edit tx: Tx, here: Location) -> List<Fix> {
-  ids = possible_arrivals(edit tx, here)
-  fixes = tx.all<Fix>("""
-    select * from {links.fixes()} fix
-    where id = any({ids}) and exists (
-      select 1 from unnest(fix.needs) needed (id) where not exists (
-        select 1 from {access.bugs()} join {access.note_bugs()} on note_bug.bug_id = bug.id
-        left join {access.publications()}
-          on publication.note_id = note_bug.note_id and publication.channel = {here.channel.name}
-        where bug.main_id = fix.id
-          and (publication.needs is null or needed.id = any(publication.needs))))
-    order by id
-    """)
+// The fixes that arrive in a release with a change that its readers aren't told of.
+pub data Gaps { without_text: List<Fix> = [], unannounced: List<Fix> = [] }
 
-  histories = here.channel.histories(edit tx, fixes.flat_map(fix => fix.needs))
-  fixes.filter(fix => {
-    timeline.first_with(here.channel.states, fix.needs.map(change => histories[change])) == here.at
-  })
+// `drafts` are the ones that the release shows.
+pub fn gaps(edit tx: Tx, here: Location, drafts: [Id<Notes>]) -> Gaps {
+  channel = here.channel
+  ids = possible_arrivals(edit tx, here, timeline.scope_of(here.release().state))
+  shown = Set.of(drafts)
+  var with_text = Set<Id<Changes>>(), told = Set<Id<Changes>>()
+  for cover in covers(edit tx, channel, ids) {
+    with_text.add(cover.change_id)
+    is_out = cover.published_in is some(release) and channel.position(release) <= here.at
+    if is_out or shown.has(cover.note_id) { told.add(cover.change_id) }
+  }
+
+  untold = tx.all<Fix>("select * from {links.fixes()} fix where id = any({ids}) order by id")
+    .filter(fix => not fix.needs.all(change => told.has(change)))
+  histories = channel.histories(edit tx, untold.flat_map(fix => fix.needs))
+  var found = Gaps {}
+  for fix in untold {
+    changes = fix.needs.map(change => histories[change])
+    has_text = fix.needs.all(change => with_text.has(change))
+    match timeline.gap_in(channel.states, changes, has_text, here.at) else continue {
+      :without_text => found.without_text.push(fix)
+      :unannounced => found.unannounced.push(fix)
+    }
+  }
+
+  found
 }
 
-fn possible_arrivals(edit tx: Tx, here: Location) -> List<Id<Bugs>> {
-  start = timeline.arrivals_start(here.channel.states, here.at)
+data Cover is Row { change_id: Id<Changes>, note_id: Id<Notes>, published_in: Id<Releases>? }
+
+// A draft covers all of its bugs' changes, and a published note those that it was published with.
+fn covers(edit tx: Tx, channel: Channel, main_bugs: [Id<Bugs>]) -> List<Cover> {
+  tx.all<Cover>("""
+    select change.id as change_id, note_bug.note_id, publication.release_id as published_in
+    from {access.bugs()} named join {access.note_bugs()} on note_bug.bug_id = named.id
+    join {access.bugs()} merged on merged.main_id = named.main_id
+    join {access.changes()} on change.bug_id = merged.id
+    left join {access.publications()}
+      on publication.note_id = note_bug.note_id and publication.channel = {channel.name}
+    where named.main_id = any({main_bugs})
+      and (publication.needs is null or change.id = any(publication.needs))
+    """)
+}
+
+fn possible_arrivals(edit tx: Tx, here: Location, scope: Scope) -> List<Id<Bugs>> {
+  start = timeline.arrivals_start(here.channel.states, here.at, scope)
   links.landed_in(edit tx, here.channel.releases[start..here.at + 1].map(release => release.id))
 }

@@ -11,6 +11,7 @@ import ./corrections
 import ./placement
 import ./translations
 import ./versions { Version }
+import ./views { BugEntry }
 
 pub fn add_routes(edit router: http.Router<Text>) {
   router.change("POST /releases/:channel/:version/publish", publish_release)
@@ -24,7 +25,12 @@ data Publication is Row {
   needs: List<Id<Changes>>,
 }
 
-data Outcome is Json { release: Release, published: List<Id<Notes>>, withheld: List<Id<Notes>> }
+data Outcome is Json {
+  release: Release,
+  published: List<Id<Notes>>,
+  withheld: List<Id<Notes>>,
+  unannounced_fixes: List<BugEntry>,
+}
 
 // Private notes stay drafts. Publishing again adds the drafts that have come or been cleared since.
 fn publish_release(
@@ -48,11 +54,14 @@ fn publish_release(
   translations.publish_new(manager, edit tx, release_id)
 
   // The channel is read again, since this release now counts as published.
-  corrections.publish_due(edit tx, channels.load(edit tx, channel), corrections.at_risk())
+  shipped = channels.locate(edit tx, channel, version)
+  corrections.publish_due(edit tx, shipped.channel, corrections.at_risk())
 
+  withheld = drafts.filter(note => note.is_private).map(note => note.id)
   Outcome {
-    release: Release { ..here.release(), state: :published },
+    release: shipped.release(),
     published: publications.map(publication => publication.note_id),
-    withheld: drafts.filter(note => note.is_private).map(note => note.id),
+    withheld,
+    unannounced_fixes: placement.gaps(edit tx, shipped, withheld).unannounced.map(views.bug_entry),
   }
 }

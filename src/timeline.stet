@@ -216,19 +216,33 @@ pub fn has_fix(fix: [History], at: Size) -> Bool {
   not fix.is_empty() and fix.all(change => change.is_in(at))
 }
 
-spec fn delivers(states: [State], fix: [History], at: Int) -> Bool {
-  0 <= at < states.size and states[at] != :canceled and is_complete(fix, at)
+// The releases that readers are told about: those that have shipped, or all that are going to.
+pub type Scope = shipped | upcoming
+
+table covers(scope: Scope, state: State) -> Bool {
+  _         | :published => true
+  :upcoming | :planned   => true
+  _         | _          => false
 }
 
-spec fn is_first(states: [State], fix: [History], at: Int) -> Bool {
-  delivers(states, fix, at) and every earlier in 0..at { not delivers(states, fix, earlier) }
+spec fn is_within(scope: Scope, state: State) -> Bool {
+  if scope == :shipped { state == :published } else { state != :canceled }
 }
 
-// The first release that isn't canceled and has all of the fix.
-pub fn first_with(states: [State], fix: [History]) -> Size? {
-  claim if result is some(at) { is_first(states, fix, at) }
+spec fn delivers(states: [State], fix: [History], at: Int, scope: Scope) -> Bool {
+  0 <= at < states.size and is_within(scope, states[at]) and is_complete(fix, at)
+}
+
+spec fn is_first(states: [State], fix: [History], at: Int, scope: Scope) -> Bool {
+  delivers(states, fix, at, scope)
+    and every earlier in 0..at { not delivers(states, fix, earlier, scope) }
+}
+
+// The first release in the scope that has all of the fix.
+pub fn first_with(states: [State], fix: [History], scope: Scope) -> Size? {
+  claim if result is some(at) { is_first(states, fix, at, scope) }
   claim if result is none {
-    every at in 0..states.size { not delivers(states, fix, at) }
+    every at in 0..states.size { not delivers(states, fix, at, scope) }
   }
 
   // Nobody is told of a fix in a version that will never ship, or that lacks any part of it.
@@ -237,31 +251,32 @@ pub fn first_with(states: [State], fix: [History]) -> Size? {
   }
 
   for at, state in states {
-    if state != :canceled and has_fix(fix, at) { return at }
+    if covers(scope, state) and has_fix(fix, at) { return at }
   }
 
   none
 }
 
-// A fix can only arrive at a release if one of its changes landed there, or in the canceled
-// releases just before it. This is where those begin, so a view needn't read any earlier landing.
-pub fn arrivals_start(states: [State], at: Size) -> Size {
+// A fix can only arrive at a release if one of its changes landed there, or in the releases just
+// before it that are out of scope. This is where those begin, so a view needn't read any earlier
+// landing.
+pub fn arrivals_start(states: [State], at: Size, scope: Scope) -> Size {
   require at < states.size
-  claim result <= at and (result == 0 or states[result - 1] != :canceled)
-  claim every skipped in result..at { states[skipped] == :canceled }
+  claim result <= at and (result == 0 or is_within(scope, states[result - 1]))
+  claim every skipped in result..at { not is_within(scope, states[skipped]) }
 
   var start = at
-  while start > 0 and states[start - 1] == :canceled { start -= 1 }
+  while start > 0 and not covers(scope, states[start - 1]) { start -= 1 }
   start
 }
 
-pub proof fn no_arrival_is_missed(states: List<State>, fix: [History], at: Size) {
-  require is_first(states, fix, at)
+pub proof fn no_arrival_is_missed(states: List<State>, fix: [History], at: Size, scope: Scope) {
+  require is_first(states, fix, at, scope)
   claim any change in fix {
-    any landed in arrivals_start(states, at)..=at { change.marks.get(landed) == some(true) }
+    any landed in arrivals_start(states, at, scope)..=at { change.marks.get(landed) == some(true) }
   }
 
-  before = arrivals_start(states, at) - 1
+  before = arrivals_start(states, at, scope) - 1
   prove every change in fix {
     if is_present(change, at) and not is_present(change, before) {
       any landed in before + 1..=at { change.marks.get(landed) == some(true) }
@@ -291,19 +306,38 @@ pub proof fn no_loss_is_missed(change: History, from: Size, to: Size) {
 pub fn place_note(states: [State], fix: [History], published_at: Size?) -> Size? {
   claim if published_at is not none { result == published_at }
   claim if published_at is none {
-    every at: Size { (result == some(at)) == is_first(states, fix, at) }
+    every at: Size { (result == some(at)) == is_first(states, fix, at, :upcoming) }
   }
 
-  published_at else first_with(states, fix)
+  published_at else first_with(states, fix, :upcoming)
 }
 
-// The releases that readers are told about: those that have shipped, or all that are going to.
-pub type Scope = shipped | upcoming
+// A published release answers for each fix that it's the first to ship, even if a planned one below
+// has it too.
+pub fn scope_of(state: State) -> Scope {
+  if state == :published { :shipped } else { :upcoming }
+}
 
-table covers(scope: Scope, state: State) -> Bool {
-  _         | :published => true
-  :upcoming | :planned   => true
-  _         | _          => false
+pub type Gap = without_text | unannounced
+
+// Which list a release puts a fix in, if its readers haven't been told of all the fix's changes.
+// `has_text` says that notes cover them all even so, in other releases or in none yet.
+pub fn gap_in(states: [State], fix: [History], has_text: Bool, at: Size) -> Gap? {
+  require at < states.size
+
+  claim (result == some(:without_text)) == (is_first(states, fix, at, :upcoming) and not has_text)
+  claim (result is not none)
+    == (is_first(states, fix, at, :upcoming) or is_first(states, fix, at, :shipped))
+
+  // So a view that looks for arrivals in the release's own scope misses none of them.
+  claim if result is not none { is_first(states, fix, at, scope_of(states[at])) }
+
+  if first_with(states, fix, scope_of(states[at])) != at { return none }
+  if not has_text and first_with(states, fix, :upcoming) == at {
+    :without_text
+  } else {
+    :unannounced
+  }
 }
 
 // Here self is what readers have been told of a note's fix, by the note and its corrections. This

@@ -38,6 +38,7 @@ data View is Json {
   corrections: List<Correction>,
   known_issues: List<BugEntry>,
   fixes_without_text: List<BugEntry>,
+  unannounced_fixes: List<BugEntry>,
 }
 
 fn show_release(
@@ -48,12 +49,15 @@ fn show_release(
   language: Language,
 ) -> View {
   here = channels.locate(edit tx, channel, version)
+  drafts = draft_notes(edit tx, here, language)
+  gaps = placement.gaps(edit tx, here, drafts.map(note => note.id))
   View {
     release: here.release(),
-    notes: published_notes(edit tx, here, language) + draft_notes(edit tx, here, language),
+    notes: published_notes(edit tx, here, language) + drafts,
     corrections: corrections.published(edit tx, here) + corrections.drafts(edit tx, here),
     known_issues: known_issues.of(edit tx, here).map(bug_entry),
-    fixes_without_text: placement.fixes_without_text(edit tx, here).map(bug_entry),
+    fixes_without_text: gaps.without_text.map(bug_entry),
+    unannounced_fixes: gaps.unannounced.map(bug_entry),
   }
 }
 

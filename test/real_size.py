@@ -81,9 +81,15 @@ def check_large_release():
     view = timed("GET", "/releases/stable/201?locale=l7")
     assert (len(view["notes"]), len(view["fixes_without_text"])) == (2000, 8000)
 
+    # Another release ships those fixes first, while their drafts wait in 201.
+    call("POST", "/releases", {"channel": "stable", "version": "202.1"})
+    assert len(timed("POST", "/releases/stable/202.1/publish")["unannounced_fixes"]) == 10_000
+    assert len(timed("GET", "/releases/stable/202.1")["unannounced_fixes"]) == 10_000
+
     timed("POST", "/releases/stable/201/cancel")
     outcome = timed("POST", "/releases/stable/202/publish")
     assert (len(outcome["published"]), len(outcome["withheld"])) == (1900, 100)
+    assert outcome["unannounced_fixes"] == []
 
     timed("PUT", "/releases/stable/202/changes/10", {"state": "backed_out"})
     view = timed("GET", "/public/releases/stable/202?locale=l7")
