@@ -1,4 +1,5 @@
-import server/scenarios { anonymous }
+import random
+import server/scenarios { anonymous, start }
 import ./team { add_member, admin, with_old_rows, with_server, with_token }
 
 with scenarios
@@ -57,5 +58,63 @@ test "the list of accounts says which have a token" {
     expect admin().get("/accounts").json_at("items.1.has_token") == "true"
     expect admin().delete("/accounts/{id}/token").status() == 204
     expect admin().get("/accounts").json_at("items.1.has_token") == "false"
+  })
+}
+
+// A token that someone has had. An account's is ended by its next one, or by being revoked.
+data Held { account: Int, token: Text, is_ended: Bool = false }
+
+fn end_tokens(edit held: List<Held>, account: Int) {
+  for edit old_one in held {
+    if old_one.account == account { old_one.is_ended = true }
+  }
+}
+
+fn replace_admin_token(edit held: List<Held>) {
+  token = "admin-token-number-{held.size}"
+  start(["ADMIN_TOKEN={token}"])
+  end_tokens(edit held, 1)
+  held.push(Held { account: 1, token })
+}
+
+fn take_random_step(edit rng: random.Rng, edit held: List<Held>) {
+  working = held.filter(one => not one.is_ended)
+  manager = with_token("manager", working[rng.below(working.size)].token)
+  account = 1 + rng.below(3)
+  match rng.below(6) {
+    0 => replace_admin_token(edit held)
+    1 | 2 => if manager.delete("/accounts/{account}/token").status() == 204 {
+      end_tokens(edit held, account)
+    }
+    else => {
+      reply = manager.post("/accounts/{account}/token", "")
+      if reply.status() != 201 { return }
+      end_tokens(edit held, account)
+      held.push(Held { account, token: reply.text_at("token") })
+    }
+  }
+}
+
+test "whatever managers do, an ended token never works, and the list shows each one that does" {
+  var rng = random.new(each(0..4))
+  with_server(() => {
+    for _ in 2..=3 {
+      _ = admin().post("/accounts", `{"name":"admin","role":"manager"}`)
+    }
+
+    var held = List<Held>()
+    replace_admin_token(edit held)
+    for _ in 0..20 {
+      take_random_step(edit rng, edit held)
+      replies = held.map(one => with_token("holder", one.token).get("/accounts"))
+      expect replies.map(reply => reply.status())
+        == held.map(one => if one.is_ended { 401 } else { 200 })
+      for reply in replies.filter(reply => reply.status() == 200) {
+        for account in 1..=3 {
+          has_token = held.any(one => one.account == account and not one.is_ended)
+          expect reply.json_at("items.{account - 1}.has_token") == "{has_token}"
+        }
+      }
+    }
   })
 }
