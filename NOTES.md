@@ -12,9 +12,6 @@
 - **Should a note keep a translation for each of its wordings?** It has one for each language. If
   its words differ between channels, translating the published ones replaces the draft's
   translation.
-- **Should a manager's tokens for other accounts end with their own?** They don't, and nothing lists
-  which accounts have one. A manager can even make one for the `admin` account, which outlasts a new
-  ADMIN_TOKEN until `DELETE /accounts/1/token`. That route answers 204 but leaves ADMIN_TOKEN valid.
 
 ## Rules that must always hold
 
@@ -81,4 +78,5 @@
 - The ids of notes and releases keep their gaps, which show the public that something isn't listed.
 - Public pages aren't cached, since a restriction has to hide things at once.
 - A token outlasts the token of the manager who made it.
-- ADMIN_TOKEN can't be revoked by a route. Restart the server with another.
+- ADMIN_TOKEN is the only token of the `admin` account. To revoke it, restart the server with another.
+  That account is number 1, and a later one with the same name is like any other.

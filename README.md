@@ -58,8 +58,8 @@ signs in as one. Below, R stands for `/releases/:channel/:version`.
 | Manager | `POST /releases` | `channel`, and a `version` such as 128, 128.0.1, 129.0a1, 129.0b3 or 129.0rc1 |
 | | `POST R/publish` | Publishes the drafts that aren't private. Repeat it to add late notes and languages. Returns `published`, `withheld` and `unannounced_fixes` |
 | | `POST R/cancel` | |
-| | `GET`, `POST /accounts` | `name`, `role` |
-| | `POST`, `DELETE /accounts/:id/token` | Replaces or revokes the account's token |
+| | `GET`, `POST /accounts` | `name`, `role`. The list also says whether each `has_token` |
+| | `POST`, `DELETE /accounts/:id/token` | Replaces or revokes the account's token. For `admin`, that's a 409, `admin_account` |
 
 - **A fix lacks text** in the first release that isn't canceled and has all of it, if no note covers
   one of its changes. A draft covers all of its bugs' changes, and a published note those that it was
@@ -133,6 +133,7 @@ been read and marked. It doesn't cover the reading, a failure during it, or the 
   keeps its bugs.
 - A release keeps its channel and version, and a published or canceled one keeps its state.
 - An update can't undo a merge, and leaves each duplicate pointing at its main bug.
+- No token is stored for the `admin` account.
 
 No route deletes a release or a bug, renumbers a bug or adds one as a duplicate, but the database
 doesn't refuse those. Deleting a restricted duplicate by hand would make its notes public.
@@ -149,6 +150,7 @@ examples:
 | rules.tests | Rules 3 and 5 to 8 from before each request to after it, and that no fix is wrongly said to lack text, in those histories and in more of the model alone |
 | secrets.tests | That a stranger gets the same bytes with and without a restricted bug, a hidden note, a draft or an unpublished release |
 | landings.tests | That the public pages are the same with and without random work in planned dot releases |
+| accounts.tests | That a token works just until it's replaced or revoked, as random managers hand them out and ADMIN_TOKEN changes |
 | races.tests | A restriction, a merge, an edit, a deletion or a cancellation at the same time as a publishing. The gate tries only a few orders of each |
 
 Other tests race landings and reports, and crash the server while it publishes. test/real_size.py

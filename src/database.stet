@@ -214,5 +214,14 @@ pub Migrations is db.Schema {
       "add_landing_source",
       "alter table landing add column source_id bigint references release",
     ),
+    // The admin's only token is a setting.
+    db.step(
+      "admin_has_no_stored_token",
+      """
+        update account set token_hash = null where id = 1;
+        alter table account add constraint admin_has_no_stored_token
+          check (id <> 1 or token_hash is null)
+        """,
+    ),
   ]
 }
