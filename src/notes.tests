@@ -1,7 +1,7 @@
-import server/scenarios
+import server/scenarios { Reply, TestClient }
 import ./team {
-  add_bug, add_change, add_fix, add_member, admin, back_out, land, merge, places, plan, restrict,
-  with_server,
+  add_bug, add_change, add_fix, add_member, admin, back_out, ids, land, merge, places, plan,
+  public_view, publish, restrict, with_old_rows, with_server,
 }
 
 with scenarios
@@ -82,5 +82,77 @@ test "a draft waits for a bug that has no change yet" {
 
     land(add_change(2), "stable/129")
     expect places(note) == "stable/129"
+  })
+}
+
+fn set_bugs(client: TestClient, bugs: List<Int>) -> Reply {
+  client.patch("/notes/1", json.object().put("bugs", bugs).finish())
+}
+
+test "only a manager changes a published note's bugs, and can take back one that was added" {
+  with_server(() => {
+    (writer, manager) = (add_member(:writer), add_member(:manager))
+    plan("stable", ["128"])
+    _ = add_fix(1, "stable/128")
+    add_bug(2, is_restricted: true)
+    add_bug(3)
+    _ = team.add_note("Words", [1])
+    publish("stable/128")
+
+    for bugs in ["[1,2]", "[3]", "[1,99]"] {
+      expect writer.patch("/notes/1", `{"text":"Lost","bugs":` + bugs + `}`).status() == 403
+    }
+
+    expect writer.get("/notes/1").text_at("text") == "Words"
+    expect writer.patch("/notes/1", `{"text":"New words","bugs":[1,1]}`).status() == 200
+
+    expect set_bugs(manager, [1, 2]).status() == 200
+    expect ids(public_view("stable/128"), "notes") == []
+    expect set_bugs(writer, [2, 1]).status() == 200 and set_bugs(writer, [1]).status() == 403
+
+    publish("stable/128")
+    expect set_bugs(manager, [1]).status() == 200
+    expect public_view("stable/128").text_at("notes.0.text") == "Words"
+
+    refusal = set_bugs(manager, [3])
+    expect refusal.status() == 409 and refusal.text_at("code") == "note_published"
+  })
+}
+
+test "a bug that was added stays on a note once another channel has published it" {
+  with_server(() => {
+    for channel in ["beta", "stable"] { plan(channel, ["128"]) }
+    change = add_fix(1, "beta/128")
+    _ = team.add_note("Words", [1])
+    publish("beta/128")
+
+    _ = add_fix(2, "stable/128")
+    expect set_bugs(admin(), [1, 2]).status() == 200
+    land(change, "stable/128")
+    publish("stable/128")
+    expect set_bugs(admin(), [1]).text_at("code") == "note_published"
+    expect not team.database_allows("delete from note_bug where bug_id = 2")
+
+    add_bug(3)
+    expect set_bugs(admin(), [1, 2, 3]).status() == 200
+    expect set_bugs(admin(), [1, 2]).status() == 200
+  })
+}
+
+// Bug 2 was added to the note after it was published.
+const old_note: Sql = """
+  insert into release (channel, version, sort_key, state) values ('stable', '128', '128', 'published');
+  insert into bug (id, title, is_restricted) select n, 'A bug', false from generate_series(1, 3) n;
+  insert into change (bug_id, summary) values (1, 'A patch');
+  insert into note (text) values ('Words');
+  insert into note_bug values (1, 1), (1, 2);
+  insert into publication values (1, 'stable', 1, 'Words', array[1])
+  """
+
+test "a note that an older build published keeps all the bugs that it named" {
+  with_old_rows(migrations: 29, [old_note], () => {
+    expect set_bugs(admin(), [1, 2, 3]).status() == 200
+    expect set_bugs(admin(), [1, 3]).text_at("code") == "note_published"
+    expect set_bugs(admin(), [1, 2]).status() == 200
   })
 }
