@@ -1,7 +1,7 @@
 // Draws random histories of requests, and checks the rules at each step. mirror.tests sends such
 // histories to the service.
 import random
-import ./model { Change, Model, Release, Request }
+import ./model { Change, Editor, Model, Release, Request }
 import ./rules { Snapshot, check_rules }
 
 // How often each step is taken in each kind of history.
@@ -88,10 +88,14 @@ fn draw_edit(model: Model, edit rng: random.Rng, step: Step) -> Request {
       published = rng.choice(note.publications.values()).map(publication => copy publication.text)
       :translate(id, locale, words, if rng.below(2) == 0 { published } else { none })
     }
-    else => match rng.below(4) {
-      0 => :edit_note(id, note.text, note.bugs + [bug])
-      1 => :edit_note(id, note.text, [bug])
-      else => :edit_note(id, words, note.bugs)
+    else => {
+      by: Editor = if rng.below(3) == 0 { :writer } else { :manager }
+      match rng.below(5) {
+        0 => :edit_note(id, note.text, note.bugs + [bug], by)
+        1 => :edit_note(id, note.text, [bug], by)
+        2 => :edit_note(id, note.text, [note.bugs[0]], by)
+        else => :edit_note(id, words, note.bugs, by)
+      }
     }
   }
 }

@@ -22,7 +22,10 @@ pub fn send(request: Request) -> Reply {
     :set_obsolete(change, is_obsolete) =>
       admin().patch("/changes/{change}", json.object().put("is_obsolete", is_obsolete).finish())
     :add_note(text, bugs) => admin().post("/notes", note_body(text, bugs))
-    :edit_note(id, text, bugs) => admin().patch("/notes/{id}", note_body(text, bugs))
+    :edit_note(id, text, bugs, by) => {
+      editor = if by == :writer { team.add_member(:writer) } else { admin() }
+      editor.patch("/notes/{id}", note_body(text, bugs))
+    }
     :delete_note(id) => admin().delete("/notes/{id}")
     :translate(id, locale, text, original) =>
       admin().put("/notes/{id}/translations/{locale}", json.encode(Translated { text, original }))

@@ -22,6 +22,7 @@ pub data Change {
 pub data Publication {
   home: Release,
   text: Text,
+  bugs: List<Int>,
   changes: List<Int>,
   time: Int,
   corrections: List<Told> = [],
@@ -216,8 +217,13 @@ fn Model.publish(edit self, release: Release) {
   for id in @notes_in(release) {
     note = @notes[id]
     if @is_private(note.bugs) { continue }
-    var publication = copy note.publications.get(release.channel)
-      else Publication { home: release, text: note.text, changes: @needs(note.bugs), time: @time }
+    var publication = copy note.publications.get(release.channel) else Publication {
+      home: release,
+      text: note.text,
+      bugs: note.bugs,
+      changes: @needs(note.bugs),
+      time: @time,
+    }
 
     for locale, text in note.translations_of(publication.text) {
       if not publication.translations.has(locale) { publication.translations[locale] = text }
@@ -245,6 +251,8 @@ fn Model.corrected(self, note: Publication, releases: [Release], is_published: B
 
 // ## Requests
 
+pub type Editor = writer | manager
+
 pub type Request =
   | plan(release: Release)
   | record(change: Int, release: Release, presence: Presence)
@@ -252,7 +260,7 @@ pub type Request =
   | add_change(bug: Int)
   | set_obsolete(change: Int, is_obsolete: Bool)
   | add_note(text: Text, bugs: List<Int>)
-  | edit_note(note: Int, text: Text, bugs: List<Int>)
+  | edit_note(note: Int, text: Text, bugs: List<Int>, by: Editor)
   | delete_note(note: Int)
   | translate(note: Int, locale: Text, text: Text, original: Text?)
   | delete_translation(note: Int, locale: Text)
@@ -275,7 +283,7 @@ pub fn Model.status(self, request: Request) -> Int {
       404
     }
     :add_change(_) | :add_note(_, _) => 201
-    :edit_note(id, _, bugs) => @note_refusal(id, kept: bugs) else 200
+    :edit_note(id, _, bugs, _) => @note_refusal(id, kept: bugs) else 200
     :delete_note(id) => @note_refusal(id, kept: []) else 204
     :translate(id, _, _, _) => if @notes.has(id) { 204 } else { 404 }
     :delete_translation(id, locale) => if @notes.get(id) is some(note)
@@ -320,7 +328,7 @@ pub fn Model.apply(edit self, request: Request, new_id: Int) {
     :add_change(bug) => @changes[new_id] = Change { bug }
     :set_obsolete(change, is_obsolete) => @changes[change].is_obsolete = is_obsolete
     :add_note(text, bugs) => @notes[new_id] = Note { text, bugs }
-    :edit_note(id, text, bugs) => @notes[id] = Note { ..@notes[id], text, bugs }
+    :edit_note(id, text, bugs, _) => @notes[id] = Note { ..@notes[id], text, bugs }
     :delete_note(id) => _ = @notes.swap_remove(id)
     :translate(id, locale, text, original) => @notes[id].translations[locale] = Translation {
       text,

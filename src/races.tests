@@ -56,7 +56,7 @@ const ways_to_hide: List<Request> = [
   :restrict(1, true),
   :merge(2, 1),
   :merge(1, 2),
-  :edit_note(1, "Secret words", [1, 2, 4]),
+  :edit_note(1, "Secret words", [1, 2, 4], :manager),
 ]
 
 test "a note that's made private while it's being published is hidden from then on" {
@@ -72,7 +72,8 @@ test "a note that's made private while it's being published is hidden from then 
 
 const other_rivals: List<Request> = [
   :merge(3, 1),
-  :edit_note(1, "Other words", [1]),
+  :edit_note(1, "Other words", [1], :manager),
+  :edit_note(1, "Other words", [1, 3, 4], :writer),
   :delete_note(1),
   :cancel(stable(1)),
 ]

@@ -19,12 +19,14 @@ pub fn check_rules(before: Snapshot, request: Request, after: Snapshot) {
   if is_draft_work(before.model, request) { expect after.public == before.public }
   if is_restricted_work(before.model, request) { expect after.public == before.public }
   for release, page in after.team {
+    check_notes_keep_their_bugs(after.model, release, page)
     check_text_is_really_missing(after.model, release, page)
     for bug in after.model.all_bugs() {
       check_no_fix_ships_silently(after.model, release, page, bug)
     }
   }
 
+  if request is :edit_note(id, _, _, _) { check_edit_can_be_undone(before, after, id) }
   if request is :merge(_, _) { check_merge_loses_no_text(before, after) }
   for release, page in before.team {
     check_nothing_published_is_lost(page, after.team[release])
@@ -61,12 +63,29 @@ fn Page.published_corrections(self) -> List<Text> {
     .map(entry => "{entry.note_id} {entry.kind} in {entry.version}")
 }
 
-// Rule 5, for drafts: the public can't tell that any of these was done.
+// Rule 9.
+fn check_notes_keep_their_bugs(model: Model, release: Release, page: Page) {
+  for note in page.notes.filter(note => note.is_published) {
+    expect model.notes[note.id].publications[release.channel].bugs.all(bug => note.bugs.has(bug))
+  }
+}
+
+// No slip in a note is for good. A manager who sends it as it was gets every page back.
+fn check_edit_can_be_undone(before: Snapshot, after: Snapshot, id: Int) {
+  note = before.model.notes[id]
+  var mended = copy after.model
+  mended.apply(:edit_note(id, note.text, note.bugs, :manager), new_id: 0)
+  expect Snapshot(mended).team == before.team
+}
+
+// Rule 5, for drafts: the public can't tell that any of these was done, or anything that a writer
+// does.
 fn is_draft_work(model: Model, request: Request) -> Bool {
   match request {
     :plan(_) | :cancel(_) | :add_note(_, _) | :delete_note(_) => true
     :translate(_, _, _, _) | :delete_translation(_, _) => true
-    :edit_note(id, _, bugs) =>
+    :edit_note(_, _, _, :writer) => true
+    :edit_note(id, _, bugs, :manager) =>
       model.notes[id].bugs == bugs or model.notes[id].publications.is_empty()
     :record(_, release, _) | :forget(_, release) => model.state(release) != :published
     else => false
@@ -81,7 +100,7 @@ fn is_restricted_work(model: Model, request: Request) -> Bool {
     :record(change, _, _) | :forget(change, _) | :set_obsolete(change, _) =>
       model.is_private([model.changes[change].bug])
     :merge(bug, into) => model.is_private([bug]) and model.is_private([into])
-    :edit_note(id, _, _) => model.is_private(model.notes[id].bugs)
+    :edit_note(id, _, _, _) => model.is_private(model.notes[id].bugs)
     else => false
   }
 }
