@@ -6,9 +6,6 @@
   to 128.1 after 129 has shipped without it, the public reads that it was backed out of 129. It also
   reads that where a change was replaced by another in the same release. Other kinds could tell
   these apart, but clients would have to know them.
-- **Should only a manager add a bug to a published note?** Any writer can, the public sees it at
-  once, and it can't be taken back. Adding a restricted bug by mistake hides the note for as long as
-  that bug is restricted.
 - **Should a note keep a translation for each of its wordings?** It has one for each language. If
   its words differ between channels, translating the published ones replaces the draft's
   translation.
@@ -61,9 +58,10 @@
 - A bug with no changes, or only obsolete ones, isn't fixed anywhere, and its notes wait for it.
 - A merge is final. Known issues and both lists of fixes name only the main bug. Both bugs' notes
   are kept, and go on naming the bugs that their writers chose.
-- A published note can gain bugs, but can't lose one or be deleted. The public sees those bugs at
-  once, unless one is restricted, which hides the note. Editing its text only alters its drafts in
+- A published note can't be deleted. The public sees a manager's change to its bugs at once, and a
+  restricted one hides the note until it's taken off. Editing its text only alters its drafts in
   other channels.
+- A note that was published before bugs could be taken off keeps all that it named then.
 - A private note gets no new language when its release is published again.
 - A published note answers for the changes that it needed then. Only those cause corrections, even
   if they're made obsolete, and a later change to its bug is listed as lacking text. So record a

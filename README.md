@@ -69,6 +69,9 @@ signs in as one. Below, R stands for `/releases/:channel/:version`.
   shows the team or that was published in a lower version. That doesn't stop the publishing.
 - **A correction** is `backed_out` or `restored`. It shows in its note's release and in the one where
   it takes effect, and is a draft until the latter is published.
+- **A published note's bugs** can only be changed by a manager. A writer gets 403, but may send the
+  same bugs with new text. A manager can take a bug off, unless the note named it when it was first
+  published in some channel, which is a 409, `note_published`.
 - **A published note stands** for a bug in a release if it was published in that version or a lower
   one of the channel, with at least one of the bug's changes, and the release has all of the bug's
   changes that it was published with. Merged bugs count as one. A private note can stand too.
@@ -130,7 +133,8 @@ been read and marked. It doesn't cover the reading, a failure during it, or the 
 - A note is published once in a channel. It and its corrections are only stored for a published
   release.
 - Published notes, translations and corrections are never changed or deleted, and a published note
-  keeps its bugs.
+  keeps the bugs that it was published with. That goes by a count which the service stores with each
+  bug that's added later.
 - A release keeps its channel and version, and a published or canceled one keeps its state.
 - An update can't undo a merge, and leaves each duplicate pointing at its main bug.
 - No token is stored for the `admin` account.
@@ -147,7 +151,7 @@ examples:
 | In src/ | What it tests |
 |-|-|
 | mirror.tests | The server against a plain model (model.tests), over random histories in two channels. Every field of every release's page is compared after each request |
-| rules.tests | Rules 3 and 5 to 8 from before each request to after it, and that no fix is wrongly said to lack text, in those histories and in more of the model alone |
+| rules.tests | Rules 3 and 5 to 9 from before each request to after it, that no fix is wrongly said to lack text, and that a manager can undo any edit of a note, in those histories and in more of the model alone |
 | secrets.tests | That a stranger gets the same bytes with and without a restricted bug, a hidden note, a draft or an unpublished release |
 | landings.tests | That the public pages are the same with and without random work in planned dot releases |
 | accounts.tests | That a token works just until it's replaced or revoked, as random managers hand them out and ADMIN_TOKEN changes |

@@ -34,14 +34,18 @@ pub Engineer is verbs.Caller<Text> {
   }
 }
 
-pub check Writer {}
+pub check Writer { is_manager: Bool }
 
 pub Writer is verbs.Caller<Text> {
   checks = ["writer"]
   fn admit(take by: Member, _given: (), edit _tx: verbs.NoDatabase) -> Writer {
     require_role(by, :writer)
-    Writer {}
+    Writer { is_manager: by.role == Int(Role.manager) }
   }
+}
+
+pub fn Writer.require_manager(self) {
+  if not @is_manager { fail error.forbidden() }
 }
 
 fn require_role(member: Member, role: Role) {

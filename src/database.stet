@@ -223,5 +223,17 @@ pub Migrations is db.Schema {
           check (id <> 1 or token_hash is null)
         """,
     ),
+    // In how many channels the note had been published when it gained the bug. Rows from before
+    // this step have 0, so they count as part of every publication.
+    db.step(
+      "add_note_bug_prior_publications",
+      "alter table note_bug add column prior_publications bigint not null default 0",
+    ),
+    db_rules.on_delete(
+      "note_keeps_its_published_bugs",
+      "note_bug",
+      "old.prior_publications = (select count(*) from publication where note_id = old.note_id)",
+    ),
+    db_rules.drop("published_note_keeps_bugs"),
   ]
 }

@@ -283,8 +283,12 @@ pub fn Model.status(self, request: Request) -> Int {
       404
     }
     :add_change(_) | :add_note(_, _) => 201
-    :edit_note(id, _, bugs, _) => @note_refusal(id, kept: bugs) else 200
-    :delete_note(id) => @note_refusal(id, kept: []) else 204
+    :edit_note(id, _, bugs, by) => @edit_refusal(id, bugs, by) else 200
+    :delete_note(id) => if @notes.get(id) is some(note) {
+      if note.publications.is_empty() { 204 } else { 409 }
+    } else {
+      404
+    }
     :translate(id, _, _, _) => if @notes.has(id) { 204 } else { 404 }
     :delete_translation(id, locale) => if @notes.get(id) is some(note)
         and note.translations.has(locale) {
@@ -304,9 +308,11 @@ fn Model.refusal(self, release: Release, forbidden: State) -> Int? {
   if state == forbidden { 409 } else { none }
 }
 
-fn Model.note_refusal(self, id: Int, kept: [Int]) -> Int? {
+fn Model.edit_refusal(self, id: Int, bugs: [Int], by: Editor) -> Int? {
   note = @notes.get(id) else return 404
-  if note.publications.is_empty() or note.bugs.all(bug => kept.has(bug)) { none } else { 409 }
+  if note.publications.is_empty() { return none }
+  if by == :writer and Set.of(bugs) != Set.of(note.bugs) { return 403 }
+  if note.publications.all((_, first) => first.bugs.all(bug => bugs.has(bug))) { none } else { 409 }
 }
 
 fn Model.is_sighting_of(self, sighting: Sighting, bug: Int, release: Release) -> Bool {

@@ -61,7 +61,7 @@ fn add_note(writer: Writer, edit tx: Tx, new: Editable) -> Created<Note> {
     )
   )
 
-  attach(writer, edit tx, id, new.bugs)
+  attach(writer, edit tx, id, new.bugs, prior_publications: 0)
   Created(find(edit tx, id))
 }
 
@@ -69,21 +69,46 @@ fn edit_note(writer: Writer, edit tx: Tx, id: Id<Notes>, patch: http.Patch<Edita
   note = find(edit tx, id)
   wanted = patch.applied_to(Editable { text: note.text, bugs: note.bugs })
   tx.must_change("update {access.edit_notes(writer)} set text = {wanted.text} where id = {id}")
-  dropped = note.bugs.filter(bug => not wanted.bugs.has(bug))
-  if not dropped.is_empty() {
-    require_unpublished(edit tx, id)
-    tx.execute(
-      "delete from {access.edit_note_bugs(writer)} where note_id = {id} and bug_id = any({dropped})"
-    )
-  }
-
-  attach(writer, edit tx, id, wanted.bugs.filter(bug => not note.bugs.has(bug)))
+  if Set.of(wanted.bugs) != Set.of(note.bugs) { change_bugs(writer, edit tx, note, wanted.bugs) }
   find(edit tx, id)
 }
 
-data NoteBug is Row { note_id: Id<Notes>, bug_id: Id<Bugs> }
+// Only a manager may change a published note's bugs. One stays for good once the note has been
+// published with it, which is when the note has more publications than when the bug was added.
+fn change_bugs(writer: Writer, edit tx: Tx, note: Note, wanted: [Id<Bugs>]) {
+  publications = count_publications(edit tx, note.id)
+  if publications > 0 { writer.require_manager() }
 
-fn attach(writer: Writer, edit tx: Tx, note_id: Id<Notes>, bugs: [Id<Bugs>]) {
+  dropped = note.bugs.filter(bug => not wanted.has(bug))
+  pinned = tx.all<Id<Bugs>>("""
+    select bug_id from {access.note_bugs()}
+    where note_id = {note.id} and prior_publications < {publications}
+    """)
+
+  if dropped.any(bug => pinned.has(bug)) {
+    fail error.conflict(
+      "A note can't lose a bug that it was published with.",
+      code: "note_published",
+    )
+  }
+
+  tx.execute("""
+    delete from {access.edit_note_bugs(writer)} where note_id = {note.id} and bug_id = any({dropped})
+    """)
+
+  added = wanted.filter(bug => not note.bugs.has(bug))
+  attach(writer, edit tx, note.id, added, prior_publications: publications)
+}
+
+data NoteBug is Row { note_id: Id<Notes>, bug_id: Id<Bugs>, prior_publications: Int }
+
+fn attach(
+  writer: Writer,
+  edit tx: Tx,
+  note_id: Id<Notes>,
+  bugs: [Id<Bugs>],
+  prior_publications: Int,
+) {
   recorded = tx.all<Id<Bugs>>("select id from {access.bugs()} where id = any({bugs})")
   if recorded.size != Set.of(bugs).size {
     fail error.bad_request("Each of a note's bugs has to be recorded first.", code: "unknown_bug")
@@ -91,17 +116,18 @@ fn attach(writer: Writer, edit tx: Tx, note_id: Id<Notes>, bugs: [Id<Bugs>]) {
 
   _ = tx.insert_all(
     access.edit_note_bugs(writer),
-    recorded.map(bug_id => NoteBug { note_id, bug_id }),
+    recorded.map(bug_id => NoteBug { note_id, bug_id, prior_publications }),
   )
 }
 
 fn delete_note(writer: Writer, edit tx: Tx, id: Id<Notes>) {
-  require_unpublished(edit tx, id)
+  if count_publications(edit tx, id) > 0 {
+    fail error.conflict("A published note can't be deleted.", code: "note_published")
+  }
+
   tx.must_change("delete from {access.edit_notes(writer)} where id = {id}")
 }
 
-fn require_unpublished(edit tx: Tx, id: Id<Notes>) {
-  if tx.one<Int>("select 1 from {access.publications()} where note_id = {id} limit 1") is not none {
-    fail error.conflict("A published note can't be deleted or lose a bug.", code: "note_published")
-  }
+fn count_publications(edit tx: Tx, id: Id<Notes>) -> Int {
+  row.required(tx.one<Int>("select count(*) from {access.publications()} where note_id = {id}"))
 }

@@ -1,4 +1,6 @@
+import tasks
 import server/scenarios { Reply, TestClient }
+import server/test_db
 import ./team {
   add_bug, add_change, add_fix, add_member, admin, back_out, ids, land, merge, places, plan,
   public_view, publish, restrict, with_old_rows, with_server,
@@ -136,6 +138,32 @@ test "a bug that was added stays on a note once another channel has published it
     add_bug(3)
     expect set_bugs(admin(), [1, 2, 3]).status() == 200
     expect set_bugs(admin(), [1, 2]).status() == 200
+  })
+}
+
+test "a bug that's taken off while another channel publishes the note is either in both or in neither" {
+  with_server(() => {
+    for channel in ["beta", "stable"] { plan(channel, ["128"]) }
+    land(add_fix(1, "beta/128"), "stable/128")
+    _ = add_fix(2, "stable/128")
+    _ = team.add_note("Words", [1])
+    publish("beta/128")
+    expect set_bugs(admin(), [1, 2]).status() == 200
+
+    (taken_off, published) = simulate(only: [], () => {
+      tasks.all(() => set_bugs(admin(), [1]), () => team.try_publish("stable/128"))
+    })
+
+    expect published.json_at("published") == "[1]"
+    outcome = (
+      taken_off.status(),
+      public_view("beta/128").json_at("notes.0.bugs"),
+      test_db.rows(
+        "select needs from publication where channel = 'stable' and 2 = any(needs)"
+      ).size,
+    )
+
+    expect outcome is (200, "[1]", 0) | (409, "[1,2]", 1)
   })
 }
 

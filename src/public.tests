@@ -89,7 +89,7 @@ test "a published note that gains a restricted bug is hidden in every channel, a
 
     add_bug(2, is_restricted: true)
     expect admin().patch("/notes/{note}", `{"bugs":[1,2]}`).json_at("is_private") == "true"
-    expect admin().patch("/notes/{note}", `{"bugs":[1]}`).text_at("code") == "note_published"
+    expect team.add_member(:writer).patch("/notes/{note}", `{"bugs":[1]}`).status() == 403
     translate(note, "fr", "Mots")
     for release in ["beta/128", "stable/128"] {
       publish(release)

@@ -100,7 +100,7 @@ fn is_restricted_work(model: Model, request: Request) -> Bool {
     :record(change, _, _) | :forget(change, _) | :set_obsolete(change, _) =>
       model.is_private([model.changes[change].bug])
     :merge(bug, into) => model.is_private([bug]) and model.is_private([into])
-    :edit_note(id, _, _, _) => model.is_private(model.notes[id].bugs)
+    :edit_note(id, _, bugs, _) => model.is_private(model.notes[id].bugs) and model.is_private(bugs)
     else => false
   }
 }
