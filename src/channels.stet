@@ -5,7 +5,7 @@ import sql { Row }
 import server/db { Tx }
 import server/row_ids { Id }
 import ./access { Changes, Releases }
-import ./timeline { History, State }
+import ./timeline { History, Presence, State }
 import ./versions { Version }
 
 pub type ChannelName = Text where is_channel_name(it), "must be 1 to 40 of a-z, 0-9 and -"
@@ -65,19 +65,19 @@ pub fn locate(edit tx: Tx, name: Str, version: Version) -> Location {
   Location { at: channel.position(id), channel }
 }
 
-data Mark is Row { change_id: Id<Changes>, release_id: Id<Releases>, is_landed: Bool }
+data Mark is Row { change_id: Id<Changes>, release_id: Id<Releases>, state: Presence }
 
 // Has an entry for each of the changes, even one with no record in this channel.
 pub fn Channel.histories(self, edit tx: Tx, changes: [Id<Changes>]) -> Map<Id<Changes>, History> {
   marks = tx.all<Mark>("""
-    select change_id, release_id, landing.state = 'landed' as is_landed
+    select change_id, release_id, landing.state
     from {access.landings()} join {access.releases()} on release.id = landing.release_id
     where change_id = any({changes}) and release.channel = {@name}
     """)
 
   var histories = Map.of(changes, change => (change, History {}))
   for mark in marks {
-    histories[mark.change_id].marks[@position(mark.release_id)] = mark.is_landed
+    histories[mark.change_id].marks[@position(mark.release_id)] = mark.state
   }
 
   histories

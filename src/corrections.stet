@@ -99,11 +99,15 @@ fn what_readers_know(edit tx: Tx, channel: Channel, notes: [Announced]) -> Map<I
 
   var told = Map.of(notes, note => (note.note_id, History {}))
   for note in notes {
-    told[note.note_id].marks[channel.position(note.release_id)] = true
+    told[note.note_id].marks[channel.position(note.release_id)] = :landed
   }
 
   for row in stored {
-    told[row.note_id].marks[channel.position(row.release_id)] = row.kind == :restored
+    told[row.note_id].marks[channel.position(row.release_id)] = if row.kind == :restored {
+      :landed
+    } else {
+      :backed_out
+    }
   }
 
   told

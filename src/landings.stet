@@ -9,7 +9,7 @@ import ./access { Changes, Engineer, Member, Releases }
 import ./changes
 import ./channels { Channel, ChannelName, Location, Release }
 import ./corrections
-import ./timeline { Ledger }
+import ./timeline { Ledger, Presence }
 import ./versions { Version }
 
 pub fn add_routes(edit router: http.Router<Text>) {
@@ -17,11 +17,6 @@ pub fn add_routes(edit router: http.Router<Text>) {
   router.change("PUT /releases/:channel/:version/changes/:id", set_landing)
   router.change("DELETE /releases/:channel/:version/changes/:id", remove_landing)
 }
-
-// `absent` says that the release never had the change. The rules treat it as they do a backout.
-type Presence = landed | backed_out | absent
-Presence is Json
-Presence is Row
 
 data Landing is Json, Row { channel: Text, version: Text, state: Presence }
 
@@ -70,11 +65,10 @@ fn record(
   channel = here.channel
   before = load_ledger(edit tx, channel, change)
   var ledger = copy before
-  ledger.record(channel.states, here.at, presence.map(state => state == :landed))
+  ledger.record(channel.states, here.at, presence)
   save(engineer, edit tx, change, here.release(), presence)
-  for at, is_landed in ledger.history.marks {
-    if at == here.at or before.history.marks.get(at) == is_landed { continue }
-    shipped: Presence = if is_landed { :landed } else { :absent }
+  for at, shipped in ledger.history.marks {
+    if at == here.at or before.history.marks.get(at) == shipped { continue }
     source = ledger.sources.get(at).map(lower => channel.releases[lower].id)
     save(engineer, edit tx, change, channel.releases[at], shipped, source)
   }

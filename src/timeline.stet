@@ -11,25 +11,32 @@ pub type State = planned | published | canceled
 pub State is Json
 pub State is Row
 
-// What has been said about one change: whether it's present, at each position that has a record.
-pub data History { marks: Map<Size, Bool> = Map() }
+// `absent` says that the release never had the change.
+pub type Presence = landed | backed_out | absent
+pub Presence is Json
+pub Presence is Row
+
+// What has been said about one change, at each position that has a record.
+pub data History { marks: Map<Size, Presence> = Map() }
 
 // A release with no record of its own is like the one before it, even if that one was canceled.
-spec fn is_present(history: History, at: Int) -> Bool {
-  if at < 0 { return false }
-  history.marks.get(at) else is_present(history, at - 1)
+spec fn nearest(history: History, at: Int) -> Presence {
+  if at < 0 { return :absent }
+  history.marks.get(at) else nearest(history, at - 1)
 }
+
+spec fn is_present(history: History, at: Int) -> Bool { nearest(history, at) == :landed }
 
 proof fn unmarked_releases_inherit(history: History, from: Int, to: Int) {
   require -1 <= from <= to
   require every marked, _ in history.marks { marked <= from or marked > to }
-  claim is_present(history, to) == is_present(history, from)
+  claim nearest(history, to) == nearest(history, from)
 
   if from < to { unmarked_releases_inherit(history, from, to - 1) }
 }
 
-pub fn History.is_in(self, at: Size) -> Bool {
-  claim result == is_present(self, at)
+pub fn History.presence(self, at: Size) -> Presence {
+  claim result == nearest(self, at)
 
   var latest = -1
   for marked, _ in @marks {
@@ -37,7 +44,13 @@ pub fn History.is_in(self, at: Size) -> Bool {
   }
 
   proof unmarked_releases_inherit(self, latest, at)
-  latest >= 0 and @marks[latest]
+  if latest >= 0 { @marks[latest] } else { :absent }
+}
+
+pub fn History.is_in(self, at: Size) -> Bool {
+  claim result == is_present(self, at)
+
+  @presence(at) == :landed
 }
 
 // One change's records, as they're stored. The service adds some of its own, so that a published
@@ -51,7 +64,8 @@ spec fn is_in_step(ledger: Ledger, states: [State]) -> Bool {
     source < follower < states.size
       and states[source] == :published
       and states[follower] == :published
-      and ledger.history.marks.get(follower) == some(is_present(ledger.history, source))
+      and ledger.history.marks.get(follower) is some(said)
+      and (said == :landed) == is_present(ledger.history, source)
   }
 }
 
@@ -71,7 +85,7 @@ spec fn is_last_published(states: [State], lower: Size, higher: Size) -> Bool {
 }
 
 // Sets an engineer's record at one release, or removes it.
-pub fn Ledger.record(edit self, states: [State], at: Size, mark: Bool?) {
+pub fn Ledger.record(edit self, states: [State], at: Size, mark: Presence?) {
   require at < states.size
 
   claim @history.marks.get(at) == mark and not @sources.has(at)
@@ -115,11 +129,7 @@ pub fn Ledger.record(edit self, states: [State], at: Size, mark: Bool?) {
 
   before = copy @history
   _ = @sources.swap_remove(at)
-  if mark is some(is_landed) {
-    @history.marks[at] = is_landed
-  } else {
-    _ = @history.marks.swap_remove(at)
-  }
+  if mark is some(said) { @history.marks[at] = said } else { _ = @history.marks.swap_remove(at) }
 
   if states[at] == :published {
     @history.pass_on(states, @sources, at)
@@ -137,7 +147,7 @@ pub fn Ledger.record(edit self, states: [State], at: Size, mark: Bool?) {
       @sources[next] = lower
     }
 
-    if source is not none or @history.is_in(next) != had { @history.marks[next] = had }
+    if source is not none or @history.is_in(next) != had { @history.marks[next] = own_record(had) }
 
     prove every later in next..states.size {
       is_present(@history, later) == is_present(before, later)
@@ -151,6 +161,10 @@ pub fn Ledger.record(edit self, states: [State], at: Size, mark: Bool?) {
   }
 }
 
+fn own_record(has_change: Bool) -> Presence {
+  if has_change { :landed } else { :absent }
+}
+
 // Brings the records above a release back into step with their sources.
 fn History.pass_on(edit self, states: [State], sources: Map<Size, Size>, from: Size) {
   claim every other: Size {
@@ -159,13 +173,13 @@ fn History.pass_on(edit self, states: [State], sources: Map<Size, Size>, from: S
 
   claim every follower, source in sources {
     if from < follower < states.size and source < follower {
-      @marks.get(follower) == some(is_present(self, source))
+      @marks.get(follower) is some(said) and (said == :landed) == is_present(self, source)
     }
   }
 
   for later in from + 1..states.size {
     source = sources.get(later) else continue
-    @marks[later] = @is_in(source)
+    @marks[later] = own_record(@is_in(source))
   }
 }
 
@@ -273,13 +287,15 @@ pub fn arrivals_start(states: [State], at: Size, scope: Scope) -> Size {
 pub proof fn no_arrival_is_missed(states: List<State>, fix: [History], at: Size, scope: Scope) {
   require is_first(states, fix, at, scope)
   claim any change in fix {
-    any landed in arrivals_start(states, at, scope)..=at { change.marks.get(landed) == some(true) }
+    any landed in arrivals_start(states, at, scope)..=at {
+      change.marks.get(landed) is some(:landed)
+    }
   }
 
   before = arrivals_start(states, at, scope) - 1
   prove every change in fix {
     if is_present(change, at) and not is_present(change, before) {
-      any landed in before + 1..=at { change.marks.get(landed) == some(true) }
+      any landed in before + 1..=at { change.marks.get(landed) is some(:landed) }
     }
   } by {
     appearing_takes_a_landing(change, before, at)
@@ -288,7 +304,7 @@ pub proof fn no_arrival_is_missed(states: List<State>, fix: [History], at: Size,
 
 proof fn appearing_takes_a_landing(change: History, from: Int, to: Int) {
   require -1 <= from <= to, is_present(change, to), not is_present(change, from)
-  claim any landed in from + 1..=to { change.marks.get(landed) == some(true) }
+  claim any landed in from + 1..=to { change.marks.get(landed) is some(:landed) }
 
   if change.marks.get(to) is none { appearing_takes_a_landing(change, from, to - 1) }
 }
@@ -297,7 +313,7 @@ proof fn appearing_takes_a_landing(change: History, from: Int, to: Int) {
 // for notes that a later release has to correct, among the changes that have such a record.
 pub proof fn no_loss_is_missed(change: History, from: Size, to: Size) {
   require from <= to, is_present(change, from), not is_present(change, to)
-  claim any removed in from + 1..=to { change.marks.get(removed) == some(false) }
+  claim any removed in from + 1..=to { change.marks.get(removed) is some(:backed_out | :absent) }
 
   if change.marks.get(to) is none { no_loss_is_missed(change, from, to - 1) }
 }
@@ -360,7 +376,8 @@ pub fn History.correct(
   claim every at in result {
     published_at <= at < states.size
       and (states[at] == :published or (states[at] == :planned and scope == :upcoming))
-      and @marks.get(at) == some(is_complete(fix, at))
+      and @marks.get(at) is some(said)
+      and (said == :landed) == is_complete(fix, at)
   }
 
   claim every at: Size {
@@ -372,7 +389,7 @@ pub fn History.correct(
 
   // Nor is a correction repeated in later releases. Each one tells its readers something new.
   claim every at in result {
-    ((old @marks).get(at) else is_present(self, at - 1)) != is_complete(fix, at)
+    (((old @marks).get(at) else nearest(self, at - 1)) == :landed) != is_complete(fix, at)
   }
 
   var corrected = List<Size>()
@@ -385,7 +402,8 @@ pub fn History.correct(
 
     invariant every done in corrected {
       0 <= done < at
-        and ((old @marks).get(done) else is_present(self, done - 1)) != is_complete(fix, done)
+        and (((old @marks).get(done) else nearest(self, done - 1)) == :landed)
+          != is_complete(fix, done)
     }
 
     invariant every later in at..states.size { @marks.get(later) == (old @marks).get(later) }
@@ -393,11 +411,11 @@ pub fn History.correct(
     is_there = has_fix(fix, at)
     if covers(scope, states[at]) and @is_in(at) != is_there {
       spec before = self
-      @marks[at] = is_there
+      @marks[at] = if is_there { :landed } else { :backed_out }
       corrected.push(at)
 
       // A correction leaves the earlier releases as they were, so one pass is enough.
-      prove every done in 0..at { is_present(self, done) == is_present(before, done) }
+      prove every done in 0..at { nearest(self, done) == nearest(before, done) }
     }
   }
 

@@ -1,8 +1,14 @@
-// Reads a character for each release: + for a landing, - for a backout and . for no record.
+// Reads a character for each release: + for landed, - for backed out, o for absent and . for no
+// record.
 fn history(drawn: Str) -> History {
-  var marks = Map<Size, Bool>()
+  var marks = Map<Size, Presence>()
   for at, mark in drawn.bytes {
-    if mark != '.' { marks[at] = mark == '+' }
+    marks[at] = match mark {
+      '+' => :landed
+      '-' => :backed_out
+      'o' => :absent
+      else => continue
+    }
   }
 
   History { marks }
@@ -42,24 +48,24 @@ test "a draft follows an uplift, and a published note doesn't" {
 test "a record in a planned release leaves a higher published one as it shipped" {
   states: List<State> = [:published, :planned, :published, :planned]
   var change = Ledger { history: history("+...") }
-  change.record(states, 1, false)
+  change.record(states, 1, :backed_out)
   expect change == Ledger { history: history("+-+."), sources: Map.of_pairs([(2, 0)]) }
 
   // A late record in a published release says what did ship, so it reaches the later ones.
   var forgotten = Ledger { history: history("....") }
-  forgotten.record(states, 0, true)
+  forgotten.record(states, 0, :landed)
   expect forgotten == Ledger { history: history("+...") }
 }
 
 test "a late report passes through the service's own records, and stops at an engineer's" {
   states: List<State> = [:published, :planned, :published, :canceled, :published]
   var change = Ledger { history: history(".....") }
-  for at in [3, 1] { change.record(states, at, false) }
-  change.record(states, 0, true)
+  for at in [3, 1] { change.record(states, at, :backed_out) }
+  change.record(states, 0, :landed)
   expect change.history == history("+-+-+")
 
-  change.record(states, 2, true)
-  change.record(states, 0, false)
+  change.record(states, 2, :landed)
+  change.record(states, 0, :backed_out)
   expect change.history == history("--+-+")
 }
 
@@ -67,7 +73,7 @@ test "a release that took a change from an unpublished one keeps it, whatever's 
   states: List<State> = [:published, :planned, :published]
   var change = Ledger { history: history(".+.") }
   change.record(states, 1, none)
-  change.record(states, 0, false)
+  change.record(states, 0, :backed_out)
   expect change == Ledger { history: history("-.+") }
 }
 
