@@ -1,8 +1,8 @@
 import tasks
 import server/scenarios
 import ./team {
-  add_fix, add_note, admin, back_out, cancel, database_allows, ids, land, plan, publish, view,
-  with_server,
+  add_change, add_fix, add_note, admin, back_out, cancel, database_allows, ids, land, make_obsolete,
+  plan, public_view, publish, try_record, view, with_server,
 }
 
 with scenarios
@@ -58,8 +58,49 @@ test "a fix that's moved after publishing is corrected, and its note isn't repea
     expect admin().delete("/releases/stable/128/changes/{change}").status() == 204
     land(change, "stable/130")
     publish("stable/130")
-    expect shown("128") == ["backed_out in 128", "restored in 130"]
+    expect shown("128") == ["not_included in 128", "restored in 130"]
     expect ids(view("stable/130"), "notes") == []
+  })
+}
+
+fn shown_in_public(version: Str) -> List<Text> {
+  json.decode<List<Correction>>(public_view("stable/{version}").json_at("corrections"))
+    .map(entry => "{entry.kind} in {entry.version}")
+}
+
+test "a release that never had a fix isn't said to have backed it out, and a correction keeps its kind" {
+  with_server(() => {
+    plan("stable", ["128", "128.1", "129", "130", "131"])
+    for release in ["stable/128", "stable/129"] { publish(release) }
+    change = add_fix(1, "stable/130")
+    note = add_note("Words", [1])
+    land(change, "stable/128.1")
+    back_out(change, "stable/131")
+    for version in ["128.1", "130", "131"] { publish("stable/{version}") }
+
+    expected: List<Text> = ["not_included in 129", "restored in 130", "backed_out in 131"]
+    expect ids(public_view("stable/128.1"), "notes") == [note]
+    expect shown_in_public("128.1") == expected and shown_in_public("129") == expected[..1]
+
+    back_out(change, "stable/129")
+    expect shown_in_public("128.1") == expected and shown("128.1") == expected
+  })
+}
+
+test "one backout among a note's missing changes is enough, even if the change was replaced" {
+  with_server(() => {
+    plan("stable", ["128", "129"])
+    (first, second) = (add_fix(1, "stable/128"), add_fix(2, "stable/128"))
+    _ = add_note("Words", [1, 2])
+    publish("stable/128")
+    expect try_record(first, "stable/129", "absent").status() == 204
+    expect shown("128") == ["not_included in 129, draft"]
+
+    back_out(second, "stable/129")
+    make_obsolete(second)
+    land(add_change(2), "stable/129")
+    publish("stable/129")
+    expect shown("128") == ["backed_out in 129"]
   })
 }
 
