@@ -25,6 +25,7 @@
 8. Where no note stands, a release that lost a shipped fix goes on listing the bug when a replacement
    lands only in a higher version. Where one does, rule 7 wins, and it takes a new report.
 9. A published note never loses a bug that it was published with.
+10. No new correction says `backed_out` unless an engineer recorded a backout.
 
 ## Other rules
 

@@ -1,7 +1,7 @@
 // The rules in NOTES.md that compare the pages before a request with those after it. They don't
 // call the model's rule for a known issue, so they still object if it and the service change
 // together.
-import ./model { Model, Page, Release, Request }
+import ./model { Correction, Model, Page, Release, Request }
 
 pub data Snapshot { model: Model, team: Map<Release, Page>, public: Map<Release, Page> }
 
@@ -30,6 +30,7 @@ pub fn check_rules(before: Snapshot, request: Request, after: Snapshot) {
   if request is :merge(_, _) { check_merge_loses_no_text(before, after) }
   for release, page in before.team {
     check_nothing_published_is_lost(page, after.team[release])
+    check_backouts_happened(page, after, release)
     for bug in before.model.all_bugs() {
       if request is :add_change(_) | :merge(_, _) {
         check_fixed_bug_stays_fixed(before, request, after, release, bug)
@@ -58,10 +59,10 @@ fn check_nothing_published_is_lost(before: Page, after: Page) {
 }
 
 fn Page.published_corrections(self) -> List<Text> {
-  @corrections
-    .filter(entry => entry.is_published)
-    .map(entry => "{entry.note_id} {entry.kind} in {entry.version}")
+  @corrections.filter(entry => entry.is_published).map(entry => entry.summary())
 }
+
+fn Correction.summary(self) -> Text { "{@note_id} {@kind} in {@version}" }
 
 // Rule 9.
 fn check_notes_keep_their_bugs(model: Model, release: Release, page: Page) {
@@ -76,6 +77,20 @@ fn check_edit_can_be_undone(before: Snapshot, after: Snapshot, id: Int) {
   var mended = copy after.model
   mended.apply(:edit_note(id, note.text, note.bugs, :manager), new_id: 0)
   expect Snapshot(mended).team == before.team
+}
+
+// Rule 10. Only an engineer's request puts `backed_out` in the model's records.
+fn check_backouts_happened(before: Page, after: Snapshot, release: Release) {
+  for entry in after.team[release].corrections.filter(entry => entry.kind == "backed_out") {
+    is_old = entry.is_published and before.published_corrections().has(entry.summary())
+    version = entry.version.to_int() else panic("the model's versions are whole numbers")
+    changes = after.model.notes[entry.note_id].publications[release.channel].changes
+    expect is_old or changes.any(id => {
+      after.model.changes[id].records.any((other, presence) => {
+        other.channel == release.channel and other.version <= version and presence == :backed_out
+      })
+    })
+  }
 }
 
 // Rule 5, for drafts: the public can't tell that any of these was done, or anything that a writer

@@ -101,6 +101,13 @@ pub fn Ledger.record(edit self, states: [State], at: Size, mark: Presence?) {
     }
   }
 
+  // Only an engineer records a backout.
+  claim every other: Size {
+    if other != at and @history.marks.get(other) is some(:backed_out) {
+      (old @history).marks.get(other) is some(:backed_out)
+    }
+  }
+
   // What lands in a higher version, or is backed out of it, makes no difference to a lower one.
   claim every lower in 0..at {
     is_present(@history, lower) == is_present(old @history, lower)
@@ -169,6 +176,10 @@ fn own_record(has_change: Bool) -> Presence {
 fn History.pass_on(edit self, states: [State], sources: Map<Size, Size>, from: Size) {
   claim every other: Size {
     if other <= from or not sources.has(other) { @marks.get(other) == (old @marks).get(other) }
+  }
+
+  claim every other: Size {
+    if @marks.get(other) is some(:backed_out) { (old @marks).get(other) is some(:backed_out) }
   }
 
   claim every follower, source in sources {
@@ -378,6 +389,12 @@ pub fn History.correct(
       and (states[at] == :published or (states[at] == :planned and scope == :upcoming))
       and @marks.get(at) is some(said)
       and (said == :landed) == is_complete(fix, at)
+  }
+
+  // It tells of a backout just where that's the nearest record of one of the changes.
+  claim every at in result {
+    (@marks.get(at) is some(:backed_out))
+      == any change in fix { nearest(change, at) == :backed_out }
   }
 
   claim every at: Size {
