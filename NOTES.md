@@ -2,10 +2,10 @@
 
 ## Open questions about the spec
 
-- **Should a correction say `backed_out` of a release that never had the fix?** If a fix is copied
-  to 128.1 after 129 has shipped without it, the public reads that it was backed out of 129. It also
-  reads that where a change was replaced by another in the same release. Other kinds could tell
-  these apart, but clients would have to know them.
+- **Should a backout show through the service's own records?** Say that a note is in 129, and one
+  of its changes came from 128. Work in a planned 128.1 gives 129 a record of the service's. If a
+  backout is then reported late in 128, that record becomes `absent`. It's the nearest one, so the
+  correction says `not_included`, where it would have said `backed_out` with no work in 128.1.
 - **Should a note keep a translation for each of its wordings?** It has one for each language. If
   its words differ between channels, translating the published ones replaces the draft's
   translation.
@@ -71,6 +71,8 @@
 - A fix that isn't whole is in neither list of fixes.
 - A draft counts as text for each of its bugs, even while it's private or waits for another bug. A
   private note that a release shows the team also keeps its fix from being unannounced there.
+- A backed-out change that another has replaced still makes its correction `backed_out`.
+- A published correction keeps its kind, and no new one is added only because the kind would differ.
 - A known issue in a published release is public at once, by its bug's current title.
 - A backout that replaces a change's only landing corrects its note, but isn't a known issue until
   someone records the bug as seen.

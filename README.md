@@ -67,8 +67,10 @@ signs in as one. Below, R stands for `/releases/:channel/:version`.
 - **A fix is unannounced** in that release, and in the first published one that has all of it, if it
   isn't listed there as lacking text, and one of its changes isn't covered by a note that the release
   shows the team or that was published in a lower version. That doesn't stop the publishing.
-- **A correction** is `backed_out` or `restored`. It shows in its note's release and in the one where
-  it takes effect, and is a draft until the latter is published.
+- **A correction** says that a release lacks a published note's fix, or that it's `restored`. A missing
+  fix is `backed_out` if, for one of its missing changes, the nearest record at or below that release
+  says so, and otherwise it's `not_included`. A correction shows in its note's release and in the one
+  where it takes effect, and is a draft until the latter is published.
 - **A published note's bugs** can only be changed by a manager. A writer gets 403, but may send the
   same bugs with new text. A manager can take a bug off, unless the note named it when it was first
   published in some channel, which is a 409, `note_published`.
@@ -101,6 +103,8 @@ NOTES.md lists the rules, and what was decided where the spec is silent.
 - Once a note's due corrections are added, what readers have been told is true of every published
   release from the note's onward. If it was already true, none is added, and none only repeats what
   readers have been told.
+- A new correction tells of a backout exactly if that's the nearest record of one of the note's
+  changes, and the records that the service adds are never backouts.
 - A record never changes what a lower version contains. One in an unpublished release doesn't change
   what any published one contains, or stop it from inheriting late reports from the published
   release below it.
@@ -151,7 +155,7 @@ examples:
 | In src/ | What it tests |
 |-|-|
 | mirror.tests | The server against a plain model (model.tests), over random histories in two channels. Every field of every release's page is compared after each request |
-| rules.tests | Rules 3 and 5 to 9 from before each request to after it, that no fix is wrongly said to lack text, and that a manager can undo any edit of a note, in those histories and in more of the model alone |
+| rules.tests | Rules 3 and 5 to 10 from before each request to after it, that no fix is wrongly said to lack text, and that a manager can undo any edit of a note, in those histories and in more of the model alone |
 | secrets.tests | That a stranger gets the same bytes with and without a restricted bug, a hidden note, a draft or an unpublished release |
 | landings.tests | That the public pages are the same with and without random work in planned dot releases |
 | accounts.tests | That a token works just until it's replaced or revoked, as random managers hand them out and ADMIN_TOKEN changes |

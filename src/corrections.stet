@@ -1,5 +1,5 @@
-// A published note is never changed, so its readers get a correction when its fix is backed out,
-// and another if it's restored. Like a note, a correction is a draft that follows the landings
+// A published note is never changed, so its readers get a correction when a release lacks its
+// fix, and another if it's restored. Like a note, a correction is a draft that follows the landings
 // until the release where it takes effect is published. It's then stored for good.
 import json { Json }
 import sql { Row }
@@ -8,11 +8,24 @@ import server/row_ids { Id }
 import ./access { Changes, Notes, Publications, Releases }
 import ./channels { Channel, Location }
 import ./links
-import ./timeline { History, Scope }
+import ./timeline { History, Presence, Scope }
 
-pub type Kind = backed_out | restored
+pub table Kind | tells: Presence {
+  backed_out   | :backed_out
+  not_included | :absent
+  restored     | :landed
+}
+
 pub Kind is Json
 pub Kind is Row
+
+table kind_of(told: Presence) -> Kind {
+  :backed_out => :backed_out
+  :absent     => :not_included
+  :landed     => :restored
+}
+
+claim every told: Presence { kind_of(told).tells == told }
 
 pub data Correction is Json {
   note_id: Id<Notes>,
@@ -75,12 +88,11 @@ fn due(edit tx: Tx, channel: Channel, among: sql.Rows<Publications>, scope: Scop
     edit story = told[note.note_id]
     corrected = story.correct(channel.states, fix, channel.position(note.release_id), scope)
     for at in corrected {
-      kind: Kind = if story.is_in(at) { :restored } else { :backed_out }
       row = Stored {
         note_id: note.note_id,
         channel: channel.name,
         release_id: channel.releases[at].id,
-        kind,
+        kind: kind_of(story.presence(at)),
       }
 
       events.push(Event { row, note_release_id: note.release_id })
@@ -103,11 +115,7 @@ fn what_readers_know(edit tx: Tx, channel: Channel, notes: [Announced]) -> Map<I
   }
 
   for row in stored {
-    told[row.note_id].marks[channel.position(row.release_id)] = if row.kind == :restored {
-      :landed
-    } else {
-      :backed_out
-    }
+    told[row.note_id].marks[channel.position(row.release_id)] = row.kind.tells
   }
 
   told

@@ -87,6 +87,22 @@ test "a release that never had a fix isn't said to have backed it out, and a cor
   })
 }
 
+test "a late backout reaches a note in a higher version as the nearest record has it" {
+  has_dot_work = each(false, true)
+  with_server(() => {
+    plan_dot_release()
+    change = add_fix(1, "stable/128")
+    land(add_change(1), "stable/129")
+    _ = add_note("Words", [1])
+    publish("stable/129")
+    if has_dot_work { land(change, "stable/128.1") }
+
+    // That work gives 129 a record of the service's own, which is never a backout (see NOTES.md).
+    back_out(change, "stable/128")
+    expect shown("129") == [if has_dot_work { "not_included in 129" } else { "backed_out in 129" }]
+  })
+}
+
 test "one backout among a note's missing changes is enough, even if the change was replaced" {
   with_server(() => {
     plan("stable", ["128", "129"])

@@ -235,5 +235,13 @@ pub Migrations is db.Schema {
       "old.prior_publications = (select count(*) from publication where note_id = old.note_id)",
     ),
     db_rules.drop("published_note_keeps_bugs"),
+    db.step(
+      "allow_not_included_correction",
+      """
+        alter table correction drop constraint correction_kind_check,
+          add constraint correction_kind_check
+            check (kind in ('backed_out', 'not_included', 'restored'))
+        """,
+    ),
   ]
 }

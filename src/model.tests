@@ -9,7 +9,8 @@ pub fn Release.path(self) -> Text { "{@channel}/{@version}" }
 pub type State = planned | published | canceled
 pub data Plan { id: Int, state: State = :planned }
 pub type Presence = landed | backed_out | absent
-pub data Told { version: Int, is_fixed: Bool, is_published: Bool }
+pub type Kind = backed_out | not_included | restored
+pub data Told { version: Int, kind: Kind, is_published: Bool }
 pub data Sighting { bug: Int, release: Release, time: Int }
 
 pub data Change {
@@ -92,10 +93,14 @@ pub fn Model.needs(self, bugs: [Int]) -> List<Int> {
   @changes.keys().filter(id => not @changes[id].is_obsolete and @is_linked(bugs, @changes[id].bug))
 }
 
+fn Model.nearest_record(self, release: Release, change: Int) -> Presence? {
+  if release.version < 0 { return none }
+  @changes[change].records.get(release)
+    else @nearest_record(Release { ..release, version: release.version - 1 }, change)
+}
+
 pub fn Model.contains(self, release: Release, change: Int) -> Bool {
-  if release.version < 0 { return false }
-  if @changes[change].records.get(release) is some(presence) { return presence == :landed }
-  @contains(Release { ..release, version: release.version - 1 }, change)
+  @nearest_record(release, change) == :landed
 }
 
 pub fn Model.has_lost(self, release: Release, change: Int) -> Bool {
@@ -237,10 +242,19 @@ fn Model.publish(edit self, release: Release) {
 fn Model.corrected(self, note: Publication, releases: [Release], is_published: Bool) -> List<Told> {
   var told = note.corrections
   for release in releases.filter(release => release.version >= note.home.version) {
-    believed = told.last_where(entry => entry.version <= release.version)?.is_fixed else true
-    is_fixed = note.changes.all(change => @contains(release, change))
-    if believed != is_fixed {
-      told.push(Told { version: release.version, is_fixed, is_published })
+    believed =
+      told.last_where(entry => entry.version <= release.version)?.kind is none | some(:restored)
+    missing = note.changes.filter(change => not @contains(release, change))
+    if believed != missing.is_empty() {
+      kind: Kind = if missing.is_empty() {
+        :restored
+      } else if missing.any(change => @nearest_record(release, change) == :backed_out) {
+        :backed_out
+      } else {
+        :not_included
+      }
+
+      told.push(Told { version: release.version, kind, is_published })
     }
 
     told.sort_by(entry => entry.version)
@@ -425,7 +439,7 @@ fn Model.corrections_in(self, release: Release) -> List<Correction> {
         note_id,
         note_version: "{publication.home.version}",
         version: "{told.version}",
-        kind: if told.is_fixed { "restored" } else { "backed_out" },
+        kind: told.kind.name,
         is_private: @is_private(note.bugs),
         is_published: told.is_published,
       })

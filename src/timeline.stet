@@ -367,6 +367,12 @@ pub fn gap_in(states: [State], fix: [History], has_text: Bool, at: Size) -> Gap?
   }
 }
 
+// A fix that's missing was backed out if any of its changes was.
+fn presence_of(fix: [History], at: Size) -> Presence {
+  if has_fix(fix, at) { return :landed }
+  if fix.any(change => change.presence(at) == :backed_out) { :backed_out } else { :absent }
+}
+
 // Here self is what readers have been told of a note's fix, by the note and its corrections. This
 // brings that into line with the facts, and returns the releases that took a new correction.
 pub fn History.correct(
@@ -425,10 +431,9 @@ pub fn History.correct(
 
     invariant every later in at..states.size { @marks.get(later) == (old @marks).get(later) }
 
-    is_there = has_fix(fix, at)
-    if covers(scope, states[at]) and @is_in(at) != is_there {
+    if covers(scope, states[at]) and @is_in(at) != has_fix(fix, at) {
       spec before = self
-      @marks[at] = if is_there { :landed } else { :backed_out }
+      @marks[at] = presence_of(fix, at)
       corrected.push(at)
 
       // A correction leaves the earlier releases as they were, so one pass is enough.
