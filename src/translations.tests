@@ -1,3 +1,4 @@
+import random
 import server/scenarios
 import ./team { add_fix, add_note, admin, plan, public_view, publish, restrict, view, with_server }
 
@@ -69,5 +70,83 @@ test "publishing again adds a language, and never changes or erases one" {
       and public_in("es") == "Hello"
     expect not team.database_allows("delete from published_translation")
     expect not team.database_allows("update published_translation set text = 'Other'")
+  })
+}
+
+fn reword(text: Str) {
+  expect admin().patch("/notes/1", json.object().put("text", text).finish()).status() == 200
+}
+
+fn listed() -> List<Text> {
+  json.decode<List<Translation>>(admin().get("/notes/1/translations").json_at("items"))
+    .map(entry => "{entry.locale} {entry.text}{if entry.is_outdated { ", outdated" } else { "" }}")
+}
+
+test "a late translation of published words leaves that of the current ones alone" {
+  with_server(() => {
+    add_draft()
+    plan("beta", ["128"])
+    team.land(1, "beta/128")
+    reword("Old")
+    publish("beta/128")
+    reword("New")
+    translate("de", "Neu")
+    translate("de", "Alt", original: "Old")
+    publish("beta/128")
+    expect public_view("beta/128?locale=de").text_at("notes.0.text") == "Alt"
+    expect draft_in("de") == "Neu" and listed() == ["de Neu"]
+
+    expect admin().delete("/notes/1/translations/de").status() == 204
+    expect public_view("beta/128?locale=de").text_at("notes.0.text") == "Alt"
+    expect draft_in("de") == "New" and listed() == []
+  })
+}
+
+test "the list has the last one stored of a language that the current words lack" {
+  with_server(() => {
+    add_draft()
+    translate("de", "Eins", original: "One")
+    translate("de", "Zwei", original: "Two")
+    translate("fr", "Bonjour")
+    expect listed() == ["de Zwei, outdated", "fr Bonjour"]
+
+    translate("de", "Ein", original: "One")
+    expect listed() == ["de Ein, outdated", "fr Bonjour"]
+
+    reword("Two")
+    expect listed() == ["de Zwei", "fr Bonjour, outdated"] and draft_in("de") == "Zwei"
+  })
+}
+
+test "wordings are told apart however long or alike they are" {
+  var rng = random.new(1), long = ""
+  for _ in 0..4999 {
+    long.push_char(Char.of(u32(0x4E00 + rng.below(20_000))) else panic("not CJK"))
+  }
+
+  wordings: List<Text> = [long + "a", long + "b", `A`, `\101`, `\x41`, `A\`, `A\\`, "a"]
+  with_server(() => {
+    add_draft()
+    for at, words in wordings { translate("de", "Nummer {at}", original: Wording.of(words)) }
+    for at, words in wordings {
+      reword(words)
+      expect draft_in("de") == "Nummer {at}"
+    }
+  })
+}
+
+const old_translation: Sql = """
+  insert into bug (id, title, is_restricted) values (1, 'A bug', false);
+  insert into note (text) values ('Hello');
+  insert into note_bug values (1, 1);
+  insert into translation values (1, 'de', 'Hallo', 'Hello')
+  """
+
+test "a translation that an older build stored is kept, and counts as stored first" {
+  team.with_old_rows(migrations: 29, [old_translation], () => {
+    translate("de", "Eins", original: "One")
+    expect listed() == ["de Hallo"]
+    reword("Goodbye")
+    expect listed() == ["de Eins, outdated"]
   })
 }
