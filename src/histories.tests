@@ -81,19 +81,18 @@ fn draw_edit(model: Model, edit rng: random.Rng, step: Step) -> Request {
   bug = 1 + rng.below(model.bug_count)
   locale = locales[rng.below(locales.size)]
   words = "Words {model.time}"
+  published = rng.choice(note.publications.values()).map(publication => copy publication.text)
   match step {
     :delete_note => :delete_note(id)
     :untranslate => :delete_translation(id, locale)
-    :translate => {
-      published = rng.choice(note.publications.values()).map(publication => copy publication.text)
-      :translate(id, locale, words, if rng.below(2) == 0 { published } else { none })
-    }
+    :translate => :translate(id, locale, words, if rng.below(2) == 0 { published } else { none })
     else => {
       by: Editor = if rng.below(3) == 0 { :writer } else { :manager }
-      match rng.below(5) {
+      match rng.below(6) {
         0 => :edit_note(id, note.text, note.bugs + [bug], by)
         1 => :edit_note(id, note.text, [bug], by)
         2 => :edit_note(id, note.text, [note.bugs[0]], by)
+        3 => :edit_note(id, published else words, note.bugs, by)
         else => :edit_note(id, words, note.bugs, by)
       }
     }

@@ -27,6 +27,10 @@ pub fn check_rules(before: Snapshot, request: Request, after: Snapshot) {
   }
 
   if request is :edit_note(id, _, _, _) { check_edit_can_be_undone(before, after, id) }
+  if request is :translate(id, _, _, original) {
+    check_other_words_are_left_alone(before, after, id, original else before.model.notes[id].text)
+  }
+
   if request is :merge(_, _) { check_merge_loses_no_text(before, after) }
   for release, page in before.team {
     check_nothing_published_is_lost(page, after.team[release])
@@ -77,6 +81,18 @@ fn check_edit_can_be_undone(before: Snapshot, after: Snapshot, id: Int) {
   var mended = copy after.model
   mended.apply(:edit_note(id, note.text, note.bugs, :manager), new_id: 0)
   expect Snapshot(mended).team == before.team
+}
+
+// A translation makes no difference to any words but its own, even once the note has them again.
+fn check_other_words_are_left_alone(before: Snapshot, after: Snapshot, id: Int, original: Str) {
+  note = before.model.notes[id]
+  wordings = note.publications.values().map(publication => copy publication.text) + [copy note.text]
+  for words in wordings.filter(words => words != original) {
+    var without = copy before.model, with_it = copy after.model
+    without.apply(:edit_note(id, words, note.bugs, :writer), new_id: 0)
+    with_it.apply(:edit_note(id, words, note.bugs, :writer), new_id: 0)
+    expect Snapshot(with_it).team == Snapshot(without).team
+  }
 }
 
 // Rule 10. Only an engineer's request puts `backed_out` in the model's records.
