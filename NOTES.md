@@ -6,9 +6,6 @@
   of its changes came from 128. Work in a planned 128.1 gives 129 a record of the service's. If a
   backout is then reported late in 128, that record becomes `absent`. It's the nearest one, so the
   correction says `not_included`, where it would have said `backed_out` with no work in 128.1.
-- **Should a note keep a translation for each of its wordings?** It has one for each language. If
-  its words differ between channels, translating the published ones replaces the draft's
-  translation.
 
 ## Rules that must always hold
 

@@ -83,8 +83,10 @@ signs in as one. Below, R stands for `/releases/:channel/:version`.
     in the channel. Publishing a release again doesn't cancel a report.
   - Or the release has lost a change that an earlier published release had. If that change is
     obsolete, it only counts where no note stands, and while the bug has a change that isn't obsolete.
-- **A translation** is only used beside the words that it was made from. `de-AT` falls back to `de`,
-  and then to the original.
+- **A translation** is kept for each language and wording, and only used beside its own words.
+  `de-AT` falls back to `de`, and then to the original. The list has one entry for each language: the
+  current wording's, or else the last one stored, with `is_outdated`. Deleting a language removes it
+  for every wording, but never from where it's published.
 - Lists, apart from a change's landings, return `items` and `next`, and take `limit` and `after`.
   A write with an `Idempotency-Key` header is safe to retry. A 409 has a `code` that says why.
 - A title may have 500 characters, and a note 5,000 characters and 200 bugs.
@@ -155,7 +157,7 @@ examples:
 | In src/ | What it tests |
 |-|-|
 | mirror.tests | The server against a plain model (model.tests), over random histories in two channels. Every field of every release's page is compared after each request |
-| rules.tests | Rules 3 and 5 to 10 from before each request to after it, that no fix is wrongly said to lack text, and that a manager can undo any edit of a note, in those histories and in more of the model alone |
+| rules.tests | Rules 3 and 5 to 10 from before each request to after it, that no fix is wrongly said to lack text, that a translation affects no other wording, and that a manager can undo any edit of a note, in those histories and in more of the model alone |
 | secrets.tests | That a stranger gets the same bytes with and without a restricted bug, a hidden note, a draft or an unpublished release |
 | landings.tests | That the public pages are the same with and without random work in planned dot releases |
 | accounts.tests | That a token works just until it's replaced or revoked, as random managers hand them out and ADMIN_TOKEN changes |

@@ -243,5 +243,25 @@ pub Migrations is db.Schema {
             check (kind in ('backed_out', 'not_included', 'restored'))
         """,
     ),
+    // Serials give the order in which a language's translations were last stored.
+    db.step(
+      "add_translation_serial",
+      """
+        alter table translation add column serial bigint not null default 0;
+        create sequence translation_serial owned by translation.serial;
+        alter table translation alter column serial set default nextval('translation_serial')
+        """,
+    ),
+    // A wording can be too long for an index, so the key has its hash.
+    db.step(
+      "key_translation_by_wording",
+      """
+        alter table translation add column original_hash bytea;
+        update translation set original_hash = sha256(convert_to(original, 'UTF8'));
+        alter table translation drop constraint translation_pkey,
+          add constraint translation_pkey primary key (note_id, locale, original_hash),
+          add check (original_hash = sha256(convert_to(original, 'UTF8')))
+        """,
+    ),
   ]
 }

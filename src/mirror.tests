@@ -2,7 +2,7 @@
 import json { Json }
 import server/scenarios { Reply }
 import ./histories { Kind, locales, play }
-import ./model { BugEntry, Landing, Model, Page, Place, Request }
+import ./model { BugEntry, Landing, Listed, Model, Page, Place, Request }
 import ./team { admin, with_server }
 
 with scenarios
@@ -102,6 +102,8 @@ fn compare_records(model: Model) {
   for id in model.notes.keys() {
     expect json.decode<List<Place>>(admin().get("/notes/{id}").json_at("places"))
       == model.places(id)
+    listed = admin().get("/notes/{id}/translations").json_at("items")
+    expect json.decode<List<Listed>>(listed) == model.listed_translations(id)
   }
 }
 

@@ -30,20 +30,20 @@ pub data Publication {
   translations: Map<Text, Text> = Map(),
 }
 
-pub data Translation { text: Text, original: Text }
+pub data Translation { locale: Text, text: Text, original: Text }
 
 pub data Note {
   text: Text,
   bugs: List<Int>,
-  translations: Map<Text, Translation> = Map(),
+  translations: List<Translation> = [],  // Every one that was sent and not deleted, in order.
   publications: Map<Text, Publication> = Map(),  // By channel.
 }
 
 // By locale.
 fn Note.translations_of(self, words: Str) -> Map<Text, Text> {
   var found = Map<Text, Text>()
-  for locale, translation in @translations {
-    if translation.original == words { found[locale] = translation.text }
+  for translation in @translations {
+    if translation.original == words { found[translation.locale] = translation.text }
   }
 
   found
@@ -305,7 +305,7 @@ pub fn Model.status(self, request: Request) -> Int {
     }
     :translate(id, _, _, _) => if @notes.has(id) { 204 } else { 404 }
     :delete_translation(id, locale) => if @notes.get(id) is some(note)
-        and note.translations.has(locale) {
+        and note.translations.any(stored => stored.locale == locale) {
       204
     } else {
       404
@@ -350,11 +350,12 @@ pub fn Model.apply(edit self, request: Request, new_id: Int) {
     :add_note(text, bugs) => @notes[new_id] = Note { text, bugs }
     :edit_note(id, text, bugs, _) => @notes[id] = Note { ..@notes[id], text, bugs }
     :delete_note(id) => _ = @notes.swap_remove(id)
-    :translate(id, locale, text, original) => @notes[id].translations[locale] = Translation {
-      text,
-      original: original else @notes[id].text,
+    :translate(id, locale, text, original) => {
+      translation = Translation { locale, text, original: original else @notes[id].text }
+      @notes[id].translations.push(translation)
     }
-    :delete_translation(id, locale) => _ = @notes[id].translations.swap_remove(locale)
+    :delete_translation(id, locale) =>
+      @notes[id].translations.retain(stored => stored.locale != locale)
     :merge(bug, into) => @duplicate_of[bug] = @main_bug(into)
     :restrict(bug, true) => @restricted.add(bug)
     :restrict(bug, false) => _ = @restricted.swap_remove(bug)
@@ -509,6 +510,22 @@ pub fn Model.places(self, id: Int) -> List<Place> {
       is_published: @notes[id].publications.has(release.channel),
     })
     .sorted_by(place => place.channel[..])
+}
+
+pub data Listed is Json { locale: Text, text: Text, is_outdated: Bool }
+
+pub fn Model.listed_translations(self, id: Int) -> List<Listed> {
+  note = @notes[id]
+  var listed = Map<Text, Listed>()
+  for stored in note.translations {
+    listed[stored.locale] = Listed { locale: stored.locale, text: stored.text, is_outdated: true }
+  }
+
+  for locale, text in note.translations_of(note.text) {
+    listed[locale] = Listed { locale, text, is_outdated: false }
+  }
+
+  listed.values().sorted_by(entry => entry.locale[..])
 }
 
 // The drafts that publishing the release would either publish or withhold.

@@ -1,5 +1,5 @@
-// Writers translate notes. A translation remembers the words that it was made from, and is only
-// shown or published beside those same words.
+// Writers translate notes. A language has a translation for each wording, which is only shown or
+// published beside those same words.
 import json { Json }
 import sql { Row }
 import server/db { Page, Tx }
@@ -20,6 +20,7 @@ pub fn add_routes(edit router: http.Router<Text>) {
 
 data Translation is Json, Row { locale: Text, text: Text, is_outdated: Bool }
 
+// For each language, the current wording's translation, or else the last one stored.
 fn list_translations(
   _: Member,
   edit tx: Tx,
@@ -28,8 +29,9 @@ fn list_translations(
 ) -> Page<Translation> {
   note = notes.find(edit tx, id)
   rows: sql.Rows<Translation> = """
-    select locale, text, original <> {note.text} as is_outdated
+    select distinct on (locale) locale, text, original <> {note.text} as is_outdated
     from {access.translations()} where note_id = {id}
+    order by locale, is_outdated, serial desc
     """
 
   tx.page<Translation>(rows, "locale", paging.page())
@@ -48,12 +50,17 @@ fn set_translation(
   note = notes.find(edit tx, id)
   original = new.original else note.text
   tx.execute("""
-    insert into {access.edit_translations(writer)} (note_id, locale, text, original)
-    values ({id}, {locales.normalize(locale)}, {new.text}, {original})
-    on conflict (note_id, locale) do update set text = excluded.text, original = excluded.original
+    insert into {access.edit_translations(writer)}
+      (note_id, locale, text, original, original_hash)
+    values (
+      {id}, {locales.normalize(locale)}, {new.text}, {original},
+      sha256(convert_to({original}, 'UTF8')))
+    on conflict (note_id, locale, original_hash)
+    do update set text = excluded.text, serial = excluded.serial
     """)
 }
 
+// Removes the language for every wording.
 fn delete_translation(writer: Writer, edit tx: Tx, id: Id<Notes>, locale: Locale) {
   tx.must_change("""
     delete from {access.edit_translations(writer)}

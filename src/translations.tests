@@ -1,5 +1,7 @@
 import random
+import tasks
 import server/scenarios
+import server/test_db
 import ./team { add_fix, add_note, admin, plan, public_view, publish, restrict, view, with_server }
 
 with scenarios
@@ -115,6 +117,26 @@ test "the list has the last one stored of a language that the current words lack
 
     reword("Two")
     expect listed() == ["de Zwei", "fr Bonjour, outdated"] and draft_in("de") == "Zwei"
+
+    next = admin().get("/notes/1/translations?limit=1").text_at("next")
+    expect admin().get("/notes/1/translations?limit=1&after={next}").text_at("items.0.locale")
+      == "fr"
+  })
+}
+
+test "translations that are sent at once leave one for each wording" {
+  with_server(() => {
+    add_draft()
+    _ = simulate(only: [], () => {
+      tasks.all(
+        () => translate("de", "Hallo"),
+        () => translate("de", "Servus"),
+        () => translate("de", "Eins", original: "One"),
+      )
+    })
+
+    expect listed() == ["de {draft_in("de")}"] and ["Hallo", "Servus"].has(draft_in("de"))
+    expect test_db.rows("select text from translation").size == 2
   })
 }
 

@@ -25,7 +25,8 @@ insert into landing select change_id, release_id + later, undone.state
 insert into note select id, 'Note ' || id from bug where id % 10 = 0 or id > 100000 and id % 5 = 0;
 select setval('note_id_seq', 110000);
 insert into note_bug select id, id from note;
-insert into translation select id, 'l' || n, 'Translated', text
+insert into translation (note_id, locale, text, original, original_hash)
+  select id, 'l' || n, 'Translated', text, sha256(convert_to(text, 'UTF8'))
   from note, generate_series(1, 50) n where id > 100000;
 insert into publication select id, 'stable', 1 + (id - 1) / 500, text, array[id]
   from note where id <= 100000;
