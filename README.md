@@ -168,6 +168,10 @@ runs it with 110,000 bugs and 10,000 reports, where a release of 10,000 fixes an
 a second or two to show or publish. After a large import by SQL, run `analyze`, or pages may time
 out until Postgres does so itself.
 
+**Public pages aren't cached.** At that size, with Postgres on the same four cores, the script
+measures 30 to 40 pages a second over all the releases. The latest ones, which have the most history
+to read, were served at about 20 a second, and with 300 readers at once some waited 12 s.
+
 **Not hidden from the public:** gaps in the ids of notes and releases (see NOTES.md), that a page
 has lost an entry which it used to show, and how long a reply takes. A page reads its private
 entries before it drops them, so they also count towards its CPU limit.

@@ -108,6 +108,12 @@ def check_largest_note():
     timed("PUT", f"/notes/{note['id']}/translations/de", translation)
     assert timed("GET", f"/notes/{note['id']}")["places"][0]["version"] == "1"
 
+    # Once it's published, it gains as many other bugs as it can name, and loses them again.
+    note = call("POST", "/notes", {"text": LONGEST_TEXT, "bugs": [1]})
+    assert note["id"] in timed("POST", "/releases/stable/1/publish")["published"]
+    for bugs in [list(range(1, 201)), [1]]:
+        assert timed("PATCH", f"/notes/{note['id']}", {"bugs": bugs})["bugs"] == bugs
+
 
 def add_noted_fix(bug):
     call("POST", "/bugs", {"id": bug, "title": "x" * 500, "is_restricted": False})
@@ -125,6 +131,15 @@ def check_many_callers():
 
     call("POST", "/releases/stable/203/publish")
     assert [note["id"] for note in call("GET", "/public/releases/stable/203")["notes"]] == notes
+
+
+def measure_public_pages():
+    paths = [f"/public/releases/stable/{version}" for version in range(2, 201, 2)]
+    started = time.monotonic()
+    with ThreadPoolExecutor(16) as pool:
+        pages = list(pool.map(lambda path: call("GET", path), paths))
+    print(f"{len(pages) / (time.monotonic() - started):6.1f} public pages a second", flush=True)
+    assert all(len(page["notes"]) == 45 for page in pages)
 
 
 def known_issues(version):
@@ -147,6 +162,7 @@ try:
     for version in range(1, 204):
         call("POST", "/releases", {"channel": "stable", "version": str(version)})
     run_sql(HISTORY)
+    measure_public_pages()
     check_large_release()
     check_largest_note()
     check_many_callers()
