@@ -12,7 +12,8 @@
 1. Nobody reads the same note in two versions of one channel.
 2. A draft is in the first version that has all the changes it needs, and never in a canceled one.
 3. What was published stays where it is, in the same words.
-4. If a published note's fix is backed out, its readers are told, and they aren't told so otherwise.
+4. If a published note's fix is backed out, or isn't in a higher version, its readers are told, and
+   they aren't told so otherwise.
 5. The public never sees a restricted bug, a note that's linked to one, or a draft.
 6. No fix goes out unnoticed: if no note covers it, its release lists it as lacking text. The first
    published release with a whole fix shows a note for it or lists it, unless earlier notes told of

@@ -36,6 +36,9 @@ Then, in a shell with the same ADMIN_TOKEN:
     api PUT /releases/stable/128.0/changes/1 '{"state": "backed_out"}'
     curl -s '127.0.0.1:8080/public/releases/stable/128.0?locale=de'    # It has a correction.
 
+Stop older builds before you upgrade. One from before `not_included` can't read those corrections, or
+store a translation in the migrated database.
+
 ## Routes
 
 An account is a `writer`, an `engineer` or a `manager`. A manager may do everything, and ADMIN_TOKEN
@@ -150,8 +153,8 @@ doesn't refuse those. Deleting a restricted duplicate by hand would make its not
 
 **Only tested:** all of the SQL that feeds those rules and saves their answers. That includes which
 changes a note needs, which entries are marked private, which notes are examined for corrections,
-which changes notes cover, which reports, notes and changes are found for a bug, and whether a report is
-newer than a note. So are roles, merges, translations and the order of versions. Beside the
+which changes notes cover, which reports, notes and changes are found for a bug, and whether a
+report is newer than a note. So are roles, merges, translations and the order of versions. Beside the
 examples:
 
 | In src/ | What it tests |

@@ -98,7 +98,7 @@ pub Migrations is db.Schema {
     db_rules.on_update("publication_never_changes", "publication", "false"),
     db_rules.on_delete("publication_never_erased", "publication", "false"),
     db_rules.on_update("release_state_is_final", "release", "old.state in ('planned', new.state)"),
-    // Dropping a restricted bug from a published note would show its text to the public.
+    // Replaced by note_keeps_its_published_bugs, below.
     db_rules.on_delete(
       "published_note_keeps_bugs",
       "note_bug",
@@ -229,6 +229,7 @@ pub Migrations is db.Schema {
       "add_note_bug_prior_publications",
       "alter table note_bug add column prior_publications bigint not null default 0",
     ),
+    // Dropping a restricted bug that a note was published with would show its text to the public.
     db_rules.on_delete(
       "note_keeps_its_published_bugs",
       "note_bug",
