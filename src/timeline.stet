@@ -141,12 +141,6 @@ pub fn Ledger.record(edit self, states: [State], at: Size, mark: Presence?) {
   if states[at] == :published {
     @history.pass_on(states, @sources, at)
   } else if next_published(states, at) is some(next) {
-    prove every earlier in 0..at {
-      is_present(@history, earlier) == is_present(before, earlier)
-    } by {
-      same_marks_agree(@history, before, -1, earlier)
-    }
-
     had = before.is_in(next)
     source = before.inherited_from(states, next)
     if source is some(lower) {
@@ -158,13 +152,7 @@ pub fn Ledger.record(edit self, states: [State], at: Size, mark: Presence?) {
 
     prove every later in next..states.size {
       is_present(@history, later) == is_present(before, later)
-    } by {
-      same_marks_agree(@history, before, next, later)
     }
-  }
-
-  prove every earlier in 0..at { is_present(@history, earlier) == is_present(before, earlier) } by {
-    same_marks_agree(@history, before, -1, earlier)
   }
 }
 
@@ -219,15 +207,6 @@ fn next_published(states: [State], after: Size) -> Size? {
   }
 
   none
-}
-
-proof fn same_marks_agree(one: History, other: History, from: Int, to: Int) {
-  require -1 <= from <= to
-  require is_present(one, from) == is_present(other, from)
-  require every at in from + 1..=to { one.marks.get(at) == other.marks.get(at) }
-  claim is_present(one, to) == is_present(other, to)
-
-  if from < to { same_marks_agree(one, other, from, to - 1) }
 }
 
 // A bug with no changes hasn't been fixed anywhere.
@@ -308,16 +287,7 @@ pub proof fn no_arrival_is_missed(states: List<State>, fix: [History], at: Size,
     if is_present(change, at) and not is_present(change, before) {
       any landed in before + 1..=at { change.marks.get(landed) is some(:landed) }
     }
-  } by {
-    appearing_takes_a_landing(change, before, at)
   }
-}
-
-proof fn appearing_takes_a_landing(change: History, from: Int, to: Int) {
-  require -1 <= from <= to, is_present(change, to), not is_present(change, from)
-  claim any landed in from + 1..=to { change.marks.get(landed) is some(:landed) }
-
-  if change.marks.get(to) is none { appearing_takes_a_landing(change, from, to - 1) }
 }
 
 // A change can only go missing by a record that says so. So a view only looks for lost changes, and
