@@ -2,16 +2,15 @@
 
 ## Open questions about the spec
 
-- **Should a backout show through the service's own records?** Say that a note is in 129, and one
-  of its changes came from 128. Work in a planned 128.1 gives 129 a record of the service's. If a
-  backout is then reported late in 128, that record becomes `absent`. It's the nearest one, so the
-  correction says `not_included`, where it would have said `backed_out` with no work in 128.1.
+- **Should a report stop `fixed_in` from naming that version?** Say that 128 has a bug's whole fix, and
+  an engineer then reports the bug in 128. A release with the whole fix is clear, so 127 goes on saying
+  that it's fixed in 128, until the bug gets a change that 128 lacks.
 
 ## Rules that must always hold
 
 1. Nobody reads the same note in two versions of one channel.
 2. A draft is in the first version that has all the changes it needs, and never in a canceled one.
-3. What was published stays where it is, in the same words.
+3. What was published stays where it is, in the same words. Only advice can be revised or removed.
 4. If a published note's fix is backed out, or isn't in a higher version, its readers are told, and
    they aren't told so otherwise.
 5. The public never sees a restricted bug, a note that's linked to one, or a draft.
@@ -24,6 +23,11 @@
    lands only in a higher version. Where one does, rule 7 wins, and it takes a new report.
 9. A published note never loses a bug that it was published with.
 10. No new correction says `backed_out` unless an engineer recorded a backout.
+11. The public reads only advice that a manager published in that channel, or a translation of those
+    same words that was published with them, and none for a private bug.
+12. `fixed_in` never names an unpublished version, or one at or below a published version that lists
+    the bug.
+13. Nothing that a writer does changes a public page.
 
 ## Other rules
 
@@ -70,8 +74,23 @@
 - A draft counts as text for each of its bugs, even while it's private or waits for another bug. A
   private note that a release shows the team also keeps its fix from being unannounced there.
 - A backed-out change that another has replaced still makes its correction `backed_out`.
+- For a new correction's kind, a record of the service's that follows a lower release counts as
+  whatever that release's nearest record says, even through several of them. A change's landings
+  still list it as `landed` or `absent`.
+- A correction quotes its note as published in that channel, so it gains each language that the note
+  does.
 - A published correction keeps its kind, and no new one is added only because the kind would differ.
 - A known issue in a published release is public at once, by its bug's current title.
+- `fixed_in` follows the records at once. A private note counts towards it, and so does a report in
+  an unpublished release, where that lists the bug in a published one.
+- Advice belongs to the bug that it was written for, even a duplicate. `/bugs/:id/advice` never
+  reaches the advice of the bugs that it's merged with.
+- Advice covers no fix, and doesn't change which bugs are known issues.
+- A channel has one copy of a bug's advice. Publishing a release replaces it only if the release lists
+  the bug once its notes are out, and the bug isn't private.
+- A copy is kept while its bug is private or isn't listed, and shows again when that ends. The team
+  sees a private bug's copy. Deleting the advice takes a manager even while no page shows the copy.
+- A language that's deleted from advice stays in each channel's copy, until that's next replaced.
 - A backout that replaces a change's only landing corrects its note, but isn't a known issue until
   someone records the bug as seen.
 - A missing release and an unpublished one look the same to the public.
