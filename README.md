@@ -72,8 +72,9 @@ signs in as one. Below, R stands for `/releases/:channel/:version`.
   shows the team or that was published in a lower version. That doesn't stop the publishing.
 - **A correction** says that a release lacks a published note's fix, or that it's `restored`. A missing
   fix is `backed_out` if, for one of its missing changes, the nearest record at or below that release
-  says so, and otherwise it's `not_included`. A correction shows in its note's release and in the one
-  where it takes effect, and is a draft until the latter is published.
+  says so, and otherwise it's `not_included`. A record of the service's that follows a lower release
+  counts as that release's nearest. A correction shows in its note's release and in the one where it
+  takes effect, and is a draft until the latter is published.
 - **A published note's bugs** can only be changed by a manager. A writer gets 403, but may send the
   same bugs with new text. A manager can take a bug off, unless the note named it when it was first
   published in some channel, which is a 409, `note_published`.
@@ -109,7 +110,9 @@ NOTES.md lists the rules, and what was decided where the spec is silent.
   release from the note's onward. If it was already true, none is added, and none only repeats what
   readers have been told.
 - A new correction tells of a backout exactly if that's the nearest record of one of the note's
-  changes, and the records that the service adds are never backouts.
+  changes, once the service's records are traced to the releases that they follow. Tracing makes up no
+  backout, and doesn't change what a release contains. The records that the service adds are never
+  backouts.
 - A record never changes what a lower version contains. One in an unpublished release doesn't change
   what any published one contains, or stop it from inheriting late reports from the published
   release below it.

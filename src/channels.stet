@@ -5,7 +5,7 @@ import sql { Row }
 import server/db { Tx }
 import server/row_ids { Id }
 import ./access { Changes, Releases }
-import ./timeline { History, Presence, State }
+import ./timeline { History, Ledger, Presence, State }
 import ./versions { Version }
 
 pub type ChannelName = Text where is_channel_name(it), "must be 1 to 40 of a-z, 0-9 and -"
@@ -65,20 +65,40 @@ pub fn locate(edit tx: Tx, name: Str, version: Version) -> Location {
   Location { at: channel.position(id), channel }
 }
 
-data Mark is Row { change_id: Id<Changes>, release_id: Id<Releases>, state: Presence }
+data Mark is Row {
+  change_id: Id<Changes>,
+  release_id: Id<Releases>,
+  state: Presence,
+  source_id: Id<Releases>?,
+}
 
-// Has an entry for each of the changes, even one with no record in this channel.
-pub fn Channel.histories(self, edit tx: Tx, changes: [Id<Changes>]) -> Map<Id<Changes>, History> {
-  marks = tx.all<Mark>("""
-    select change_id, release_id, landing.state
+fn Channel.marks(self, edit tx: Tx, changes: [Id<Changes>]) -> List<Mark> {
+  tx.all<Mark>("""
+    select change_id, release_id, landing.state, source_id
     from {access.landings()} join {access.releases()} on release.id = landing.release_id
     where change_id = any({changes}) and release.channel = {@name}
     """)
+}
 
+// Has an entry for each of the changes, even one with no record in this channel.
+pub fn Channel.histories(self, edit tx: Tx, changes: [Id<Changes>]) -> Map<Id<Changes>, History> {
   var histories = Map.of(changes, change => (change, History {}))
-  for mark in marks {
+  for mark in @marks(edit tx, changes) {
     histories[mark.change_id].marks[@position(mark.release_id)] = mark.state
   }
 
   histories
+}
+
+// The same, with the releases that the service's own records follow.
+pub fn Channel.ledgers(self, edit tx: Tx, changes: [Id<Changes>]) -> Map<Id<Changes>, Ledger> {
+  var ledgers = Map.of(changes, change => (change, Ledger { history: History {} }))
+  for mark in @marks(edit tx, changes) {
+    edit ledger = ledgers[mark.change_id]
+    at = @position(mark.release_id)
+    ledger.history.marks[at] = mark.state
+    if mark.source_id is some(source) { ledger.sources[at] = @position(source) }
+  }
+
+  ledgers
 }

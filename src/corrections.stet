@@ -81,10 +81,10 @@ data Announced is Row { note_id: Id<Notes>, release_id: Id<Releases>, needs: Lis
 
 fn due(edit tx: Tx, channel: Channel, among: sql.Rows<Publications>, scope: Scope) -> List<Event> {
   notes = tx.all<Announced>("select * from {among} where channel = {channel.name} order by note_id")
-  histories = channel.histories(edit tx, notes.flat_map(note => note.needs))
+  ledgers = channel.ledgers(edit tx, notes.flat_map(note => note.needs))
   var told = what_readers_know(edit tx, channel, notes), events = List<Event>()
   for note in notes {
-    fix = note.needs.map(change => histories[change])
+    fix = note.needs.map(change => ledgers[change].traced(channel.states))
     edit story = told[note.note_id]
     corrected = story.correct(channel.states, fix, channel.position(note.release_id), scope)
     for at in corrected {

@@ -87,19 +87,21 @@ test "a release that never had a fix isn't said to have backed it out, and a cor
   })
 }
 
-test "a late backout reaches a note in a higher version as the nearest record has it" {
+test "a late backout reaches a note in a higher version, even through a record of the service's" {
   has_dot_work = each(false, true)
   with_server(() => {
-    plan_dot_release()
+    plan("stable", ["128", "128.1", "129"])
     change = add_fix(1, "stable/128")
     land(add_change(1), "stable/129")
     _ = add_note("Words", [1])
-    publish("stable/129")
+    for release in ["stable/128", "stable/129"] { publish(release) }
     if has_dot_work { land(change, "stable/128.1") }
 
-    // That work gives 129 a record of the service's own, which is never a backout (see NOTES.md).
     back_out(change, "stable/128")
-    expect shown("129") == [if has_dot_work { "not_included in 129" } else { "backed_out in 129" }]
+    expect shown("129") == ["backed_out in 129"] and shown_in_public("129") == shown("129")
+    if has_dot_work {
+      expect admin().get("/changes/{change}/landings").text_at("2.state") == "absent"
+    }
   })
 }
 

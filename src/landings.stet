@@ -7,9 +7,9 @@ import server/row_ids { Id }
 import server/verbs { Verbs }
 import ./access { Changes, Engineer, Member, Releases }
 import ./changes
-import ./channels { Channel, ChannelName, Location, Release }
+import ./channels { ChannelName, Location, Release }
 import ./corrections
-import ./timeline { Ledger, Presence }
+import ./timeline { Presence }
 import ./versions { Version }
 
 pub fn add_routes(edit router: http.Router<Text>) {
@@ -63,7 +63,7 @@ fn record(
   presence: Presence?,
 ) {
   channel = here.channel
-  before = load_ledger(edit tx, channel, change)
+  before = channel.ledgers(edit tx, [change])[change]
   var ledger = copy before
   ledger.record(channel.states, here.at, presence)
   save(engineer, edit tx, change, here.release(), presence)
@@ -77,23 +77,6 @@ fn record(
   if here.release().state == :published {
     affected = access.publications().where("{change} = any(needs)")
     corrections.publish_due(edit tx, channel, affected)
-  }
-}
-
-data Follower is Row { release_id: Id<Releases>, source_id: Id<Releases> }
-
-fn load_ledger(edit tx: Tx, channel: Channel, change: Id<Changes>) -> Ledger {
-  followers = tx.all<Follower>("""
-    select release_id, source_id
-    from {access.landings()} join {access.releases()} on release.id = landing.release_id
-    where change_id = {change} and release.channel = {channel.name} and source_id is not null
-    """)
-
-  Ledger {
-    history: channel.histories(edit tx, [change])[change],
-    sources: Map.of(followers, row => {
-      (channel.position(row.release_id), channel.position(row.source_id))
-    }),
   }
 }
 

@@ -64,9 +64,7 @@ fn remove_any_record(change: Int, release: Str) {
 }
 
 // Both channels get the late reports and the publishing, but only one has work in its dot releases.
-// Notes go out in version 1, since a dot release below a higher one could rightly take their
-// drafts.
-fn take_random_step(edit rng: random.Rng, change: Int) {
+fn take_random_step(edit rng: random.Rng, change: Int, note_version: Int) {
   state = Presence.all[rng.below(Presence.all.size)].name
   dot_release = "busy/{dot_releases[rng.below(dot_releases.size)]}"
   version = max(1, rng.below(4))
@@ -77,13 +75,17 @@ fn take_random_step(edit rng: random.Rng, change: Int) {
     5..=7 => for channel in twins {
       expect try_record(change, "{channel}/{version}", state).status() == 204
     }
-    else => for channel in twins { publish("{channel}/1") }
+    else => for channel in twins { publish("{channel}/{note_version}") }
   }
 }
 
 test "work in unpublished releases makes no difference to published ones, then or later" {
   set_time_limit(5m)
   var rng = random.new(each(0..4))
+
+  // A dot release could rightly take a draft, unless that's for version 1 or waits for a change
+  // in 3.
+  note_version = each(1, 3)
   with_server(() => {
     for channel in twins {
       for version in dot_releases + ["1", "2", "3"] { plan(channel, [version]) }
@@ -93,8 +95,13 @@ test "work in unpublished releases makes no difference to published ones, then o
     for bug in 1..=12 {
       add_bug(bug)
       change = add_change(bug)
+      if note_version == 3 {
+        last = add_change(bug)
+        for channel in twins { land(last, "{channel}/3") }
+      }
+
       _ = add_note("Words", [bug])
-      for _ in 0..10 { take_random_step(edit rng, change) }
+      for _ in 0..10 { take_random_step(edit rng, change, note_version) }
       for version in 1..=3 {
         (quiet, busy) = (public_view("quiet/{version}"), public_view("busy/{version}"))
         for list in ["notes", "corrections", "known_issues"] {

@@ -99,6 +99,17 @@ fn Model.nearest_record(self, release: Release, change: Int) -> Presence? {
     else @nearest_record(Release { ..release, version: release.version - 1 }, change)
 }
 
+// A copy counts as whatever the nearest record of its original says.
+fn Model.was_backed_out(self, release: Release, change: Int) -> Bool {
+  if release.version < 0 { return false }
+  if @changes[change].copies.get(release) is some(original) {
+    return @was_backed_out(original, change)
+  }
+
+  if @changes[change].records.get(release) is some(said) { return said == :backed_out }
+  @was_backed_out(Release { ..release, version: release.version - 1 }, change)
+}
+
 pub fn Model.contains(self, release: Release, change: Int) -> Bool {
   @nearest_record(release, change) == :landed
 }
@@ -248,7 +259,7 @@ fn Model.corrected(self, note: Publication, releases: [Release], is_published: B
     if believed != missing.is_empty() {
       kind: Kind = if missing.is_empty() {
         :restored
-      } else if missing.any(change => @nearest_record(release, change) == :backed_out) {
+      } else if missing.any(change => @was_backed_out(release, change)) {
         :backed_out
       } else {
         :not_included

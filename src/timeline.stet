@@ -182,6 +182,54 @@ fn History.pass_on(edit self, states: [State], sources: Map<Size, Size>, from: S
   }
 }
 
+// The nearest record, where one that follows a lower release stands for that release's own nearest.
+spec fn origin(ledger: Ledger, at: Int) -> Presence {
+  decreases max(at + 1, 0)
+
+  if at < 0 { return :absent }
+  if ledger.sources.get(at) is some(source) and source < at { return origin(ledger, source) }
+  ledger.history.marks.get(at) else origin(ledger, at - 1)
+}
+
+// The history as a correction reads it, with backouts showing through the service's own records.
+pub fn Ledger.traced(self, states: [State]) -> History {
+  claim if is_in_step(self, states) {
+    every at in 0..states.size { nearest(result, at) == origin(self, at) }
+  }
+
+  // So it can change a correction's kind, but not whether there is one.
+  claim if is_in_step(self, states) {
+    every at in 0..states.size { is_present(result, at) == is_present(@history, at) }
+  }
+
+  // It makes up no backout, and takes none from a higher version.
+  claim if is_in_step(self, states) {
+    every at in 0..states.size {
+      if nearest(result, at) == :backed_out {
+        any lower in 0..=at { @history.marks.get(lower) is some(:backed_out) }
+      }
+    }
+  }
+
+  var history = copy @history
+  for follower in 0..states.size {
+    invariant every later in follower..states.size {
+      history.marks.get(later) == @history.marks.get(later)
+    }
+
+    invariant if is_in_step(self, states) {
+      every done in 0..follower { nearest(history, done) == origin(self, done) }
+    }
+
+    source = @sources.get(follower) else continue
+    spec before = history
+    history.marks[follower] = history.presence(source)
+    prove every done in 0..follower { nearest(history, done) == nearest(before, done) }
+  }
+
+  history
+}
+
 // The nearest published release below this one, unless there's a record here or between the two.
 fn History.inherited_from(self, states: [State], at: Size) -> Size? {
   require at < states.size

@@ -69,6 +69,13 @@ test "a late report passes through the service's own records, and stops at an en
   expect change.history == history("--+-+")
 }
 
+test "a backout shows through a chain of records that follow it, and through no other" {
+  states: List<State> = [:published, :planned, :published, :planned, :published, :published]
+  sources: Map<Size, Size> = Map.of_pairs([(4, 2), (2, 0)])
+  expect Ledger { history: history("-+o+oo"), sources }.traced(states) == history("-+-+-o")
+  expect Ledger { history: history(".-o-o."), sources }.traced(states) == history(".-o-o.")
+}
+
 test "a release that took a change from an unpublished one keeps it, whatever's reported below" {
   states: List<State> = [:published, :planned, :published]
   var change = Ledger { history: history(".+.") }
