@@ -74,7 +74,8 @@ signs in as one. Below, R stands for `/releases/:channel/:version`.
   fix is `backed_out` if, for one of its missing changes, the nearest record at or below that release
   says so, and otherwise it's `not_included`. A record of the service's that follows a lower release
   counts as that release's nearest. A correction shows in its note's release and in the one where it
-  takes effect, and is a draft until the latter is published.
+  takes effect, and is a draft until the latter is published. Its `note_text` has the note's words as
+  published in that channel, and `note_locale` is set if those are a translation.
 - **A published note's bugs** can only be changed by a manager. A writer gets 403, but may send the
   same bugs with new text. A manager can take a bug off, unless the note named it when it was first
   published in some channel, which is a 409, `note_published`.

@@ -8,7 +8,9 @@ import server/row_ids { Id }
 import ./access { Changes, Notes, Publications, Releases }
 import ./channels { Channel, Location }
 import ./links
+import ./locales { Language }
 import ./timeline { History, Presence, Scope }
+import ./translations
 
 pub table Kind | tells: Presence {
   backed_out   | :backed_out
@@ -29,6 +31,8 @@ claim every told: Presence { kind_of(told).tells == told }
 
 pub data Correction is Json {
   note_id: Id<Notes>,
+  note_text: Text,
+  note_locale: Text?,  // Set if the text is a translation.
   note_version: Text,  // Where the note was published.
   version: Text,       // Where the correction takes effect.
   kind: Kind,
@@ -57,7 +61,7 @@ pub fn publish_due(edit tx: Tx, channel: Channel, among: sql.Rows<Publications>)
 }
 
 // A release shows the corrections to its own notes, and those that take effect in it.
-pub fn published(edit tx: Tx, here: Location) -> List<Correction> {
+pub fn published(edit tx: Tx, here: Location, language: Language) -> List<Correction> {
   events = tx.all<Event>("""
     select correction.*, publication.release_id as note_release_id
     from {access.corrections()} join {access.publications()} using (note_id, channel)
@@ -65,16 +69,16 @@ pub fn published(edit tx: Tx, here: Location) -> List<Correction> {
     order by correction.id
     """)
 
-  describe(edit tx, here.channel, events, is_published: true)
+  describe(edit tx, here.channel, events, language, is_published: true)
 }
 
 // The same, for those that will be published if the planned releases ship as they are.
-pub fn drafts(edit tx: Tx, here: Location) -> List<Correction> {
+pub fn drafts(edit tx: Tx, here: Location, language: Language) -> List<Correction> {
   id = here.release().id
   events = due(edit tx, here.channel, at_risk(), :upcoming)
     .filter(event => event.row.release_id == id or event.note_release_id == id)
 
-  describe(edit tx, here.channel, events, is_published: false)
+  describe(edit tx, here.channel, events, language, is_published: false)
 }
 
 data Announced is Row { note_id: Id<Notes>, release_id: Id<Releases>, needs: List<Id<Changes>> }
@@ -125,6 +129,7 @@ fn describe(
   edit tx: Tx,
   channel: Channel,
   events: [Event],
+  language: Language,
   is_published: Bool,
 ) -> List<Correction> {
   ids = events.map(event => event.row.note_id)
@@ -133,12 +138,38 @@ fn describe(
       "select id from {links.notes()} linked where id = any({ids}) and not is_private"
     )
   )
+  quotes = quote_notes(edit tx, ids, channel.name, language)
   events.sorted_by(event => channel.position(event.row.release_id)).map(event => Correction {
     note_id: event.row.note_id,
+    note_text: quotes[event.row.note_id].text,
+    note_locale: quotes[event.row.note_id].locale,
     note_version: channel.version(event.note_release_id),
     version: channel.version(event.row.release_id),
     kind: event.row.kind,
     is_private: not public.has(event.row.note_id),
     is_published,
   })
+}
+
+data Quote { note_id: Id<Notes>, text: Text, locale: Text? = none }
+Quote is Row { skip locale }
+
+// Each note's words, as the channel's readers have them in this language.
+fn quote_notes(
+  edit tx: Tx,
+  ids: [Id<Notes>],
+  channel: Str,
+  language: Language,
+) -> Map<Id<Notes>, Quote> {
+  originals = tx.all<Quote>("""
+    select note_id, text from {access.publications()}
+    where note_id = any({ids}) and channel = {channel}
+    """)
+
+  var quotes = Map.of(originals, quote => (quote.note_id, quote))
+  for found in translations.of_published(edit tx, ids, channel, language) {
+    quotes[found.note_id] = Quote { note_id: found.note_id, text: found.text, locale: found.locale }
+  }
+
+  quotes
 }

@@ -2,7 +2,7 @@ import tasks
 import server/scenarios
 import ./team {
   add_change, add_fix, add_note, admin, back_out, cancel, database_allows, ids, land, make_obsolete,
-  plan, public_view, publish, try_record, view, with_server,
+  plan, public_view, publish, translate, try_record, view, with_server,
 }
 
 with scenarios
@@ -101,6 +101,38 @@ test "a late backout reaches a note in a higher version, even through a record o
     expect shown("129") == ["backed_out in 129"] and shown_in_public("129") == shown("129")
     if has_dot_work {
       expect admin().get("/changes/{change}/landings").text_at("2.state") == "absent"
+    }
+  })
+}
+
+fn quoted(reply: scenarios.Reply) -> Text {
+  team.words(json.parse(reply.json_at("corrections.0")).root(), prefix: "note_")
+}
+
+test "a correction quotes its note as it was published in that channel, in the reader's language" {
+  with_server(() => {
+    for channel in ["beta", "stable"] { plan(channel, ["128", "129"]) }
+    change = add_fix(1, "stable/128")
+    note = add_note("Tabs open faster.", [1])
+    translate(note, "de", "Tabs öffnen schneller.")
+    publish("stable/128")
+
+    expect admin().patch("/notes/{note}", `{"text":"New"}`).status() == 200
+    translate(note, "de", "Neu")
+    translate(note, "fr", "Nouveau")
+    land(change, "beta/128")
+    publish("beta/128")
+
+    back_out(change, "stable/129")
+    expect quoted(view("stable/129")) == "Tabs open faster."
+    expect quoted(view("stable/129?locale=de-AT")) == "Tabs öffnen schneller. (de)"
+
+    publish("stable/129")
+    for release in ["stable/128", "stable/129"] {
+      expect quoted(public_view(release)) == "Tabs open faster."
+      expect not public_view(release).contains("note_locale")
+      expect quoted(public_view("{release}?locale=de")) == "Tabs öffnen schneller. (de)"
+      expect quoted(public_view("{release}?locale=fr")) == "Tabs open faster."
     }
   })
 }

@@ -402,6 +402,8 @@ pub data NoteEntry {
 
 pub data Correction {
   note_id: Int,
+  note_text: Text,
+  note_locale: Text? = none,
   note_version: Text,
   version: Text,
   kind: Text,
@@ -438,10 +440,11 @@ fn Model.note_entry(self, id: Int, channel: Str, asked: Str) -> NoteEntry {
   }
 }
 
-fn Model.corrections_in(self, release: Release) -> List<Correction> {
+fn Model.corrections_in(self, release: Release, asked: Str) -> List<Correction> {
   var shown = List<Correction>()
   for note_id, note in @notes {
     publication = note.publications.get(release.channel) else continue
+    quoted = @note_entry(note_id, release.channel, asked)
     foreseen = @corrected(publication, @live(release.channel), is_published: false)
 
     // Drafts follow what's published, even where a higher version was published first.
@@ -449,6 +452,8 @@ fn Model.corrections_in(self, release: Release) -> List<Correction> {
       if told.version != release.version and publication.home != release { continue }
       shown.push(Correction {
         note_id,
+        note_text: quoted.text,
+        note_locale: quoted.locale,
         note_version: "{publication.home.version}",
         version: "{told.version}",
         kind: told.kind.name,
@@ -478,7 +483,7 @@ pub fn Model.team_page(self, release: Release, locale: Str) -> Page? {
       state: plan.state.name,
     },
     notes: notes.sorted_by(note => not note.is_published),
-    corrections: @corrections_in(release),
+    corrections: @corrections_in(release, locale),
     known_issues: main_bugs.filter(bug => @is_known_issue(release, bug.id)),
     fixes_without_text: main_bugs.filter(bug => @lacks_text(release, bug.id)),
     unannounced_fixes: main_bugs.filter(bug => @is_unannounced(release, bug.id)),

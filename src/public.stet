@@ -62,7 +62,7 @@ fn show_release(
   redact(Contents {
     release,
     notes: views.published_notes(edit tx, here, language),
-    corrections: corrections.published(edit tx, here),
+    corrections: corrections.published(edit tx, here, language),
     known_issues: known_issues.of(edit tx, here).map(views.bug_entry),
   })
 }

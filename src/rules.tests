@@ -20,6 +20,7 @@ pub fn check_rules(before: Snapshot, request: Request, after: Snapshot) {
   if is_restricted_work(before.model, request) { expect after.public == before.public }
   for release, page in after.team {
     check_notes_keep_their_bugs(after.model, release, page)
+    check_corrections_quote_their_notes(after, release, page)
     check_text_is_really_missing(after.model, release, page)
     for bug in after.model.all_bugs() {
       check_no_fix_ships_silently(after.model, release, page, bug)
@@ -67,6 +68,17 @@ fn Page.published_corrections(self) -> List<Text> {
 }
 
 fn Correction.summary(self) -> Text { "{@note_id} {@kind} in {@version}" }
+
+// A correction has the words that the same reader finds on its note's own page.
+fn check_corrections_quote_their_notes(now: Snapshot, release: Release, page: Page) {
+  for entry in page.corrections {
+    home = now.model.notes[entry.note_id].publications[release.channel].home
+    expect now.team[home].notes.first_where(note => note.id == entry.note_id) is some(quoted)
+      and quoted.is_published
+      and quoted.text == entry.note_text
+      and quoted.locale == entry.note_locale
+  }
+}
 
 // Rule 9.
 fn check_notes_keep_their_bugs(model: Model, release: Release, page: Page) {

@@ -116,6 +116,13 @@ pub fn ids(reply: Reply, list: Str) -> List<Int> {
   List.filled_by(reply.int_at("{list}.size"), at => reply.int_at("{list}.{at}.id"))
 }
 
+// An entry's words, as in "Hello", or "Hallo (de)" if they're a translation.
+pub fn words(entry: json.Node, prefix: Str = "") -> Text {
+  text = entry.at("{prefix}text").text()
+  locale = entry.at("{prefix}locale").opt_text() else return text
+  "{text} ({locale})"
+}
+
 pub fn try_publish(release: Str) -> Reply { admin().post("/releases/{release}/publish", "") }
 
 pub fn publish(release: Str) { expect try_publish(release).status() == 200 }

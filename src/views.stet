@@ -54,7 +54,8 @@ fn show_release(
   View {
     release: here.release(),
     notes: published_notes(edit tx, here, language) + drafts,
-    corrections: corrections.published(edit tx, here) + corrections.drafts(edit tx, here),
+    corrections: corrections.published(edit tx, here, language)
+      + corrections.drafts(edit tx, here, language),
     known_issues: known_issues.of(edit tx, here).map(bug_entry),
     fixes_without_text: gaps.without_text.map(bug_entry),
     unannounced_fixes: gaps.unannounced.map(bug_entry),
