@@ -88,6 +88,9 @@ signs in as one. Below, R stands for `/releases/:channel/:version`.
     in the channel. Publishing a release again doesn't cancel a report.
   - Or the release has lost a change that an earlier published release had. If that change is
     obsolete, it only counts where no note stands, and while the bug has a change that isn't obsolete.
+- **A known issue's `fixed_in`** is the channel's lowest higher published version that's clear of the
+  bug, with every published version above it clear too. It's left out if there's none. A release is
+  clear if it has the whole fix, or if a note stands there and it doesn't list the bug.
 - **A translation** is kept for each language and wording, and only used beside its own words.
   `de-AT` falls back to `de`, and then to the original. The list has one entry for each language: the
   current wording's, or else the last one stored, with `is_outdated`. Deleting a language removes it
@@ -121,6 +124,8 @@ NOTES.md lists the rules, and what was decided where the spec is silent.
 - Where a note stands, a bug is never a known issue without a newer report or a lost change that
   isn't obsolete. Where none stands, a release that isn't canceled, and that lost a shipped change
   and lacks its replacement, lists the bug.
+- `fixed_in` is exactly as described above. It's never an unpublished version, or one at or below a
+  published version that lists the bug.
 - Comparing a bug before and after (src/issue_proofs.stet):
   - Recording a change never takes it off a list. Where a note stands, it doesn't put it on one,
     unless there's a report that the note doesn't answer.

@@ -264,5 +264,9 @@ pub Migrations is db.Schema {
           add check (original_hash = sha256(convert_to(original, 'UTF8')))
         """,
     ),
+    db.step(
+      "index_sighting_by_bug",
+      "create index concurrently if not exists sighting_by_bug on sighting (bug_id)",
+    ),
   ]
 }

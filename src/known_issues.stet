@@ -1,5 +1,5 @@
 // Engineers say which release a bug was seen in. This records that, and gathers the evidence that
-// timeline.is_known_issue weighs.
+// timeline.is_known_issue and timeline.fixed_in weigh.
 import sql { Row }
 import server/db { Tx }
 import server/http
@@ -56,13 +56,12 @@ fn remove_sighting(
     """)
 }
 
-data Sighting is Row { main_id: Id<Bugs>, release_id: Id<Releases>, after_serial: Int }
+pub data Issue { bug: Fix, fixed_in: Text? }
 
-pub fn of(edit tx: Tx, here: Location) -> List<Fix> {
+pub fn of(edit tx: Tx, here: Location) -> List<Issue> {
   so_far = here.channel.releases[..here.at + 1].map(release => release.id)
-  sightings = tx.all<Sighting>("""
-    select bug.main_id, release_id, after_serial
-    from {access.sightings()} join {access.bugs()} on bug.id = bug_id
+  seen = tx.all<Id<Bugs>>("""
+    select bug.main_id from {access.sightings()} join {access.bugs()} on bug.id = bug_id
     where release_id = any({so_far})
     """)
 
@@ -73,24 +72,29 @@ pub fn of(edit tx: Tx, here: Location) -> List<Fix> {
     where landing.release_id = any({so_far}) and landing.state <> 'landed'
     """)
 
-  suspects = backed_out + sightings.map(sighting => sighting.main_id)
+  suspects = backed_out + seen
   fixes = tx.all<Fix>("select * from {links.fixes()} fix where id = any({suspects}) order by id")
   histories = here.channel.histories(edit tx, fixes.flat_map(fix => fix.needs))
 
   // Most were fixed long ago, and nothing more has to be read about those.
   unfixed =
     fixes.filter(fix => not timeline.has_fix(fix.needs.map(change => histories[change]), here.at))
-  evidence = gather_evidence(edit tx, here.channel, unfixed.map(fix => fix.id), sightings)
-  unfixed.filter(fix => timeline.is_known_issue(here.channel.states, evidence[fix.id], here.at))
+  evidence = gather_evidence(edit tx, here.channel, unfixed.map(fix => fix.id))
+  states = here.channel.states
+  unfixed.filter(bug => timeline.is_known_issue(states, evidence[bug.id], here.at)).map(bug => {
+    fixed = timeline.fixed_in(states, evidence[bug.id], here.at)
+    Issue { bug, fixed_in: fixed.map(at => copy here.channel.releases[at].version) }
+  })
 }
 
 data BugChange is Row { id: Id<Changes>, main_id: Id<Bugs>, is_obsolete: Bool }
+data Sighting is Row { main_id: Id<Bugs>, release_id: Id<Releases>, after_serial: Int }
 
+// This reads the whole channel, since a report in a higher release can move `fixed_in`.
 fn gather_evidence(
   edit tx: Tx,
   channel: Channel,
   main_bugs: [Id<Bugs>],
-  sightings: [Sighting],
 ) -> Map<Id<Bugs>, Evidence> {
   changes = tx.all<BugChange>("""
     select change.id, bug.main_id, is_obsolete
@@ -114,10 +118,16 @@ fn gather_evidence(
     })
   }
 
+  sightings = tx.all<Sighting>("""
+    select bug.main_id, release_id, after_serial
+    from {access.bugs()} join {access.sightings()} on sighting.bug_id = bug.id
+    join {access.releases()} on release.id = sighting.release_id
+    where bug.main_id = any({main_bugs}) and release.channel = {channel.name}
+    """)
+
   for sighting in sightings {
-    edit bug = evidence.get(sighting.main_id) else continue
     at = channel.position(sighting.release_id)
-    bug.reports.push(Report { at, after_serial: sighting.after_serial })
+    evidence[sighting.main_id].reports.push(Report { at, after_serial: sighting.after_serial })
   }
 
   evidence

@@ -262,3 +262,68 @@ test "a note for two bugs stops standing if they're merged, and the release lack
     expect issues("128") == [1] and public_view("stable/128").int_at("corrections.size") == 1
   })
 }
+
+// What the version's only known issue says. A public page has to agree with the team's.
+fn fixed_in(version: Str) -> Text? {
+  page = view("stable/{version}")
+  expect page.int_at("known_issues.size") == 1
+  if page.text_at("release.state") == "published" {
+    expect fixed_in_of(public_view("stable/{version}")) == fixed_in_of(page)
+  }
+
+  fixed_in_of(page)
+}
+
+fn fixed_in_of(page: scenarios.Reply) -> Text? {
+  if page.contains("fixed_in") { page.text_at("known_issues.0.fixed_in") } else { none }
+}
+
+test "a known issue is fixed in the lowest published version that no published one above undoes" {
+  with_server(() => {
+    plan("stable", ["127", "128", "129", "130"])
+    change = add_fix(1, "stable/128")
+    report(1, "stable/127")
+    publish("stable/127")
+    expect fixed_in("127") is none
+
+    publish("stable/128")
+    expect fixed_in("127") == "128"
+
+    back_out(change, "stable/129")
+    expect fixed_in("127") == "128"
+
+    publish("stable/129")
+    expect fixed_in("127") is none and fixed_in("129") is none
+
+    land(change, "stable/130")
+    publish("stable/130")
+    expect fixed_in("127") == "130" and fixed_in("129") == "130"
+  })
+}
+
+test "a note that stands keeps a bug fixed in its version, until the bug is reported there" {
+  with_server(() => {
+    _ = ship_fix(seen_in: ["127"])
+    expect fixed_in("127") == "128"
+
+    _ = add_change(1)
+    expect fixed_in("127") == "128"
+
+    report(1, "stable/128")
+    expect fixed_in("127") is none and fixed_in("128") is none
+  })
+}
+
+test "a release isn't clear of a bug only because it doesn't list it" {
+  with_server(() => {
+    plan("stable", ["127", "128", "129"])
+    change = add_fix(1, "stable/127")
+    back_out(change, "stable/128")
+    land(change, "stable/129")
+    for release in ["stable/127", "stable/129"] { publish(release) }
+    expect fixed_in("128") == "129"
+
+    _ = add_change(1)
+    expect issues("129") == [] and fixed_in("128") is none
+  })
+}

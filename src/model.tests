@@ -197,6 +197,18 @@ fn Model.is_known_issue(self, release: Release, bug: Int) -> Bool {
   (was_seen or was_pulled) and @state(release) != :canceled and not @is_fixed(release, bug)
 }
 
+fn Model.is_clear(self, release: Release, bug: Int) -> Bool {
+  @is_fixed(release, bug)
+    or (@standing(release, bug).size > 0 and not @is_known_issue(release, bug))
+}
+
+fn Model.fixed_in(self, release: Release, bug: Int) -> Release? {
+  higher = @shipped(release.channel).filter(other => other.version > release.version)
+  copy higher.first_where(first => {
+    higher.all(other => other.version < first.version or @is_clear(other, bug))
+  })
+}
+
 fn Model.record(edit self, change: Int, release: Release, presence: Presence?) {
   shipped = @shipped(release.channel).map(other => (copy other, @contains(other, change)))
   if @state(release) != :published { @bridge(change, release) }
@@ -391,6 +403,8 @@ pub fn Model.apply(edit self, request: Request, new_id: Int) {
 pub data Heading { id: Int, channel: Text, version: Text, state: Text }
 pub data BugEntry is Json { id: Int, title: Text, is_private: Bool }
 
+pub data Issue { id: Int, title: Text, is_private: Bool, fixed_in: Text? = none }
+
 pub data NoteEntry {
   id: Int,
   text: Text,
@@ -415,7 +429,7 @@ pub data Page is Json {
   release: Heading,
   notes: List<NoteEntry>,
   corrections: List<Correction>,
-  known_issues: List<BugEntry>,
+  known_issues: List<Issue>,
   fixes_without_text: List<BugEntry>? = none,
   unannounced_fixes: List<BugEntry>? = none,
 }
@@ -466,6 +480,15 @@ fn Model.corrections_in(self, release: Release, asked: Str) -> List<Correction> 
   shown.sorted_by(entry => entry.note_id)
 }
 
+fn Model.issue(self, release: Release, bug: BugEntry) -> Issue {
+  Issue {
+    id: bug.id,
+    title: bug.title,
+    is_private: bug.is_private,
+    fixed_in: @fixed_in(release, bug.id).map(fixed => "{fixed.version}"),
+  }
+}
+
 pub fn Model.team_page(self, release: Release, locale: Str) -> Page? {
   plan = try @releases.get(release)
   notes = @notes_in(release).map(id => @note_entry(id, release.channel, locale))
@@ -475,6 +498,7 @@ pub fn Model.team_page(self, release: Release, locale: Str) -> Page? {
     is_private: @is_private([id]),
   })
 
+  listed = main_bugs.filter(bug => @is_known_issue(release, bug.id))
   Page {
     release: Heading {
       id: plan.id,
@@ -484,7 +508,7 @@ pub fn Model.team_page(self, release: Release, locale: Str) -> Page? {
     },
     notes: notes.sorted_by(note => not note.is_published),
     corrections: @corrections_in(release, locale),
-    known_issues: main_bugs.filter(bug => @is_known_issue(release, bug.id)),
+    known_issues: listed.map(bug => @issue(release, bug)),
     fixes_without_text: main_bugs.filter(bug => @lacks_text(release, bug.id)),
     unannounced_fixes: main_bugs.filter(bug => @is_unannounced(release, bug.id)),
   }

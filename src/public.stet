@@ -8,11 +8,10 @@ import server/verbs { Verbs }
 import ./access
 import ./channels { ChannelName, Release }
 import ./corrections { Correction }
-import ./known_issues
 import ./locales { Language }
 import ./releases { Filter }
 import ./versions { Version }
-import ./views { BugEntry, NoteEntry }
+import ./views { IssueEntry, NoteEntry }
 
 pub fn add_routes(edit router: http.Router<Text>) {
   router.read("GET /public/releases", list_releases)
@@ -27,7 +26,7 @@ type PublicView {
   release: Release,
   notes: List<NoteEntry>,
   corrections: List<Correction>,
-  known_issues: List<BugEntry>,
+  known_issues: List<IssueEntry>,
 }
   claim @release.state == :published
   claim every note in @notes { note.is_published and not note.is_private }
@@ -41,7 +40,7 @@ pub data Contents {
   release: Release,
   notes: List<NoteEntry>,
   corrections: List<Correction>,
-  known_issues: List<BugEntry>,
+  known_issues: List<IssueEntry>,
 }
 
 fn show_release(
@@ -63,7 +62,7 @@ fn show_release(
     release,
     notes: views.published_notes(edit tx, here, language),
     corrections: corrections.published(edit tx, here, language),
-    known_issues: known_issues.of(edit tx, here).map(views.bug_entry),
+    known_issues: views.issues(edit tx, here),
   })
 }
 
@@ -90,7 +89,7 @@ fn redact(contents: Contents) -> PublicView {
   }
 }
 
-pub type Entry = note(NoteEntry) | correction(Correction) | known_issue(BugEntry)
+pub type Entry = note(NoteEntry) | correction(Correction) | known_issue(IssueEntry)
 
 // A private entry or a draft makes no difference to the view, whatever it says and wherever it is
 // in its list. Nothing calls this. `fails nothing` rules out a refusal that could give one away.

@@ -21,6 +21,7 @@ pub fn check_rules(before: Snapshot, request: Request, after: Snapshot) {
   for release, page in after.team {
     check_notes_keep_their_bugs(after.model, release, page)
     check_corrections_quote_their_notes(after, release, page)
+    check_upgrading_helps(after, release, page)
     check_text_is_really_missing(after.model, release, page)
     for bug in after.model.all_bugs() {
       check_no_fix_ships_silently(after.model, release, page, bug)
@@ -117,6 +118,18 @@ fn check_backouts_happened(before: Page, after: Snapshot, release: Release) {
       after.model.changes[id].records.any((other, presence) => {
         other.channel == release.channel and other.version <= version and presence == :backed_out
       })
+    })
+  }
+}
+
+// Rule 12.
+fn check_upgrading_helps(now: Snapshot, release: Release, page: Page) {
+  for issue in page.known_issues {
+    named = issue.fixed_in else continue
+    version = named.to_int() else panic("the model's versions are whole numbers")
+    expect version > release.version and now.public.has(Release { ..release, version })
+    expect not now.public.any((other, _) => {
+      other.channel == release.channel and other.version >= version and now.lists(other, issue.id)
     })
   }
 }

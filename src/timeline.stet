@@ -501,18 +501,21 @@ spec fn has_lost(states: [State], changes: [History], at: Int) -> Bool {
   }
 }
 
+spec fn is_listed(states: [State], bug: Evidence, at: Int) -> Bool {
+  states.get(at) is some(:planned | :published)
+    and not is_complete(bug.fix, at)
+    and (is_reported(bug, at)
+      or has_lost(states, bug.fix, at)
+      or (has_lost(states, bug.obsolete, at) and bug.fix.size > 0 and no_note_stands(bug, at)))
+}
+
 // Until its fix is complete, a bug is a known issue where a change that had shipped is missing, and
 // from where it was seen, unless a note that stands answers that report. An obsolete change is only
 // missed where no note stands, and while the bug has another change, so it hasn't been given up.
 pub fn is_known_issue(states: [State], bug: Evidence, at: Size) -> Bool {
   require at < states.size
 
-  claim result
-    == (states[at] != :canceled
-      and not is_complete(bug.fix, at)
-      and (is_reported(bug, at)
-        or has_lost(states, bug.fix, at)
-        or (has_lost(states, bug.obsolete, at) and bug.fix.size > 0 and no_note_stands(bug, at))))
+  claim result == is_listed(states, bug, at)
 
   // Readers who were rightly told that it's fixed aren't told otherwise because more work is
   // planned. That takes a newer report, or the loss of something that they had.
@@ -539,6 +542,44 @@ pub fn is_known_issue(states: [State], bug: Evidence, at: Size) -> Bool {
   bug.reports.any(report => {
     report.at <= at and not bug.notes.any(note => note.stands_in(at) and note.answers(report))
   })
+}
+
+spec fn is_clear(states: [State], bug: Evidence, at: Int) -> Bool {
+  is_complete(bug.fix, at) or (not no_note_stands(bug, at) and not is_listed(states, bug, at))
+}
+
+spec fn is_fixed_from(states: [State], bug: Evidence, from: Int) -> Bool {
+  states.get(from) is some(:published) and every later in from..states.size {
+    if states.get(later) is some(:published) { is_clear(states, bug, later) }
+  }
+}
+
+// The lowest published release above this one that's clear of the bug, as all the higher ones are.
+pub fn fixed_in(states: [State], bug: Evidence, at: Size) -> Size? {
+  claim if result is some(fixed) { fixed > at and is_fixed_from(states, bug, fixed) }
+  claim every lower in at + 1..(result else states.size) { not is_fixed_from(states, bug, lower) }
+
+  // Nobody is sent to a version that they can't get, or told of the bug again once they've
+  // upgraded.
+  claim if result is some(fixed) {
+    states.get(fixed) is some(:published) and every later in fixed..states.size {
+      if states[later] == :published { not is_known_issue(states, bug, later) }
+    }
+  }
+
+  var lowest: Size? = none
+  for later in reverse at + 1..states.size {
+    if states[later] != :published { continue }
+    if not bug.is_clear_in(states, later) { break }
+    lowest = later
+  }
+
+  lowest
+}
+
+fn Evidence.is_clear_in(self, states: [State], at: Size) -> Bool {
+  has_fix(@fix, at)
+    or (@notes.any(note => note.stands_in(at)) and not is_known_issue(states, self, at))
 }
 
 fn Announcement.stands_in(self, at: Size) -> Bool { @at <= at and has_fix(@changes, at) }

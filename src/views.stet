@@ -32,11 +32,13 @@ NoteEntry is Row { skip locale }
 
 pub data BugEntry is Json { id: Id<Bugs>, title: Text, is_private: Bool }
 
+pub data IssueEntry is Json { id: Id<Bugs>, title: Text, is_private: Bool, fixed_in: Text? }
+
 data View is Json {
   release: Release,
   notes: List<NoteEntry>,
   corrections: List<Correction>,
-  known_issues: List<BugEntry>,
+  known_issues: List<IssueEntry>,
   fixes_without_text: List<BugEntry>,
   unannounced_fixes: List<BugEntry>,
 }
@@ -56,7 +58,7 @@ fn show_release(
     notes: published_notes(edit tx, here, language) + drafts,
     corrections: corrections.published(edit tx, here, language)
       + corrections.drafts(edit tx, here, language),
-    known_issues: known_issues.of(edit tx, here).map(bug_entry),
+    known_issues: issues(edit tx, here),
     fixes_without_text: gaps.without_text.map(bug_entry),
     unannounced_fixes: gaps.unannounced.map(bug_entry),
   }
@@ -97,6 +99,15 @@ fn translate(take notes: List<NoteEntry>, found: [Translated]) -> List<NoteEntry
   }
 
   notes
+}
+
+pub fn issues(edit tx: Tx, here: Location) -> List<IssueEntry> {
+  known_issues.of(edit tx, here).map(issue => IssueEntry {
+    id: issue.bug.id,
+    title: issue.bug.title,
+    is_private: issue.bug.is_private,
+    fixed_in: issue.fixed_in,
+  })
 }
 
 pub fn bug_entry(fix: Fix) -> BugEntry {
