@@ -50,7 +50,7 @@ signs in as one. Below, R stands for `/releases/:channel/:version`.
 | | `GET /public/releases/:channel/:version?locale=` | `notes`, `corrections` and `known_issues`, with no drafts and nothing private |
 | Any account | `GET R?locale=` | All of those, `fixes_without_text` and `unannounced_fixes` |
 | | `GET /notes/:id` | The note, and its place in each channel |
-| | `GET /releases?channel=`, `/bugs`, `/bugs/:id`, `/bugs/:id/changes`, `/changes/:id/landings`, `/notes`, `/notes/:id/translations` | |
+| | `GET /releases?channel=`, `/bugs`, `/bugs/:id`, `/bugs/:id/advice`, `/bugs/:id/advice/translations`, `/bugs/:id/changes`, `/changes/:id/landings`, `/notes`, `/notes/:id/translations` | |
 | Engineer | `POST /bugs`, `PATCH /bugs/:id` | `id` (when adding), `title`, `is_restricted` |
 | | `POST /bugs/:id/merge` | `into`: the bug that this one duplicates |
 | | `POST /bugs/:id/changes`, `PATCH /changes/:id` | `summary`, and later `is_obsolete` if the fix no longer needs it |
@@ -58,6 +58,8 @@ signs in as one. Below, R stands for `/releases/:channel/:version`.
 | | `PUT`, `DELETE R/known-issues/:bug` | Reports that the bug was seen in this release. Repeat it to say that a published fix didn't work |
 | Writer | `POST /notes`, `PATCH`, `DELETE /notes/:id` | `text`, `bugs` |
 | | `PUT`, `DELETE /notes/:id/translations/:locale` | `text`, and optionally the `original` text that it translates |
+| | `PUT`, `DELETE /bugs/:id/advice` | `text`: the bug's draft advice |
+| | `PUT`, `DELETE /bugs/:id/advice/translations/:locale` | As for a note |
 | Manager | `POST /releases` | `channel`, and a `version` such as 128, 128.0.1, 129.0a1, 129.0b3 or 129.0rc1 |
 | | `POST R/publish` | Publishes the drafts that aren't private. Repeat it to add late notes and languages. Returns `published`, `withheld` and `unannounced_fixes` |
 | | `POST R/cancel` | |
@@ -97,7 +99,7 @@ signs in as one. Below, R stands for `/releases/:channel/:version`.
   for every wording, but never from where it's published.
 - Lists, apart from a change's landings, return `items` and `next`, and take `limit` and `after`.
   A write with an `Idempotency-Key` header is safe to retry. A 409 has a `code` that says why.
-- A title may have 500 characters, and a note 5,000 characters and 200 bugs.
+- A title may have 500 characters, advice 5,000, and a note 5,000 characters and 200 bugs.
 
 ## What's checked
 

@@ -183,3 +183,20 @@ pub fn published_translations() -> sql.Rows<PublishedTranslations> {
 pub fn edit_published_translations(_: Manager) -> Writable<PublishedTranslations> {
   PublishedTranslations.rows()
 }
+
+pub type Advice {}
+Advice is tables.Shared { name = "advice" }
+
+pub fn advice() -> sql.Rows<Advice> { Advice.rows().read_only() }
+pub fn edit_advice(_: Writer) -> Writable<Advice> { Advice.rows() }
+
+pub type AdviceTranslations {}
+AdviceTranslations is tables.Shared { name = "advice_translation" }
+
+pub fn advice_translations() -> sql.Rows<AdviceTranslations> {
+  AdviceTranslations.rows().read_only()
+}
+
+pub fn edit_advice_translations(_: Writer) -> Writable<AdviceTranslations> {
+  AdviceTranslations.rows()
+}

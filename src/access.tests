@@ -6,6 +6,8 @@ with scenarios
 const member_routes: List<Text> = [
   "GET /bugs",
   "GET /bugs/9",
+  "GET /bugs/9/advice",
+  "GET /bugs/9/advice/translations",
   "GET /bugs/9/changes",
   "GET /changes/9/landings",
   "GET /notes",
@@ -23,6 +25,10 @@ fn routes_of(role: Role) -> List<Text> {
       "DELETE /notes/9",
       "PUT /notes/9/translations/de",
       "DELETE /notes/9/translations/de",
+      "PUT /bugs/9/advice",
+      "DELETE /bugs/9/advice",
+      "PUT /bugs/9/advice/translations/de",
+      "DELETE /bugs/9/advice/translations/de",
     ]
     :engineer => [
       "POST /bugs",

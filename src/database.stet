@@ -268,5 +268,20 @@ pub Migrations is db.Schema {
       "index_sighting_by_bug",
       "create index concurrently if not exists sighting_by_bug on sighting (bug_id)",
     ),
+    // Its translations are keyed and ordered as a note's are.
+    db.step(
+      "create_advice",
+      """
+        create table advice (bug_id bigint primary key references bug, text text not null);
+        create table advice_translation (
+          bug_id bigint not null references advice on delete cascade,
+          locale text not null,
+          text text not null,
+          original text not null,
+          original_hash bytea not null check (original_hash = sha256(convert_to(original, 'UTF8'))),
+          serial bigserial,
+          primary key (bug_id, locale, original_hash))
+        """,
+    ),
   ]
 }

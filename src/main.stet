@@ -11,6 +11,8 @@ import server/db { Db, Tx }
 import server/http
 import ./access { Role }
 import ./accounts
+import ./advice
+import ./advice_translations
 import ./bugs
 import ./changes
 import ./database
@@ -32,6 +34,8 @@ fn add_routes(edit router: http.Router<Text>) {
   notes.add_routes(edit router)
   known_issues.add_routes(edit router)
   translations.add_routes(edit router)
+  advice.add_routes(edit router)
+  advice_translations.add_routes(edit router)
   router.health("/healthz", () => true)
 
   // These go through every draft or unfixed bug of a release, and a large one has thousands.

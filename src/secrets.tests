@@ -30,6 +30,10 @@ const team_writes: List<Text> = [
   "POST /releases/:channel/:version/cancel",
   "PUT /notes/:id/translations/:locale",
   "DELETE /notes/:id/translations/:locale",
+  "PUT /bugs/:id/advice",
+  "DELETE /bugs/:id/advice",
+  "PUT /bugs/:id/advice/translations/:locale",
+  "DELETE /bugs/:id/advice/translations/:locale",
 ]
 
 // Each write is tried in two worlds of its own, so only the first test tries those. A stranger's is

@@ -146,3 +146,14 @@ pub fn try_report(bug: Int, release: Str) -> Reply {
 pub fn report(bug: Int, release: Str) { expect try_report(bug, release).status() == 204 }
 
 pub fn public_view(release: Str) -> Reply { anonymous().get("/public/releases/{release}") }
+
+pub fn try_advise(bug: Int, text: Str) -> Reply {
+  admin().put("/bugs/{bug}/advice", json.object().put("text", text).finish())
+}
+
+pub fn advise(bug: Int, text: Str) { expect try_advise(bug, text).status() == 204 }
+
+pub fn translate_advice(bug: Int, locale: Str, text: Str) {
+  body = json.object().put("text", text).finish()
+  expect admin().put("/bugs/{bug}/advice/translations/{locale}", body).status() == 204
+}

@@ -18,7 +18,7 @@ pub fn add_routes(edit router: http.Router<Text>) {
   router.change("DELETE /notes/:id/translations/:locale", delete_translation)
 }
 
-data Translation is Json, Row { locale: Text, text: Text, is_outdated: Bool }
+pub data Translation is Json, Row { locale: Text, text: Text, is_outdated: Bool }
 
 // For each language, the current wording's translation, or else the last one stored.
 fn list_translations(
@@ -37,8 +37,8 @@ fn list_translations(
   tx.page<Translation>(rows, "locale", paging.page())
 }
 
-// Without `original`, it's taken to translate the note's current text.
-data NewTranslation is Json { text: Wording, original: Wording? = none }
+// Without `original`, it's taken to translate the current text.
+pub data NewTranslation is Json { text: Wording, original: Wording? = none }
 
 fn set_translation(
   writer: Writer,
