@@ -48,7 +48,7 @@ signs in as one. Below, R stands for `/releases/:channel/:version`.
 |-|-|-|
 | Anyone | `GET /public/releases?channel=` | The published releases |
 | | `GET /public/releases/:channel/:version?locale=` | `notes`, `corrections` and `known_issues`, with no drafts and nothing private |
-| Any account | `GET R?locale=` | All of those, `fixes_without_text` and `unannounced_fixes` |
+| Any account | `GET R?locale=` | All of those, `fixes_without_text`, `unannounced_fixes` and `issues_without_advice` |
 | | `GET /notes/:id` | The note, and its place in each channel |
 | | `GET /releases?channel=`, `/bugs`, `/bugs/:id`, `/bugs/:id/advice`, `/bugs/:id/advice/translations`, `/bugs/:id/changes`, `/changes/:id/landings`, `/notes`, `/notes/:id/translations` | |
 | Engineer | `POST /bugs`, `PATCH /bugs/:id` | `id` (when adding), `title`, `is_restricted` |
@@ -61,7 +61,7 @@ signs in as one. Below, R stands for `/releases/:channel/:version`.
 | | `PUT`, `DELETE /bugs/:id/advice` | `text`: the bug's draft advice |
 | | `PUT`, `DELETE /bugs/:id/advice/translations/:locale` | As for a note |
 | Manager | `POST /releases` | `channel`, and a `version` such as 128, 128.0.1, 129.0a1, 129.0b3 or 129.0rc1 |
-| | `POST R/publish` | Publishes the drafts that aren't private. Repeat it to add late notes and languages. Returns `published`, `withheld` and `unannounced_fixes` |
+| | `POST R/publish` | Publishes the drafts that aren't private. Repeat it to add late notes and languages. Returns `published`, `withheld`, `unannounced_fixes` and `issues_without_advice` |
 | | `POST R/cancel` | |
 | | `GET`, `POST /accounts` | `name`, `role`. The list also says whether each `has_token` |
 | | `POST`, `DELETE /accounts/:id/token` | Replaces or revokes the account's token. For `admin`, that's a 409, `admin_account` |
@@ -93,6 +93,9 @@ signs in as one. Below, R stands for `/releases/:channel/:version`.
 - **A known issue's `fixed_in`** is the channel's lowest higher published version that's clear of the
   bug, with every published version above it clear too. It's left out if there's none. A release is
   clear if it has the whole fix, or if a note stands there and it doesn't list the bug.
+- **Draft advice** shows in the team's view alone, as each known issue's `draft_advice`. That's a list of
+  `bug`, `text` and, for a translation, `locale`, for the bug and its duplicates in order of number.
+  Where it's empty, the issue is in `issues_without_advice`, which doesn't stop the publishing.
 - **A translation** is kept for each language and wording, and only used beside its own words.
   `de-AT` falls back to `de`, and then to the original. The list has one entry for each language: the
   current wording's, or else the last one stored, with `is_outdated`. Deleting a language removes it

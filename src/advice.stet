@@ -8,6 +8,9 @@ import server/row_ids { Id }
 import server/verbs { Verbs }
 import ./access { Bugs, Member, Writer }
 import ./bugs
+import ./known_issues { Issue }
+import ./links { Fix }
+import ./locales { Language }
 import ./notes { Wording }
 
 pub fn add_routes(edit router: http.Router<Text>) {
@@ -35,4 +38,46 @@ fn set_advice(writer: Writer, edit tx: Tx, id: Id<Bugs>, draft: Draft) {
 
 fn delete_advice(writer: Writer, edit tx: Tx, id: Id<Bugs>) {
   tx.must_change("delete from {access.edit_advice(writer)} where bug_id = {id}")
+}
+
+// One bug's advice, in the most specific locale that suits a reader.
+pub data Entry is Json, Row {
+  bug: Id<Bugs>,
+  text: Text,
+  locale: Text?,  // Set if the text is a translation.
+}
+
+// For each main bug, its advice and that of its duplicates, in order of bug number.
+pub type ByMainBug = Map<Id<Bugs>, List<Entry>>
+
+data Found is Row { main_id: Id<Bugs>, entry: Entry }
+
+fn group(main_bugs: [Id<Bugs>], take rows: List<Found>) -> ByMainBug {
+  var grouped = Map.of(main_bugs, bug => (bug, List<Entry>()))
+  for row in take rows { grouped[row.main_id].push(row.entry) }
+  grouped
+}
+
+pub fn drafts(edit tx: Tx, main_bugs: [Id<Bugs>], language: Language) -> ByMainBug {
+  rows = tx.all<Found>("""
+    select distinct on (bug.id)
+      bug.main_id, bug.id as bug, coalesce(translated.text, advice.text) as text, translated.locale
+    from {access.bugs()} join {access.advice()} on advice.bug_id = bug.id
+    left join {access.advice_translations()} translated on translated.bug_id = bug.id
+      and translated.original = advice.text and translated.locale = any({language.tags()})
+    where bug.main_id = any({main_bugs})
+    order by bug.id, length(translated.locale) desc
+    """)
+
+  group(main_bugs, rows)
+}
+
+// The issues with no draft on any of their bugs.
+pub fn lacking(edit tx: Tx, issues: [Issue]) -> List<Fix> {
+  advised = Set.of(tx.all<Id<Bugs>>("""
+    select bug.main_id from {access.bugs()} join {access.advice()} on advice.bug_id = bug.id
+    where bug.main_id = any({issues.map(issue => issue.bug.id)})
+    """))
+
+  issues.filter(issue => not advised.has(issue.bug.id)).map(issue => issue.bug)
 }

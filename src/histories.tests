@@ -5,27 +5,29 @@ import ./model { Change, Editor, Model, Release, Request }
 import ./rules { Snapshot, check_rules }
 
 // How often each step is taken in each kind of history.
-table Step    | in_everything: Int | in_follow_ups: Int | in_writing: Int {
-  plan        | 3                  | 1                  | 0
-  land        | 8                  | 6                  | 2
-  back_out    | 4                  | 3                  | 1
-  absent      | 1                  | 1                  | 0
-  forget      | 2                  | 1                  | 0
-  add_change  | 1                  | 3                  | 0
-  obsolete    | 1                  | 2                  | 0
-  revive      | 1                  | 1                  | 0
-  add_note    | 3                  | 2                  | 1
-  edit_note   | 2                  | 1                  | 5
-  delete_note | 1                  | 0                  | 1
-  translate   | 4                  | 1                  | 8
-  untranslate | 1                  | 0                  | 2
-  merge       | 1                  | 1                  | 1
-  restrict    | 2                  | 1                  | 4
-  retitle     | 1                  | 0                  | 0
-  report      | 2                  | 4                  | 0
-  retract     | 1                  | 1                  | 0
-  cancel      | 1                  | 1                  | 0
-  publish     | 4                  | 6                  | 7
+table Step    | in_everything: Int | in_follow_ups: Int | in_writing: Int | in_advising: Int {
+  plan        | 3                  | 1                  | 0               | 0
+  land        | 8                  | 6                  | 2               | 2
+  back_out    | 4                  | 3                  | 1               | 2
+  absent      | 1                  | 1                  | 0               | 0
+  forget      | 2                  | 1                  | 0               | 0
+  add_change  | 1                  | 3                  | 0               | 1
+  obsolete    | 1                  | 2                  | 0               | 0
+  revive      | 1                  | 1                  | 0               | 0
+  add_note    | 3                  | 2                  | 1               | 1
+  edit_note   | 2                  | 1                  | 5               | 0
+  delete_note | 1                  | 0                  | 1               | 0
+  translate   | 4                  | 1                  | 8               | 0
+  untranslate | 1                  | 0                  | 2               | 0
+  merge       | 1                  | 1                  | 1               | 1
+  restrict    | 2                  | 1                  | 4               | 3
+  retitle     | 1                  | 0                  | 0               | 0
+  report      | 2                  | 4                  | 0               | 1
+  retract     | 1                  | 1                  | 0               | 1
+  cancel      | 1                  | 1                  | 0               | 0
+  publish     | 4                  | 6                  | 7               | 9
+  advise      | 0                  | 0                  | 0               | 5
+  edit_advice | 0                  | 0                  | 0               | 12
 }
 
 pub fn stable(version: Int) -> Release { Release { channel: "stable", version } }
@@ -63,6 +65,8 @@ fn draw(model: Model, edit rng: random.Rng, step: Step) -> Request {
     :revive => :set_obsolete(rng.choice(obsolete) else change, false)
     :add_note => :add_note(words, if rng.below(3) == 0 { [bug, other] } else { [bug] })
     :edit_note | :delete_note | :translate | :untranslate => draw_edit(model, edit rng, step)
+    :advise => :advise(bug, draw_advice(edit rng, bug))
+    :edit_advice => draw_advice_edit(edit rng, bug, words)
     :merge => :merge(bug, other)
     :restrict => :restrict(bug, rng.below(3) == 0)
     :retitle => :retitle(bug, words)
@@ -99,11 +103,27 @@ fn draw_edit(model: Model, edit rng: random.Rng, step: Step) -> Request {
   }
 }
 
-// A history is of everything, or of engineers' or writers' work after fixes have shipped.
+// A bug has only a few wordings, so that earlier ones come back.
+fn draw_advice(edit rng: random.Rng, bug: Int) -> Text { "Advice {bug}.{rng.below(3)}" }
+
+fn draw_advice_edit(edit rng: random.Rng, bug: Int, words: Str) -> Request {
+  locale = locales[rng.below(locales.size)]
+  match rng.below(10) {
+    0 => :delete_advice(bug, :writer)
+    1 => :delete_advice(bug, :manager)
+    2 | 3 => :untranslate_advice(bug, locale)
+    4 | 5 => :translate_advice(bug, locale, words, draw_advice(edit rng, bug))
+    else => :translate_advice(bug, locale, words, none)
+  }
+}
+
+// A history is of everything, of engineers' or writers' work after fixes have shipped, or of
+// advice.
 pub table Kind | bug_count: Size | turns: Int {
   everything   | 6               | 100
   follow_ups   | 3               | 50
   writing      | 3               | 50
+  advising     | 4               | 70
 }
 
 fn Kind.weight(self, step: Step) -> Int {
@@ -111,6 +131,7 @@ fn Kind.weight(self, step: Step) -> Int {
     :everything => step.in_everything
     :follow_ups => step.in_follow_ups
     :writing => step.in_writing
+    :advising => step.in_advising
   }
 }
 
@@ -144,6 +165,13 @@ pub fn Kind.opening(self) -> List<Request> {
       }
 
       requests.push(:publish(stable(1)))
+    }
+    :advising => {
+      for release in [stable(1), stable(2), stable(3), beta(1)] { requests.push(:plan(release)) }
+      for bug in 1..=@bug_count {
+        for release in [stable(1 + bug % 2), beta(1)] { requests.push(:report(bug, release)) }
+        requests.push(:advise(bug, "Advice {bug}.0"))
+      }
     }
   }
 

@@ -1,8 +1,10 @@
 // Makes the same requests of the service and the model, and compares what they show.
 import json { Json }
-import server/scenarios { Reply }
+import server/scenarios { Reply, TestClient }
 import ./histories { Kind, locales, play }
-import ./model { BugEntry, Landing, Listed, Model, Page, Place, Request }
+import ./model {
+  BugEntry, Editor, Landing, Listed, Model, Page, Place, Request, listed_translations,
+}
 import ./team { admin, with_server }
 
 with scenarios
@@ -11,6 +13,10 @@ data Translated is Json { text: Text, original: Text? }
 
 fn note_body(text: Str, bugs: List<Int>) -> Text {
   json.object().put("text", text).put("bugs", bugs).finish()
+}
+
+fn client_of(editor: Editor) -> TestClient {
+  if editor == :writer { team.add_member(:writer) } else { admin() }
 }
 
 pub fn send(request: Request) -> Reply {
@@ -22,14 +28,18 @@ pub fn send(request: Request) -> Reply {
     :set_obsolete(change, is_obsolete) =>
       admin().patch("/changes/{change}", json.object().put("is_obsolete", is_obsolete).finish())
     :add_note(text, bugs) => admin().post("/notes", note_body(text, bugs))
-    :edit_note(id, text, bugs, by) => {
-      editor = if by == :writer { team.add_member(:writer) } else { admin() }
-      editor.patch("/notes/{id}", note_body(text, bugs))
-    }
+    :edit_note(id, text, bugs, by) => client_of(by).patch("/notes/{id}", note_body(text, bugs))
     :delete_note(id) => admin().delete("/notes/{id}")
     :translate(id, locale, text, original) =>
       admin().put("/notes/{id}/translations/{locale}", json.encode(Translated { text, original }))
     :delete_translation(id, locale) => admin().delete("/notes/{id}/translations/{locale}")
+    :advise(bug, text) => team.try_advise(bug, text)
+    :delete_advice(bug, by) => client_of(by).delete("/bugs/{bug}/advice")
+    :translate_advice(bug, locale, text, original) => {
+      body = json.encode(Translated { text, original })
+      admin().put("/bugs/{bug}/advice/translations/{locale}", body)
+    }
+    :untranslate_advice(bug, locale) => admin().delete("/bugs/{bug}/advice/translations/{locale}")
     :merge(bug, into) => team.try_merge(bug, into)
     :restrict(bug, is_restricted) =>
       admin().patch("/bugs/{bug}", json.object().put("is_restricted", is_restricted).finish())
@@ -53,7 +63,10 @@ pub fn follow(edit model: Model, request: Request, reply: Reply) -> Bool {
   model.apply(request, if reply.status() == 201 { reply.int_at("id") } else { 0 })
   if request is :publish(release) and reply.status() == 200 {
     listed = json.decode_strict<List<BugEntry>>(reply.json_at("unannounced_fixes"))
-    return model.team_page(release, "de") is some(page) and page.unannounced_fixes == listed
+    unadvised = json.decode_strict<List<BugEntry>>(reply.json_at("issues_without_advice"))
+    return model.team_page(release, "de") is some(page)
+      and page.unannounced_fixes == listed
+      and page.issues_without_advice == unadvised
   }
 
   true
@@ -99,11 +112,17 @@ fn compare_records(model: Model) {
   }
 
   expect team.ids(admin().get("/notes"), "items") == model.notes.keys().sorted()
-  for id in model.notes.keys() {
+  for id, note in model.notes {
     expect json.decode<List<Place>>(admin().get("/notes/{id}").json_at("places"))
       == model.places(id)
     listed = admin().get("/notes/{id}/translations").json_at("items")
-    expect json.decode<List<Listed>>(listed) == model.listed_translations(id)
+    expect json.decode<List<Listed>>(listed) == listed_translations(note.text, note.translations)
+  }
+
+  for bug, draft in model.advice {
+    expect admin().get("/bugs/{bug}/advice").text_at("text") == draft.text
+    listed = admin().get("/bugs/{bug}/advice/translations").json_at("items")
+    expect json.decode<List<Listed>>(listed) == listed_translations(draft.text, draft.translations)
   }
 }
 
@@ -132,4 +151,9 @@ test "the service agrees with the model as work goes on after fixes have shipped
 test "the service agrees with the model as published notes are edited and translated" {
   set_time_limit(10m)
   play_with_service(:writing, each(0..6))
+}
+
+test "the service agrees with the model as known issues get advice" {
+  set_time_limit(10m)
+  play_with_service(:advising, each(0..6))
 }

@@ -39,10 +39,12 @@ pub data Note {
   publications: Map<Text, Publication> = Map(),  // By channel.
 }
 
+pub data Advice { text: Text, translations: List<Translation> = [] }
+
 // By locale.
-fn Note.translations_of(self, words: Str) -> Map<Text, Text> {
+fn translations_of(words: Str, sent: [Translation]) -> Map<Text, Text> {
   var found = Map<Text, Text>()
-  for translation in @translations {
+  for translation in sent {
     if translation.original == words { found[translation.locale] = translation.text }
   }
 
@@ -60,6 +62,7 @@ pub data Model {
   sightings: List<Sighting> = [],
   changes: Map<Int, Change> = Map(),
   notes: Map<Int, Note> = Map(),
+  advice: Map<Int, Advice> = Map(),
 }
 
 pub fn Model.all_bugs(self) -> List<Int> { List.filled_by(@bug_count, at => at + 1) }
@@ -253,7 +256,7 @@ fn Model.publish(edit self, release: Release) {
       time: @time,
     }
 
-    for locale, text in note.translations_of(publication.text) {
+    for locale, text in translations_of(publication.text, note.translations) {
       if not publication.translations.has(locale) { publication.translations[locale] = text }
     }
 
@@ -301,6 +304,10 @@ pub type Request =
   | delete_note(note: Int)
   | translate(note: Int, locale: Text, text: Text, original: Text?)
   | delete_translation(note: Int, locale: Text)
+  | advise(bug: Int, text: Text)
+  | delete_advice(bug: Int, by: Editor)
+  | translate_advice(bug: Int, locale: Text, text: Text, original: Text?)
+  | untranslate_advice(bug: Int, locale: Text)
   | merge(bug: Int, into: Int)
   | restrict(bug: Int, is_restricted: Bool)
   | retitle(bug: Int, title: Text)
@@ -329,6 +336,18 @@ pub fn Model.status(self, request: Request) -> Int {
     :translate(id, _, _, _) => if @notes.has(id) { 204 } else { 404 }
     :delete_translation(id, locale) => if @notes.get(id) is some(note)
         and note.translations.any(stored => stored.locale == locale) {
+      204
+    } else {
+      404
+    }
+    :advise(_, _) => 204
+    :delete_advice(bug, _) | :translate_advice(bug, _, _, _) => if @advice.has(bug) {
+      204
+    } else {
+      404
+    }
+    :untranslate_advice(bug, locale) => if @advice.get(bug) is some(draft)
+        and draft.translations.any(stored => stored.locale == locale) {
       204
     } else {
       404
@@ -379,6 +398,14 @@ pub fn Model.apply(edit self, request: Request, new_id: Int) {
     }
     :delete_translation(id, locale) =>
       @notes[id].translations.retain(stored => stored.locale != locale)
+    :advise(bug, text) => @advice.get_or_insert(bug, Advice { text }).text = text
+    :delete_advice(bug, _) => _ = @advice.swap_remove(bug)
+    :translate_advice(bug, locale, text, original) => {
+      translation = Translation { locale, text, original: original else @advice[bug].text }
+      @advice[bug].translations.push(translation)
+    }
+    :untranslate_advice(bug, locale) =>
+      @advice[bug].translations.retain(stored => stored.locale != locale)
     :merge(bug, into) => @duplicate_of[bug] = @main_bug(into)
     :restrict(bug, true) => @restricted.add(bug)
     :restrict(bug, false) => _ = @restricted.swap_remove(bug)
@@ -403,7 +430,15 @@ pub fn Model.apply(edit self, request: Request, new_id: Int) {
 pub data Heading { id: Int, channel: Text, version: Text, state: Text }
 pub data BugEntry is Json { id: Int, title: Text, is_private: Bool }
 
-pub data Issue { id: Int, title: Text, is_private: Bool, fixed_in: Text? = none }
+pub data AdviceEntry { bug: Int, text: Text, locale: Text? = none }
+
+pub data Issue {
+  id: Int,
+  title: Text,
+  is_private: Bool,
+  fixed_in: Text? = none,
+  draft_advice: List<AdviceEntry>? = none,
+}
 
 pub data NoteEntry {
   id: Int,
@@ -432,6 +467,14 @@ pub data Page is Json {
   known_issues: List<Issue>,
   fixes_without_text: List<BugEntry>? = none,
   unannounced_fixes: List<BugEntry>? = none,
+  issues_without_advice: List<BugEntry>? = none,
+}
+
+// Returns what a reader gets, and its locale if it's a translation.
+fn in_language(words: Str, translations: Map<Text, Text>, asked: Str) -> (Text, Text?) {
+  tags: List<Text> = [asked, asked.cut('-').0]
+  locale = tags.first_where(tag => translations.has(tag)) else return (words, none)
+  (translations[locale], locale)
 }
 
 fn Model.note_entry(self, id: Int, channel: Str, asked: Str) -> NoteEntry {
@@ -439,14 +482,13 @@ fn Model.note_entry(self, id: Int, channel: Str, asked: Str) -> NoteEntry {
   (words, translations) = if note.publications.get(channel) is some(publication) {
     (copy publication.text, copy publication.translations)
   } else {
-    (copy note.text, note.translations_of(note.text))
+    (copy note.text, translations_of(note.text, note.translations))
   }
 
-  tags: List<Text> = [asked, asked.cut('-').0]
-  locale = copy tags.first_where(tag => translations.has(tag))
+  (text, locale) = in_language(words, translations, asked)
   NoteEntry {
     id,
-    text: if locale is some(tag) { translations[tag] } else { words },
+    text,
     locale,
     bugs: Set.of(note.bugs).keys().sorted(),
     is_private: @is_private(note.bugs),
@@ -480,12 +522,21 @@ fn Model.corrections_in(self, release: Release, asked: Str) -> List<Correction> 
   shown.sorted_by(entry => entry.note_id)
 }
 
-fn Model.issue(self, release: Release, bug: BugEntry) -> Issue {
+fn Model.advice_under(self, main: Int, advice: Map<Int, Advice>, asked: Str) -> List<AdviceEntry> {
+  @all_bugs().filter(bug => @main_bug(bug) == main).filter_map(bug => {
+    own = try advice.get(bug)
+    (text, locale) = in_language(own.text, translations_of(own.text, own.translations), asked)
+    AdviceEntry { bug, text, locale }
+  })
+}
+
+fn Model.issue(self, release: Release, bug: BugEntry, asked: Str) -> Issue {
   Issue {
     id: bug.id,
     title: bug.title,
     is_private: bug.is_private,
     fixed_in: @fixed_in(release, bug.id).map(fixed => "{fixed.version}"),
+    draft_advice: @advice_under(bug.id, @advice, asked),
   }
 }
 
@@ -508,9 +559,10 @@ pub fn Model.team_page(self, release: Release, locale: Str) -> Page? {
     },
     notes: notes.sorted_by(note => not note.is_published),
     corrections: @corrections_in(release, locale),
-    known_issues: listed.map(bug => @issue(release, bug)),
+    known_issues: listed.map(bug => @issue(release, bug, locale)),
     fixes_without_text: main_bugs.filter(bug => @lacks_text(release, bug.id)),
     unannounced_fixes: main_bugs.filter(bug => @is_unannounced(release, bug.id)),
+    issues_without_advice: listed.filter(bug => @advice_under(bug.id, @advice, locale).is_empty()),
   }
 }
 
@@ -521,7 +573,9 @@ pub fn Model.public_page(self, release: Release, locale: Str) -> Page? {
     release: page.release,
     notes: page.notes.filter(note => note.is_published and not note.is_private),
     corrections: page.corrections.filter(entry => entry.is_published and not entry.is_private),
-    known_issues: page.known_issues.filter(bug => not bug.is_private),
+    known_issues: page.known_issues
+      .filter(bug => not bug.is_private)
+      .map(issue => Issue { ..issue, draft_advice: none }),
   }
 }
 
@@ -554,14 +608,13 @@ pub fn Model.places(self, id: Int) -> List<Place> {
 
 pub data Listed is Json { locale: Text, text: Text, is_outdated: Bool }
 
-pub fn Model.listed_translations(self, id: Int) -> List<Listed> {
-  note = @notes[id]
+pub fn listed_translations(words: Str, sent: [Translation]) -> List<Listed> {
   var listed = Map<Text, Listed>()
-  for stored in note.translations {
+  for stored in sent {
     listed[stored.locale] = Listed { locale: stored.locale, text: stored.text, is_outdated: true }
   }
 
-  for locale, text in note.translations_of(note.text) {
+  for locale, text in translations_of(words, sent) {
     listed[locale] = Listed { locale, text, is_outdated: false }
   }
 

@@ -8,6 +8,7 @@ import server/verbs { Verbs }
 import ./access
 import ./channels { ChannelName, Release }
 import ./corrections { Correction }
+import ./known_issues
 import ./locales { Language }
 import ./releases { Filter }
 import ./versions { Version }
@@ -58,11 +59,12 @@ fn show_release(
   release = here.release()
   if release.state != :published { fail error.not_found() }
 
+  issues = known_issues.of(edit tx, here)
   redact(Contents {
     release,
     notes: views.published_notes(edit tx, here, language),
     corrections: corrections.published(edit tx, here, language),
-    known_issues: views.issues(edit tx, here),
+    known_issues: views.issue_entries(issues),
   })
 }
 

@@ -6,8 +6,10 @@ import server/http
 import server/row_ids { Id }
 import server/verbs { Verbs }
 import ./access { Changes, Manager, Notes, Releases }
+import ./advice
 import ./channels { ChannelName, Release }
 import ./corrections
+import ./known_issues
 import ./placement
 import ./translations
 import ./versions { Version }
@@ -30,6 +32,7 @@ data Outcome is Json {
   published: List<Id<Notes>>,
   withheld: List<Id<Notes>>,
   unannounced_fixes: List<BugEntry>,
+  issues_without_advice: List<BugEntry>,
 }
 
 // Private notes stay drafts. Publishing again adds the drafts that have come or been cleared since.
@@ -57,11 +60,15 @@ fn publish_release(
   shipped = channels.locate(edit tx, channel, version)
   corrections.publish_due(edit tx, shipped.channel, corrections.at_risk())
 
+  // These come after the notes, since a new note can answer a report.
+  issues = known_issues.of(edit tx, shipped)
+
   withheld = drafts.filter(note => note.is_private).map(note => note.id)
   Outcome {
     release: shipped.release(),
     published: publications.map(publication => publication.note_id),
     withheld,
     unannounced_fixes: placement.gaps(edit tx, shipped, withheld).unannounced.map(views.bug_entry),
+    issues_without_advice: advice.lacking(edit tx, issues).map(views.bug_entry),
   }
 }

@@ -134,13 +134,13 @@ fn check_upgrading_helps(now: Snapshot, release: Release, page: Page) {
   }
 }
 
-// Rule 5, for drafts: the public can't tell that any of these was done, or anything that a writer
-// does.
+// Rules 5 and 13: the public can't tell of any work on drafts, or anything that a writer does.
 fn is_draft_work(model: Model, request: Request) -> Bool {
   match request {
     :plan(_) | :cancel(_) | :add_note(_, _) | :delete_note(_) => true
     :translate(_, _, _, _) | :delete_translation(_, _) => true
-    :edit_note(_, _, _, :writer) => true
+    :advise(_, _) | :translate_advice(_, _, _, _) | :untranslate_advice(_, _) => true
+    :edit_note(_, _, _, :writer) | :delete_advice(_, :writer) => true
     :edit_note(id, _, bugs, :manager) =>
       model.notes[id].bugs == bugs or model.notes[id].publications.is_empty()
     :record(_, release, _) | :forget(_, release) => model.state(release) != :published
@@ -151,8 +151,11 @@ fn is_draft_work(model: Model, request: Request) -> Bool {
 // Nor can it tell of any work on restricted bugs or their notes, even those that were published.
 fn is_restricted_work(model: Model, request: Request) -> Bool {
   match request {
-    :add_change(bug) | :retitle(bug, _) | :report(bug, _) | :retract(bug, _) =>
-      model.is_private([bug])
+    :add_change(bug)
+      | :retitle(bug, _)
+      | :report(bug, _)
+      | :retract(bug, _)
+      | :delete_advice(bug, _) => model.is_private([bug])
     :record(change, _, _) | :forget(change, _) | :set_obsolete(change, _) =>
       model.is_private([model.changes[change].bug])
     :merge(bug, into) => model.is_private([bug]) and model.is_private([into])

@@ -1,4 +1,5 @@
 // A release as the team sees it, with its drafts and all that's private.
+import format
 import json { Json }
 import sql { Row }
 import server/db { Tx }
@@ -6,9 +7,10 @@ import server/http
 import server/row_ids { Id }
 import server/verbs { Verbs }
 import ./access { Bugs, Member, Notes }
+import ./advice
 import ./channels { ChannelName, Location, Release }
 import ./corrections { Correction }
-import ./known_issues
+import ./known_issues { Issue }
 import ./links { Fix }
 import ./locales { Language }
 import ./placement
@@ -33,14 +35,16 @@ NoteEntry is Row { skip locale }
 pub data BugEntry is Json { id: Id<Bugs>, title: Text, is_private: Bool }
 
 pub data IssueEntry is Json { id: Id<Bugs>, title: Text, is_private: Bool, fixed_in: Text? }
+data TeamIssue is Json { entry: format.Flat<IssueEntry>, draft_advice: List<advice.Entry> }
 
 data View is Json {
   release: Release,
   notes: List<NoteEntry>,
   corrections: List<Correction>,
-  known_issues: List<IssueEntry>,
+  known_issues: List<TeamIssue>,
   fixes_without_text: List<BugEntry>,
   unannounced_fixes: List<BugEntry>,
+  issues_without_advice: List<BugEntry>,
 }
 
 fn show_release(
@@ -53,14 +57,16 @@ fn show_release(
   here = channels.locate(edit tx, channel, version)
   drafts = draft_notes(edit tx, here, language)
   gaps = placement.gaps(edit tx, here, drafts.map(note => note.id))
+  issues = known_issues.of(edit tx, here)
   View {
     release: here.release(),
     notes: published_notes(edit tx, here, language) + drafts,
     corrections: corrections.published(edit tx, here, language)
       + corrections.drafts(edit tx, here, language),
-    known_issues: issues(edit tx, here),
+    known_issues: with_draft_advice(edit tx, issue_entries(issues), language),
     fixes_without_text: gaps.without_text.map(bug_entry),
     unannounced_fixes: gaps.unannounced.map(bug_entry),
+    issues_without_advice: advice.lacking(edit tx, issues).map(bug_entry),
   }
 }
 
@@ -101,13 +107,18 @@ fn translate(take notes: List<NoteEntry>, found: [Translated]) -> List<NoteEntry
   notes
 }
 
-pub fn issues(edit tx: Tx, here: Location) -> List<IssueEntry> {
-  known_issues.of(edit tx, here).map(issue => IssueEntry {
+pub fn issue_entries(issues: [Issue]) -> List<IssueEntry> {
+  issues.map(issue => IssueEntry {
     id: issue.bug.id,
     title: issue.bug.title,
     is_private: issue.bug.is_private,
     fixed_in: issue.fixed_in,
   })
+}
+
+fn with_draft_advice(edit tx: Tx, entries: [IssueEntry], language: Language) -> List<TeamIssue> {
+  drafts = advice.drafts(edit tx, entries.map(entry => entry.id), language)
+  entries.map(entry => TeamIssue { entry: format.Flat(entry), draft_advice: drafts[entry.id] })
 }
 
 pub fn bug_entry(fix: Fix) -> BugEntry {
