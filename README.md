@@ -5,7 +5,8 @@ An HTTP service, on Postgres, that keeps each release note attached to the right
 Engineers record bugs, their changes and the releases that those land in. Writers attach notes to
 bugs. In each channel, a draft shows in the first version that has all of its bugs' changes, so it
 follows uplifts, backouts, merges and cancellations by itself. Publishing a release pins its notes
-in place, and a later backout adds a correction.
+in place, and a later backout adds a correction. A known issue has the advice that a manager last
+published for it, and says which version fixes it.
 
 ## Running it
 
@@ -58,10 +59,10 @@ signs in as one. Below, R stands for `/releases/:channel/:version`.
 | | `PUT`, `DELETE R/known-issues/:bug` | Reports that the bug was seen in this release. Repeat it to say that a published fix didn't work |
 | Writer | `POST /notes`, `PATCH`, `DELETE /notes/:id` | `text`, `bugs` |
 | | `PUT`, `DELETE /notes/:id/translations/:locale` | `text`, and optionally the `original` text that it translates |
-| | `PUT`, `DELETE /bugs/:id/advice` | `text`: the bug's draft advice |
+| | `PUT`, `DELETE /bugs/:id/advice` | `text`: the bug's draft advice. Deleting removes its translations and published copies too, and takes a manager if there's a copy |
 | | `PUT`, `DELETE /bugs/:id/advice/translations/:locale` | As for a note |
 | Manager | `POST /releases` | `channel`, and a `version` such as 128, 128.0.1, 129.0a1, 129.0b3 or 129.0rc1 |
-| | `POST R/publish` | Publishes the drafts that aren't private. Repeat it to add late notes and languages. Returns `published`, `withheld`, `unannounced_fixes` and `issues_without_advice` |
+| | `POST R/publish` | Publishes the drafts that aren't private. Repeat it to add late notes and languages, or to revise advice. Returns `published`, `withheld`, `unannounced_fixes` and `issues_without_advice` |
 | | `POST R/cancel` | |
 | | `GET`, `POST /accounts` | `name`, `role`. The list also says whether each `has_token` |
 | | `POST`, `DELETE /accounts/:id/token` | Replaces or revokes the account's token. For `admin`, that's a 409, `admin_account` |
@@ -96,6 +97,9 @@ signs in as one. Below, R stands for `/releases/:channel/:version`.
 - **Draft advice** shows in the team's view alone, as each known issue's `draft_advice`. That's a list of
   `bug`, `text` and, for a translation, `locale`, for the bug and its duplicates in order of number.
   Where it's empty, the issue is in `issues_without_advice`, which doesn't stop the publishing.
+- **Published advice** is each known issue's `advice`, in the same form. Publishing a release replaces
+  the channel's copy, for each issue that it lists and that isn't private, with the draft and that
+  wording's translations. The copy shows in every release of the channel that lists the bug.
 - **A translation** is kept for each language and wording, and only used beside its own words.
   `de-AT` falls back to `de`, and then to the original. The list has one entry for each language: the
   current wording's, or else the last one stored, with `is_outdated`. Deleting a language removes it

@@ -200,3 +200,26 @@ pub fn advice_translations() -> sql.Rows<AdviceTranslations> {
 pub fn edit_advice_translations(_: Writer) -> Writable<AdviceTranslations> {
   AdviceTranslations.rows()
 }
+
+pub type PublishedAdvice {}
+PublishedAdvice is tables.Shared { name = "published_advice" }
+
+pub fn published_advice() -> sql.Rows<PublishedAdvice> { PublishedAdvice.rows().read_only() }
+pub fn edit_published_advice(_: Manager) -> Writable<PublishedAdvice> { PublishedAdvice.rows() }
+
+// Fails with 403 unless the writer is a manager.
+pub fn withdraw_published_advice(writer: Writer) -> Writable<PublishedAdvice> {
+  writer.require_manager()
+  PublishedAdvice.rows()
+}
+
+pub type PublishedAdviceTranslations {}
+PublishedAdviceTranslations is tables.Shared { name = "published_advice_translation" }
+
+pub fn published_advice_translations() -> sql.Rows<PublishedAdviceTranslations> {
+  PublishedAdviceTranslations.rows().read_only()
+}
+
+pub fn edit_published_advice_translations(_: Manager) -> Writable<PublishedAdviceTranslations> {
+  PublishedAdviceTranslations.rows()
+}

@@ -1,4 +1,5 @@
-// Writers tell readers what a bug breaks, and how to get around it.
+// Writers tell readers what a bug breaks, and how to get around it. They edit a draft, and the
+// public reads the copy that a manager last published in its channel.
 import error
 import json { Json }
 import sql { Row }
@@ -6,7 +7,7 @@ import server/db { Tx }
 import server/http
 import server/row_ids { Id }
 import server/verbs { Verbs }
-import ./access { Bugs, Member, Writer }
+import ./access { Bugs, Manager, Member, Writer }
 import ./bugs
 import ./known_issues { Issue }
 import ./links { Fix }
@@ -37,7 +38,36 @@ fn set_advice(writer: Writer, edit tx: Tx, id: Id<Bugs>, draft: Draft) {
 }
 
 fn delete_advice(writer: Writer, edit tx: Tx, id: Id<Bugs>) {
+  channels = tx.all<Text>("select channel from {access.published_advice()} where bug_id = {id}")
+  if not channels.is_empty() {
+    tx.execute("delete from {access.withdraw_published_advice(writer)} where bug_id = {id}")
+  }
+
   tx.must_change("delete from {access.edit_advice(writer)} where bug_id = {id}")
+}
+
+// Replaces the channel's copies for the issues that aren't private.
+pub fn replace_copies(manager: Manager, edit tx: Tx, channel: Str, issues: [Issue]) {
+  public = issues.filter(issue => not issue.bug.is_private).map(issue => issue.bug.id)
+  advised = tx.all<Id<Bugs>>("""
+    select bug.id from {access.bugs()} join {access.advice()} on advice.bug_id = bug.id
+    where bug.main_id = any({public})
+    """)
+
+  // A copy's translations are deleted with it.
+  copies = access.edit_published_advice(manager)
+  tx.execute("delete from {copies} where channel = {channel} and bug_id = any({advised})")
+  tx.execute("""
+    insert into {copies} (bug_id, channel, text)
+    select bug_id, {channel}, text from {access.advice()} where bug_id = any({advised})
+    """)
+
+  tx.execute("""
+    insert into {access.edit_published_advice_translations(manager)} (bug_id, channel, locale, text)
+    select bug_id, {channel}, translated.locale, translated.text
+    from {access.advice()} join {access.advice_translations()} translated using (bug_id)
+    where bug_id = any({advised}) and translated.original = advice.text
+    """)
 }
 
 // One bug's advice, in the most specific locale that suits a reader.
@@ -66,6 +96,25 @@ pub fn drafts(edit tx: Tx, main_bugs: [Id<Bugs>], language: Language) -> ByMainB
     left join {access.advice_translations()} translated on translated.bug_id = bug.id
       and translated.original = advice.text and translated.locale = any({language.tags()})
     where bug.main_id = any({main_bugs})
+    order by bug.id, length(translated.locale) desc
+    """)
+
+  group(main_bugs, rows)
+}
+
+pub fn published(
+  edit tx: Tx,
+  main_bugs: [Id<Bugs>],
+  channel: Str,
+  language: Language,
+) -> ByMainBug {
+  rows = tx.all<Found>("""
+    select distinct on (bug.id)
+      bug.main_id, bug.id as bug, coalesce(translated.text, advice.text) as text, translated.locale
+    from {access.bugs()} join {access.published_advice()} advice on advice.bug_id = bug.id
+    left join {access.published_advice_translations()} translated on translated.bug_id = bug.id
+      and translated.channel = {channel} and translated.locale = any({language.tags()})
+    where bug.main_id = any({main_bugs}) and advice.channel = {channel}
     order by bug.id, length(translated.locale) desc
     """)
 

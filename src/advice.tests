@@ -1,7 +1,7 @@
 import server/scenarios
 import ./team {
-  add_bug, add_fix, admin, advise, ids, merge, plan, public_view, report, translate_advice,
-  try_advise, try_publish, view, with_server,
+  add_bug, add_fix, admin, advise, ids, merge, plan, public_view, publish, report, restrict,
+  translate_advice, try_advise, try_publish, view, with_server,
 }
 
 with scenarios
@@ -67,5 +67,135 @@ test "only the team sees drafts, and which known issues have none" {
     expect ids(view("stable/128"), "issues_without_advice") == []
     expect drafted("stable/128?locale=fr") == ["1: Restart."]
     expect drafted("stable/128?locale=de-AT") == ["1: Neu starten. (de)"]
+  })
+}
+
+// The team's view has to have the same copies as the public page.
+fn shown(release: Str) -> List<Text> {
+  public = entries(public_view(release), "advice")
+  expect entries(view(release), "advice") == public
+  public
+}
+
+test "the public reads advice once it's published, in every release of the channel that lists the bug" {
+  with_server(() => {
+    plan("stable", ["128", "129"])
+    add_bug(1)
+    report(1, "stable/128")
+    expect ids(try_publish("stable/128"), "issues_without_advice") == [1]
+    expect shown("stable/128") == []
+
+    before = public_view("stable/128").body
+    advise(1, "Print to PDF.")
+    translate_advice(1, "de", "Als PDF drucken.")
+    expect public_view("stable/128").body == before
+      and drafted("stable/128") == ["1: Print to PDF."]
+    expect ids(view("stable/128"), "issues_without_advice") == []
+
+    publish("stable/129")
+    for is_reworded in [false, true] {
+      if is_reworded { advise(1, "Restart first.") }
+      for release in ["stable/128", "stable/129"] {
+        expect shown(release) == ["1: Print to PDF."]
+        expect shown("{release}?locale=de-AT") == ["1: Als PDF drucken. (de)"]
+      }
+    }
+
+    publish("stable/128")
+    for page in ["stable/128", "stable/129", "stable/128?locale=de", "stable/129?locale=de"] {
+      expect shown(page) == ["1: Restart first."] and not public_view(page).contains("locale")
+    }
+  })
+}
+
+test "each channel keeps its own copy, and only a manager can delete them" {
+  with_server(() => {
+    add_bug(1)
+    advise(1, "Old")
+    for channel in ["beta", "stable"] {
+      plan(channel, ["128"])
+      report(1, "{channel}/128")
+      publish("{channel}/128")
+    }
+
+    advise(1, "New")
+    publish("beta/128")
+    expect team.add_member(:engineer).put("/bugs/1/advice", `{"text":"Mine"}`).status() == 403
+    expect team.add_member(:writer).delete("/bugs/1/advice").status() == 403
+    expect not team.database_allows("delete from advice")
+    expect shown("beta/128") == ["1: New"] and shown("stable/128") == ["1: Old"]
+
+    expect admin().delete("/bugs/1/advice").status() == 204
+    expect shown("beta/128") == [] and shown("stable/128") == []
+    expect admin().get("/bugs/1/advice").status() == 404
+  })
+}
+
+test "a private bug's advice is neither published nor shown" {
+  with_server(() => {
+    plan("stable", ["128"])
+    add_bug(1, is_restricted: true)
+    report(1, "stable/128")
+    advise(1, "Turn scripts off.")
+    publish("stable/128")
+    expect ids(public_view("stable/128"), "known_issues") == []
+
+    restrict(1, false)
+    expect shown("stable/128") == []
+    publish("stable/128")
+    expect shown("stable/128") == ["1: Turn scripts off."]
+
+    restrict(1, true)
+    expect ids(public_view("stable/128"), "known_issues") == []
+  })
+}
+
+test "merged bugs each keep their advice, under the main bug" {
+  with_server(() => {
+    plan("stable", ["128"])
+    for bug in [20, 10] {
+      add_bug(bug)
+      report(bug, "stable/128")
+      advise(bug, "For {bug}")
+    }
+
+    publish("stable/128")
+    merge(10, 20)
+    expect ids(public_view("stable/128"), "known_issues") == [20]
+    expect shown("stable/128") == ["10: For 10", "20: For 20"]
+
+    expect admin().delete("/bugs/10/advice").status() == 204
+    expect shown("stable/128") == ["20: For 20"]
+  })
+}
+
+test "a release doesn't publish the advice of a bug that it doesn't list" {
+  with_server(() => {
+    plan("stable", ["127", "128"])
+    _ = add_fix(1, "stable/128")
+    report(1, "stable/127")
+    publish("stable/127")
+    advise(1, "Upgrade.")
+    publish("stable/128")
+    expect shown("stable/127") == []
+    expect team.add_member(:writer).delete("/bugs/1/advice").status() == 204
+  })
+}
+
+test "publishing again revises and removes translations, even of the same words" {
+  with_server(() => {
+    plan("stable", ["128"])
+    add_bug(1)
+    report(1, "stable/128")
+    advise(1, "Hello")
+    translate_advice(1, "de", "Hallo")
+    translate_advice(1, "de-AT", "Servus")
+    publish("stable/128")
+
+    translate_advice(1, "de", "Guten Tag")
+    expect admin().delete("/bugs/1/advice/translations/de-AT").status() == 204
+    expect shown("stable/128?locale=de-AT") == ["1: Servus (de-at)"]
+    publish("stable/128")
+    expect shown("stable/128?locale=de-AT") == ["1: Guten Tag (de)"]
   })
 }

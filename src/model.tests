@@ -63,6 +63,7 @@ pub data Model {
   changes: Map<Int, Change> = Map(),
   notes: Map<Int, Note> = Map(),
   advice: Map<Int, Advice> = Map(),
+  published_advice: Map<Text, Map<Int, Advice>> = Map(),  // By channel, and then by bug.
 }
 
 pub fn Model.all_bugs(self) -> List<Int> { List.filled_by(@bug_count, at => at + 1) }
@@ -262,6 +263,12 @@ fn Model.publish(edit self, release: Release) {
 
     @notes[id].publications[release.channel] = publication
   }
+
+  for bug, draft in @advice {
+    if @is_known_issue(release, @main_bug(bug)) and not @is_private([bug]) {
+      @published_advice.get_or_insert(release.channel, Map())[bug] = draft
+    }
+  }
 }
 
 // A note's corrections, once those are added that the readers of these releases need.
@@ -341,6 +348,7 @@ pub fn Model.status(self, request: Request) -> Int {
       404
     }
     :advise(_, _) => 204
+    :delete_advice(bug, :writer) if @published_advice.any((_, copies) => copies.has(bug)) => 403
     :delete_advice(bug, _) | :translate_advice(bug, _, _, _) => if @advice.has(bug) {
       204
     } else {
@@ -399,7 +407,10 @@ pub fn Model.apply(edit self, request: Request, new_id: Int) {
     :delete_translation(id, locale) =>
       @notes[id].translations.retain(stored => stored.locale != locale)
     :advise(bug, text) => @advice.get_or_insert(bug, Advice { text }).text = text
-    :delete_advice(bug, _) => _ = @advice.swap_remove(bug)
+    :delete_advice(bug, _) => {
+      _ = @advice.swap_remove(bug)
+      for _, edit copies in @published_advice { _ = copies.swap_remove(bug) }
+    }
     :translate_advice(bug, locale, text, original) => {
       translation = Translation { locale, text, original: original else @advice[bug].text }
       @advice[bug].translations.push(translation)
@@ -436,6 +447,7 @@ pub data Issue {
   id: Int,
   title: Text,
   is_private: Bool,
+  advice: List<AdviceEntry>,
   fixed_in: Text? = none,
   draft_advice: List<AdviceEntry>? = none,
 }
@@ -535,6 +547,7 @@ fn Model.issue(self, release: Release, bug: BugEntry, asked: Str) -> Issue {
     id: bug.id,
     title: bug.title,
     is_private: bug.is_private,
+    advice: @advice_under(bug.id, @published_advice.get(release.channel) else Map(), asked),
     fixed_in: @fixed_in(release, bug.id).map(fixed => "{fixed.version}"),
     draft_advice: @advice_under(bug.id, @advice, asked),
   }

@@ -64,7 +64,7 @@ fn show_release(
     release,
     notes: views.published_notes(edit tx, here, language),
     corrections: corrections.published(edit tx, here, language),
-    known_issues: views.issue_entries(issues),
+    known_issues: views.issue_entries(edit tx, issues, channel, language),
   })
 }
 

@@ -1,4 +1,5 @@
-// A release manager publishes a release, which pins its drafts there for good.
+// A release manager publishes a release, which pins its draft notes there for good, and gives the
+// channel the current advice for its known issues.
 import json { Json }
 import sql { Row }
 import server/db { Tx }
@@ -62,6 +63,7 @@ fn publish_release(
 
   // These come after the notes, since a new note can answer a report.
   issues = known_issues.of(edit tx, shipped)
+  advice.replace_copies(manager, edit tx, channel, issues)
 
   withheld = drafts.filter(note => note.is_private).map(note => note.id)
   Outcome {

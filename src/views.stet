@@ -34,7 +34,14 @@ NoteEntry is Row { skip locale }
 
 pub data BugEntry is Json { id: Id<Bugs>, title: Text, is_private: Bool }
 
-pub data IssueEntry is Json { id: Id<Bugs>, title: Text, is_private: Bool, fixed_in: Text? }
+pub data IssueEntry is Json {
+  id: Id<Bugs>,
+  title: Text,
+  is_private: Bool,
+  advice: List<advice.Entry>,
+  fixed_in: Text?,
+}
+
 data TeamIssue is Json { entry: format.Flat<IssueEntry>, draft_advice: List<advice.Entry> }
 
 data View is Json {
@@ -63,7 +70,7 @@ fn show_release(
     notes: published_notes(edit tx, here, language) + drafts,
     corrections: corrections.published(edit tx, here, language)
       + corrections.drafts(edit tx, here, language),
-    known_issues: with_draft_advice(edit tx, issue_entries(issues), language),
+    known_issues: team_issues(edit tx, issues, channel, language),
     fixes_without_text: gaps.without_text.map(bug_entry),
     unannounced_fixes: gaps.unannounced.map(bug_entry),
     issues_without_advice: advice.lacking(edit tx, issues).map(bug_entry),
@@ -107,16 +114,24 @@ fn translate(take notes: List<NoteEntry>, found: [Translated]) -> List<NoteEntry
   notes
 }
 
-pub fn issue_entries(issues: [Issue]) -> List<IssueEntry> {
+pub fn issue_entries(
+  edit tx: Tx,
+  issues: [Issue],
+  channel: Str,
+  language: Language,
+) -> List<IssueEntry> {
+  copies = advice.published(edit tx, issues.map(issue => issue.bug.id), channel, language)
   issues.map(issue => IssueEntry {
     id: issue.bug.id,
     title: issue.bug.title,
     is_private: issue.bug.is_private,
+    advice: copies[issue.bug.id],
     fixed_in: issue.fixed_in,
   })
 }
 
-fn with_draft_advice(edit tx: Tx, entries: [IssueEntry], language: Language) -> List<TeamIssue> {
+fn team_issues(edit tx: Tx, issues: [Issue], channel: Str, language: Language) -> List<TeamIssue> {
+  entries = issue_entries(edit tx, issues, channel, language)
   drafts = advice.drafts(edit tx, entries.map(entry => entry.id), language)
   entries.map(entry => TeamIssue { entry: format.Flat(entry), draft_advice: drafts[entry.id] })
 }
