@@ -2,7 +2,7 @@
 // histories to the service.
 import random
 import ./model { Change, Editor, Model, Release, Request }
-import ./rules { Snapshot, check_rules }
+import ./rules { Approvals, Snapshot, check_rules }
 
 // How often each step is taken in each kind of history.
 table Step    | in_everything: Int | in_follow_ups: Int | in_writing: Int | in_advising: Int {
@@ -180,7 +180,7 @@ pub fn Kind.opening(self) -> List<Request> {
 
 // Checks the rules after each step, which `take_step` has to apply to the model.
 pub fn play(take model: Model, kind: Kind, seed: Int, take_step: fn(edit Model, Request, Int)) {
-  var rng = random.new(seed), before = Snapshot(model)
+  var rng = random.new(seed), before = Snapshot(model), approvals = Approvals {}
   steps = Step.all.flat_map(step => List.filled(kind.weight(step), step))
   for turn in 1..=kind.turns {
     step = steps[rng.below(steps.size)]
@@ -188,6 +188,7 @@ pub fn play(take model: Model, kind: Kind, seed: Int, take_step: fn(edit Model, 
     take_step(edit model, request, turn)
     after = Snapshot(model)
     check_rules(before, request, after)
+    approvals.check_advice(request, after)
     before = after
   }
 }

@@ -83,3 +83,24 @@ test "a merge, an edit or a cancellation that races the publishing comes wholly 
   rival = each(other_rivals)
   with_server(() => { _ = race_publishing(prepare(), rival) })
 }
+
+const advice_rivals: List<Request> = [
+  :advise(3, "Other advice"),
+  :translate_advice(3, "de", "Anderer Rat", none),
+  :delete_advice(3, :writer),
+  :delete_advice(3, :manager),
+  :restrict(3, true),
+  :merge(2, 3),
+]
+
+test "work on advice that races the publishing comes wholly before or after it" {
+  set_time_limit(5m)
+  rival = each(advice_rivals)
+  with_server(() => {
+    var model = prepare()
+    perform(edit model, :report(3, stable(1)))
+    perform(edit model, :advise(3, "Advice"))
+    perform(edit model, :translate_advice(3, "de", "Rat", none))
+    _ = race_publishing(model, rival)
+  })
+}

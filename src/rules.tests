@@ -1,7 +1,7 @@
 // The rules in NOTES.md that compare the pages before a request with those after it. They don't
 // call the model's rule for a known issue, so they still object if it and the service change
 // together.
-import ./model { Correction, Model, Page, Release, Request }
+import ./model { AdviceEntry, Correction, Model, Page, Release, Request }
 
 pub data Snapshot { model: Model, team: Map<Release, Page>, public: Map<Release, Page> }
 
@@ -119,6 +119,26 @@ fn check_backouts_happened(before: Page, after: Snapshot, release: Release) {
         other.channel == release.channel and other.version <= version and presence == :backed_out
       })
     })
+  }
+}
+
+// By channel and bug, the draft that the team's view had when a manager last published it.
+pub data Approvals { entries: Map<(Text, Int), AdviceEntry> = Map() }
+
+// Rule 11. This doesn't look at the model's own copies.
+pub fn Approvals.check_advice(edit self, request: Request, after: Snapshot) {
+  if request is :publish(release) and after.public.has(release) {
+    for issue in after.team[release].known_issues.filter(issue => not issue.is_private) {
+      for entry in (issue.draft_advice else []) { @entries[(release.channel, entry.bug)] = entry }
+    }
+  }
+
+  if request is :delete_advice(bug, :manager) { @entries.retain((_, entry) => entry.bug != bug) }
+  for release, page in after.public {
+    for entry in page.known_issues.flat_map(issue => copy issue.advice) {
+      expect @entries.get((release.channel, entry.bug)) == entry
+      expect not after.model.is_private([entry.bug])
+    }
   }
 }
 

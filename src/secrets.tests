@@ -3,8 +3,9 @@
 import server/scenarios { Reply, anonymous }
 import server/two_worlds
 import ./team {
-  add_bug, add_change, add_fix, add_note, admin, back_out, ids, land, merge, plan, public_view,
-  publish, report, restrict, translate, try_publish, view, with_server,
+  add_bug, add_change, add_fix, add_note, admin, advise, back_out, ids, land, merge, plan,
+  public_view, publish, report, restrict, translate, translate_advice, try_publish, view,
+  with_server,
 }
 
 with scenarios
@@ -42,11 +43,12 @@ fn compare_reads(scene: concurrent fn(edit two_worlds.Worlds)) {
   two_worlds.run(with_server, scene, except: team_writes.map(route => route[..]))
 }
 
-// Bug 1 is public, and has a translated note, a correction and a known issue.
+// Bug 1 is public, and has a translated note, a correction and a known issue with advice.
 fn add_public_work() {
   plan("stable", ["128", "129"])
   change = add_fix(1, "stable/128")
   translate(add_note("Tabs are faster", [1]), "de", "Tabs sind schneller")
+  advise(1, "Close some tabs")
   publish("stable/128")
   back_out(change, "stable/129")
 }
@@ -70,6 +72,8 @@ fn add_work_on(bug: Int, others: List<Int>) -> Int {
   report(bug, "stable/128")
   note = add_note("A script can read files", [bug] + others)
   translate(note, "de", "Ein Skript kann Dateien lesen")
+  advise(bug, "Turn scripts off")
+  translate_advice(bug, "de", "Skripte abschalten")
   note
 }
 
@@ -143,10 +147,15 @@ test "the public can't tell that there are drafts, or releases that aren't publi
       _ = add_fix(2, "stable/128")
       _ = add_note("A late note", [2])
       translate(1, "fr", "Les onglets sont plus rapides")
+      translate_advice(1, "fr", "Fermez des onglets")
+      advise(1, "Other advice")
       admin().patch("/notes/1", `{"text":"Other words"}`)
     })
 
-    for path in ["stable/128?locale=fr", "stable/129", "stable/128.1", "stable/130", "beta/130"] {
+    for path in [
+      "stable/128?locale=fr", "stable/129", "stable/129?locale=fr", "stable/128.1", "stable/130",
+      "beta/130",
+    ] {
       _ = public_view(path)
     }
 
