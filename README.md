@@ -159,9 +159,10 @@ been read and marked. It doesn't cover the reading, a failure during it, or the 
 
 - A note is published once in a channel. It and its corrections are only stored for a published
   release.
-- Published notes, translations and corrections are never changed or deleted, and a published note
+- Published notes, their translations and corrections are never changed or deleted, and such a note
   keeps the bugs that it was published with. That goes by a count which the service stores with each
   bug that's added later.
+- A channel has one copy of a bug's advice, and the draft can't be deleted while there's a copy.
 - A release keeps its channel and version, and a published or canceled one keeps its state.
 - An update can't undo a merge, and leaves each duplicate pointing at its main bug.
 - No token is stored for the `admin` account.
@@ -172,17 +173,17 @@ doesn't refuse those. Deleting a restricted duplicate by hand would make its not
 **Only tested:** all of the SQL that feeds those rules and saves their answers. That includes which
 changes a note needs, which entries are marked private, which notes are examined for corrections,
 which changes notes cover, which reports, notes and changes are found for a bug, and whether a
-report is newer than a note. So are roles, merges, translations and the order of versions. Beside the
-examples:
+report is newer than a note. So are roles, merges, translations, the words that a correction quotes,
+all of advice, and the order of versions. Beside the examples:
 
 | In src/ | What it tests |
 |-|-|
 | mirror.tests | The server against a plain model (model.tests), over random histories in two channels. Every field of every release's page is compared after each request |
-| rules.tests | Rules 3 and 5 to 10 from before each request to after it, that no fix is wrongly said to lack text, that a translation affects no other wording, and that a manager can undo any edit of a note, in those histories and in more of the model alone |
+| rules.tests | Rules 3 and 5 to 13 from before each request to after it, that a correction quotes what its note's page shows, that no fix is wrongly said to lack text, that a translation affects no other wording, and that a manager can undo any edit of a note, in those histories and in more of the model alone |
 | secrets.tests | That a stranger gets the same bytes with and without a restricted bug, a hidden note, a draft or an unpublished release |
 | landings.tests | That the public pages are the same with and without random work in planned dot releases |
 | accounts.tests | That a token works just until it's replaced or revoked, as random managers hand them out and ADMIN_TOKEN changes |
-| races.tests | A restriction, a merge, an edit, a deletion or a cancellation at the same time as a publishing. The gate tries only a few orders of each |
+| races.tests | A restriction, a merge, an edit, a deletion, a cancellation or work on advice at the same time as a publishing. The gate tries only a few orders of each |
 
 Other tests race landings and reports, and crash the server while it publishes. test/real_size.py
 runs it with 110,000 bugs and 10,000 reports, where a release of 10,000 fixes and 2,000 notes takes
@@ -190,9 +191,12 @@ a second or two to show or publish. After a large import by SQL, run `analyze`, 
 out until Postgres does so itself.
 
 **Public pages aren't cached.** At that size, with Postgres on the same four cores, the script
-measures 30 to 40 pages a second over all the releases. The latest ones, which have the most history
-to read, were served at about 20 a second, and with 300 readers at once some waited 12 s.
+measures about 20 pages a second over all the releases, 100 for the oldest, and 13 for the latest,
+which have the most history to read. The build from before advice and `fixed_in` is within a tenth of
+that on the same machine, and gave 30 to 40 on a faster one. Those two cost a page up to a quarter of
+its rate if it has hundreds of known issues, and 40% if it has 9,000. Such a page takes about a second.
 
 **Not hidden from the public:** gaps in the ids of notes and releases (see NOTES.md), that a page
-has lost an entry which it used to show, and how long a reply takes. A page reads its private
-entries before it drops them, so they also count towards its CPU limit.
+has lost an entry which it used to show, that a hidden note stands for a public bug, and how long a
+reply takes. A page reads its private entries before it drops them, so they also count towards its CPU
+limit.

@@ -229,3 +229,24 @@ test "whatever fails while a release is published, a retry leaves one note and o
     expect shown("129") == ["backed_out in 129"] and ids(view("stable/129"), "notes") == [note]
   })
 }
+
+// The record in 129 follows 128, where the change was backed out.
+const old_correction: Sql = """
+  insert into release (channel, version, state, sort_key) values
+    ('stable', '128', 'published', '000000128.000000000.000000000.000000000.000000003.000000000'),
+    ('stable', '129', 'published', '000000129.000000000.000000000.000000000.000000003.000000000');
+  insert into bug (id, title, is_restricted) values (1, 'A bug', false);
+  insert into change (bug_id, summary) values (1, 'A patch');
+  insert into landing values (1, 1, 'backed_out', null), (1, 2, 'absent', 1);
+  insert into note (text) values ('Later words');
+  insert into note_bug values (1, 1);
+  insert into publication values (1, 'stable', 2, 'Words', array[1]);
+  insert into correction (note_id, channel, release_id, kind) values (1, 'stable', 2, 'not_included')
+  """
+
+test "a correction that an older build stored quotes its note, and keeps its kind" {
+  team.with_old_rows(migrations: 36, [old_correction], () => {
+    publish("stable/129")
+    expect shown("129") == ["not_included in 129"] and quoted(public_view("stable/129")) == "Words"
+  })
+}

@@ -590,6 +590,9 @@ fn Announcement.answers(self, report: Report) -> Bool {
 
 fn History.was_pulled(self, states: [State], at: Size) -> Bool {
   if @is_in(at) { return false }
+
+  // fixed_in asks this of every release, so don't search below one that the change never reached.
+  if not @marks.any((marked, said) => marked < at and said == :landed) { return false }
   for shipped in 0..at {
     if states[shipped] == :published and @is_in(shipped) { return true }
   }

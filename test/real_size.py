@@ -14,6 +14,7 @@ LONGEST_TEXT = "\U0001F98A" * 5000
 # Versions 1 to 200 are published, with 500 fixes and 50 notes each. One fix in 20 was backed out of
 # the next version and restored in the one after. Version 201 has 10,000 fixes and 2,000 drafts.
 # Each bug that has a published note was seen in that note's version, before it was published.
+# It also has advice in five languages, which is published if its fix was backed out.
 HISTORY = """
 insert into bug (id, title, is_restricted)
   select n, 'Bug ' || n, n % 100 = 0 from generate_series(1, 110000) n;
@@ -35,12 +36,22 @@ insert into correction (note_id, channel, release_id, kind)
   from publication, (values (1, 'backed_out'), (2, 'restored')) undone (later, kind)
   where note_id % 20 = 0 and release_id < 199;
 insert into sighting select note_id, release_id from publication;
+insert into advice select bug_id, 'Advice ' || bug_id from sighting;
+insert into advice_translation (bug_id, locale, text, original, original_hash)
+  select bug_id, 'l' || n, 'Translated', text, sha256(convert_to(text, 'UTF8'))
+  from advice, generate_series(3, 7) n;
+insert into published_advice select bug_id, 'stable', text from advice where bug_id % 20 = 0;
+insert into published_advice_translation
+  select bug_id, 'stable', locale, text from advice_translation where bug_id % 20 = 0;
 update release set state = 'published' where id <= 200;
 analyze
 """
 
 # Every bug that was seen gets a change that has landed nowhere.
 FOLLOW_UPS = "insert into change (bug_id, summary) select bug_id, 'A follow-up' from sighting"
+
+# They were all there from the start, too.
+EARLY_REPORTS = "insert into sighting select bug_id, 1 from sighting on conflict do nothing"
 
 
 def run_sql(statements):
@@ -115,6 +126,19 @@ def check_largest_note():
         assert timed("PATCH", f"/notes/{note['id']}", {"bugs": bugs})["bugs"] == bugs
 
 
+def check_largest_advice():
+    translation = {"text": LONGEST_TEXT, "original": LONGEST_TEXT}
+    timed("PUT", "/bugs/10/advice", {"text": LONGEST_TEXT})
+    timed("PUT", "/bugs/10/advice/translations/de", translation)
+    assert timed("GET", "/bugs/10/advice") == {"text": LONGEST_TEXT}
+    assert timed("GET", "/bugs/10/advice/translations")["items"][0]["text"] == LONGEST_TEXT
+
+    timed("POST", "/releases/stable/203/publish")
+    [issue] = timed("GET", "/public/releases/stable/202?locale=de")["known_issues"]
+    assert issue["advice"] == [{"bug": 10, "text": LONGEST_TEXT, "locale": "de"}]
+    timed("DELETE", "/bugs/10/advice")
+
+
 def add_noted_fix(bug):
     call("POST", "/bugs", {"id": bug, "title": "x" * 500, "is_restricted": False})
     change = call("POST", f"/bugs/{bug}/changes", {"summary": "x" * 500})
@@ -133,12 +157,12 @@ def check_many_callers():
     assert [note["id"] for note in call("GET", "/public/releases/stable/203")["notes"]] == notes
 
 
-def measure_public_pages():
-    paths = [f"/public/releases/stable/{version}" for version in range(2, 201, 2)]
+def measure_public_pages(name, versions):
+    paths = [f"/public/releases/stable/{version}?locale=l7" for version in versions]
     started = time.monotonic()
     with ThreadPoolExecutor(16) as pool:
         pages = list(pool.map(lambda path: call("GET", path), paths))
-    print(f"{len(pages) / (time.monotonic() - started):6.1f} public pages a second", flush=True)
+    print(f"{len(pages) / (time.monotonic() - started):6.1f} public pages a second, {name}", flush=True)
     assert all(len(page["notes"]) == 45 for page in pages)
 
 
@@ -156,17 +180,33 @@ def check_follow_ups():
     assert (known_issues(200), known_issues(202)) == ([30], [10, 30])
 
 
+def check_many_known_issues():
+    run_sql(EARLY_REPORTS)
+    outcome = timed("POST", "/releases/stable/1/publish")
+    assert outcome["issues_without_advice"] == []
+    assert len(timed("GET", "/releases/stable/1?locale=l7")["known_issues"]) == 9951
+
+    issues = timed("GET", "/public/releases/stable/1?locale=l7")["known_issues"]
+    assert [issue["advice"][0]["text"] for issue in issues] == ["Translated"] * 8956
+    fixed_in = {issue["id"]: issue.get("fixed_in") for issue in issues}
+    assert [fixed_in[bug] for bug in [30, 510, 520, 99_990]] == [None, "2", "4", "200"]
+
+
 server = subprocess.Popen([os.environ["PROGRAM"]], env={**os.environ, "ADMIN_TOKEN": TOKEN})
 try:
     wait_until_ready()
     for version in range(1, 204):
         call("POST", "/releases", {"channel": "stable", "version": str(version)})
     run_sql(HISTORY)
-    measure_public_pages()
+    measure_public_pages("over all releases", range(2, 201, 2))
+    measure_public_pages("for the oldest", list(range(1, 11)) * 10)
+    measure_public_pages("for the latest", list(range(191, 201)) * 3)
     check_large_release()
     check_largest_note()
     check_many_callers()
+    check_largest_advice()
     check_follow_ups()
+    check_many_known_issues()
 finally:
     server.terminate()
     server.wait()
