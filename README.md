@@ -103,7 +103,7 @@ signs in as one. Below, R stands for `/releases/:channel/:version`.
 - **A translation** is kept for each language and wording, and only used beside its own words.
   `de-AT` falls back to `de`, and then to the original. The list has one entry for each language: the
   current wording's, or else the last one stored, with `is_outdated`. Deleting a language removes it
-  for every wording, but never from where it's published.
+  for every wording, but not from where it's published. Advice loses it when that's next published.
 - Lists, apart from a change's landings, return `items` and `next`, and take `limit` and `after`.
   A write with an `Idempotency-Key` header is safe to retry. A 409 has a `code` that says why.
 - A title may have 500 characters, advice 5,000, and a note 5,000 characters and 200 bugs.
@@ -123,9 +123,9 @@ NOTES.md lists the rules, and what was decided where the spec is silent.
   release from the note's onward. If it was already true, none is added, and none only repeats what
   readers have been told.
 - A new correction tells of a backout exactly if that's the nearest record of one of the note's
-  changes, once the service's records are traced to the releases that they follow. Tracing makes up no
-  backout, and doesn't change what a release contains. The records that the service adds are never
-  backouts.
+  changes, once the service's records are traced to the releases that they follow. While they're in
+  step with those, as each new record leaves them, tracing makes up no backout and doesn't change what
+  a release contains. The records that the service adds are never backouts.
 - A record never changes what a lower version contains. One in an unpublished release doesn't change
   what any published one contains, or stop it from inheriting late reports from the published
   release below it.
@@ -187,14 +187,14 @@ all of advice, and the order of versions. Beside the examples:
 
 Other tests race landings and reports, and crash the server while it publishes. test/real_size.py
 runs it with 110,000 bugs and 10,000 reports, where a release of 10,000 fixes and 2,000 notes takes
-a second or two to show or publish. After a large import by SQL, run `analyze`, or pages may time
+a few seconds to show or publish. After a large import by SQL, run `analyze`, or pages may time
 out until Postgres does so itself.
 
 **Public pages aren't cached.** At that size, with Postgres on the same four cores, the script
-measures about 20 pages a second over all the releases, 100 for the oldest, and 13 for the latest,
-which have the most history to read. The build from before advice and `fixed_in` is within a tenth of
-that on the same machine, and gave 30 to 40 on a faster one. Those two cost a page up to a quarter of
-its rate if it has hundreds of known issues, and 40% if it has 9,000. Such a page takes about a second.
+measures 15 to 20 pages a second over all the releases, 70 to 100 for the oldest, and 10 to 13 for the
+latest, which have the most history to read. The build from before advice and `fixed_in` was once
+measured at 30 to 40, but side by side the two are within a tenth. The gap grows with a page's known
+issues, to as much as a third for hundreds, and nearly half for 9,000, where it takes about a second.
 
 **Not hidden from the public:** gaps in the ids of notes and releases (see NOTES.md), that a page
 has lost an entry which it used to show, that a hidden note stands for a public bug, and how long a

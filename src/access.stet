@@ -212,14 +212,3 @@ pub fn withdraw_published_advice(writer: Writer) -> Writable<PublishedAdvice> {
   writer.require_manager()
   PublishedAdvice.rows()
 }
-
-pub type PublishedAdviceTranslations {}
-PublishedAdviceTranslations is tables.Shared { name = "published_advice_translation" }
-
-pub fn published_advice_translations() -> sql.Rows<PublishedAdviceTranslations> {
-  PublishedAdviceTranslations.rows().read_only()
-}
-
-pub fn edit_published_advice_translations(_: Manager) -> Writable<PublishedAdviceTranslations> {
-  PublishedAdviceTranslations.rows()
-}

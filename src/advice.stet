@@ -38,8 +38,8 @@ fn set_advice(writer: Writer, edit tx: Tx, id: Id<Bugs>, draft: Draft) {
 }
 
 fn delete_advice(writer: Writer, edit tx: Tx, id: Id<Bugs>) {
-  channels = tx.all<Text>("select channel from {access.published_advice()} where bug_id = {id}")
-  if not channels.is_empty() {
+  if tx.one<Int>("select 1 from {access.published_advice()} where bug_id = {id} limit 1")
+      is not none {
     tx.execute("delete from {access.withdraw_published_advice(writer)} where bug_id = {id}")
   }
 
@@ -54,16 +54,15 @@ pub fn replace_copies(manager: Manager, edit tx: Tx, channel: Str, issues: [Issu
     where bug.main_id = any({public})
     """)
 
-  // A copy's translations are deleted with it.
   copies = access.edit_published_advice(manager)
   tx.execute("delete from {copies} where channel = {channel} and bug_id = any({advised})")
   tx.execute("""
-    insert into {copies} (bug_id, channel, text)
-    select bug_id, {channel}, text from {access.advice()} where bug_id = any({advised})
+    insert into {copies} (bug_id, channel, locale, text)
+    select bug_id, {channel}, '', text from {access.advice()} where bug_id = any({advised})
     """)
 
   tx.execute("""
-    insert into {access.edit_published_advice_translations(manager)} (bug_id, channel, locale, text)
+    insert into {copies} (bug_id, channel, locale, text)
     select bug_id, {channel}, translated.locale, translated.text
     from {access.advice()} join {access.advice_translations()} translated using (bug_id)
     where bug_id = any({advised}) and translated.original = advice.text
@@ -108,14 +107,12 @@ pub fn published(
   channel: Str,
   language: Language,
 ) -> ByMainBug {
+  usable: List<Text> = language.tags() + [""]  // The empty locale has the untranslated words.
   rows = tx.all<Found>("""
-    select distinct on (bug.id)
-      bug.main_id, bug.id as bug, coalesce(translated.text, advice.text) as text, translated.locale
-    from {access.bugs()} join {access.published_advice()} advice on advice.bug_id = bug.id
-    left join {access.published_advice_translations()} translated on translated.bug_id = bug.id
-      and translated.channel = {channel} and translated.locale = any({language.tags()})
-    where bug.main_id = any({main_bugs}) and advice.channel = {channel}
-    order by bug.id, length(translated.locale) desc
+    select distinct on (bug.id) bug.main_id, bug.id as bug, text, nullif(locale, '') as locale
+    from {access.bugs()} join {access.published_advice()} on bug_id = bug.id
+    where bug.main_id = any({main_bugs}) and channel = {channel} and locale = any({usable})
+    order by bug.id, length(published_advice.locale) desc
     """)
 
   group(main_bugs, rows)

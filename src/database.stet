@@ -283,22 +283,17 @@ pub Migrations is db.Schema {
           primary key (bug_id, locale, original_hash))
         """,
     ),
-    // A writer can delete a draft, so that mustn't cascade to its copies.
+    // A copy has a row for each language, and one with an empty locale for its own words. A writer
+    // can delete a draft, so that mustn't cascade to its copies.
     db.step(
       "create_published_advice",
       """
         create table published_advice (
           bug_id bigint not null references advice,
           channel text not null,
-          text text not null,
-          primary key (bug_id, channel));
-        create table published_advice_translation (
-          bug_id bigint not null,
-          channel text not null,
           locale text not null,
           text text not null,
-          primary key (bug_id, channel, locale),
-          foreign key (bug_id, channel) references published_advice on delete cascade)
+          primary key (bug_id, channel, locale))
         """,
     ),
   ]

@@ -40,8 +40,8 @@ insert into advice select bug_id, 'Advice ' || bug_id from sighting;
 insert into advice_translation (bug_id, locale, text, original, original_hash)
   select bug_id, 'l' || n, 'Translated', text, sha256(convert_to(text, 'UTF8'))
   from advice, generate_series(3, 7) n;
-insert into published_advice select bug_id, 'stable', text from advice where bug_id % 20 = 0;
-insert into published_advice_translation
+insert into published_advice select bug_id, 'stable', '', text from advice where bug_id % 20 = 0;
+insert into published_advice
   select bug_id, 'stable', locale, text from advice_translation where bug_id % 20 = 0;
 update release set state = 'published' where id <= 200;
 analyze
