@@ -2,9 +2,10 @@
 
 ## Open questions about the spec
 
-- **Should a report stop `fixed_in` from naming that version?** Say that 128 has a bug's whole fix, and
-  an engineer then reports the bug in 128. A release with the whole fix is clear, so 127 goes on saying
-  that it's fixed in 128, until the bug gets a change that 128 lacks.
+- **Should renumbering a release with reports be able to change a public page?** A report counts from
+  its release upward, even while that's planned, and it moves with the release. So renumbering 130 to
+  127 makes the published 128 list an unfixed bug that was reported in 130, and renumbering it back
+  ends that. `fixed_in` follows too. Published notes and corrections don't change (rule 16).
 
 ## Rules that must always hold
 
@@ -28,6 +29,9 @@
 12. `fixed_in` never names an unpublished version, or one at or below a published version that lists
     the bug.
 13. Nothing that a writer does changes a public page.
+14. A published or canceled release keeps its number for good.
+15. Renumbering loses nothing that engineers recorded, and alters no other channel.
+16. Renumbering never changes which changes a published release contains.
 
 ## Other rules
 
@@ -45,7 +49,7 @@
 - A report that was stored before publications had serials is older than every note, until it's
   recorded again.
 - A report made after a note lists nothing while the release has the bug's whole fix. It takes
-  effect once the bug gets a change that the release lacks.
+  effect once the bug gets a change that the release lacks. Until then, `fixed_in` can name the release.
 - A duplicate brings its reports and its lost changes into a merge, and those can list the main bug
   even where a note stands. A note that was published for both bugs needs the changes of both once
   they're merged, so it stops standing in a release that lacks any of those.
@@ -58,6 +62,9 @@
   get a `landed` or `absent` record that says what it had. If it had that from the published release
   below, the record follows late reports there, until an engineer replaces or removes it. One that
   was stored before this rule counts as an engineer's.
+- Renumbering gives published releases the records that they'd get if the release's own were entered
+  at the new number and then removed from the old. Those stay if it's renumbered back.
+- Renumbering doesn't count as recording a report again, so the report gets no newer than any note.
 - A bug with no changes, or only obsolete ones, isn't fixed anywhere, and its notes wait for it.
 - A merge is final. Known issues and both lists of fixes name only the main bug. Both bugs' notes
   are kept, and go on naming the bugs that their writers chose.
