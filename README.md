@@ -56,7 +56,7 @@ signs in as one. Below, R stands for `/releases/:channel/:version`.
 | | `POST /bugs/:id/merge` | `into`: the bug that this one duplicates |
 | | `POST /bugs/:id/changes`, `PATCH /changes/:id` | `summary`, and later `is_obsolete` if the fix no longer needs it |
 | | `PUT`, `DELETE R/changes/:id` | `state`: `landed`, `backed_out` or `absent`. It holds for higher versions too, up to the next record |
-| | `PUT`, `DELETE R/known-issues/:bug` | Reports that the bug was seen in this release. Repeat it to say that a published fix didn't work |
+| | `PUT`, `DELETE R/known-issues/:bug` | Reports that the bug was seen in this release. Repeating it makes it newer than the notes published so far |
 | Writer | `POST /notes`, `PATCH`, `DELETE /notes/:id` | `text`, `bugs` |
 | | `PUT`, `DELETE /notes/:id/translations/:locale` | `text`, and optionally the `original` text that it translates |
 | | `PUT`, `DELETE /bugs/:id/advice` | `text`: the bug's draft advice. Deleting removes its translations and published copies too, and takes a manager if there's a copy |
@@ -94,6 +94,10 @@ signs in as one. Below, R stands for `/releases/:channel/:version`.
 - **A known issue's `fixed_in`** is the channel's lowest higher published version that's clear of the
   bug, with every published version above it clear too. It's left out if there's none. A release is
   clear if it has the whole fix, or if a note stands there and it doesn't list the bug.
+- **To warn readers that a shipped fix didn't work,** an engineer does two things. Report the bug in
+  that release (`PUT R/known-issues/:bug`), even if it was reported there before. And record the change
+  that's still needed (`POST /bugs/:id/changes`), even before it lands anywhere. The report alone isn't
+  enough, since a release with the whole fix stays clear.
 - **Draft advice** shows in the team's view alone, as each known issue's `draft_advice`. That's a list of
   `bug`, `text` and, for a translation, `locale`, for the bug and its duplicates in order of number.
   Where it's empty, the issue is in `issues_without_advice`, which doesn't stop the publishing.

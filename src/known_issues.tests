@@ -314,6 +314,17 @@ test "a note that stands keeps a bug fixed in its version, until the bug is repo
   })
 }
 
+test "a release with the whole fix stays clear after a report, until another change is needed" {
+  with_server(() => {
+    _ = ship_fix(seen_in: ["127"])
+    report(1, "stable/128")
+    expect listed_in(1) == ["127"] and fixed_in("127") == "128"
+
+    _ = add_change(1)
+    expect listed_in(1) == all_versions and fixed_in("127") is none
+  })
+}
+
 test "a release isn't clear of a bug only because it doesn't list it" {
   with_server(() => {
     plan("stable", ["127", "128", "129"])
