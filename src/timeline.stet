@@ -156,6 +156,43 @@ pub fn Ledger.record(edit self, states: [State], at: Size, mark: Presence?) {
   }
 }
 
+// Takes a planned release's record to its new number. `states` has the release at both numbers.
+pub fn Ledger.move_record(edit self, states: [State], from: Size, to: Size) {
+  require states.get(from) is some(:planned), states.get(to) is some(:planned)
+  require @history.marks.has(from), not @history.marks.has(to)
+
+  claim @history.marks.get(to) == (old @history).marks.get(from) and not @history.marks.has(from)
+
+  // Nothing else that an engineer recorded is lost or altered.
+  claim every other, said in (old @history).marks {
+    if other != from and not (old @sources).has(other) {
+      @history.marks.get(other) == some(said) and not @sources.has(other)
+    }
+  }
+
+  // No published release gains or loses the change.
+  claim every shipped in 0..states.size {
+    if states[shipped] == :published {
+      is_present(@history, shipped) == is_present(old @history, shipped)
+    }
+  }
+
+  // Nor is one cut off from late reports in the one below.
+  claim if is_in_step(old self, states) {
+    is_in_step(self, states) and every lower: Size, higher: Size {
+      if is_last_published(states, lower, higher)
+          and states[higher] == :published
+          and inherits(old self, lower, higher) {
+        inherits(self, lower, higher)
+      }
+    }
+  }
+
+  // In the other order, a published release above both numbers could get a needless record.
+  @record(states, to, @history.marks[from])
+  @record(states, from, none)
+}
+
 fn own_record(has_change: Bool) -> Presence {
   if has_change { :landed } else { :absent }
 }

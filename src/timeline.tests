@@ -84,6 +84,25 @@ test "a release that took a change from an unpublished one keeps it, whatever's 
   expect change == Ledger { history: history("-.+") }
 }
 
+fn moved(drawn: Str, from: Size, to: Size) -> Ledger {
+  var change = Ledger { history: history(drawn) }
+  change.move_record([:published, :planned, :canceled, :planned, :published, :planned], from, to)
+  change
+}
+
+test "a record that moves past a published release leaves that as it shipped" {
+  expect moved(".+....", from: 1, to: 5) == Ledger { history: history("....++") }
+  expect moved("+....-", from: 5, to: 1)
+    == Ledger { history: history("+-..+."), sources: Map.of_pairs([(4, 0)]) }
+}
+
+test "a record that stays below a published release only gives it one if it would inherit another" {
+  expect moved(".+....", from: 1, to: 3) == Ledger { history: history("...+..") }
+  expect moved("...+..", from: 3, to: 1) == Ledger { history: history(".+....") }
+  expect moved(".+-...", from: 1, to: 3) == Ledger { history: history("..-+o.") }
+  expect moved("..-+..", from: 3, to: 1) == Ledger { history: history(".+-.+.") }
+}
+
 test "a correction falls on the first release in scope that differs from what readers were told" {
   states: List<State> = [:published, :canceled, :planned, :published, :published]
   fix = [history("+-..+")]
