@@ -63,10 +63,15 @@ signs in as one. Below, R stands for `/releases/:channel/:version`.
 | | `PUT`, `DELETE /bugs/:id/advice/translations/:locale` | As for a note |
 | Manager | `POST /releases` | `channel`, and a `version` such as 128, 128.0.1, 129.0a1, 129.0b3 or 129.0rc1 |
 | | `POST R/publish` | Publishes the drafts that aren't private. Repeat it to add late notes and languages, or to revise advice. Returns `published`, `withheld`, `unannounced_fixes` and `issues_without_advice` |
+| | `POST R/renumber` | `version`: a planned release's new number, or another spelling of its own. A 409 is `release_published`, `release_canceled` or else `version_taken`, even by a canceled release |
 | | `POST R/cancel` | |
 | | `GET`, `POST /accounts` | `name`, `role`. The list also says whether each `has_token` |
 | | `POST`, `DELETE /accounts/:id/token` | Replaces or revokes the account's token. For `admin`, that's a 409, `admin_account` |
 
+- **A renumbered release** keeps its id, landings, backouts and reports, and takes the new number's
+  place in the order. Its old number is free again. Published releases contain just what they did, so
+  if a higher one did ship with its changes, record them there. Its reports count from the new number
+  up, even in published releases.
 - **A fix lacks text** in the first release that isn't canceled and has all of it, if no note covers
   one of its changes. A draft covers all of its bugs' changes, and a published note those that it was
   published with.
@@ -167,7 +172,7 @@ been read and marked. It doesn't cover the reading, a failure during it, or the 
   keeps the bugs that it was published with. That goes by a count which the service stores with each
   bug that's added later.
 - A channel has one copy of a bug's advice, and the draft can't be deleted while there's a copy.
-- A release keeps its channel and version, and a published or canceled one keeps its state.
+- A release keeps its channel, and a published or canceled one keeps its version and its state.
 - An update can't undo a merge, and leaves each duplicate pointing at its main bug.
 - No token is stored for the `admin` account.
 

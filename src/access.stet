@@ -91,7 +91,7 @@ pub type Releases {}
 
 Releases is tables.Shared {
   name = "release"
-  fixed = ["channel", "version", "sort_key"]
+  fixed = ["channel"]
 }
 
 pub Releases is row_ids.Table {
@@ -129,6 +129,7 @@ Landings is tables.Shared { name = "landing" }
 
 pub fn landings() -> sql.Rows<Landings> { Landings.rows().read_only() }
 pub fn edit_landings(_: Engineer) -> Writable<Landings> { Landings.rows() }
+pub fn add_service_landings(_: Manager) -> Writable<Landings> { Landings.rows() }
 
 pub type Notes {}
 Notes is tables.Shared { name = "note" }

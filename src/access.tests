@@ -49,6 +49,7 @@ fn routes_of(role: Role) -> List<Text> {
       "POST /releases",
       "POST /releases/stable/9/cancel",
       "POST /releases/stable/9/publish",
+      "POST /releases/stable/9/renumber",
     ]
   }
 }

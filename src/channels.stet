@@ -54,18 +54,37 @@ pub fn Location.require_not_canceled(self) {
   }
 }
 
-// Fails with 404 if there's no such release.
-pub fn locate(edit tx: Tx, name: Str, version: Version) -> Location {
-  id = error.found(tx.one<Id<Releases>>("""
+// The channel with this release listed again at `to`. Its records stay at its own position.
+pub fn Location.also_at(self, to: Size) -> Channel {
+  var channel = copy @channel
+  channel.releases.insert(to, @release())
+  channel.states.insert(to, @release().state)
+  for _, edit at in channel.positions {
+    if at >= to { at += 1 }
+  }
+
+  channel
+}
+
+pub fn find(edit tx: Tx, name: Str, version: Version) -> Id<Releases>? {
+  tx.one<Id<Releases>>("""
     select id from {access.releases()}
     where channel = {name} and sort_key = {versions.sort_key(version)}
-    """))
+    """)
+}
 
+pub fn version_taken() -> error.Error {
+  error.conflict("The channel already has that version.", code: "version_taken")
+}
+
+// Fails with 404 if there's no such release.
+pub fn locate(edit tx: Tx, name: Str, version: Version) -> Location {
+  id = error.found(find(edit tx, name, version))
   channel = load(edit tx, name)
   Location { at: channel.position(id), channel }
 }
 
-data Mark is Row {
+pub data Mark is Row {
   change_id: Id<Changes>,
   release_id: Id<Releases>,
   state: Presence,

@@ -173,6 +173,7 @@ pub Migrations is db.Schema {
       "note_bug",
       "not exists (select 1 from publication where publication.note_id = old.note_id)",
     ),
+    // Replaced by only_planned_release_is_renumbered, below.
     db_rules.on_update(
       "release_keeps_its_place",
       "release",
@@ -296,5 +297,14 @@ pub Migrations is db.Schema {
           primary key (bug_id, channel, locale))
         """,
     ),
+    db_rules.on_update(
+      "only_planned_release_is_renumbered",
+      "release",
+      """
+        new.channel = old.channel
+        and (old.state = 'planned' or (new.version, new.sort_key) = (old.version, old.sort_key))
+        """,
+    ),
+    db_rules.drop("release_keeps_its_place"),
   ]
 }

@@ -3,15 +3,10 @@ import tasks
 import server/scenarios
 import ./team {
   add_bug, add_change, add_fix, add_note, admin, back_out, land, merge, plan, public_view, publish,
-  try_record, with_server,
+  records, try_record, with_server,
 }
 
 with scenarios
-
-fn records(change: Int) -> List<Text> {
-  landings = json.decode<List<Landing>>(admin().get("/changes/{change}/landings").body)
-  landings.map(landing => "{landing.version} {landing.state}")
-}
 
 test "a change has one record in each release, which can be replaced or removed" {
   with_server(() => {

@@ -22,6 +22,7 @@ import ./notes
 import ./public
 import ./publishing
 import ./releases
+import ./renumbering
 import ./translations
 import ./views
 
@@ -38,11 +39,12 @@ fn add_routes(edit router: http.Router<Text>) {
   advice_translations.add_routes(edit router)
   router.health("/healthz", () => true)
 
-  // These go through every draft or unfixed bug of a release, and a large one has thousands.
+  // These go through every draft, landing or unfixed bug of a release, which may have thousands.
   router.with(http.Options { cpu: 2s }, group => {
     views.add_routes(edit group)
     public.add_routes(edit group)
     publishing.add_routes(edit group)
+    renumbering.add_routes(edit group)
   })
 }
 

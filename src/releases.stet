@@ -42,7 +42,7 @@ fn plan_release(manager: Manager, edit tx: Tx, new: NewRelease) -> Created<Relea
     values ({new.channel}, {new.version}, {versions.sort_key(new.version)})
     on conflict (channel, sort_key) do nothing returning *
     """)
-    else fail error.conflict("The channel already has that version.", code: "version_taken")
+    else fail channels.version_taken()
 
   Created(release)
 }

@@ -29,6 +29,7 @@ const team_writes: List<Text> = [
   "POST /releases/:channel/:version/publish",
   "POST /releases",
   "POST /releases/:channel/:version/cancel",
+  "POST /releases/:channel/:version/renumber",
   "PUT /notes/:id/translations/:locale",
   "DELETE /notes/:id/translations/:locale",
   "PUT /bugs/:id/advice",

@@ -78,6 +78,14 @@ pub fn back_out(change: Int, release: Str) {
   expect try_record(change, release, "backed_out").status() == 204
 }
 
+// A change's landings, as in ["128 landed", "129 backed_out"].
+pub fn records(change: Int) -> List<Text> {
+  landings = json.parse(admin().get("/changes/{change}/landings").body)
+  landings.root()
+    .items()
+    .map(landing => "{landing.at("version").text()} {landing.at("state").text()}")
+}
+
 // Records a bug with one change that has landed, and returns that change.
 pub fn add_fix(bug: Int, release: Str) -> Int {
   add_bug(bug)
@@ -108,6 +116,14 @@ pub fn places(note: Int) -> Text {
 pub fn try_cancel(release: Str) -> Reply { admin().post("/releases/{release}/cancel", "") }
 
 pub fn cancel(release: Str) { expect try_cancel(release).status() == 200 }
+
+pub fn try_renumber(release: Str, version: Str) -> Reply {
+  admin().post("/releases/{release}/renumber", json.object().put("version", version).finish())
+}
+
+pub fn renumber(release: Str, version: Str) {
+  expect try_renumber(release, version).status() == 200
+}
 
 pub fn view(release: Str) -> Reply { admin().get("/releases/{release}") }
 

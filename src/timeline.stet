@@ -163,10 +163,10 @@ pub fn Ledger.move_record(edit self, states: [State], from: Size, to: Size) {
 
   claim @history.marks.get(to) == (old @history).marks.get(from) and not @history.marks.has(from)
 
-  // Nothing else that an engineer recorded is lost or altered.
+  // No other record is lost or altered, so only the new ones have to be saved.
   claim every other, said in (old @history).marks {
-    if other != from and not (old @sources).has(other) {
-      @history.marks.get(other) == some(said) and not @sources.has(other)
+    if other != from {
+      @history.marks.get(other) == some(said) and @sources.get(other) == (old @sources).get(other)
     }
   }
 
