@@ -5,48 +5,50 @@ import ./model { Change, Editor, Model, Release, Request }
 import ./rules { Approvals, Snapshot, check_rules }
 
 // How often each step is taken in each kind of history.
-table Step    | in_everything: Int | in_follow_ups: Int | in_writing: Int | in_advising: Int {
-  plan        | 3                  | 1                  | 0               | 0
-  land        | 8                  | 6                  | 2               | 2
-  back_out    | 4                  | 3                  | 1               | 2
-  absent      | 1                  | 1                  | 0               | 0
-  forget      | 2                  | 1                  | 0               | 0
-  add_change  | 1                  | 3                  | 0               | 1
-  obsolete    | 1                  | 2                  | 0               | 0
-  revive      | 1                  | 1                  | 0               | 0
-  add_note    | 3                  | 2                  | 1               | 1
-  edit_note   | 2                  | 1                  | 5               | 0
-  delete_note | 1                  | 0                  | 1               | 0
-  translate   | 4                  | 1                  | 8               | 0
-  untranslate | 1                  | 0                  | 2               | 0
-  merge       | 1                  | 1                  | 1               | 1
-  restrict    | 2                  | 1                  | 4               | 3
-  retitle     | 1                  | 0                  | 0               | 0
-  report      | 2                  | 4                  | 0               | 1
-  retract     | 1                  | 1                  | 0               | 1
-  cancel      | 1                  | 1                  | 0               | 0
-  publish     | 4                  | 6                  | 7               | 9
-  advise      | 0                  | 0                  | 0               | 5
-  edit_advice | 0                  | 0                  | 0               | 12
+table Step | in_everything: Int | in_follow_ups: Int | in_writing: Int | in_advising: Int
+    | in_renumbering: Int {
+  plan        | 3 | 1 | 0 | 0  | 2
+  land        | 8 | 6 | 2 | 2  | 7
+  back_out    | 4 | 3 | 1 | 2  | 5
+  absent      | 1 | 1 | 0 | 0  | 1
+  forget      | 2 | 1 | 0 | 0  | 2
+  add_change  | 1 | 3 | 0 | 1  | 1
+  obsolete    | 1 | 2 | 0 | 0  | 0
+  revive      | 1 | 1 | 0 | 0  | 0
+  add_note    | 3 | 2 | 1 | 1  | 1
+  edit_note   | 2 | 1 | 5 | 0  | 0
+  delete_note | 1 | 0 | 1 | 0  | 0
+  translate   | 4 | 1 | 8 | 0  | 0
+  untranslate | 1 | 0 | 2 | 0  | 0
+  merge       | 1 | 1 | 1 | 1  | 0
+  restrict    | 2 | 1 | 4 | 3  | 0
+  retitle     | 1 | 0 | 0 | 0  | 0
+  report      | 2 | 4 | 0 | 1  | 2
+  retract     | 1 | 1 | 0 | 1  | 1
+  cancel      | 1 | 1 | 0 | 0  | 1
+  publish     | 4 | 6 | 7 | 9  | 2
+  advise      | 0 | 0 | 0 | 5  | 0
+  edit_advice | 0 | 0 | 0 | 12 | 0
+  renumber    | 0 | 0 | 0 | 0  | 14
 }
 
 pub fn stable(version: Int) -> Release { Release { channel: "stable", version } }
 fn beta(version: Int) -> Release { Release { channel: "beta", version } }
 
 // Most steps are in one channel, so that they build on each other.
-fn draw_release(edit rng: random.Rng) -> Release {
-  if rng.below(4) == 0 { beta(rng.below(3)) } else { stable(rng.below(5)) }
+fn draw_release(edit rng: random.Rng, kind: Kind) -> Release {
+  if rng.below(4) == 0 { beta(rng.below(3)) } else { stable(rng.below(kind.version_count)) }
 }
 
-fn draw(model: Model, edit rng: random.Rng, step: Step) -> Request {
+fn draw(model: Model, edit rng: random.Rng, kind: Kind, step: Step) -> Request {
   (bug, other) = (1 + rng.below(model.bug_count), 1 + rng.below(model.bug_count))
   change = model.changes.keys()[rng.below(model.changes.size)]
   words = "Words {model.time}"
 
   // Now and then, a step names a release that isn't planned.
-  var release = draw_release(edit rng)
+  var release = draw_release(edit rng, kind)
   for _ in 0..3 {
-    if model.releases.has(release) == (step == :plan) { release = draw_release(edit rng) }
+    if model.releases.has(release) == (step == :plan) { release = draw_release(edit rng, kind) }
   }
 
   // A step that undoes something picks what there is to undo.
@@ -72,6 +74,7 @@ fn draw(model: Model, edit rng: random.Rng, step: Step) -> Request {
     :retitle => :retitle(bug, words)
     :report => :report(bug, release)
     :retract => :retract(bug, seen_in)
+    :renumber => :renumber(release, rng.below(kind.version_count))
     :cancel => :cancel(release)
     :publish => :publish(release)
   }
@@ -117,13 +120,14 @@ fn draw_advice_edit(edit rng: random.Rng, bug: Int, words: Str) -> Request {
   }
 }
 
-// A history is of everything, of engineers' or writers' work after fixes have shipped, or of
-// advice.
-pub table Kind | bug_count: Size | turns: Int {
-  everything   | 6               | 100
-  follow_ups   | 3               | 50
-  writing      | 3               | 50
-  advising     | 4               | 70
+// A history is of everything, of engineers' or writers' work after fixes have shipped, of advice,
+// or of planned releases that move among the others.
+pub table Kind | bug_count: Size | version_count: Int | turns: Int {
+  everything   | 6               | 5                  | 100
+  follow_ups   | 3               | 5                  | 50
+  writing      | 3               | 5                  | 50
+  advising     | 4               | 5                  | 70
+  renumbering  | 3               | 10                 | 60
 }
 
 fn Kind.weight(self, step: Step) -> Int {
@@ -132,6 +136,7 @@ fn Kind.weight(self, step: Step) -> Int {
     :follow_ups => step.in_follow_ups
     :writing => step.in_writing
     :advising => step.in_advising
+    :renumbering => step.in_renumbering
   }
 }
 
@@ -173,6 +178,22 @@ pub fn Kind.opening(self) -> List<Request> {
         requests.push(:advise(bug, "Advice {bug}.0"))
       }
     }
+    :renumbering => {
+      for version in [1, 2, 4, 6, 7] { requests.push(:plan(stable(version))) }
+      requests.push(:plan(beta(1)))
+
+      // The changes land below, between and above the two versions that are published.
+      for bug in 1..=@bug_count {
+        for release in [stable(3 * bug - 2), beta(1)] {
+          requests.push(:record(bug, release, :landed))
+        }
+
+        requests.push(:add_note("Words", [bug]))
+      }
+
+      requests.push(:record(3, stable(2), :landed))
+      for version in [2, 6] { requests.push(:publish(stable(version))) }
+    }
   }
 
   requests
@@ -184,7 +205,7 @@ pub fn play(take model: Model, kind: Kind, seed: Int, take_step: fn(edit Model, 
   steps = Step.all.flat_map(step => List.filled(kind.weight(step), step))
   for turn in 1..=kind.turns {
     step = steps[rng.below(steps.size)]
-    request = draw(model, edit rng, step)
+    request = draw(model, edit rng, kind, step)
     take_step(edit model, request, turn)
     after = Snapshot(model)
     check_rules(before, request, after)

@@ -46,6 +46,7 @@ pub fn send(request: Request) -> Reply {
     :retitle(bug, title) => admin().patch("/bugs/{bug}", json.object().put("title", title).finish())
     :report(bug, release) => team.try_report(bug, release.path())
     :retract(bug, release) => admin().delete("/releases/{release.path()}/known-issues/{bug}")
+    :renumber(release, version) => team.try_renumber(release.path(), "{version}")
     :cancel(release) => team.try_cancel(release.path())
     :publish(release) => team.try_publish(release.path())
   }
@@ -156,4 +157,9 @@ test "the service agrees with the model as published notes are edited and transl
 test "the service agrees with the model as known issues get advice" {
   set_time_limit(10m)
   play_with_service(:advising, each(0..6))
+}
+
+test "the service agrees with the model as releases are renumbered" {
+  set_time_limit(10m)
+  play_with_service(:renumbering, each(0..6))
 }

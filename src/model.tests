@@ -214,7 +214,7 @@ fn Model.fixed_in(self, release: Release, bug: Int) -> Release? {
 }
 
 fn Model.record(edit self, change: Int, release: Release, presence: Presence?) {
-  shipped = @shipped(release.channel).map(other => (copy other, @contains(other, change)))
+  shipped = @shipped_with(release.channel, change)
   if @state(release) != :published { @bridge(change, release) }
   _ = @changes[change].copies.swap_remove(release)
   if presence is some(value) {
@@ -223,12 +223,38 @@ fn Model.record(edit self, change: Int, release: Release, presence: Presence?) {
     _ = @changes[change].records.swap_remove(release)
   }
 
+  @settle(change, shipped, is_late_report: @state(release) == :published)
+}
+
+fn Model.shipped_with(self, channel: Str, change: Int) -> List<(Release, Bool)> {
+  @shipped(channel).map(release => (copy release, @contains(release, change)))
+}
+
+// Copies follow their originals, and only a late report changes what was shipped.
+fn Model.settle(edit self, change: Int, shipped: [(Release, Bool)], is_late_report: Bool) {
   for (other, had) in shipped {
     if @changes[change].copies.get(other) is some(original) {
       @changes[change].records[other] = if @contains(original, change) { :landed } else { :absent }
-    } else if @state(release) != :published and @contains(other, change) != had {
+    } else if not is_late_report and @contains(other, change) != had {
       @changes[change].records[other] = if had { :landed } else { :absent }
     }
+  }
+}
+
+fn Model.renumber(edit self, from: Release, to: Release) {
+  plan = @releases.swap_remove(from) else panic("a missing release is refused")
+  @releases[to] = plan
+  for edit seen in @sightings {
+    if seen.release == from { seen.release = to }
+  }
+
+  for change in @changes.keys() {
+    presence = @changes[change].records.get(from) else continue
+    shipped = @shipped_with(from.channel, change)
+    @bridge(change, to)
+    _ = @changes[change].records.swap_remove(from)
+    @changes[change].records[to] = presence
+    @settle(change, shipped, is_late_report: false)
   }
 }
 
@@ -320,6 +346,7 @@ pub type Request =
   | retitle(bug: Int, title: Text)
   | report(bug: Int, release: Release)
   | retract(bug: Int, release: Release)
+  | renumber(release: Release, version: Int)
   | cancel(release: Release)
   | publish(release: Release)
 
@@ -362,6 +389,14 @@ pub fn Model.status(self, request: Request) -> Int {
     }
     :set_obsolete(_, _) | :restrict(_, _) | :retitle(_, _) => 200
     :merge(bug, into) => if @may_merge(bug, into) { 200 } else { 409 }
+    :renumber(release, version) => {
+      is_taken = version != release.version and @releases.has(Release { ..release, version })
+      match @state(release) {
+        none => 404
+        some(:planned) if not is_taken => 200
+        else => 409
+      }
+    }
     :cancel(release) => @refusal(release, :published) else 200
     :publish(release) => @refusal(release, :canceled) else 200
   }
@@ -424,6 +459,7 @@ pub fn Model.apply(edit self, request: Request, new_id: Int) {
     :report(bug, release) => @sightings.push(Sighting { bug, release, time: @time })
     :retract(bug, release) =>
       @sightings = @sightings.filter(seen => not @is_sighting_of(seen, bug, release))
+    :renumber(release, version) => @renumber(release, Release { ..release, version })
     :cancel(release) => @releases[release].state = :canceled
     :publish(release) => @publish(release)
   }

@@ -1,7 +1,7 @@
 // The rules in NOTES.md that compare the pages before a request with those after it. They don't
 // call the model's rule for a known issue, so they still object if it and the service change
 // together.
-import ./model { AdviceEntry, Correction, Model, Page, Release, Request }
+import ./model { AdviceEntry, Correction, Model, Page, Release, Request, Sighting }
 
 pub data Snapshot { model: Model, team: Map<Release, Page>, public: Map<Release, Page> }
 
@@ -34,9 +34,19 @@ pub fn check_rules(before: Snapshot, request: Request, after: Snapshot) {
   }
 
   if request is :merge(_, _) { check_merge_loses_no_text(before, after) }
+  if request is :renumber(release, _) and before.team.has(release) {
+    check_renumbering_loses_nothing(before, after, release.channel)
+    check_what_shipped_is_kept(before, after, release)
+  }
+
   for release, page in before.team {
-    check_nothing_published_is_lost(page, after.team[release])
-    check_backouts_happened(page, after, release)
+    now = after.number_of(before, release)
+
+    // Rule 14.
+    expect now == release
+      or (page.release.state == "planned" and request == :renumber(release, now.version))
+    check_nothing_published_is_lost(page, after.team[now])
+    check_backouts_happened(page, after, now)
     for bug in before.model.all_bugs() {
       if request is :add_change(_) | :merge(_, _) {
         check_fixed_bug_stays_fixed(before, request, after, release, bug)
@@ -51,6 +61,44 @@ pub fn check_rules(before: Snapshot, request: Request, after: Snapshot) {
 
 fn Snapshot.lists(self, release: Release, bug: Int) -> Bool {
   @team[release].known_issues.any(issue => issue.id == @model.main_bug(bug))
+}
+
+// What a release from an earlier snapshot is called now.
+fn Snapshot.number_of(self, earlier: Snapshot, release: Release) -> Release {
+  copy @team.keys()
+      .first_where(other => @team[other].release.id == earlier.team[release].release.id)
+    else panic("no release is ever deleted")
+}
+
+// Rule 15.
+fn check_renumbering_loses_nothing(before: Snapshot, after: Snapshot, channel: Str) {
+  for id, change in before.model.changes {
+    for release, presence in change.records {
+      expect after.model.changes[id].records.get(after.number_of(before, release)) == presence
+    }
+  }
+
+  expect after.model.sightings == before.model.sightings.map(seen => Sighting {
+    ..seen,
+    release: after.number_of(before, seen.release),
+  })
+
+  for release, page in before.team {
+    if release.channel != channel { expect after.team.get(release) == page }
+  }
+}
+
+// Rule 16. So the public can only tell of a renumbering by the reports that move.
+fn check_what_shipped_is_kept(before: Snapshot, after: Snapshot, moved: Release) {
+  for release, page in before.public {
+    expect after.public[release].notes == page.notes
+    expect after.public[release].corrections == page.corrections
+    for change in before.model.changes.keys() {
+      expect after.model.contains(release, change) == before.model.contains(release, change)
+    }
+  }
+
+  expect after.public == before.public or before.model.sightings.any(seen => seen.release == moved)
 }
 
 // Rule 3. A note's words only differ once it's read in a language that it didn't have.
