@@ -66,20 +66,17 @@ pub fn Location.also_at(self, to: Size) -> Channel {
   channel
 }
 
-pub fn find(edit tx: Tx, name: Str, version: Version) -> Id<Releases>? {
-  tx.one<Id<Releases>>("""
-    select id from {access.releases()}
-    where channel = {name} and sort_key = {versions.sort_key(version)}
-    """)
-}
-
 pub fn version_taken() -> error.Error {
   error.conflict("The channel already has that version.", code: "version_taken")
 }
 
 // Fails with 404 if there's no such release.
 pub fn locate(edit tx: Tx, name: Str, version: Version) -> Location {
-  id = error.found(find(edit tx, name, version))
+  id = error.found(tx.one<Id<Releases>>("""
+    select id from {access.releases()}
+    where channel = {name} and sort_key = {versions.sort_key(version)}
+    """))
+
   channel = load(edit tx, name)
   Location { at: channel.position(id), channel }
 }

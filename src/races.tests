@@ -1,5 +1,6 @@
 // Races a request against the publishing of a release, while a stranger reads its page. The replies
 // and the pages have to be what the model gives for the two requests, in one order or the other.
+// The same goes for a request that races a renumbering.
 import tasks
 import server/scenarios { Reply }
 import ./histories { stable }
@@ -76,6 +77,7 @@ const other_rivals: List<Request> = [
   :edit_note(1, "Other words", [1, 3, 4], :writer),
   :delete_note(1),
   :cancel(stable(1)),
+  :renumber(stable(1), 2),
 ]
 
 test "a merge, an edit or a cancellation that races the publishing comes wholly before or after it" {
@@ -102,5 +104,47 @@ test "work on advice that races the publishing comes wholly before or after it" 
     perform(edit model, :advise(3, "Advice"))
     perform(edit model, :translate_advice(3, "de", "Rat", none))
     _ = race_publishing(model, rival)
+  })
+}
+
+const renumbering_rivals: List<Request> = [
+  :plan(stable(0)),
+  :renumber(stable(1), 0),
+  :renumber(stable(3), 4),
+  :cancel(stable(3)),
+  :publish(stable(1)),
+  :record(1, stable(3), :backed_out),
+  :report(3, stable(3)),
+]
+
+fn explains_pages(take model: Model, calls: [Call]) -> Bool {
+  for call in calls {
+    if not follow(edit model, call.request, call.reply) { return false }
+  }
+
+  model.releases.keys().all(release => {
+    page_of(view("{release.path()}?locale=de")) == model.team_page(release, "de")
+  })
+}
+
+test "a request that races a renumbering comes wholly before or after it" {
+  set_time_limit(5m)
+  requests: List<Request> = [:renumber(stable(3), 0), each(renumbering_rivals)]
+  with_server(() => {
+    var model = prepare()
+    for version in [2, 3] { perform(edit model, :plan(stable(version))) }
+    perform(edit model, :publish(stable(2)))
+    perform(edit model, :record(3, stable(3), :landed))
+    calls = simulate(only: [], () => tasks.map(requests, request => Call {
+      request,
+      reply: send(request),
+    }))
+
+    expect explains_pages(model, calls) or explains_pages(model, calls.reversed())
+    for call in calls {
+      if call.reply.status() == 409 {
+        expect call.reply.text_at("code") is "version_taken" | "release_canceled"
+      }
+    }
   })
 }

@@ -31,28 +31,26 @@ fn renumber_release(
     fail error.conflict("A published release can't be renumbered.", code: "release_published")
   }
 
-  if channels.find(edit tx, channel, new.version) is some(holder) and holder != release.id {
-    fail channels.version_taken()
-  }
-
   sort_key = versions.sort_key(new.version)
-  keep_what_shipped(manager, edit tx, here, sort_key)
-  tx.must_change("""
+  to = row.required(tx.one<Int>("""
+    select count(*) from {access.releases()} where channel = {channel} and sort_key < {sort_key}
+    """))
+
+  // Only the unique key notices a release that's planned at the same moment.
+  _ = tx.try_execute("""
     update {access.edit_releases(manager)} set version = {new.version}, sort_key = {sort_key}
     where id = {release.id}
-    """)
+    """) catch e {
+    fail if e.cause is :duplicate(..) { channels.version_taken() } else { e }
+  }
 
+  keep_what_shipped(manager, edit tx, here, to)
   Release { ..release, version: new.version }
 }
 
-// Gives the published releases the records that they need, to contain just what they did once this
-// one has moved to that place in the order.
-fn keep_what_shipped(manager: Manager, edit tx: Tx, here: Location, sort_key: Str) {
-  to = row.required(tx.one<Int>("""
-    select count(*) from {access.releases()}
-    where channel = {here.channel.name} and sort_key < {sort_key}
-    """))
-
+// Gives the published releases the records that they need, to contain just what they did before
+// this one moved. Both `here` and `to` are in the old order.
+fn keep_what_shipped(manager: Manager, edit tx: Tx, here: Location, to: Size) {
   changes = tx.all<Id<Changes>>(
     "select change_id from {access.landings()} where release_id = {here.release().id}"
   )

@@ -226,3 +226,14 @@ test "a report counts from its release's new number, and stays older than a late
     expect showing("known_issues") == ["130"]
   })
 }
+
+test "whatever fails during a renumbering, the number and the service's records change together" {
+  set_time_limit(5m)
+  with_server(() => {
+    plan("stable", ["128", "129"])
+    publish("stable/128")
+    change = add_fix(1, "stable/129")
+    _ = simulate(() => try_renumber("stable/129", "127"))
+    expect records(change) is ["129 landed"] | ["127 landed", "128 absent"]
+  })
+}
