@@ -53,6 +53,12 @@ FOLLOW_UPS = "insert into change (bug_id, summary) select bug_id, 'A follow-up' 
 # They were all there from the start, too.
 EARLY_REPORTS = "insert into sighting select bug_id, 1 from sighting on conflict do nothing"
 
+# The newest release gets all 10,000 follow-ups.
+LAND_FOLLOW_UPS = """
+insert into landing select id, (select max(id) from release), 'landed'
+  from change where summary = 'A follow-up'
+"""
+
 
 def run_sql(statements):
     subprocess.run(
@@ -192,6 +198,19 @@ def check_many_known_issues():
     assert [fixed_in[bug] for bug in [30, 510, 520, 99_990]] == [None, "2", "4", "200"]
 
 
+def check_large_renumbering():
+    call("POST", "/releases", {"channel": "stable", "version": "204"})
+    run_sql(LAND_FOLLOW_UPS)
+    before = timed("GET", "/public/releases/stable/203")
+    timed("POST", "/releases/stable/204/renumber", {"version": "202.2"})
+    assert timed("GET", "/public/releases/stable/203") == before
+
+    follow_up = call("GET", "/bugs/20/changes")["items"][-1]["id"]
+    landings = call("GET", f"/changes/{follow_up}/landings")
+    states = {landing["version"]: landing["state"] for landing in landings}
+    assert states == {"202.2": "landed", "203": "absent"}
+
+
 server = subprocess.Popen([os.environ["PROGRAM"]], env={**os.environ, "ADMIN_TOKEN": TOKEN})
 try:
     wait_until_ready()
@@ -207,6 +226,7 @@ try:
     check_largest_advice()
     check_follow_ups()
     check_many_known_issues()
+    check_large_renumbering()
 finally:
     server.terminate()
     server.wait()
