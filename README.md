@@ -4,9 +4,9 @@ An HTTP service, on Postgres, that keeps each release note attached to the right
 
 Engineers record bugs, their changes and the releases that those land in. Writers attach notes to
 bugs. In each channel, a draft shows in the first version that has all of its bugs' changes, so it
-follows uplifts, backouts, merges and cancellations by itself. Publishing a release pins its notes
-in place, and a later backout adds a correction. A known issue has the advice that a manager last
-published for it, and says which version fixes it.
+follows uplifts, backouts, merges, renumberings and cancellations by itself. Publishing a release pins
+its notes in place, and a later backout adds a correction. A known issue has the advice that a manager
+last published for it, and says which version fixes it.
 
 ## Running it
 
@@ -138,6 +138,9 @@ NOTES.md lists the rules, and what was decided where the spec is silent.
 - A record never changes what a lower version contains. One in an unpublished release doesn't change
   what any published one contains, or stop it from inheriting late reports from the published
   release below it.
+- When a planned release's record moves to its new number, it says the same there, and no other is
+  lost or altered. Each published release contains what it did, and goes on inheriting late reports.
+  Finding the old and new places in the order is only tested.
 - A bug counts as a known issue exactly as described above, and never in a canceled release.
 - Where a note stands, a bug is never a known issue without a newer report or a lost change that
   isn't obsolete. Where none stands, a release that isn't canceled, and that lost a shipped change
@@ -183,21 +186,23 @@ doesn't refuse those. Deleting a restricted duplicate by hand would make its not
 changes a note needs, which entries are marked private, which notes are examined for corrections,
 which changes notes cover, which reports, notes and changes are found for a bug, and whether a
 report is newer than a note. So are roles, merges, translations, the words that a correction quotes,
-all of advice, and the order of versions. Beside the examples:
+all of advice, the order of versions, and that renumbering keeps reports and alters no other channel.
+Beside the examples:
 
 | In src/ | What it tests |
 |-|-|
 | mirror.tests | The server against a plain model (model.tests), over random histories in two channels. Every field of every release's page is compared after each request |
-| rules.tests | Rules 3 and 5 to 13 from before each request to after it, that a correction quotes what its note's page shows, that no fix is wrongly said to lack text, that a translation affects no other wording, and that a manager can undo any edit of a note, in those histories and in more of the model alone |
+| rules.tests | Rules 3 and 5 to 16 from before each request to after it, that a correction quotes what its note's page shows, that no fix is wrongly said to lack text, that a translation affects no other wording, and that a manager can undo any edit of a note, in those histories and in more of the model alone |
 | secrets.tests | That a stranger gets the same bytes with and without a restricted bug, a hidden note, a draft or an unpublished release |
 | landings.tests | That the public pages are the same with and without random work in planned dot releases |
 | accounts.tests | That a token works just until it's replaced or revoked, as random managers hand them out and ADMIN_TOKEN changes |
-| races.tests | A restriction, a merge, an edit, a deletion, a cancellation or work on advice at the same time as a publishing. The gate tries only a few orders of each |
+| races.tests | A restriction, a merge, an edit, a deletion, a cancellation or work on advice at the same time as a publishing. A renumbering at the same time as a plan, a publishing, a cancellation, a backout, a report or another renumbering. The gate tries only a few orders of each |
 
-Other tests race landings and reports, and crash the server while it publishes. test/real_size.py
-runs it with 110,000 bugs and 10,000 reports, where a release of 10,000 fixes and 2,000 notes takes
-a few seconds to show or publish. After a large import by SQL, run `analyze`, or pages may time
-out until Postgres does so itself.
+Other tests race landings and reports, and crash the server while it publishes or renumbers.
+test/real_size.py runs it with 110,000 bugs and 10,000 reports, where a release of 10,000 fixes and
+2,000 notes takes a few seconds to show or publish, and one of 10,000 landings under a second to
+renumber. After a large import by SQL, run `analyze`, or pages may time out until Postgres does so
+itself.
 
 **Public pages aren't cached.** At that size, with Postgres on the same four cores, the script
 measures 15 to 20 pages a second over all the releases, 70 to 100 for the oldest, and 10 to 13 for the
