@@ -121,51 +121,58 @@ signs in as one. Below, R stands for `/releases/:channel/:version`.
 
 NOTES.md lists the rules, and what was decided where the spec is silent.
 
-**Proved** of the rules in src/timeline.stet, for any releases and landings that they're given:
+**Proved** of the rules in src/timeline.stet and src/issue_proofs.stet. These proofs stop at the
+database: they take the releases, records, notes and reports that they're given to be right, and in the
+right order. They also assume that the service's own records are up to date, and that a new change, a
+merge or a replacement alters those lists in the expected way. All of that is only tested.
+
+Notes and fixes:
 
 - A draft's place is exactly the first release that isn't canceled and has all of its changes. A
   published note's place is where it was published.
-- Given a fix that a release's readers haven't been told all of, the release lists it exactly if it's
-  the first that isn't canceled, or the first published one, to have all of it. Only the former lists
-  it as lacking text. Finding what readers were told, and what has text, is only tested.
-- Once a note's due corrections are added, what readers have been told is true of every published
-  release from the note's onward. If it was already true, none is added, and none only repeats what
-  readers have been told.
-- A new correction tells of a backout exactly if that's the nearest record of one of the note's
-  changes, once the service's records are traced to the releases that they follow. While they're in
-  step with those, as each new record leaves them, tracing makes up no backout and doesn't change what
-  a release contains. The records that the service adds are never backouts.
-- A record never changes what a lower version contains. One in an unpublished release doesn't change
-  what any published one contains, or stop it from inheriting late reports from the published
-  release below it.
-- When a planned release's record moves to its new number, it says the same there, and no other is
-  lost or altered. Each published release contains what it did, and goes on inheriting late reports.
-  Finding the old and new places in the order is only tested.
-- A bug counts as a known issue exactly as described above, and never in a canceled release.
-- Where a note stands, a bug is never a known issue without a newer report or a lost change that
-  isn't obsolete. Where none stands, a release that isn't canceled, and that lost a shipped change
-  and lacks its replacement, lists the bug.
+- If readers haven't been told of all of a fix, it's in a list of fixes in the first release that has
+  it and isn't canceled, in the first published one that has it, and nowhere else. Only the former can
+  list it as lacking text.
+- A release's view searches only some records, for speed. That misses no fix that first appears in the
+  release, and no change that it has lost.
+
+Corrections:
+
+- A note and its corrections, read in order of version, rightly say whether each published release has
+  the fix, from the note's release up. No correction is added that tells readers nothing new.
+- A new correction says `backed_out` exactly as described above, and only if a backout is recorded in
+  that version or a lower one.
+
+Landings and backouts. To keep a published release as it shipped, the service may add a `landed` or
+`absent` record of its own there.
+
+- A record never changes what a lower version contains, and one in an unpublished release never changes
+  what a published one contains. Adding or removing a record never makes the service record a backout.
+- Renumbering loses or alters no landing or backout, and each published release contains what it did.
+  What records it adds is only tested.
+- Neither renumbering nor a record in another release stops a published release from inheriting late
+  records from the published one just below it. **That covers only the one that was just below it at the
+  time.** If a third is later published between the two, its late records may not reach the higher one
+  (bug 1 in REVIEWS.md).
+
+Known issues:
+
+- A bug is a known issue exactly as described above, and never in a canceled release.
+- Where a note stands, it takes a newer report, or the loss of a change that isn't obsolete, to make the
+  bug a known issue. So adding a change to the bug doesn't do it alone. Nor does a merge, if the bug's
+  notes still stand afterward, but the duplicate's reports and lost changes count.
+- Adding a change to a bug never stops it from being a known issue. It does take the bug off the two
+  lists of fixes, until that change lands.
+- Where no note stands, a release that lost a shipped change goes on listing the bug when the
+  replacement lands only in a higher version. Where a note stands, it may not (see NOTES.md).
 - `fixed_in` is exactly as described above. It's never an unpublished version, or one at or below a
   published version that lists the bug.
-- Comparing a bug before and after (src/issue_proofs.stet):
-  - Recording a change never takes it off a list. Where a note stands, it doesn't put it on one,
-    unless there's a report that the note doesn't answer.
-  - Where its notes stand before and after a merge, the merge only lists it by such a report, or by
-    a change of the duplicate's that the release has lost and that isn't obsolete.
-  - Where no note stands, it stays listed when a change is made obsolete and replaced by one that
-    lands only in higher versions. Where a note stands, it may not (see NOTES.md).
-- A fix can't first appear in a release without a landing there or in the canceled ones just before
-  it, or first ship without one since the published release below. A change can't go missing without
-  a record that says so. Views rely on these, to search only those records.
 
-These proofs stop at the database. They take the lists that they're given to be right, and the three
-that compare take it that a new change, a merge or a replacement alters those lists as they
-describe.
-
-**Proved** of a release's public page, in src/public.stet: the release is published, and the page
-has every entry read for it that isn't marked as private or as a draft, and none that is. Adding a
-marked one, with any content, changes nothing in the page. That proof starts once the entries have
-been read and marked. It doesn't cover the reading, a failure during it, or the list of releases.
+**Proved** of a release's public page, in src/public.stet: the release is published, and the page shows
+each note, correction and known issue that was read for it, except those marked as private or as drafts.
+A marked one makes no difference to the page, whatever it says. The proof doesn't cover reading and
+marking the entries, a failure while doing so, the advice and `fixed_in` inside an entry, or the list of
+releases.
 
 **Enforced by the database,** at run time, on every write:
 
@@ -182,12 +189,12 @@ been read and marked. It doesn't cover the reading, a failure during it, or the 
 No route deletes a release or a bug, renumbers a bug or adds one as a duplicate, but the database
 doesn't refuse those. Deleting a restricted duplicate by hand would make its notes public.
 
-**Only tested:** all of the SQL that feeds those rules and saves their answers. That includes which
-changes a note needs, which entries are marked private, which notes are examined for corrections,
-which changes notes cover, which reports, notes and changes are found for a bug, and whether a
-report is newer than a note. So are roles, merges, translations, the words that a correction quotes,
-all of advice, the order of versions, and that renumbering keeps reports and alters no other channel.
-Beside the examples:
+**Only tested:** all of the code and SQL that feeds those rules and saves their answers. That includes
+which changes a note needs, which entries are marked private, which notes are examined for corrections,
+which changes notes cover, what readers have been told, which reports, notes and changes are found for a
+bug, and whether a report is newer than a note. So are roles, merges, translations, the words that a
+correction quotes, all of advice, the order of versions, and that renumbering keeps reports and alters
+no other channel. Beside the examples:
 
 | In src/ | What it tests |
 |-|-|
