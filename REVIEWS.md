@@ -78,3 +78,75 @@ README.md or NOTES.md allows each of these, and I saw each. They could still hur
 9. **Two losses aren't known issues.** One is a backout that replaces a change's only landing, which
    gets just the correction. The other is a shipped follow-up that's backed out and then replaced in a
    higher version, where an earlier note stands. That gets neither.
+
+## 2027-01-08, at 7edb909
+
+A second look at the same code, where the review above didn't look. I didn't try its two bugs again.
+I read all the code, and ran the built server on Postgres. I tried:
+
+- Taking back records in published releases, and 200 random pairs of channels, with and without work
+  in unpublished releases that are also renumbered and canceled. 900 late records on 60 notes.
+- Upgrading 80 random channels from each of two older builds (cce88dd and f553874), with three copies
+  starting at once. No public page changed. Then `pg_dump` and `pg_restore`.
+- Cutting the database's connections during reads and a publishing, which I retried with its key.
+- 64 writers at once, and 200 readers during a restriction and a publishing at README.md's size.
+- A bug with 1,000 duplicates, notes with 200 bugs and 4,000 changes, and 1,500 nightly releases with
+  notes and backouts. Renumbering 10,000 landings down past 180 published releases, and back.
+- Unknown, null and repeated fields, `HEAD`, and stray query parameters.
+
+I found one bug. Each example has one channel, and public bugs unless it says otherwise.
+
+### Bug 3: removing one's own record from a published release lets an unshipped one rewrite it
+
+1. Plan 128, 128.1 and 129. A bug has a note, and its only change C lands in 128.
+2. Publish 128 and 129. Record C as `landed` in 129 too, which is true, and changes no page.
+3. Record C as `backed_out` of the planned 128.1. 129 rightly stays as it was.
+4. Delete the needless record of step 2: `DELETE /releases/stable/129/changes/C`.
+
+**Right:** no public page changes, as when step 3 is left out, or the record is never added and
+deleted. 129 shipped with C, and the only backout was entered later, in a release that hasn't shipped.
+NOTES.md says "A record in an unpublished release never alters a published one", and rule 4 says that
+readers aren't otherwise told of a backout. NOTES.md does let an engineer remove a record of the
+service's, but here they only remove their own.
+
+**Seen:** the public pages of 128 and 129 both get a permanent `backed_out` correction for 129, and 129
+lists the bug as a known issue. No reply warns of it. Deleting the backout from 128.1 doesn't help: no
+`restored` follows, and 129 gets an `absent` record.
+
+It also goes the other way, and hides a bug:
+
+1. Plan the same releases. The bug is reported in 128, and C hasn't landed. Publish 128 and 129.
+2. Land C in the planned 128.1. Record it as `landed` in 129 by mistake, and delete that record.
+
+**Right:** as before the mistake. 129 lists the bug, 128 gives no `fixed_in`, and publishing 128.1 adds
+`not_included` for 129.
+
+**Seen:** 129 stops listing the bug, and 128 says `fixed_in` "129". Publishing 128.1 adds no correction.
+If C's record in 128.1 is deleted instead, 129 is recorded as `landed`, though no engineer's record of C
+is left anywhere.
+
+### More for the owner to decide
+
+README.md or NOTES.md allows each of these, and I saw each. They could still hurt a user.
+
+10. **Lifting a restriction brings back the advice that it hid.** Published advice gives away an
+    exploit, so the bug is restricted. A writer rewrites the advice, and a manager publishes the release
+    again. Once the restriction is lifted, the public reads the old words.
+11. **Canceling a release doesn't cancel its backouts.** A note is published in 128, and its change is
+    backed out of the planned 128.1, which is then canceled. Publishing 129 tells the public for good
+    that the fix was `backed_out`.
+12. **A planned dot release takes notes from a release that ships first.** Two fixes land in both 128.1
+    and 129, and one has a note. The team's view of the planned 129 shows no note, and neither fix in
+    any list. Only once 129 is published are they `unannounced_fixes`, and its page never gets the note.
+13. **A late translation goes out unseen, and can't be mended.** Translate a published note. The team's
+    view of the release doesn't show that, and publishing again makes it public without saying so. A
+    corrected one is accepted and listed as current, but readers keep the first for good.
+14. **After a writer edits a published note, new translations miss its readers.** One that's sent with
+    no `original` is listed as current, but publishing again doesn't add it, and nothing says so.
+15. **Deleting a mistaken backout doesn't undo it.** A note is published in 128, where its change landed.
+    Record a backout there by mistake, and delete it. The landing is gone too, so no `restored` follows.
+16. **A withheld note is easily forgotten.** A restricted bug's note is withheld from 128, and the
+    restriction is lifted. Publishing 129 neither includes it nor mentions it. It takes publishing 128
+    again, and only 128's own view shows that.
+17. **Revoking a manager's token may not lock them out.** They can first take a token for another
+    manager's account, and later use it to give themselves a new one.
