@@ -78,6 +78,10 @@ pub fn back_out(change: Int, release: Str) {
   expect try_record(change, release, "backed_out").status() == 204
 }
 
+pub fn forget(change: Int, release: Str) {
+  expect admin().delete("/releases/{release}/changes/{change}").status() == 204
+}
+
 // A change's landings, as in ["128 landed", "129 backed_out"].
 pub fn records(change: Int) -> List<Text> {
   landings = json.parse(admin().get("/changes/{change}/landings").body)

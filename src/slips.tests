@@ -1,0 +1,92 @@
+// Records that are entered by mistake, and what the public reads afterward.
+import json
+import server/scenarios
+import ./team {
+  add_bug, add_change, add_fix, add_note, back_out, forget, land, plan, public_view, publish,
+  records, report, with_server,
+}
+
+with scenarios
+
+// A public page, as in ["note", "backed_out in 128", "issue, fixed in 129"].
+fn page(version: Str) -> List<Text> {
+  shown = json.parse(public_view("stable/{version}").body)
+  notes: List<Text> = shown.at("notes").items().map(_ => "note")
+  corrections = shown.at("corrections")
+    .items()
+    .map(entry => "{entry.at("kind").text()} in {entry.at("version").text()}")
+  issues: List<Text> = shown.at("known_issues").items().map(issue => {
+    if issue.at("fixed_in").opt_text() is some(fixed) { "issue, fixed in {fixed}" } else { "issue" }
+  })
+
+  notes + corrections + issues
+}
+
+fn publish_all(versions: [Str]) {
+  for version in versions { publish("stable/{version}") }
+}
+
+test "deleting a needless landing doesn't let in a backout from a planned release" {
+  with_server(() => {
+    plan("stable", ["128", "128.1", "129"])
+    change = add_fix(1, "stable/128")
+    _ = add_note("Words", [1])
+    publish_all(["128", "129"])
+    land(change, "stable/129")
+    back_out(change, "stable/128.1")
+    forget(change, "stable/129")
+    expect page("128") == ["note"] and page("129") == []
+
+    back_out(change, "stable/128")
+    expect page("128") == ["note", "backed_out in 128"] and page("129") == []
+  })
+}
+
+test "deleting a mistaken landing doesn't hide a known issue" {
+  with_server(() => {
+    plan("stable", ["128", "128.1", "129"])
+    add_bug(1)
+    change = add_change(1)
+    _ = add_note("Words", [1])
+    report(1, "stable/128")
+    publish_all(["128", "129"])
+    land(change, "stable/128.1")
+    land(change, "stable/129")
+    forget(change, "stable/129")
+    expect page("128") == ["issue"] and page("129") == ["issue"]
+
+    // 128.1 is published with its own record, so even a late one doesn't reach 129.
+    publish("stable/128.1")
+    for is_repeated in [false, true] {
+      if is_repeated { land(change, "stable/128.1") }
+      expect page("128") == ["issue"] and page("128.1") == ["note", "not_included in 129"]
+      expect page("129") == ["not_included in 129", "issue"]
+    }
+  })
+}
+
+test "deleting a mistaken backout gives a release back what it shipped with" {
+  with_server(() => {
+    plan("stable", ["128", "128.1", "129"])
+    change = add_fix(1, "stable/128.1")
+    report(1, "stable/128")
+    publish_all(["128", "129"])
+    back_out(change, "stable/129")
+    forget(change, "stable/128.1")
+    forget(change, "stable/129")
+    expect page("128") == ["issue, fixed in 129"] and page("129") == []
+  })
+}
+
+test "deleting a record of the service's lets a release inherit from the planned one below" {
+  with_server(() => {
+    plan("stable", ["128", "128.1", "129"])
+    publish_all(["128", "129"])
+    change = add_fix(1, "stable/128.1")
+    report(1, "stable/128")
+    expect records(change) == ["128.1 landed", "129 absent"] and page("129") == ["issue"]
+
+    forget(change, "stable/129")
+    expect records(change) == ["128.1 landed"] and page("129") == []
+  })
+}
