@@ -2,8 +2,8 @@ import random
 import tasks
 import server/scenarios
 import ./team {
-  add_bug, add_change, add_fix, add_note, admin, back_out, land, merge, plan, public_view, publish,
-  records, try_record, with_server,
+  add_bug, add_change, add_fix, add_note, admin, back_out, forget, ids, land, merge, plan,
+  public_view, publish, records, report, try_record, with_server,
 }
 
 with scenarios
@@ -103,6 +103,72 @@ test "work in unpublished releases makes no difference to published ones, then o
           expect quiet.json_at(list) == busy.json_at(list)
         }
       }
+    }
+  })
+}
+
+// Engineers who make the same requests in each of these channels, and only delete their own
+// records.
+data Engineers { channels: List<Text>, recorded: Set<(Int, Int)> = Set() }
+
+fn Engineers.withdraw(edit self, change: Int, version: Int) {
+  if not @recorded.has((change, version)) { return }
+  _ = @recorded.swap_remove((change, version))
+  for channel in @channels { forget(change, "{channel}/{version}") }
+}
+
+fn Engineers.work_on(edit self, edit rng: random.Rng, change: Int, version: Int) {
+  if @recorded.has((change, version)) and rng.below(2) == 0 { return @withdraw(change, version) }
+  state: Presence = [Presence.landed, :landed, :backed_out, :absent][rng.below(4)]
+  @recorded.add((change, version))
+  for channel in @channels {
+    expect try_record(change, "{channel}/{version}", state.name).status() == 204
+  }
+}
+
+// Each bug has one change, with the same number, and is a known issue wherever that's missing.
+fn plan_twins(versions: [Int], bug_count: Int) {
+  for channel in twins {
+    plan(channel, versions.map(version => "{version}").map(text => text[..]))
+  }
+
+  for bug in 1..=bug_count {
+    add_bug(bug)
+    expect add_change(bug) == bug
+    for channel in twins { report(bug, "{channel}/{versions[0]}") }
+  }
+}
+
+fn missing_from(release: Str) -> List<Int> { ids(public_view(release), "known_issues") }
+
+test "once its own record is deleted, a published release contains what it would have without it" {
+  set_time_limit(5m)
+  var rng = random.new(each(0..4))
+  var versions: List<Int> = [1, 2, 3, 4, 5, 6]
+  with_server(() => {
+    plan_twins(versions, bug_count: 12)
+    rng.shuffle(edit versions)
+    var both = Engineers { channels: twins }, mistaken = Engineers { channels: ["busy"] }
+
+    // Each change has one release that only gets records by mistake, before or after it's
+    // published.
+    for round, next in versions {
+      for change in 1..=12 {
+        slipped = 3 + change % 4
+        for _ in 0..2 {
+          version = 1 + rng.below(slipped)
+          edit by = if version == slipped { mistaken } else { both }
+          by.work_on(edit rng, change, version)
+        }
+
+        if versions[..round].has(slipped) and rng.below(2) == 0 {
+          mistaken.withdraw(change, slipped)
+          expect missing_from("busy/{slipped}").has(change)
+            == missing_from("quiet/{slipped}").has(change)
+        }
+      }
+
+      for channel in twins { publish("{channel}/{next}") }
     }
   })
 }
