@@ -1,9 +1,9 @@
-// Records that are entered by mistake, and what the public reads afterward.
+// Mistaken records and work on planned releases, and what the public reads afterward.
 import json
 import server/scenarios
 import ./team {
   add_bug, add_change, add_fix, add_note, back_out, forget, land, plan, public_view, publish,
-  records, report, with_server,
+  records, renumber, report, with_server,
 }
 
 with scenarios
@@ -88,5 +88,84 @@ test "deleting a record of the service's lets a release inherit from the planned
 
     forget(change, "stable/129")
     expect records(change) == ["128.1 landed"] and page("129") == []
+  })
+}
+
+type Work = renumbered_and_back | undone_in_another | undone_in_the_same | left_in_another
+
+// Publishes 128 and 129, does some work between them, and then publishes 128.1 with no record.
+fn publish_dot_release_after(work: Work, change: Int) {
+  publish_all(["128", "129"])
+  match work {
+    :renumbered_and_back => {
+      renumber("stable/130", "128.3")
+      renumber("stable/128.3", "130")
+    }
+    :undone_in_another | :undone_in_the_same => {
+      release = if work == :undone_in_another { "stable/128.2" } else { "stable/128.1" }
+      land(change, release)
+      forget(change, release)
+    }
+    :left_in_another => land(change, "stable/128.2")
+  }
+
+  publish("stable/128.1")
+}
+
+test "work on a planned release doesn't keep a late landing from a higher one" {
+  work = each(Work.all)
+  with_server(() => {
+    plan("stable", ["128", "128.1", "128.2", "129", "130"])
+    change = add_fix(1, "stable/130")
+    _ = add_note("Words", [1])
+    publish_dot_release_after(work, change)
+    land(change, "stable/128.1")
+    publish("stable/128.1")
+    expect page("128") == [] and page("128.1") == ["note"] and page("129") == []
+  })
+}
+
+test "work on a planned release doesn't keep a late backout from a higher one" {
+  work = each(Work.all)
+  with_server(() => {
+    plan("stable", ["128", "128.1", "128.2", "129", "130"])
+    change = add_fix(1, "stable/130")
+    land(change, "stable/128")
+    _ = add_note("Words", [1])
+    publish_dot_release_after(work, change)
+    back_out(change, "stable/128.1")
+    expect page("128") == ["note", "backed_out in 128.1"]
+    expect page("128.1") == ["backed_out in 128.1", "issue"] and page("129") == ["issue"]
+  })
+}
+
+test "a landing that a release shipped with goes on counting from its old number" {
+  (late, is_reached) = each(("128.1", false), ("128.3", true))
+  with_server(() => {
+    plan("stable", ["128", "128.1", "128.2", "128.3", "129"])
+    change = add_fix(1, "stable/128.2")
+    report(1, "stable/128")
+    publish_all(["128", "129"])
+    renumber("stable/128.2", "130")
+    publish("stable/{late}")
+    back_out(change, "stable/{late}")
+    expect page("129").has("issue") == is_reached
+
+    forget(change, "stable/{late}")
+    expect page("129") == []
+  })
+}
+
+test "a backout from a planned release doesn't make a published one's correction say so" {
+  with_server(() => {
+    plan("stable", ["128", "128.1", "129"])
+    publish("stable/129")
+    add_bug(1)
+    change = add_change(1)
+    _ = add_note("Words", [1])
+    back_out(change, "stable/128.1")
+    land(change, "stable/128")
+    publish("stable/128")
+    expect page("128") == ["note", "not_included in 129"]
   })
 }
