@@ -3,7 +3,7 @@ import tasks
 import server/scenarios
 import ./team {
   add_bug, add_change, add_fix, add_note, admin, back_out, forget, ids, land, merge, plan,
-  public_view, publish, records, report, try_record, with_server,
+  public_view, publish, records, renumber, report, try_record, with_server,
 }
 
 with scenarios
@@ -169,6 +169,84 @@ test "once its own record is deleted, a published release contains what it would
       }
 
       for channel in twins { publish("{channel}/{next}") }
+    }
+  })
+}
+
+// Does something to a planned release of the busy channel, and takes it back.
+fn slip_and_undo(edit rng: random.Rng, change: Int, version: Int) {
+  release = "busy/{version}"
+  if rng.below(3) == 0 {
+    spare = 5 + 10 * rng.below(10)
+    renumber(release, "{spare}.1")
+    return renumber("busy/{spare}.1", "{version}")
+  }
+
+  said = json.parse(admin().get("/changes/{change}/landings").body)
+    .root()
+    .items()
+    .filter(row => row.at("channel").text() == "busy" and row.at("version").text() == "{version}")
+    .map(row => row.at("state").text())
+
+  state = Presence.all[rng.below(Presence.all.size)]
+  expect try_record(change, release, state.name).status() == 204
+  if rng.below(2) == 0 { forget(change, release) }
+  if said is [original] {
+    expect try_record(change, release, original).status() == 204
+  } else {
+    remove_any_record(change, release)
+  }
+}
+
+test "late records reach a published release as they would without any later unpublished work" {
+  set_time_limit(5m)
+  var rng = random.new(each(0..6))
+  var first: List<Int> = [10, 50, 90], later: List<Int> = [30, 40, 70]
+  var unshipped: List<Int> = [20, 35, 60, 80]
+  with_server(() => {
+    versions = (first + later + unshipped).sorted()
+    plan_twins(versions, bug_count: 10)
+    var both = Engineers { channels: twins }
+
+    // Now and then, a release that ships first has none below it.
+    rng.shuffle(edit first)
+    if rng.below(2) == 0 { later.push(first.remove(0)) }
+    rng.shuffle(edit later)
+    for next in first {
+      for change in 1..=10 {
+        both.work_on(edit rng, change, versions[rng.below(versions.size)])
+      }
+
+      for channel in twins { publish("{channel}/{next}") }
+    }
+
+    for round, next in later {
+      for change in 1..=10 {
+        slip_and_undo(edit rng, change, later[round + rng.below(later.size - round)])
+        left = "busy/{unshipped[rng.below(unshipped.size)]}"
+        if rng.below(3) == 0 {
+          remove_any_record(change, left)
+        } else {
+          expect try_record(change, left, Presence.all[rng.below(3)].name).status() == 204
+        }
+      }
+
+      moved = rng.below(unshipped.size)
+      number = 1 + round + 10 * rng.below(10)
+      renumber("busy/{unshipped[moved]}", "{number}")
+      unshipped[moved] = number
+
+      for channel in twins { publish("{channel}/{next}") }
+      shared = first + later
+      for change in 1..=10 {
+        for version in [shared[rng.below(shared.size)], later[rng.below(round + 1)]] {
+          both.work_on(edit rng, change, version)
+        }
+      }
+
+      for version in first {
+        expect missing_from("busy/{version}") == missing_from("quiet/{version}")
+      }
     }
   })
 }
