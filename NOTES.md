@@ -32,6 +32,10 @@
 14. A published or canceled release keeps its number for good.
 15. Renumbering loses nothing that engineers recorded, and alters no other channel.
 16. Renumbering never changes which changes a published release contains.
+17. What a published release contains never depends on later work that's still unpublished, or that
+    was undone while unpublished, unless an engineer deletes a record of the service's.
+18. Deleting an engineer's record from a published release leaves it containing what it would if no
+    engineer had ever recorded that change there.
 
 ## Other rules
 
@@ -57,13 +61,16 @@
 - Releases may be published in any order. A published one can't be canceled.
 - A canceled release takes no new landing or known issue, but its old ones can be removed.
 - A record in a published release is a late report of what shipped, so higher versions inherit it
-  even if they're published too.
-- A record in an unpublished release never alters a published one, so the next published release may
-  get a `landed` or `absent` record that says what it had. If it had that from the published release
-  below, the record follows late reports there, until an engineer replaces or removes it. One that
-  was stored before this rule counts as an engineer's.
+  even if they're published too. README.md gives the exception for dot releases.
+- The exception lasts even if the dot release's record is deleted and entered again. It only covers
+  that release's own records, so late ones in a lower release still pass it.
+- A published release gets a `landed` or `absent` record of the service's at the first work between it
+  and the published release below, if there were no records there, and whenever it would otherwise
+  inherit the wrong thing. That record stays if the work is undone. An engineer's record hides it, and
+  deleting theirs shows it again.
 - Renumbering gives published releases the records that they'd get if the release's own were entered
-  at the new number and then removed from the old. Those stay if it's renumbered back.
+  at the new number and then removed from the old. So for one that has shipped, they go on counting
+  from the old number.
 - Renumbering doesn't count as recording a report again, so the report gets no newer than any note.
 - A bug with no changes, or only obsolete ones, isn't fixed anywhere, and its notes wait for it.
 - A merge is final. Known issues and both lists of fixes name only the main bug. Both bugs' notes
@@ -83,7 +90,8 @@
 - A backed-out change that another has replaced still makes its correction `backed_out`.
 - For a new correction's kind, a record of the service's that follows a lower release counts as
   whatever that release's nearest record says, even through several of them. A change's landings
-  still list it as `landed` or `absent`.
+  still list it as `landed` or `absent`. One that stands for a backout which has since been removed
+  counts as `absent`.
 - A correction quotes its note as published in that channel, so it gains each language that the note
   does.
 - A published correction keeps its kind, and no new one is added only because the kind would differ.

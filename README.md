@@ -37,8 +37,20 @@ Then, in a shell with the same ADMIN_TOKEN:
     api PUT /releases/stable/128.0/changes/1 '{"state": "backed_out"}'
     curl -s '127.0.0.1:8080/public/releases/stable/128.0?locale=de'    # It has a correction.
 
-Stop older builds before you upgrade. One from before `not_included` can't read those corrections, or
-store a translation in the migrated database.
+Stop older builds before you upgrade. They won't start on the migrated database.
+
+**Old records don't say whether they were made before a release shipped,** so the upgrade takes one
+rule. If a published release has a record of a change, it shipped before any of the records between it
+and the published release that it follows. If it has none, it shipped with them. No public page
+changes, but there are limits:
+
+- Deleting an engineer's record from before the upgrade leaves the release like the published one
+  below, even if it had shipped with a planned or canceled release's record.
+- A dot release's record that didn't reach a higher release before the upgrade never will.
+- An old record of the service's that followed no lower release counts as an engineer's, so it stops
+  late records until it's deleted.
+
+In each case, record what the release really contains.
 
 ## Routes
 
@@ -68,6 +80,13 @@ signs in as one. Below, R stands for `/releases/:channel/:version`.
 | | `GET`, `POST /accounts` | `name`, `role`. The list also says whether each `has_token` |
 | | `POST`, `DELETE /accounts/:id/token` | Replaces or revokes the account's token. For `admin`, that's a 409, `admin_account` |
 
+- **A published release contains** what it shipped with, whatever is done later in unpublished ones.
+  For that, the service may add a `landed` or `absent` record of its own there. Deleting an engineer's
+  record leaves the release as if they had never made one. Deleting the service's makes it inherit
+  from the releases below as they now are, even unpublished ones.
+- **A late record,** made in a published release, reaches the higher ones too. But a dot release that's
+  published with its own record of a change doesn't pass that, or later ones, to a higher release which
+  shipped first, unless that shipped with the very same record.
 - **A renumbered release** keeps its id, landings, backouts and reports, and takes the new number's
   place in the order. Its old number is free again. Published releases contain just what they did, so
   if a higher one did ship with its changes, record them there. Its reports count from the new number
@@ -121,7 +140,7 @@ signs in as one. Below, R stands for `/releases/:channel/:version`.
 
 NOTES.md lists the rules, and what was decided where the spec is silent.
 
-**Proved** of the rules in src/timeline.stet and src/issue_proofs.stet. These proofs stop at the
+**Proved** of the rules in src/timeline.stet, src/lineage.stet and src/issue_proofs.stet. These proofs stop at the
 database: they take the releases, records, notes and reports that they're given to be right, and in the
 right order. They also assume that the service's own records are up to date, and that a new change, a
 merge or a replacement alters those lists in the expected way. All of that is only tested.
@@ -143,17 +162,17 @@ Corrections:
 - A new correction says `backed_out` exactly as described above, and only if a backout is recorded in
   that version or a lower one.
 
-Landings and backouts. To keep a published release as it shipped, the service may add a `landed` or
-`absent` record of its own there.
+Landings and backouts:
 
-- A record never changes what a lower version contains, and one in an unpublished release never changes
-  what a published one contains. Adding or removing a record never makes the service record a backout.
-- Renumbering loses or alters no landing or backout, and each published release contains what it did.
-  What records it adds is only tested.
-- Neither renumbering nor a record in another release stops a published release from inheriting late
-  records from the published one just below it. **That covers only the one that was just below it at the
-  time.** If a third is later published between the two, its late records may not reach the higher one
-  (bug 1 in REVIEWS.md).
+- A record never changes what a lower version contains, or any other record of an engineer's.
+- Setting, removing or renumbering a record in an unpublished release never changes what a published
+  one contains, either then or after any late records in other releases. That a late record gets
+  through from the very release where work was undone is only tested.
+- An engineer's record in a published release changes nothing that any release falls back on once it's
+  deleted. That the same goes for a record made before the publishing is only tested.
+- Renumbering loses or alters no engineer's record.
+- With the service's own records, the landings say just what each release contains. Those only go in
+  published releases, and are never backouts. Which releases get one is only tested.
 
 Known issues:
 
@@ -201,7 +220,7 @@ no other channel. Beside the examples:
 | mirror.tests | The server against a plain model (model.tests), over random histories in two channels. Every field of every release's page is compared after each request |
 | rules.tests | Rules 3 and 5 to 16 from before each request to after it, that a correction quotes what its note's page shows, that no fix is wrongly said to lack text, that a translation affects no other wording, and that a manager can undo any edit of a note, in those histories and in more of the model alone |
 | secrets.tests | That a stranger gets the same bytes with and without a restricted bug, a hidden note, a draft or an unpublished release |
-| landings.tests | That the public pages are the same with and without random work in planned dot releases |
+| landings.tests | That published releases are the same with and without random work in planned ones, whether it's undone or left, and with and without a record that's since been deleted |
 | accounts.tests | That a token works just until it's replaced or revoked, as random managers hand them out and ADMIN_TOKEN changes |
 | races.tests | A restriction, a merge, an edit, a deletion, a cancellation or work on advice at the same time as a publishing. A renumbering at the same time as a plan, a publishing, a cancellation, a backout, a report or another renumbering. The gate tries only a few orders of each |
 

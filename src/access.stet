@@ -129,7 +129,15 @@ Landings is tables.Shared { name = "landing" }
 
 pub fn landings() -> sql.Rows<Landings> { Landings.rows().read_only() }
 pub fn edit_landings(_: Engineer) -> Writable<Landings> { Landings.rows() }
-pub fn add_service_landings(_: Manager) -> Writable<Landings> { Landings.rows() }
+
+pub type Bases {}
+Bases is tables.Shared { name = "basis" }
+
+pub fn bases() -> sql.Rows<Bases> { Bases.rows().read_only() }
+
+// The service writes these itself. package.stet lets only lineages.stet call them.
+pub fn edit_bases() -> Writable<Bases> { Bases.rows() }
+pub fn edit_service_landings() -> Writable<Landings> { Landings.rows().where("is_service") }
 
 pub type Notes {}
 Notes is tables.Shared { name = "note" }

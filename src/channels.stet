@@ -54,18 +54,6 @@ pub fn Location.require_not_canceled(self) {
   }
 }
 
-// The channel with this release listed again at `to`. Its records stay at its own position.
-pub fn Location.also_at(self, to: Size) -> Channel {
-  var channel = copy @channel
-  channel.releases.insert(to, @release())
-  channel.states.insert(to, @release().state)
-  for _, edit at in channel.positions {
-    if at >= to { at += 1 }
-  }
-
-  channel
-}
-
 pub fn version_taken() -> error.Error {
   error.conflict("The channel already has that version.", code: "version_taken")
 }
@@ -81,7 +69,7 @@ pub fn locate(edit tx: Tx, name: Str, version: Version) -> Location {
   Location { at: channel.position(id), channel }
 }
 
-pub data Mark is Row {
+data Mark is Row {
   change_id: Id<Changes>,
   release_id: Id<Releases>,
   state: Presence,

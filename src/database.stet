@@ -306,5 +306,46 @@ pub Migrations is db.Schema {
         """,
     ),
     db_rules.drop("release_keeps_its_place"),
+    // See timeline.Basis. Its positions are stored as sort keys, and its start as the release
+    // below.
+    db.step(
+      "create_basis",
+      """
+        create table basis (
+          change_id bigint not null references change,
+          release_id bigint not null references release,
+          floor_id bigint references release,
+          ignored text[] not null,
+          kept jsonb not null,
+          is_listed boolean not null,
+          primary key (change_id, release_id));
+        alter table landing add column is_service boolean not null default false
+        """,
+    ),
+    // Older rows don't say which came first. So a published release with a record of its own is
+    // taken to have shipped before all the records between it and the one that it follows, or else
+    // the published one below. Of the service's records, only those with a source can be told
+    // apart.
+    db.step(
+      "fill_basis",
+      """
+        update landing set is_service = true where source_id is not null;
+        with shipped as (
+          select id, channel, sort_key,
+            lag(id) over (partition by channel order by sort_key) as below_id
+          from release where state = 'published')
+        insert into basis (change_id, release_id, floor_id, ignored, kept, is_listed)
+        select own.change_id, own.release_id, floor.id,
+          array_remove(array_agg(lower.sort_key), null), '\{}', own.is_service
+        from landing own join shipped on shipped.id = own.release_id
+        left join release floor on floor.id = coalesce(own.source_id, shipped.below_id)
+        left join (landing other join release lower on lower.id = other.release_id)
+          on other.change_id = own.change_id and not other.is_service
+          and lower.channel = shipped.channel and lower.sort_key < shipped.sort_key
+          and lower.sort_key > coalesce(floor.sort_key, '')
+        group by own.change_id, own.release_id, floor.id, own.is_service
+        having own.is_service or count(lower.id) > 0
+        """,
+    ).block_rollback(),
   ]
 }

@@ -5,10 +5,11 @@ import server/db { Tx }
 import server/http
 import server/row_ids { Id }
 import server/verbs { Verbs }
-import ./access { Changes, Engineer, Member, Releases }
+import ./access { Changes, Engineer, Member }
 import ./changes
 import ./channels { ChannelName, Location, Release }
 import ./corrections
+import ./lineages
 import ./timeline { Presence }
 import ./versions { Version }
 
@@ -62,21 +63,15 @@ fn record(
   change: Id<Changes>,
   presence: Presence?,
 ) {
-  channel = here.channel
-  before = channel.ledgers(edit tx, [change])[change]
-  var ledger = copy before
-  ledger.record(channel.states, here.at, presence)
+  var chart = lineages.load(edit tx, here.channel, [change])
+  chart.record(change, here.release().id, presence)
   save(engineer, edit tx, change, here.release(), presence)
-  for at, shipped in ledger.history.marks {
-    if at == here.at or before.history.marks.get(at) == shipped { continue }
-    source = ledger.sources.get(at).map(lower => channel.releases[lower].id)
-    save(engineer, edit tx, change, channel.releases[at], shipped, source)
-  }
+  chart.save(edit tx)
 
   // Only a record in a published release can change what one contains.
   if here.release().state == :published {
     affected = access.publications().where("{change} = any(needs)")
-    corrections.publish_due(edit tx, channel, affected)
+    corrections.publish_due(edit tx, here.channel, affected)
   }
 }
 
@@ -86,15 +81,13 @@ fn save(
   change: Id<Changes>,
   release: Release,
   presence: Presence?,
-  source: Id<Releases>? = none,
 ) {
   rows = access.edit_landings(engineer)
   if presence is some(state) {
     tx.execute("""
-      insert into {rows} (change_id, release_id, state, source_id)
-      values ({change}, {release.id}, {state}, {source})
+      insert into {rows} (change_id, release_id, state) values ({change}, {release.id}, {state})
       on conflict (change_id, release_id)
-      do update set state = excluded.state, source_id = excluded.source_id
+      do update set state = excluded.state, source_id = null, is_service = false
       """)
   } else {
     tx.must_change("delete from {rows} where change_id = {change} and release_id = {release.id}")

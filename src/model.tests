@@ -16,8 +16,22 @@ pub data Sighting { bug: Int, release: Release, time: Int }
 pub data Change {
   bug: Int,
   is_obsolete: Bool = false,
-  records: Map<Release, Presence> = Map(),
-  copies: Map<Release, Release> = Map(),  // The records that say what another release contains.
+  entered: Map<Release, Presence> = Map(),  // By engineers.
+  shipments: Map<Release, Shipment> = Map(),
+  records: Map<Release, Presence> = Map(),  // Those that were entered, and the service's.
+  copies: Map<Release, Release> = Map(),    // The records that say what another release contains.
+}
+
+// What was below a published release when it shipped, down to the published one before it.
+pub data Shipment {
+  below: Release?,
+  records: Map<Release, Presence>,
+  closed: Set<Release> = Set(),  // Those that were since published with another record.
+  has_record: Bool,
+}
+
+fn is_between(below: Release?, release: Release, above: Release) -> Bool {
+  release.channel == above.channel and (below?.version else -1) < release.version < above.version
 }
 
 pub data Publication {
@@ -214,30 +228,60 @@ fn Model.fixed_in(self, release: Release, bug: Int) -> Release? {
 }
 
 fn Model.record(edit self, change: Int, release: Release, presence: Presence?) {
-  shipped = @shipped_with(release.channel, change)
-  if @state(release) != :published { @bridge(change, release) }
-  _ = @changes[change].copies.swap_remove(release)
+  if @state(release) != :published { @remember_shipment(change, release) }
   if presence is some(value) {
-    @changes[change].records[release] = value
-  } else {
-    _ = @changes[change].records.swap_remove(release)
+    @changes[change].entered[release] = value
+  } else if @changes[change].entered.swap_remove(release) is none {
+    _ = @changes[change].shipments.swap_remove(release)
   }
 
-  @settle(change, shipped, is_late_report: @state(release) == :published)
+  @settle(change)
 }
 
-fn Model.shipped_with(self, channel: Str, change: Int) -> List<(Release, Bool)> {
-  @shipped(channel).map(release => (copy release, @contains(release, change)))
+// Call this before work on an unpublished release.
+fn Model.remember_shipment(edit self, change: Int, release: Release) {
+  shipped = @shipped(release.channel)
+  above = shipped.first_where(other => other.version > release.version) else return
+  if @changes[change].shipments.has(above) { return }
+  below = copy shipped.last_where(other => other.version < release.version)
+  var records = copy @changes[change].entered
+  records.retain((other, _) => is_between(below, other, above))
+  has_record = below is not none and records.is_empty()
+  @changes[change].shipments[above] = Shipment { below, records, has_record }
 }
 
-// Copies follow their originals, and only a late report changes what was shipped.
-fn Model.settle(edit self, change: Int, shipped: [(Release, Bool)], is_late_report: Bool) {
-  for (other, had) in shipped {
-    if @changes[change].copies.get(other) is some(original) {
-      @changes[change].records[other] = if @contains(original, change) { :landed } else { :absent }
-    } else if not is_late_report and @contains(other, change) != had {
-      @changes[change].records[other] = if had { :landed } else { :absent }
-    }
+// The nearest late record or record that was shipped, and the release that has it now.
+fn Model.inheritance(self, change: Int, release: Release) -> (Presence, Release?) {
+  shipment = @changes[change].shipments[release]
+  for version in reverse (shipment.below?.version else -1) + 1..release.version {
+    lower = Release { ..release, version }
+    current = @changes[change].entered.get(lower)
+    is_open = @state(lower) == :published and not shipment.closed.has(lower)
+    if is_open and current is some(late) { return (late, lower) }
+    shipped = shipment.records.get(lower) else continue
+    return (
+      shipped,
+      if current == shipped and not shipment.closed.has(lower) { lower } else { none },
+    )
+  }
+
+  below = shipment.below else return (:absent, none)
+  (@nearest_record(below, change) else :absent, below)
+}
+
+// Works out the service's records afresh.
+fn Model.settle(edit self, change: Int) {
+  @changes[change].records = @changes[change].entered
+  @changes[change].copies = Map()
+  for release in @changes[change].shipments.keys().sorted_by(release => release.version) {
+    (said, original) = @inheritance(change, release)
+    previous = Release { ..release, version: release.version - 1 }
+    differs = said != (@nearest_record(previous, change) else :absent)
+    edit own = @changes[change]
+    if differs { own.shipments[release].has_record = true }
+    if own.entered.has(release) or not own.shipments[release].has_record { continue }
+    own.records[release] = if said == :landed { :landed } else { :absent }
+    if original is some(lower) { own.copies[release] = lower }
   }
 }
 
@@ -249,28 +293,33 @@ fn Model.renumber(edit self, from: Release, to: Release) {
   }
 
   for change in @changes.keys() {
-    presence = @changes[change].records.get(from) else continue
-    shipped = @shipped_with(from.channel, change)
-    @bridge(change, to)
-    _ = @changes[change].records.swap_remove(from)
-    @changes[change].records[to] = presence
-    @settle(change, shipped, is_late_report: false)
+    presence = @changes[change].entered.get(from) else continue
+    if from == to { continue }
+    for release in [to, from] { @remember_shipment(change, release) }
+    _ = @changes[change].entered.swap_remove(from)
+    @changes[change].entered[to] = presence
+    @settle(change)
   }
 }
 
-// Ties the published releases on either side together, unless a record already separates them.
-fn Model.bridge(edit self, change: Int, release: Release) {
-  shipped = @shipped(release.channel)
-  below = shipped.last_where(other => other.version < release.version) else return
-  above = shipped.first_where(other => other.version > release.version) else return
-  is_separated = @changes[change].records.any((other, _) => {
-    other.channel == release.channel and below.version < other.version <= above.version
-  })
-
-  if not is_separated { @changes[change].copies[above] = below }
+// A release's own record only counts for a higher one that shipped with just that record.
+fn Change.ship(edit self, release: Release) {
+  own = @entered.get(release) else return
+  for above, edit shipment in @shipments {
+    if not is_between(shipment.below, release, above) { continue }
+    if shipment.records.get(release) == own {
+      _ = shipment.records.swap_remove(release)
+    } else {
+      shipment.closed.add(release)
+    }
+  }
 }
 
 fn Model.publish(edit self, release: Release) {
+  if @state(release) == :planned {
+    for _, edit change in @changes { change.ship(release) }
+  }
+
   @releases[release].state = :published
   for id in @notes_in(release) {
     note = @notes[id]

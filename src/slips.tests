@@ -1,5 +1,6 @@
 // Mistaken records and work on planned releases, and what the public reads afterward.
 import json
+import sql
 import server/scenarios
 import ./team {
   add_bug, add_change, add_fix, add_note, back_out, forget, land, plan, public_view, publish,
@@ -167,5 +168,38 @@ test "a backout from a planned release doesn't make a published one's correction
     land(change, "stable/128")
     publish("stable/128")
     expect page("128") == ["note", "not_included in 129"]
+  })
+}
+
+// Each bug has one change and was seen in 128, where none has landed. The landings in 128.1, which
+// is published, and in the planned 128.3 were made after 129 had shipped.
+const old_records: Sql = """
+  insert into release (channel, version, state, sort_key)
+    select 'stable', version, state, key || '.000000000.000000000.000000003.000000000' from (values
+      ('128', 'published', '000000128.000000000'), ('128.1', 'published', '000000128.000000001'),
+      ('128.2', 'planned', '000000128.000000002'), ('128.3', 'planned', '000000128.000000003'),
+      ('129', 'published', '000000129.000000000')) planned (version, state, key);
+  insert into bug (id, title, is_restricted) select generate_series(1, 4), 'A bug', false;
+  insert into change (bug_id, summary) select id, 'A patch' from bug order by id;
+  insert into sighting select id, 1 from bug;
+  insert into landing values
+    (1, 5, 'absent', 1),
+    (2, 4, 'landed', null), (2, 5, 'absent', 1),
+    (3, 2, 'landed', null), (3, 5, 'absent', 1),
+    (4, 4, 'landed', null), (4, 5, 'landed', null)
+  """
+
+fn missing_from_129() -> List<Int> { team.ids(public_view("stable/129"), "known_issues") }
+
+test "an older build's records let late ones through, and keep unpublished ones out" {
+  team.with_old_rows(migrations: 41, [old_records], () => {
+    expect missing_from_129() == [1, 2, 3]
+    forget(4, "stable/129")
+    land(3, "stable/128.1")
+    expect missing_from_129() == [1, 2, 3, 4]
+
+    publish("stable/128.2")
+    for change in 1..=4 { land(change, "stable/128.2") }
+    expect missing_from_129() == []
   })
 }

@@ -2,7 +2,7 @@
 //
 // A release is known here by its position in the channel, from the lowest version up. So the
 // channel is a list of its releases' states, and a fix is a list with a History for each change.
-part issue_proofs
+part issue_proofs, lineage
 
 import json { Json }
 import sql { Row }
@@ -53,169 +53,17 @@ pub fn History.is_in(self, at: Size) -> Bool {
   @presence(at) == :landed
 }
 
-// One change's records, as they're stored. The service adds some of its own, so that a published
-// release inherits nothing from a record that's made later in an unpublished one. If the release
-// had taken the change from the published one below it, `sources` has that one's position, and the
-// record is kept in step with it.
+// One change's records, as pages read them. The service adds some of its own, so that a published
+// release inherits nothing from later work in an unpublished one (see Lineage). If such a record
+// says what a lower release does, `sources` has that one's position.
 pub data Ledger { history: History, sources: Map<Size, Size> = Map() }
 
 spec fn is_in_step(ledger: Ledger, states: [State]) -> Bool {
   every follower, source in ledger.sources {
     source < follower < states.size
-      and states[source] == :published
       and states[follower] == :published
       and ledger.history.marks.get(follower) is some(said)
       and (said == :landed) == is_present(ledger.history, source)
-  }
-}
-
-spec fn is_unmarked(history: History, after: Size, to: Size) -> Bool {
-  every at in after + 1..=to { history.marks.get(at) is none }
-}
-
-spec fn inherits(ledger: Ledger, lower: Size, higher: Size) -> Bool {
-  ledger.sources.get(higher) == some(lower) or is_unmarked(ledger.history, lower, higher)
-}
-
-// Whether `lower` is the nearest published release below `higher`.
-spec fn is_last_published(states: [State], lower: Size, higher: Size) -> Bool {
-  lower < higher < states.size
-    and states[lower] == :published
-    and every between in lower + 1..higher { states[between] != :published }
-}
-
-// Sets an engineer's record at one release, or removes it.
-pub fn Ledger.record(edit self, states: [State], at: Size, mark: Presence?) {
-  require at < states.size
-
-  claim @history.marks.get(at) == mark and not @sources.has(at)
-
-  // No other record of an engineer's is touched, and the service's own go in published releases.
-  claim every other: Size {
-    if other != at and not (old @sources).has(other) {
-      if (old @history).marks.get(other) is some(said) {
-        @history.marks.get(other) == some(said) and not @sources.has(other)
-      } else {
-        not @history.marks.has(other) or states.get(other) is some(:published)
-      }
-    }
-  }
-
-  // Only an engineer records a backout.
-  claim every other: Size {
-    if other != at and @history.marks.get(other) is some(:backed_out) {
-      (old @history).marks.get(other) is some(:backed_out)
-    }
-  }
-
-  // What lands in a higher version, or is backed out of it, makes no difference to a lower one.
-  claim every lower in 0..at {
-    is_present(@history, lower) == is_present(old @history, lower)
-  }
-
-  // Work on an unpublished release never changes what a published one contains.
-  claim if states[at] != :published {
-    every shipped in 0..states.size {
-      if states[shipped] == :published {
-        is_present(@history, shipped) == is_present(old @history, shipped)
-      }
-    }
-  }
-
-  // Nor does it cut a published release off from late reports in the one below.
-  claim if is_in_step(old self, states) {
-    is_in_step(self, states) and every lower: Size, higher: Size {
-      if is_last_published(states, lower, higher)
-          and states[higher] == :published
-          and higher != at
-          and inherits(old self, lower, higher) {
-        inherits(self, lower, higher)
-      }
-    }
-  }
-
-  before = copy @history
-  _ = @sources.swap_remove(at)
-  if mark is some(said) { @history.marks[at] = said } else { _ = @history.marks.swap_remove(at) }
-
-  if states[at] == :published {
-    @history.pass_on(states, @sources, at)
-  } else if next_published(states, at) is some(next) {
-    had = before.is_in(next)
-    source = before.inherited_from(states, next)
-    if source is some(lower) {
-      proof unmarked_releases_inherit(before, lower, next)
-      @sources[next] = lower
-    }
-
-    if source is not none or @history.is_in(next) != had { @history.marks[next] = own_record(had) }
-
-    prove every later in next..states.size {
-      is_present(@history, later) == is_present(before, later)
-    }
-  }
-}
-
-// Takes a planned release's record to its new number. `states` has the release at both numbers.
-pub fn Ledger.move_record(edit self, states: [State], from: Size, to: Size) {
-  require states.get(from) is some(:planned), states.get(to) is some(:planned)
-  require @history.marks.has(from), not @history.marks.has(to)
-
-  claim @history.marks.get(to) == (old @history).marks.get(from) and not @history.marks.has(from)
-
-  // No other record is lost or altered, so only the new ones have to be saved.
-  claim every other, said in (old @history).marks {
-    if other != from {
-      @history.marks.get(other) == some(said) and @sources.get(other) == (old @sources).get(other)
-    }
-  }
-
-  // No published release gains or loses the change.
-  claim every shipped in 0..states.size {
-    if states[shipped] == :published {
-      is_present(@history, shipped) == is_present(old @history, shipped)
-    }
-  }
-
-  // Nor is one cut off from late reports in the one below.
-  claim if is_in_step(old self, states) {
-    is_in_step(self, states) and every lower: Size, higher: Size {
-      if is_last_published(states, lower, higher)
-          and states[higher] == :published
-          and inherits(old self, lower, higher) {
-        inherits(self, lower, higher)
-      }
-    }
-  }
-
-  // In the other order, a published release above both numbers could get a needless record.
-  @record(states, to, @history.marks[from])
-  @record(states, from, none)
-}
-
-fn own_record(has_change: Bool) -> Presence {
-  if has_change { :landed } else { :absent }
-}
-
-// Brings the records above a release back into step with their sources.
-fn History.pass_on(edit self, states: [State], sources: Map<Size, Size>, from: Size) {
-  claim every other: Size {
-    if other <= from or not sources.has(other) { @marks.get(other) == (old @marks).get(other) }
-  }
-
-  claim every other: Size {
-    if @marks.get(other) is some(:backed_out) { (old @marks).get(other) is some(:backed_out) }
-  }
-
-  claim every follower, source in sources {
-    if from < follower < states.size and source < follower {
-      @marks.get(follower) is some(said) and (said == :landed) == is_present(self, source)
-    }
-  }
-
-  for later in from + 1..states.size {
-    source = sources.get(later) else continue
-    @marks[later] = own_record(@is_in(source))
   }
 }
 
@@ -265,33 +113,6 @@ pub fn Ledger.traced(self, states: [State]) -> History {
   }
 
   history
-}
-
-// The nearest published release below this one, unless there's a record here or between the two.
-fn History.inherited_from(self, states: [State], at: Size) -> Size? {
-  require at < states.size
-  claim every lower: Size {
-    (result == some(lower))
-      == (is_last_published(states, lower, at) and is_unmarked(self, lower, at))
-  }
-
-  for lower in reverse 0..at {
-    if @marks.has(lower + 1) { return none }
-    if states[lower] == :published { return lower }
-  }
-
-  none
-}
-
-fn next_published(states: [State], after: Size) -> Size? {
-  claim if result is some(next) { after < next < states.size and states[next] == :published }
-  claim every skipped in after + 1..(result else states.size) { states[skipped] != :published }
-
-  for at in after + 1..states.size {
-    if states[at] == :published { return at }
-  }
-
-  none
 }
 
 // A bug with no changes hasn't been fixed anywhere.

@@ -45,28 +45,31 @@ test "a draft follows an uplift, and a published note doesn't" {
   expect place_note([:planned, :published], [history("++")], 1) == 1
 }
 
+fn lineage(drawn: Str) -> Lineage { Lineage { records: history(drawn) } }
+
 test "a record in a planned release leaves a higher published one as it shipped" {
   states: List<State> = [:published, :planned, :published, :planned]
-  var change = Ledger { history: history("+...") }
+  var change = lineage("+...")
   change.record(states, 1, :backed_out)
-  expect change == Ledger { history: history("+-+."), sources: Map.of_pairs([(2, 0)]) }
+  expect change.settle(states)
+    == Ledger { history: history("+-+."), sources: Map.of_pairs([(2, 0)]) }
 
   // A late record in a published release says what did ship, so it reaches the later ones.
-  var forgotten = Ledger { history: history("....") }
+  var forgotten = lineage("....")
   forgotten.record(states, 0, :landed)
-  expect forgotten == Ledger { history: history("+...") }
+  expect forgotten.settle(states) == Ledger { history: history("+...") }
 }
 
 test "a late report passes through the service's own records, and stops at an engineer's" {
   states: List<State> = [:published, :planned, :published, :canceled, :published]
-  var change = Ledger { history: history(".....") }
+  var change = lineage(".....")
   for at in [3, 1] { change.record(states, at, :backed_out) }
   change.record(states, 0, :landed)
-  expect change.history == history("+-+-+")
+  expect change.settle(states).history == history("+-+-+")
 
   change.record(states, 2, :landed)
   change.record(states, 0, :backed_out)
-  expect change.history == history("--+-+")
+  expect change.settle(states).history == history("--+-+")
 }
 
 test "a backout shows through a chain of records that follow it, and through no other" {
@@ -78,16 +81,17 @@ test "a backout shows through a chain of records that follow it, and through no 
 
 test "a release that took a change from an unpublished one keeps it, whatever's reported below" {
   states: List<State> = [:published, :planned, :published]
-  var change = Ledger { history: history(".+.") }
+  var change = lineage(".+.")
   change.record(states, 1, none)
   change.record(states, 0, :backed_out)
-  expect change == Ledger { history: history("-.+") }
+  expect change.settle(states) == Ledger { history: history("-.+") }
 }
 
 fn moved(drawn: Str, from: Size, to: Size) -> Ledger {
-  var change = Ledger { history: history(drawn) }
-  change.move_record([:published, :planned, :canceled, :planned, :published, :planned], from, to)
-  change
+  states: List<State> = [:published, :planned, :canceled, :planned, :published, :planned]
+  var change = lineage(drawn)
+  change.move_record(states, from, to)
+  change.settle(states)
 }
 
 test "a record that moves past a published release leaves that as it shipped" {
@@ -99,7 +103,8 @@ test "a record that moves past a published release leaves that as it shipped" {
 test "a record that stays below a published release only gives it one if it would inherit another" {
   expect moved(".+....", from: 1, to: 3) == Ledger { history: history("...+..") }
   expect moved("...+..", from: 3, to: 1) == Ledger { history: history(".+....") }
-  expect moved(".+-...", from: 1, to: 3) == Ledger { history: history("..-+o.") }
+  expect moved(".+-...", from: 1, to: 3)
+    == Ledger { history: history("..-+o."), sources: Map.of_pairs([(4, 2)]) }
   expect moved("..-+..", from: 3, to: 1) == Ledger { history: history(".+-.+.") }
 }
 

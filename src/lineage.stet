@@ -1,0 +1,403 @@
+// How a published release goes on containing what it shipped with, while work goes on below it.
+// A position here may also be a version number that no release has any more.
+part of timeline
+
+// What a published release inherits one change from. It looks down through the positions from its
+// own to `start`, and then takes after the published release just below those, if there is one.
+pub data Basis {
+  start: Size,
+  ignored: Set<Size> = Set(),         // Where it doesn't see the record that's there now.
+  kept: Map<Size, Presence> = Map(),  // The records that it shipped with, and that have since gone.
+}
+
+// One change's records in a channel. A published release gets a basis at the first work in the
+// unpublished ones just below it. Until then, it's like the release before it.
+pub data Lineage {
+  records: History = History {},  // The engineers' own.
+  bases: Map<Size, Basis> = Map(),
+  listed: Set<Size> = Set(),  // Those that have a record of the service's, under any engineer's.
+}
+
+spec fn is_sound(bases: Map<Size, Basis>, states: [State]) -> Bool {
+  every shipped, basis in bases {
+    basis.start <= shipped < states.size
+      and states[shipped] == :published
+      and (basis.start == 0 or states[basis.start - 1] == :published)
+  }
+}
+
+// Records that are set or removed later, to ask what a release would contain then.
+pub type Late = Map<Size, Presence?>
+
+spec fn entered(records: History, late: Late, at: Int) -> Presence? {
+  if late.get(at) is some(mark) { mark } else { records.marks.get(at) }
+}
+
+spec fn seen_at(records: History, late: Late, basis: Basis, at: Int) -> Presence? {
+  if basis.ignored.has(at) or entered(records, late, at) is none {
+    basis.kept.get(at)
+  } else {
+    entered(records, late, at)
+  }
+}
+
+spec fn nearest_seen(records: History, late: Late, basis: Basis, at: Int) -> Presence? {
+  if at < basis.start { return none }
+  seen_at(records, late, basis, at) else nearest_seen(records, late, basis, at - 1)
+}
+
+spec fn holds(records: History, late: Late, bases: Map<Size, Basis>, at: Int) -> Bool {
+  decreases max(at + 1, 0)
+
+  if at < 0 { return false }
+  if entered(records, late, at) is some(said) { return said == :landed }
+  if bases.get(at) is some(basis) and basis.start <= at {
+    if nearest_seen(records, late, basis, at - 1) is some(said) { return said == :landed }
+    return holds(records, late, bases, basis.start - 1)
+  }
+
+  holds(records, late, bases, at - 1)
+}
+
+spec fn would_contain(lineage: Lineage, late: Late, at: Int) -> Bool {
+  holds(lineage.records, late, lineage.bases, at)
+}
+
+// Sets an engineer's record at one release, or removes it. If there's none, that removes the
+// service's.
+pub fn Lineage.record(edit self, states: [State], at: Size, mark: Presence?) {
+  require at < states.size
+
+  // No other record of an engineer's is touched.
+  claim every other: Size {
+    @records.marks.get(other) == if other == at { mark } else { (old @records).marks.get(other) }
+  }
+
+  claim if is_sound(old @bases, states) { is_sound(@bases, states) }
+
+  // What lands in a higher version, or is backed out of it, makes no difference to a lower one.
+  claim every late: Late, lower: Size {
+    if lower < at {
+      would_contain(self, late, lower) == would_contain(old self, late, lower)
+    }
+  } by {
+    if lower < at { lower_is_untouched(old self, self, late, lower) }
+  }
+
+  // Work on an unpublished release never changes what a published one contains, or what it will
+  // after any late records in other releases.
+  claim every late: Late, shipped: Size {
+    if states[at] != :published
+        and states.get(shipped) is some(:published)
+        and is_sound(old @bases, states)
+        and not late.has(at) {
+      would_contain(self, late, shipped) == would_contain(old self, late, shipped)
+    }
+  } by {
+    work_is_unseen(states, old self, self, late, at, shipped)
+  }
+
+  // An engineer's record in a published release leaves no trace once it's removed.
+  claim if states[at] == :published and (mark is not none or (old @records).marks.has(at)) {
+    identical(@bases, old @bases)
+  }
+
+  if states[at] != :published {
+    @shield(states, at, mark)
+  } else if mark is none and not @records.marks.has(at) {
+    _ = @bases.swap_remove(at)
+    _ = @listed.swap_remove(at)
+  }
+
+  if mark is some(said) { @records.marks[at] = said } else { _ = @records.marks.swap_remove(at) }
+}
+
+// Takes a planned release's record to its new number. `states` has the release at both numbers.
+pub fn Lineage.move_record(edit self, states: [State], from: Size, to: Size) {
+  require states.get(from) is some(:planned), states.get(to) is some(:planned)
+  require @records.marks.has(from), not @records.marks.has(to)
+
+  claim @records.marks.get(to) == (old @records).marks.get(from) and not @records.marks.has(from)
+  claim every other: Size {
+    if other != from and other != to {
+      @records.marks.get(other) == (old @records).marks.get(other)
+    }
+  }
+
+  // No published release gains or loses the change, now or after any late records in other
+  // releases.
+  claim if is_sound(old @bases, states) {
+    is_sound(@bases, states) and every late: Late, shipped: Size {
+      if states.get(shipped) is some(:published) and not late.has(from) and not late.has(to) {
+        would_contain(self, late, shipped) == would_contain(old self, late, shipped)
+      }
+    }
+  }
+
+  // In the other order, a published release above both numbers could get a needless record.
+  @record(states, to, @records.marks[from])
+  @record(states, from, none)
+}
+
+// Whether `after` shows the same with `mark` at that position as `before` did with `was`.
+spec fn shows_same(before: Basis, after: Basis, at: Size, was: Presence?, mark: Presence?) -> Bool {
+  after.start == before.start
+    and (if after.ignored.has(at) or mark is none { after.kept.get(at) } else { mark })
+      == (if before.ignored.has(at) or was is none { before.kept.get(at) } else { was })
+    and every other: Size {
+      if other != at {
+        after.ignored.has(other) == before.ignored.has(other)
+          and after.kept.get(other) == before.kept.get(other)
+      }
+    }
+}
+
+spec fn is_shielded(
+  states: [State],
+  before: Lineage,
+  bases: Map<Size, Basis>,
+  at: Size,
+  mark: Presence?,
+) -> Bool {
+  every shipped: Size {
+    if before.bases.get(shipped) is some(earlier) {
+      bases.get(shipped) is some(basis)
+        and if earlier.start <= at < shipped {
+          shows_same(earlier, basis, at, before.records.marks.get(at), mark)
+        } else {
+          identical(basis, earlier)
+        }
+    } else if is_next_published(states, at, shipped) {
+      bases.get(shipped) is some(basis)
+        and basis.start <= at
+        and (basis.start == 0 or states[basis.start - 1] == :published)
+        and (every between in basis.start..at { states[between] != :published })
+        and shows_same(Basis { start: basis.start }, basis, at, before.records.marks.get(at), mark)
+    } else {
+      not bases.has(shipped)
+    }
+  }
+}
+
+spec fn is_next_published(states: [State], at: Size, next: Int) -> Bool {
+  at < next < states.size
+    and states[next] == :published
+    and every between in at..next { states[between] != :published }
+}
+
+// Has the published releases go on seeing what they do now at a position that's about to get
+// `mark`.
+fn Lineage.shield(edit self, states: [State], at: Size, mark: Presence?) {
+  require at < states.size, states[at] != :published
+
+  claim identical(@records, old @records)
+  claim every lower in 0..at { identical(@bases.get(lower), (old @bases).get(lower)) }
+  claim if is_sound(old @bases, states) { is_shielded(states, old self, @bases, at, mark) }
+
+  next = next_published(states, at) else return
+  if not @bases.has(next) {
+    start = arrivals_start(states, next, :shipped)
+    @bases[next] = Basis { start }
+    if start > 0 and not @records.marks.any((marked, _) => start <= marked < next) {
+      @listed.add(next)
+    }
+  }
+
+  spec before = @bases
+  for shipped, edit basis in @bases {
+    invariant every other: Size {
+      if before.get(other) is some(earlier)
+          and earlier.start <= at < other
+          and not _rest.has(other) {
+        @bases.get(other) is some(now)
+          and shows_same(earlier, now, at, @records.marks.get(at), mark)
+      } else {
+        identical(@bases.get(other), before.get(other))
+      }
+    }
+
+    if basis.start <= at < shipped { basis.hold(at, basis.sees(@records, at), mark) }
+  }
+}
+
+fn Basis.sees(self, records: History, at: Size) -> Presence? {
+  if @ignored.has(at) { @kept.get(at) } else { records.marks.get(at) else @kept.get(at) }
+}
+
+// Only a difference is stored, so work that's undone leaves nothing here.
+fn Basis.hold(edit self, at: Size, seen: Presence?, mark: Presence?) {
+  _ = @ignored.swap_remove(at)
+  _ = @kept.swap_remove(at)
+  if mark == seen { return }
+  if mark is not none { @ignored.add(at) }
+  if seen is some(said) { @kept[at] = said }
+}
+
+// The engineers' records together with the service's. A release gets one of those once it would
+// otherwise inherit something else than its basis gives it, and then keeps it.
+pub fn Lineage.settle(edit self, states: [State]) -> Ledger {
+  claim identical(@records, old @records) and identical(@bases, old @bases)
+
+  // Pages read just what the lineage says.
+  claim if is_sound(@bases, states) {
+    is_in_step(result, states) and every at in 0..states.size {
+      is_present(result.history, at) == would_contain(self, Map(), at)
+    }
+  }
+
+  // No record of an engineer's is touched. The service's go in published releases, and are never
+  // backouts.
+  claim every at, said in @records.marks {
+    result.history.marks.get(at) == some(said) and not result.sources.has(at)
+  }
+
+  claim if is_sound(@bases, states) {
+    every at, said in result.history.marks {
+      @records.marks.has(at) or (states.get(at) is some(:published) and said != :backed_out)
+    }
+  }
+
+  var ledger = Ledger { history: copy @records }
+  for at in 0..states.size {
+    invariant every later in at..states.size {
+      ledger.history.marks.get(later) == @records.marks.get(later)
+    }
+
+    invariant every follower, _ in ledger.sources { follower < at }
+    invariant if is_sound(@bases, states) {
+      is_in_step(ledger, states) and every done in 0..at {
+        is_present(ledger.history, done) == would_contain(self, Map(), done)
+      }
+    }
+
+    spec before = ledger
+    basis = @bases.get(at) else continue
+    (said, source) = basis.inheritance(@records, ledger.history, at)
+    if at > 0 and said != ledger.history.presence(at - 1) { @listed.add(at) }
+    if @listed.has(at) and not @records.marks.has(at) {
+      ledger.history.marks[at] = if said == :landed { :landed } else { :absent }
+      if source is some(lower) { ledger.sources[at] = lower }
+    }
+
+    prove every done in 0..at {
+      nearest(ledger.history, done) == nearest(before.history, done)
+    }
+  }
+
+  ledger
+}
+
+// What the release inherits, and from which position if that still says so. `settled` has the
+// service's records below it.
+fn Basis.inheritance(self, records: History, settled: History, at: Size) -> (Presence, Size?) {
+  claim if nearest_seen(records, Map(), self, at - 1) is some(said) {
+    result.0 == said
+      and if result.1 is some(lower) { lower < at and records.marks.get(lower) == some(said) }
+  } else {
+    result.0 == nearest(settled, @start - 1) and (result.1 else -1) == @start - 1
+  }
+
+  for lower in reverse @start..at {
+    said = @sees(records, lower) else continue
+    is_there = records.marks.has(lower) and not @ignored.has(lower)
+    return (said, if is_there { lower } else { none })
+  }
+
+  if @start == 0 { (:absent, none) } else { (settled.presence(@start - 1), @start - 1) }
+}
+
+fn next_published(states: [State], after: Size) -> Size? {
+  claim if result is some(next) { after < next < states.size and states[next] == :published }
+  claim every skipped in after + 1..(result else states.size) { states[skipped] != :published }
+
+  for at in after + 1..states.size {
+    if states[at] == :published { return at }
+  }
+
+  none
+}
+
+proof fn same_is_seen(
+  before: History,
+  after: History,
+  late: Late,
+  earlier: Basis,
+  basis: Basis,
+  to: Int,
+) {
+  require basis.start == earlier.start
+  require every at in basis.start..=to {
+    seen_at(after, late, basis, at) == seen_at(before, late, earlier, at)
+  }
+
+  claim nearest_seen(after, late, basis, to) == nearest_seen(before, late, earlier, to)
+
+  if to >= basis.start { same_is_seen(before, after, late, earlier, basis, to - 1) }
+}
+
+proof fn lower_is_untouched(before: Lineage, after: Lineage, late: Late, to: Int) {
+  require every at in 0..=to {
+    after.records.marks.get(at) == before.records.marks.get(at)
+      and identical(after.bases.get(at), before.bases.get(at))
+  }
+
+  claim would_contain(after, late, to) == would_contain(before, late, to)
+  decreases max(to + 1, 0)
+
+  if to >= 0 {
+    lower_is_untouched(before, after, late, to - 1)
+    if before.bases.get(to) is some(basis) and basis.start <= to {
+      same_is_seen(before.records, after.records, late, basis, basis, to - 1)
+      lower_is_untouched(before, after, late, basis.start - 1)
+    }
+  }
+}
+
+// So it changes nothing to give a release a basis.
+proof fn new_basis_sees_all(lineage: Lineage, late: Late, start: Size, to: Int) {
+  require to >= start - 1, every at in start..=to { not lineage.bases.has(at) }
+  claim would_contain(lineage, late, to)
+    == if nearest_seen(lineage.records, late, Basis { start }, to) is some(said) {
+      said == :landed
+    } else {
+      would_contain(lineage, late, start - 1)
+    }
+
+  if to >= start { new_basis_sees_all(lineage, late, start, to - 1) }
+}
+
+proof fn work_is_unseen(
+  states: [State],
+  before: Lineage,
+  after: Lineage,
+  late: Late,
+  at: Size,
+  to: Int,
+) {
+  require at < states.size, states[at] != :published, not late.has(at), to < states.size
+  require is_sound(before.bases, states)
+  require is_shielded(states, before, after.bases, at, after.records.marks.get(at))
+  require every other: Size {
+    if other != at {
+      after.records.marks.get(other) == before.records.marks.get(other)
+    }
+  }
+
+  require to < at or any shipped in at..=to { states[shipped] == :published }
+  claim would_contain(after, late, to) == would_contain(before, late, to)
+  decreases max(to + 1, 0)
+
+  if to < at {
+    lower_is_untouched(before, after, late, to)
+  } else if after.bases.get(to) is some(basis) {
+    work_is_unseen(states, before, after, late, at, basis.start - 1)
+    if before.bases.get(to) is some(earlier) {
+      same_is_seen(before.records, after.records, late, earlier, basis, to - 1)
+    } else {
+      same_is_seen(before.records, after.records, late, Basis { start: basis.start }, basis, to - 1)
+      new_basis_sees_all(before, late, basis.start, to - 1)
+    }
+  } else {
+    work_is_unseen(states, before, after, late, at, to - 1)
+  }
+}
