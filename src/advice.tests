@@ -199,3 +199,76 @@ test "publishing again revises and removes translations, even of the same words"
     expect shown("stable/128?locale=de-AT") == ["1: Guten Tag (de)"]
   })
 }
+
+fn publish_in_both_channels() {
+  add_bug(1)
+  advise(1, "Old")
+  translate_advice(1, "de", "Alt")
+  for channel in ["beta", "stable"] {
+    plan(channel, ["128"])
+    report(1, "{channel}/128")
+    publish("{channel}/128")
+  }
+}
+
+test "advice that a restriction hid isn't public again until a manager publishes it" {
+  with_server(() => {
+    publish_in_both_channels()
+    restrict(1, true)
+    for release in ["beta/128", "stable/128"] {
+      expect entries(view("{release}?locale=de"), "advice") == []
+      expect drafted(release) == ["1: Old"] and drafted("{release}?locale=de") == ["1: Alt (de)"]
+    }
+
+    advise(1, "New")
+    publish("stable/128")
+    restrict(1, false)
+    expect shown("beta/128") == [] and shown("stable/128") == []
+
+    publish("stable/128")
+    expect shown("beta/128?locale=de") == [] and shown("stable/128") == ["1: New"]
+
+    add_bug(2, is_restricted: true)
+    merge(2, 1)
+    restrict(2, false)
+    expect shown("beta/128") == [] and shown("stable/128") == []
+  })
+}
+
+test "a bug loses its copies whichever of its merged bugs is restricted, and whenever" {
+  (duplicate, main) = each((1, 2), (2, 1))
+  is_merged_first = each(false, true)
+  with_server(() => {
+    publish_in_both_channels()
+    add_bug(2)
+    if is_merged_first {
+      merge(duplicate, main)
+      expect shown("beta/128") == ["1: Old"]
+    }
+
+    restrict(2, true)
+    if not is_merged_first { merge(duplicate, main) }
+    restrict(2, false)
+    expect shown("beta/128") == [] and shown("stable/128?locale=de") == []
+  })
+}
+
+// Bug 2 is restricted, and is a duplicate of bug 1. Bug 3 is public.
+const old_copies: Sql = """
+  insert into release (channel, version, state, sort_key) values
+    ('stable', '128', 'published', '000000128.000000000.000000000.000000000.000000003.000000000');
+  insert into bug values (1, 'A bug', false, null), (2, 'A bug', true, 1), (3, 'A bug', false, null);
+  insert into sighting select id, 1 from bug;
+  insert into advice select id, 'Draft' from bug;
+  insert into published_advice select id, 'stable', locale, 'Old' from bug, unnest(array['', 'de']) locale
+  """
+
+test "the upgrade removes the copies of private bugs, and no others" {
+  team.with_old_rows(migrations: 41, [old_copies], () => {
+    restrict(2, false)
+    page = view("stable/128?locale=de")
+    expect page.int_at("known_issues.0.advice.size") == 0
+    expect page.int_at("known_issues.0.draft_advice.size") == 2
+    expect page.text_at("known_issues.1.advice.0.text") == "Old"
+  })
+}
