@@ -173,7 +173,7 @@ fn check_backouts_happened(before: Page, after: Snapshot, release: Release) {
 // By channel and bug, the draft that the team's view had when a manager last published it.
 pub data Approvals { entries: Map<(Text, Int), AdviceEntry> = Map() }
 
-// Rule 11. This doesn't look at the model's own copies.
+// Rules 11 and 19. This doesn't look at the model's own copies.
 pub fn Approvals.check_advice(edit self, request: Request, after: Snapshot) {
   if request is :publish(release) and after.public.has(release) {
     for issue in after.team[release].known_issues.filter(issue => not issue.is_private) {
@@ -182,6 +182,9 @@ pub fn Approvals.check_advice(edit self, request: Request, after: Snapshot) {
   }
 
   if request is :delete_advice(bug, :manager) { @entries.retain((_, entry) => entry.bug != bug) }
+
+  // However a bug comes to be private, what was approved until then no longer is.
+  @entries.retain((_, entry) => not after.model.is_private([entry.bug]))
   for release, page in after.public {
     for entry in page.known_issues.flat_map(issue => copy issue.advice) {
       expect @entries.get((release.channel, entry.bug)) == entry
