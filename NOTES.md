@@ -36,6 +36,7 @@
     was undone while unpublished, unless an engineer deletes a record of the service's.
 18. Deleting an engineer's record from a published release leaves it containing what it would if no
     engineer had ever recorded that change there.
+19. Advice that a restriction hid is never public again unless a manager publishes it again.
 
 ## Other rules
 
@@ -103,8 +104,8 @@
 - Advice covers no fix, and doesn't change which bugs are known issues.
 - A channel has one copy of a bug's advice. Publishing a release replaces it only if the release lists
   the bug once its notes are out, and the bug isn't private.
-- A copy is kept while its bug is private or isn't listed, and shows again when that ends. The team
-  sees a private bug's copy. Deleting the advice takes a manager even while no page shows the copy.
+- A copy is kept while its bug isn't listed, and shows again when that ends. Deleting the advice takes
+  a manager even while no page shows the copy. Once a restriction has removed the copies, a writer may.
 - A language that's deleted from advice stays in each channel's copy, until that's next replaced.
 - A backout that replaces a change's only landing corrects its note, but isn't a known issue until
   someone records the bug as seen.

@@ -37,7 +37,8 @@ Then, in a shell with the same ADMIN_TOKEN:
     api PUT /releases/stable/128.0/changes/1 '{"state": "backed_out"}'
     curl -s '127.0.0.1:8080/public/releases/stable/128.0?locale=de'    # It has a correction.
 
-Stop older builds before you upgrade. They won't start on the migrated database.
+Stop older builds before you upgrade. They won't start on the migrated database. The upgrade removes
+the published advice of bugs that are private.
 
 **Old records don't say whether they were made before a release shipped,** so the upgrade takes one
 rule. If a published release has a record of a change, it shipped before any of the records between it
@@ -127,7 +128,9 @@ signs in as one. Below, R stands for `/releases/:channel/:version`.
   Where it's empty, the issue is in `issues_without_advice`, which doesn't stop the publishing.
 - **Published advice** is each known issue's `advice`, in the same form. Publishing a release replaces
   the channel's copy, for each issue that it lists and that isn't private, with the draft and that
-  wording's translations. The copy shows in every release of the channel that lists the bug.
+  wording's translations. The copy shows in every release of the channel that lists the bug. When
+  a bug becomes private, by a restriction or a merge, every channel's copy goes and the draft stays. So
+  once it's public again, it has no advice in a channel until that's next published there.
 - **A translation** is kept for each language and wording, and only used beside its own words.
   `de-AT` falls back to `de`, and then to the original. The list has one entry for each language: the
   current wording's, or else the last one stored, with `is_outdated`. Deleting a language removes it
@@ -201,6 +204,7 @@ releases.
   keeps the bugs that it was published with. That goes by a count which the service stores with each
   bug that's added later.
 - A channel has one copy of a bug's advice, and the draft can't be deleted while there's a copy.
+- An update can't make a bug private and leave a copy of its advice.
 - A release keeps its channel, and a published or canceled one keeps its version and its state.
 - An update can't undo a merge, and leaves each duplicate pointing at its main bug.
 - No token is stored for the `admin` account.
@@ -218,7 +222,7 @@ no other channel. Beside the examples:
 | In src/ | What it tests |
 |-|-|
 | mirror.tests | The server against a plain model (model.tests), over random histories in two channels. Every field of every release's page is compared after each request |
-| rules.tests | Rules 3 and 5 to 16 from before each request to after it, that a correction quotes what its note's page shows, that no fix is wrongly said to lack text, that a translation affects no other wording, and that a manager can undo any edit of a note, in those histories and in more of the model alone |
+| rules.tests | Rules 3, 5 to 16 and 19 from before each request to after it, that a correction quotes what its note's page shows, that no fix is wrongly said to lack text, that a translation affects no other wording, and that a manager can undo any edit of a note, in those histories and in more of the model alone |
 | secrets.tests | That a stranger gets the same bytes with and without a restricted bug, a hidden note, a draft or an unpublished release |
 | landings.tests | That published releases are the same with and without random work in planned ones, whether it's undone or left, and with and without a record that's since been deleted |
 | accounts.tests | That a token works just until it's replaced or revoked, as random managers hand them out and ADMIN_TOKEN changes |

@@ -253,6 +253,16 @@ test "a bug loses its copies whichever of its merged bugs is restricted, and whe
   })
 }
 
+test "no statement can make a bug private and leave its copies" {
+  with_server(() => {
+    publish_in_both_channels()
+    add_bug(2, is_restricted: true)
+    expect not team.database_allows("update bug set is_restricted = true where id = 1")
+    expect not team.database_allows("update bug set duplicate_of = 1 where id = 2")
+    expect not team.database_allows("update bug set duplicate_of = 2 where id = 1")
+  })
+}
+
 // Bug 2 is restricted, and is a duplicate of bug 1. Bug 3 is public.
 const old_copies: Sql = """
   insert into release (channel, version, state, sort_key) values

@@ -347,5 +347,24 @@ pub Migrations is db.Schema {
         having own.is_service or count(lower.id) > 0
         """,
     ).block_rollback(),
+    db.step(
+      "withdraw_private_advice",
+      """
+        delete from published_advice where bug_id in (
+          select id from bug where main_id in (select main_id from bug where is_restricted))
+        """,
+    ),
+    // Only a bug whose restriction changes, or that becomes a duplicate, has to be checked.
+    db_rules.on_update(
+      "private_bug_keeps_no_advice",
+      "bug",
+      """
+        (new.is_restricted, new.duplicate_of is null) = (old.is_restricted, old.duplicate_of is null)
+        or not exists (select 1 from bug where bug.main_id = new.main_id and bug.is_restricted)
+        or not exists (
+          select 1 from bug join published_advice on published_advice.bug_id = bug.id
+          where bug.main_id = new.main_id)
+        """,
+    ),
   ]
 }

@@ -513,6 +513,9 @@ pub fn Model.apply(edit self, request: Request, new_id: Int) {
     :publish(release) => @publish(release)
   }
 
+  private = @all_bugs().filter(bug => @is_private([bug]))
+  for _, edit copies in @published_advice { copies.retain((bug, _) => not private.has(bug)) }
+
   for id, note in copy @notes {
     for channel, publication in note.publications {
       @notes[id].publications[channel].corrections =
