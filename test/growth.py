@@ -1,0 +1,132 @@
+#!/usr/bin/env python3
+"""Checks that no page stalls just after a table has grown.
+
+A new database is filled a table or two at a time. Before each step, Postgres analyzes the tables and
+the pages are read often enough for it to keep their plans. After the step, it has only those plans
+and statistics, as it does for up to a minute in real use.
+"""
+import json
+import os
+import subprocess
+import time
+import urllib.error
+import urllib.request
+
+TOKEN = "the-admin-token-for-this-script"
+
+# A page takes well under a second, but other scripts share the cores. A stall is 15 s or more.
+LIMIT = 8
+
+PAGES = [
+    f"{prefix}/releases/stable/{version}?locale=de"
+    for prefix, versions in [("/public", [128, 129]), ("", [128, 129, 130])]
+    for version in versions
+]
+
+NO_AUTOVACUUM = """
+do $$ declare name text; begin
+  for name in select tablename from pg_tables where schemaname = 'public' loop
+    execute format('alter table %I set (autovacuum_enabled = false)', name);
+  end loop;
+end $$
+"""
+
+FIXES = """
+insert into bug select n, 'Bug ' || n, false from generate_series(1, 10000) n;
+insert into change (bug_id, summary) select id, 'A patch' from bug order by id;
+insert into landing select id, 2, 'landed' from change
+"""
+
+NOTES = """
+insert into note select id, 'Note ' || id from bug where id % 5 = 0;
+insert into note_bug select id, id from note;
+insert into translation (note_id, locale, text, original, original_hash)
+  select id, 'de', 'Translated', text, sha256(convert_to(text, 'UTF8')) from note
+"""
+
+REPORTS = "insert into sighting select id, 1 from note"
+
+ADVICE = """
+insert into advice select id, 'Advice ' || id from note;
+insert into advice_translation (bug_id, locale, text, original, original_hash)
+  select bug_id, 'de', 'Translated', text, sha256(convert_to(text, 'UTF8')) from advice
+"""
+
+BACKOUTS = "insert into landing select id, 3, 'backed_out' from note"
+
+
+def run_sql(statements):
+    subprocess.run(
+        ["psql", "-Xq", os.environ["DATABASE_URL"], "-c", statements],
+        check=True,
+        stdout=subprocess.DEVNULL,
+        stderr=subprocess.DEVNULL,
+    )
+
+
+def call(method, path, body=None):
+    request = urllib.request.Request(
+        os.environ["URL"] + path,
+        data=None if body is None else json.dumps(body).encode(),
+        headers={"Authorization": "Bearer " + TOKEN, "Content-Type": "application/json"},
+        method=method,
+    )
+    started = time.monotonic()
+    with urllib.request.urlopen(request, timeout=60) as reply:
+        answer = json.loads(reply.read() or "null")
+    seconds = time.monotonic() - started
+    assert seconds < LIMIT, f"{method} {path} took {seconds:.1f} s"
+    return answer
+
+
+def wait_until_ready():
+    for _ in range(300):
+        try:
+            return call("GET", "/releases")
+        except urllib.error.URLError:
+            time.sleep(0.1)
+    raise SystemExit("the server didn't start")
+
+
+def publish(version):
+    call("POST", f"/releases/stable/{version}/publish")
+
+
+def read_pages():
+    for path in PAGES:
+        call("GET", path)
+
+
+def grow(name, step):
+    run_sql("analyze")
+    for _ in range(3):
+        read_pages()
+    started = time.monotonic()
+    step()
+    read_pages()
+    print(f"{time.monotonic() - started:6.2f} s  to add {name} and read the pages", flush=True)
+
+
+# With the fewest connections, each has soon sent a statement often enough to keep its plan.
+settings = {"ADMIN_TOKEN": TOKEN, "SQL_POOL": "3"}
+server = subprocess.Popen([os.environ["PROGRAM"]], env={**os.environ, **settings})
+try:
+    wait_until_ready()
+    run_sql(NO_AUTOVACUUM)
+    for version in ["128", "129", "130"]:
+        call("POST", "/releases", {"channel": "stable", "version": version})
+    for version in [128, 129]:
+        publish(version)
+
+    grow("fixes", lambda: run_sql(FIXES))
+    grow("notes", lambda: run_sql(NOTES))
+    grow("reports", lambda: run_sql(REPORTS))
+    grow("advice", lambda: run_sql(ADVICE))
+    grow("published advice", lambda: publish(128))
+    grow("published notes", lambda: publish(129))
+    grow("backouts", lambda: run_sql(BACKOUTS))
+    grow("corrections", lambda: publish(130))
+    assert len(call("GET", "/public/releases/stable/129")["corrections"]) == 2000
+finally:
+    server.terminate()
+    server.wait()
