@@ -231,8 +231,9 @@ no other channel. Beside the examples:
 Other tests race landings and reports, and crash the server while it publishes or renumbers.
 test/real_size.py runs it with 110,000 bugs and 10,000 reports, where a release of 10,000 fixes and
 2,000 notes takes a few seconds to show or publish, and one of 10,000 landings under a second to
-renumber. After a large import by SQL, run `analyze`, or pages may time out until Postgres does so
-itself.
+renumber. test/growth.py checks that no page stalls just after a table has grown, while Postgres still has
+its old plans and statistics. slow/first_publishing.py, which the gate doesn't run, does so for a first
+large release that's entered through the API.
 
 **Public pages aren't cached.** At that size, with Postgres on the same four cores, the script
 measures 15 to 20 pages a second over all the releases, 70 to 100 for the oldest, and 10 to 13 for the

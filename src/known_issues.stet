@@ -9,7 +9,7 @@ import ./access { Bugs, Changes, Engineer, Releases }
 import ./bugs
 import ./channels { Channel, ChannelName, Location }
 import ./links { Fix }
-import ./timeline { Announcement, Evidence, Report }
+import ./timeline { Announcement, Evidence, History, Report }
 import ./versions { Version }
 
 pub fn add_routes(edit router: http.Router<Text>) {
@@ -110,12 +110,19 @@ fn gather_evidence(
     kind.push(histories[change.id])
   }
 
+  // A note counts for each of these bugs that it was published with any changes of.
+  main_bug_of = Map.of(changes, change => (change.id, change.main_id))
   for note in published_notes(edit tx, channel.name, main_bugs) {
-    evidence[note.main_id].notes.push(Announcement {
-      at: channel.position(note.release_id),
-      serial: note.serial,
-      changes: note.changes.map(change => histories[change]),
-    })
+    var by_bug = Map<Id<Bugs>, List<History>>()
+    for change in note.needs {
+      bug = main_bug_of.get(change) else continue
+      by_bug.get_or_insert(bug, []).push(histories[change])
+    }
+
+    at = channel.position(note.release_id)
+    for bug, needed in by_bug {
+      evidence[bug].notes.push(Announcement { at, serial: note.serial, changes: needed })
+    }
   }
 
   sightings = tx.all<Sighting>("""
@@ -133,22 +140,14 @@ fn gather_evidence(
   evidence
 }
 
-data PublishedNote is Row {
-  main_id: Id<Bugs>,
-  release_id: Id<Releases>,
-  serial: Int,
-  changes: List<Id<Changes>>,
-}
+data PublishedNote is Row { release_id: Id<Releases>, serial: Int, needs: List<Id<Changes>> }
 
-// A note has a row for each of these bugs that it was published with any changes of.
+// This joins no other table. A publishing can add thousands of rows at once, and a join that
+// Postgres had planned for a few would then take many seconds.
 fn published_notes(edit tx: Tx, channel: Str, main_bugs: [Id<Bugs>]) -> List<PublishedNote> {
   notes = links.notes_of(edit tx, main_bugs)
   tx.all<PublishedNote>("""
-    select bug.main_id, release_id, serial, array_agg(change.id) as changes
-    from {access.publications()} cross join unnest(publication.needs) needed (id)
-    join {access.changes()} on change.id = needed.id
-    join {access.bugs()} on bug.id = change.bug_id
-    where channel = {channel} and note_id = any({notes}) and bug.main_id = any({main_bugs})
-    group by bug.main_id, note_id, release_id, serial
+    select release_id, serial, needs from {access.publications()}
+    where channel = {channel} and note_id = any({notes})
     """)
 }

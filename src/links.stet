@@ -54,6 +54,7 @@ pub fn notes() -> sql.Rows<LinkedNote> {
 // A main bug, together with its duplicates.
 pub data Fix is Row { id: Id<Bugs>, title: Text, is_private: Bool, needs: List<Id<Changes>> }
 
+// `needs` isn't a join, since with no statistics yet, Postgres would scan every change for each bug.
 pub fn fixes() -> sql.Rows<Fix> {
   """
     select main.id, main.title,
@@ -61,8 +62,10 @@ pub fn fixes() -> sql.Rows<Fix> {
         select 1 from {access.bugs()} where bug.main_id = main.id and bug.is_restricted
       ) as is_private,
       array(
-        select change.id from {access.bugs()} join {access.changes()} on change.bug_id = bug.id
-        where bug.main_id = main.id and not change.is_obsolete
+        select unnest(array(
+          select change.id from {access.changes()}
+          where change.bug_id = bug.id and not change.is_obsolete))
+        from {access.bugs()} where bug.main_id = main.id
       ) as needs
     from {access.bugs()} main where main.duplicate_of is null
     """

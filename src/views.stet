@@ -61,6 +61,10 @@ fn show_release(
   version: Version,
   language: Language,
 ) -> View {
+  // Postgres keeps a plan until it next analyzes the tables, and one that was made for a few drafts
+  // takes seconds on thousands. Planning afresh would slow a small public page by a quarter.
+  _ = tx.one<Text>("select set_config('plan_cache_mode', 'force_custom_plan', true)")
+
   here = channels.locate(edit tx, channel, version)
   drafts = draft_notes(edit tx, here, language)
   gaps = placement.gaps(edit tx, here, drafts.map(note => note.id))

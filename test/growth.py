@@ -2,7 +2,7 @@
 """Checks that no page stalls just after a table has grown.
 
 A new database is filled a table or two at a time. Before each step, Postgres analyzes the tables and
-the pages are read often enough for it to keep their plans. After the step, it has only those plans
+plans the statements of the pages and of publishing. After the step, it has only those plans
 and statistics, as it does for up to a minute in real use.
 """
 import json
@@ -34,7 +34,7 @@ end $$
 FIXES = """
 insert into bug select n, 'Bug ' || n, false from generate_series(1, 10000) n;
 insert into change (bug_id, summary) select id, 'A patch' from bug order by id;
-insert into landing select id, 2, 'landed' from change
+insert into landing select id, 3, 'landed' from change
 """
 
 NOTES = """
@@ -44,7 +44,7 @@ insert into translation (note_id, locale, text, original, original_hash)
   select id, 'de', 'Translated', text, sha256(convert_to(text, 'UTF8')) from note
 """
 
-REPORTS = "insert into sighting select id, 1 from note"
+REPORTS = "insert into sighting select id, 2 from note"
 
 ADVICE = """
 insert into advice select id, 'Advice ' || id from note;
@@ -52,7 +52,7 @@ insert into advice_translation (bug_id, locale, text, original, original_hash)
   select bug_id, 'de', 'Translated', text, sha256(convert_to(text, 'UTF8')) from advice
 """
 
-BACKOUTS = "insert into landing select id, 3, 'backed_out' from note"
+BACKOUTS = "insert into landing select id, 4, 'backed_out' from note"
 
 
 def run_sql(statements):
@@ -99,26 +99,28 @@ def read_pages():
 
 def grow(name, step):
     run_sql("analyze")
-    for _ in range(3):
-        read_pages()
+    read_pages()
+    publish(127)
     started = time.monotonic()
     step()
     read_pages()
     print(f"{time.monotonic() - started:6.2f} s  to add {name} and read the pages", flush=True)
 
 
-# With the fewest connections, each has soon sent a statement often enough to keep its plan.
-settings = {"ADMIN_TOKEN": TOKEN, "SQL_POOL": "3"}
+# Postgres keeps a plan if it seems cheap enough. This has it keep them all, on the fewest connections.
+url = os.environ["DATABASE_URL"]
+url += ("&" if "?" in url else "?") + "options=-c%20plan_cache_mode%3Dforce_generic_plan"
+settings = {"ADMIN_TOKEN": TOKEN, "DATABASE_URL": url, "SQL_POOL": "3"}
 server = subprocess.Popen([os.environ["PROGRAM"]], env={**os.environ, **settings})
 try:
     wait_until_ready()
     run_sql(NO_AUTOVACUUM)
-    for version in ["128", "129", "130"]:
+    for version in ["127", "128", "129", "130"]:
         call("POST", "/releases", {"channel": "stable", "version": version})
-    for version in [128, 129]:
+    for version in [127, 128, 129]:
         publish(version)
 
-    grow("fixes", lambda: run_sql(FIXES))
+    grow("fixes", lambda: (run_sql(FIXES), publish(129)))
     grow("notes", lambda: run_sql(NOTES))
     grow("reports", lambda: run_sql(REPORTS))
     grow("advice", lambda: run_sql(ADVICE))
