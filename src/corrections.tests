@@ -250,3 +250,57 @@ test "a correction that an older build stored quotes its note, and keeps its kin
     expect shown("129") == ["not_included in 129"] and quoted(public_view("stable/129")) == "Words"
   })
 }
+
+// A noted fix is in the planned 129, and nobody has recorded it in the published 130.
+fn plan_below_a_published_release() -> Int {
+  plan("stable", ["130", "1290"])
+  change = add_fix(1, "stable/1290")
+  _ = add_note("Words", [1])
+  publish("stable/130")
+  team.renumber("stable/1290", "129")
+  change
+}
+
+test "the team sees the correction that publishing a draft would add, in time to prevent it" {
+  with_server(() => {
+    change = plan_below_a_published_release()
+    expect view("stable/129").json_at("corrections")
+      == `[{"note_id":1,"note_text":"Words","note_version":"129","version":"130",`
+        + `"kind":"not_included","is_private":false,"is_published":false}]`
+    expect shown("130") == [] and shown_in_public("130") == []
+
+    team.restrict(1, true)
+    expect shown("129") == []
+
+    team.restrict(1, false)
+    land(change, "stable/130")
+    expect shown("129") == []
+
+    publish("stable/129")
+    expect shown_in_public("129") == [] and shown_in_public("130") == []
+  })
+}
+
+test "a draft's corrections quote it, leave out planned releases, and don't stop the publishing" {
+  is_late_note = each(false, true)
+  with_server(() => {
+    change = plan_below_a_published_release()
+    if is_late_note {
+      team.restrict(1, true)
+      publish("stable/129")
+      team.restrict(1, false)
+    }
+
+    plan("stable", ["131", "132"])
+    land(change, "stable/131")
+    publish("stable/131")
+    back_out(change, "stable/132")
+    translate(1, "de", "Worte")
+    expect shown("129") == ["not_included in 130, draft", "restored in 131, draft"]
+    expect quoted(view("stable/129?locale=de-AT")) == "Worte (de)"
+    if is_late_note { expect shown_in_public("129") == [] }
+
+    publish("stable/129")
+    expect shown_in_public("129") == ["not_included in 130", "restored in 131"]
+  })
+}
