@@ -33,6 +33,10 @@ pub fn check_rules(before: Snapshot, request: Request, after: Snapshot) {
     check_other_words_are_left_alone(before, after, id, original else before.model.notes[id].text)
   }
 
+  if request is :publish(release) and after.public.has(release) {
+    check_corrections_were_foreseen(before.team[release], after.team[release])
+  }
+
   if request is :merge(_, _) { check_merge_loses_no_text(before, after) }
   if request is :renumber(release, _) and before.team.has(release) {
     check_renumbering_loses_nothing(before, after, release.channel)
@@ -117,6 +121,15 @@ fn Page.published_corrections(self) -> List<Text> {
 }
 
 fn Correction.summary(self) -> Text { "{@note_id} {@kind} in {@version}" }
+
+// Rule 20. Nor was the team warned of any that doesn't come.
+fn check_corrections_were_foreseen(before: Page, after: Page) {
+  for draft in before.notes.filter(note => not note.is_published) {
+    added = after.corrections.filter(entry => entry.note_id == draft.id and entry.is_published)
+    expect before.corrections.filter(entry => entry.note_id == draft.id)
+      == added.map(entry => Correction { ..entry, is_published: false })
+  }
+}
 
 // A correction has the words that the same reader finds on its note's own page.
 fn check_corrections_quote_their_notes(now: Snapshot, release: Release, page: Page) {
