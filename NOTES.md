@@ -37,6 +37,7 @@
 18. Deleting an engineer's record from a published release leaves it containing what it would if no
     engineer had ever recorded that change there.
 19. Advice that a restriction hid is never public again unless a manager publishes it again.
+20. Publishing a note adds no correction for it that its release's team view didn't show just before.
 
 ## Other rules
 

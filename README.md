@@ -104,6 +104,10 @@ signs in as one. Below, R stands for `/releases/:channel/:version`.
   counts as that release's nearest. A correction shows in its note's release and in the one where it
   takes effect, and is a draft until the latter is published. Its `note_text` has the note's words as
   published in that channel, and `note_locale` is set if those are a translation.
+- **A draft's corrections** are in its release's team view alone: those that publishing the release now
+  would add for it, because a higher one has shipped without its fix. They have `is_published` false,
+  quote the draft as the view shows it, and come last. A private draft has none. They don't stop the
+  publishing, so look first, and record the fix in the higher release if that has it.
 - **A published note's bugs** can only be changed by a manager. A writer gets 403, but may send the
   same bugs with new text. A manager can take a bug off, unless the note named it when it was first
   published in some channel, which is a 409, `note_published`.
@@ -222,7 +226,7 @@ no other channel. Beside the examples:
 | In src/ | What it tests |
 |-|-|
 | mirror.tests | The server against a plain model (model.tests), over random histories in two channels. Every field of every release's page is compared after each request |
-| rules.tests | Rules 3, 5 to 16 and 19 from before each request to after it, that a correction quotes what its note's page shows, that no fix is wrongly said to lack text, that a translation affects no other wording, and that a manager can undo any edit of a note, in those histories and in more of the model alone |
+| rules.tests | Rules 3, 5 to 16, 19 and 20 from before each request to after it, that a correction quotes what its note's page shows, that no fix is wrongly said to lack text, that a translation affects no other wording, and that a manager can undo any edit of a note, in those histories and in more of the model alone |
 | secrets.tests | That a stranger gets the same bytes with and without a restricted bug, a hidden note, a draft or an unpublished release |
 | landings.tests | That published releases are the same with and without random work in planned ones, whether it's undone or left, and with and without a record that's since been deleted |
 | accounts.tests | That a token works just until it's replaced or revoked, as random managers hand them out and ADMIN_TOKEN changes |

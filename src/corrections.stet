@@ -7,10 +7,10 @@ import server/db { Tx }
 import server/row_ids { Id }
 import ./access { Changes, Notes, Publications, Releases }
 import ./channels { Channel, Location }
-import ./links
+import ./links { LinkedNote }
 import ./locales { Language }
-import ./timeline { History, Presence, Scope }
-import ./translations
+import ./timeline { History, Presence, Scope, State }
+import ./translations { Translated }
 
 pub table Kind | tells: Presence {
   backed_out   | :backed_out
@@ -33,7 +33,7 @@ pub data Correction is Json {
   note_id: Id<Notes>,
   note_text: Text,
   note_locale: Text?,  // Set if the text is a translation.
-  note_version: Text,  // Where the note was published.
+  note_version: Text,  // Where the note was published, or would be.
   version: Text,       // Where the correction takes effect.
   kind: Kind,
   is_private: Bool,
@@ -56,7 +56,8 @@ pub fn at_risk() -> sql.Rows<Publications> {
 
 // Stores the corrections that published releases call for, to any of these publications.
 pub fn publish_due(edit tx: Tx, channel: Channel, among: sql.Rows<Publications>) {
-  rows = due(edit tx, channel, among, :shipped).map(event => event.row)
+  notes = announced(edit tx, channel, among)
+  rows = due(edit tx, channel, channel.states, notes, :shipped).map(event => event.row)
   _ = tx.insert_all(access.edit_corrections(), rows)
 }
 
@@ -69,28 +70,63 @@ pub fn published(edit tx: Tx, here: Location, language: Language) -> List<Correc
     order by correction.id
     """)
 
-  describe(edit tx, here.channel, events, language, is_published: true)
+  quotes = quote_published(edit tx, events, here.channel.name, language)
+  describe(edit tx, here.channel, events, quotes, is_published: true)
 }
 
 // The same, for those that will be published if the planned releases ship as they are.
 pub fn drafts(edit tx: Tx, here: Location, language: Language) -> List<Correction> {
   id = here.release().id
-  events = due(edit tx, here.channel, at_risk(), :upcoming)
+  notes = announced(edit tx, here.channel, at_risk())
+  events = due(edit tx, here.channel, here.channel.states, notes, :upcoming)
     .filter(event => event.row.release_id == id or event.note_release_id == id)
 
-  describe(edit tx, here.channel, events, language, is_published: false)
+  quotes = quote_published(edit tx, events, here.channel.name, language)
+  describe(edit tx, here.channel, events, quotes, is_published: false)
+}
+
+// Those that publishing the release now would add for its draft notes.
+pub fn foreseen(
+  edit tx: Tx,
+  here: Location,
+  drafts: [LinkedNote],
+  language: Language,
+) -> List<Correction> {
+  // A draft's own release has its fix, so only a higher one that has shipped can lack it.
+  var states = copy here.channel.states
+  if not states[here.at + 1..].has(:published) { return [] }
+  states[here.at] = :published
+
+  public = drafts.filter(note => not note.is_private)
+  notes = public.map(note => {
+    Announced { note_id: note.id, release_id: here.release().id, needs: note.needs }
+  })
+
+  events = due(edit tx, here.channel, states, notes, :shipped)
+  translated = translations.of_drafts(edit tx, events.map(event => event.row.note_id), language)
+  quotes = quote(public.map(note => Quote { note_id: note.id, text: note.text }), translated)
+  describe(edit tx, here.channel, events, quotes, is_published: false)
 }
 
 data Announced is Row { note_id: Id<Notes>, release_id: Id<Releases>, needs: List<Id<Changes>> }
 
-fn due(edit tx: Tx, channel: Channel, among: sql.Rows<Publications>, scope: Scope) -> List<Event> {
-  notes = tx.all<Announced>("select * from {among} where channel = {channel.name} order by note_id")
+fn announced(edit tx: Tx, channel: Channel, among: sql.Rows<Publications>) -> List<Announced> {
+  tx.all<Announced>("select * from {among} where channel = {channel.name} order by note_id")
+}
+
+fn due(
+  edit tx: Tx,
+  channel: Channel,
+  states: [State],
+  notes: [Announced],
+  scope: Scope,
+) -> List<Event> {
   ledgers = channel.ledgers(edit tx, notes.flat_map(note => note.needs))
   var told = what_readers_know(edit tx, channel, notes), events = List<Event>()
   for note in notes {
-    fix = note.needs.map(change => ledgers[change].traced(channel.states))
+    fix = note.needs.map(change => ledgers[change].traced(states))
     edit story = told[note.note_id]
-    corrected = story.correct(channel.states, fix, channel.position(note.release_id), scope)
+    corrected = story.correct(states, fix, channel.position(note.release_id), scope)
     for at in corrected {
       row = Stored {
         note_id: note.note_id,
@@ -129,7 +165,7 @@ fn describe(
   edit tx: Tx,
   channel: Channel,
   events: [Event],
-  language: Language,
+  quotes: Map<Id<Notes>, Quote>,
   is_published: Bool,
 ) -> List<Correction> {
   ids = events.map(event => event.row.note_id)
@@ -138,7 +174,6 @@ fn describe(
       "select id from {links.notes()} linked where id = any({ids}) and not is_private"
     )
   )
-  quotes = quote_notes(edit tx, ids, channel.name, language)
   events.sorted_by(event => channel.position(event.row.release_id)).map(event => Correction {
     note_id: event.row.note_id,
     note_text: quotes[event.row.note_id].text,
@@ -155,19 +190,24 @@ data Quote { note_id: Id<Notes>, text: Text, locale: Text? = none }
 Quote is Row { skip locale }
 
 // Each note's words, as the channel's readers have them in this language.
-fn quote_notes(
+fn quote_published(
   edit tx: Tx,
-  ids: [Id<Notes>],
+  events: [Event],
   channel: Str,
   language: Language,
 ) -> Map<Id<Notes>, Quote> {
+  ids = events.map(event => event.row.note_id)
   originals = tx.all<Quote>("""
     select note_id, text from {access.publications()}
     where note_id = any({ids}) and channel = {channel}
     """)
 
-  var quotes = Map.of(originals, quote => (quote.note_id, quote))
-  for found in translations.of_published(edit tx, ids, channel, language) {
+  quote(originals, translations.of_published(edit tx, ids, channel, language))
+}
+
+fn quote(originals: [Quote], translated: [Translated]) -> Map<Id<Notes>, Quote> {
+  var quotes = Map.of(originals, original => (original.note_id, original))
+  for found in translated {
     quotes[found.note_id] = Quote { note_id: found.note_id, text: found.text, locale: found.locale }
   }
 

@@ -596,12 +596,27 @@ fn Model.note_entry(self, id: Int, channel: Str, asked: Str) -> NoteEntry {
   }
 }
 
+// What a draft would become, if this release were published now.
+fn Model.if_published(self, note: Note, release: Release) -> Publication? {
+  if @place(note, release.channel) != release or @is_private(note.bugs) { return none }
+  Publication {
+    home: release,
+    text: note.text,
+    bugs: note.bugs,
+    changes: @needs(note.bugs),
+    time: @time,
+  }
+}
+
 fn Model.corrections_in(self, release: Release, asked: Str) -> List<Correction> {
   var shown = List<Correction>()
   for note_id, note in @notes {
-    publication = note.publications.get(release.channel) else continue
+    publication = copy note.publications.get(release.channel)
+      else @if_published(note, release)
+      else continue
     quoted = @note_entry(note_id, release.channel, asked)
-    foreseen = @corrected(publication, @live(release.channel), is_published: false)
+    told_of = if quoted.is_published { @live(release.channel) } else { @shipped(release.channel) }
+    foreseen = @corrected(publication, told_of, is_published: false)
 
     // Drafts follow what's published, even where a higher version was published first.
     for told in foreseen.sorted_by(entry => not entry.is_published) {

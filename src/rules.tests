@@ -131,12 +131,15 @@ fn check_corrections_were_foreseen(before: Page, after: Page) {
   }
 }
 
-// A correction has the words that the same reader finds on its note's own page.
+// A correction has the words that the same reader finds on its note's own page. One for a draft is
+// only on that page, and is a draft too.
 fn check_corrections_quote_their_notes(now: Snapshot, release: Release, page: Page) {
   for entry in page.corrections {
-    home = now.model.notes[entry.note_id].publications[release.channel].home
+    published = now.model.notes[entry.note_id].publications.get(release.channel)
+    home = copy published?.home else release
     expect now.team[home].notes.first_where(note => note.id == entry.note_id) is some(quoted)
-      and quoted.is_published
+      and quoted.is_published == (published is not none)
+      and (quoted.is_published or not entry.is_published)
       and quoted.text == entry.note_text
       and quoted.locale == entry.note_locale
   }
@@ -174,7 +177,8 @@ fn check_backouts_happened(before: Page, after: Snapshot, release: Release) {
   for entry in after.team[release].corrections.filter(entry => entry.kind == "backed_out") {
     is_old = entry.is_published and before.published_corrections().has(entry.summary())
     version = entry.version.to_int() else panic("the model's versions are whole numbers")
-    changes = after.model.notes[entry.note_id].publications[release.channel].changes
+    note = after.model.notes[entry.note_id]
+    changes = copy note.publications.get(release.channel)?.changes else after.model.needs(note.bugs)
     expect is_old or changes.any(id => {
       after.model.changes[id].records.any((other, presence) => {
         other.channel == release.channel and other.version <= version and presence == :backed_out

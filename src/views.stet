@@ -11,7 +11,7 @@ import ./advice
 import ./channels { ChannelName, Location, Release }
 import ./corrections { Correction }
 import ./known_issues { Issue }
-import ./links { Fix }
+import ./links { Fix, LinkedNote }
 import ./locales { Language }
 import ./placement
 import ./translations { Translated }
@@ -66,14 +66,15 @@ fn show_release(
   _ = tx.one<Text>("select set_config('plan_cache_mode', 'force_custom_plan', true)")
 
   here = channels.locate(edit tx, channel, version)
-  drafts = draft_notes(edit tx, here, language)
+  drafts = placement.drafts_at(edit tx, here)
   gaps = placement.gaps(edit tx, here, drafts.map(note => note.id))
   issues = known_issues.of(edit tx, here)
   View {
     release: here.release(),
-    notes: published_notes(edit tx, here, language) + drafts,
+    notes: published_notes(edit tx, here, language) + draft_notes(edit tx, drafts, language),
     corrections: corrections.published(edit tx, here, language)
-      + corrections.drafts(edit tx, here, language),
+      + corrections.drafts(edit tx, here, language)
+      + corrections.foreseen(edit tx, here, drafts, language),
     known_issues: team_issues(edit tx, issues, channel, language),
     fixes_without_text: gaps.without_text.map(bug_entry),
     unannounced_fixes: gaps.unannounced.map(bug_entry),
@@ -92,8 +93,8 @@ pub fn published_notes(edit tx: Tx, here: Location, language: Language) -> List<
   translate(notes, translations.of_published(edit tx, ids, here.channel.name, language))
 }
 
-fn draft_notes(edit tx: Tx, here: Location, language: Language) -> List<NoteEntry> {
-  notes = placement.drafts_at(edit tx, here).map(note => {
+fn draft_notes(edit tx: Tx, drafts: [LinkedNote], language: Language) -> List<NoteEntry> {
+  notes = drafts.map(note => {
     NoteEntry {
       id: note.id,
       text: note.text,

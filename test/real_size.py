@@ -47,6 +47,12 @@ update release set state = 'published' where id <= 200;
 analyze
 """
 
+# The newest release has none of 201's fixes.
+MISSING_FIXES = """
+insert into landing select change_id, (select max(id) from release), 'absent'
+  from landing where release_id = 201
+"""
+
 # Every bug that was seen gets a change that has landed nowhere.
 FOLLOW_UPS = "insert into change (bug_id, summary) select bug_id, 'A follow-up' from sighting"
 
@@ -95,6 +101,11 @@ def wait_until_ready():
     raise SystemExit("the server didn't start")
 
 
+def foreseen_corrections(version):
+    view = timed("GET", f"/releases/stable/{version}?locale=l7")
+    return sum(entry["note_version"] == str(version) for entry in view["corrections"])
+
+
 def check_large_release():
     view = timed("GET", "/releases/stable/201?locale=l7")
     assert (len(view["notes"]), len(view["fixes_without_text"])) == (2000, 8000)
@@ -103,6 +114,12 @@ def check_large_release():
     call("POST", "/releases", {"channel": "stable", "version": "202.1"})
     assert len(timed("POST", "/releases/stable/202.1/publish")["unannounced_fixes"]) == 10_000
     assert len(timed("GET", "/releases/stable/202.1")["unannounced_fixes"]) == 10_000
+
+    # The drafts would only need corrections if their fixes were missing from that release.
+    assert foreseen_corrections(201) == 0
+    run_sql(MISSING_FIXES)
+    assert foreseen_corrections(201) == 1900
+    run_sql("delete from landing where state = 'absent'")
 
     timed("POST", "/releases/stable/201/cancel")
     outcome = timed("POST", "/releases/stable/202/publish")
