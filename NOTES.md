@@ -2,10 +2,10 @@
 
 ## Open questions about the spec
 
-- **Should renumbering a release with reports be able to change a public page?** A report counts from
-  its release upward, even while that's planned, and it moves with the release. So renumbering 130 to
-  127 makes the published 128 list an unfixed bug that was reported in 130, and renumbering it back
-  ends that. `fixed_in` follows too. Published notes and corrections don't change (rule 16).
+- **Should a late record in a dot release reach a higher one that shipped with its record?** A change
+  lands in the planned 128.1, and 129 ships with it. Then 128.1 is published, and the change is backed
+  out of it. That reaches 129, as it always has, since 129 had the change from there. It doesn't if the
+  landing was made or altered after 129 shipped, or if 128.1 has had another number since.
 
 ## Rules that must always hold
 
@@ -38,6 +38,8 @@
     engineer had ever recorded that change there.
 19. Advice that a restriction hid is never public again unless a manager publishes it again.
 20. Publishing a note adds no correction for it that its release's team view didn't show just before.
+21. A report counts from its release's number upward, as if it had been entered there. So renumbering
+    a release with reports may change a public page, and renumbering it back undoes that.
 
 ## Other rules
 

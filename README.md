@@ -91,7 +91,7 @@ signs in as one. Below, R stands for `/releases/:channel/:version`.
 - **A renumbered release** keeps its id, landings, backouts and reports, and takes the new number's
   place in the order. Its old number is free again. Published releases contain just what they did, so
   if a higher one did ship with its changes, record them there. Its reports count from the new number
-  up, even in published releases.
+  up, even in published releases, and renumbering it back undoes that.
 - **A fix lacks text** in the first release that isn't canceled and has all of it, if no note covers
   one of its changes. A draft covers all of its bugs' changes, and a published note those that it was
   published with.
@@ -226,7 +226,7 @@ no other channel. Beside the examples:
 | In src/ | What it tests |
 |-|-|
 | mirror.tests | The server against a plain model (model.tests), over random histories in two channels. Every field of every release's page is compared after each request |
-| rules.tests | Rules 3, 5 to 16, 19 and 20 from before each request to after it, that a correction quotes what its note's page shows, that no fix is wrongly said to lack text, that a translation affects no other wording, and that a manager can undo any edit of a note, in those histories and in more of the model alone |
+| rules.tests | Rules 3, 5 to 16 and 19 to 21 from before each request to after it, that a correction quotes what its note's page shows, that no fix is wrongly said to lack text, that a translation affects no other wording, and that a manager can undo any edit of a note, in those histories and in more of the model alone |
 | secrets.tests | That a stranger gets the same bytes with and without a restricted bug, a hidden note, a draft or an unpublished release |
 | landings.tests | That published releases are the same with and without random work in planned ones, whether it's undone or left, and with and without a record that's since been deleted |
 | accounts.tests | That a token works just until it's replaced or revoked, as random managers hand them out and ADMIN_TOKEN changes |

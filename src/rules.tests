@@ -41,6 +41,7 @@ pub fn check_rules(before: Snapshot, request: Request, after: Snapshot) {
   if request is :renumber(release, _) and before.team.has(release) {
     check_renumbering_loses_nothing(before, after, release.channel)
     check_what_shipped_is_kept(before, after, release)
+    check_renumbering_can_be_undone(before, after, release)
   }
 
   for release, page in before.team {
@@ -103,6 +104,13 @@ fn check_what_shipped_is_kept(before: Snapshot, after: Snapshot, moved: Release)
   }
 
   expect after.public == before.public or before.model.sightings.any(seen => seen.release == moved)
+}
+
+// Rule 21. Rule 15's check has the reports move with their release.
+fn check_renumbering_can_be_undone(before: Snapshot, after: Snapshot, moved: Release) {
+  var mended = copy after.model
+  mended.apply(:renumber(after.number_of(before, moved), moved.version), new_id: 0)
+  expect Snapshot(mended).public == before.public
 }
 
 // Rule 3. A note's words only differ once it's read in a language that it didn't have.
