@@ -175,8 +175,9 @@ Landings and backouts:
 - Setting, removing or renumbering a record in an unpublished release never changes what a published
   one contains, either then or after any late records in other releases. That a late record gets
   through from the very release where work was undone is only tested.
-- An engineer's record in a published release changes nothing that any release falls back on once it's
-  deleted. That the same goes for a record made before the publishing is only tested.
+- Setting or deleting an engineer's record in a published release never alters what the service
+  remembers that any release shipped with. That the release then contains what it would have without
+  that record is only tested.
 - Renumbering loses or alters no engineer's record.
 - With the service's own records, the landings say just what each release contains. Those only go in
   published releases, and are never backouts. Which releases get one is only tested.
@@ -234,9 +235,9 @@ no other channel. Beside the examples:
 
 Other tests race landings and reports, and crash the server while it publishes or renumbers.
 test/real_size.py runs it with 110,000 bugs and 10,000 reports, where a release of 10,000 fixes and
-2,000 notes takes a few seconds to show or publish, and one of 10,000 landings under a second to
-renumber. test/growth.py checks that no page stalls just after a table has grown, while Postgres still has
-its old plans and statistics. slow/first_publishing.py, which the gate doesn't run, does so for a first
+2,000 notes takes a few seconds to show or publish, and one of 10,000 landings about a second to
+renumber. test/growth.py checks that no page stalls just after a table has grown, while Postgres still
+has its old plans and statistics. slow/first_publishing.py, which the gate doesn't run, does so for a first
 large release that's entered through the API.
 
 **Public pages aren't cached.** At that size, with Postgres on the same four cores, the script
