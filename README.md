@@ -147,10 +147,10 @@ signs in as one. Below, R stands for `/releases/:channel/:version`.
 
 NOTES.md lists the rules, and what was decided where the spec is silent.
 
-**Proved** of the rules in src/timeline.stet, src/lineage.stet and src/issue_proofs.stet. These proofs stop at the
-database: they take the releases, records, notes and reports that they're given to be right, and in the
-right order. They also assume that the service's own records are up to date, and that a new change, a
-merge or a replacement alters those lists in the expected way. All of that is only tested.
+**Proved** of the rules in src/timeline.stet, src/lineage.stet and src/issue_proofs.stet. These proofs
+stop at the database: they take the releases, records, notes and reports that they're given to be right,
+and in the right order. They also assume that the service's own records are up to date, and that a new
+change, a merge or a replacement alters those lists in the expected way. All of that is only tested.
 
 Notes and fixes:
 
@@ -237,8 +237,8 @@ Other tests race landings and reports, and crash the server while it publishes o
 test/real_size.py runs it with 110,000 bugs and 10,000 reports, where a release of 10,000 fixes and
 2,000 notes takes a few seconds to show or publish, and one of 10,000 landings about a second to
 renumber. test/growth.py checks that no page stalls just after a table has grown, while Postgres still
-has its old plans and statistics. slow/first_publishing.py, which the gate doesn't run, does so for a first
-large release that's entered through the API.
+has its old plans and statistics. slow/first_publishing.py, which the gate doesn't run, does so for a
+first large release that's entered through the API.
 
 **Public pages aren't cached.** At that size, with Postgres on the same four cores, the script
 measures 15 to 20 pages a second over all the releases, 70 to 100 for the oldest, and 10 to 13 for the

@@ -217,7 +217,10 @@ pub fn published_advice() -> sql.Rows<PublishedAdvice> { PublishedAdvice.rows().
 pub fn edit_published_advice(_: Manager) -> Writable<PublishedAdvice> { PublishedAdvice.rows() }
 
 // The copies of a main bug's advice and its duplicates', if any of those bugs is restricted.
-pub fn withdraw_private_advice(_: Engineer, main_id: row_ids.Id<Bugs>) -> Writable<PublishedAdvice> {
+pub fn withdraw_private_advice(
+  _: Engineer,
+  main_id: row_ids.Id<Bugs>,
+) -> Writable<PublishedAdvice> {
   PublishedAdvice.rows().where("""
     bug_id in (select bug.id from {bugs()} where bug.main_id = {main_id})
     and exists (select 1 from {bugs()} where bug.main_id = {main_id} and bug.is_restricted)

@@ -97,9 +97,14 @@ pub fn Lineage.record(edit self, states: [State], at: Size, mark: Presence?) {
     work_is_unseen(states, old self, self, late, at, shipped)
   }
 
-  // An engineer's record in a published release leaves no trace once it's removed.
-  claim if states[at] == :published and (mark is not none or (old @records).marks.has(at)) {
-    identical(@bases, old @bases)
+  // A late record alters no basis, so it leaves no trace once it's removed. Removing the service's
+  // only takes that release's own.
+  claim if states[at] == :published {
+    every shipped: Size {
+      if shipped != at or mark is not none or (old @records).marks.has(at) {
+        identical(@bases.get(shipped), (old @bases).get(shipped))
+      }
+    }
   }
 
   if states[at] != :published {

@@ -54,7 +54,8 @@ pub fn notes() -> sql.Rows<LinkedNote> {
 // A main bug, together with its duplicates.
 pub data Fix is Row { id: Id<Bugs>, title: Text, is_private: Bool, needs: List<Id<Changes>> }
 
-// `needs` isn't a join, since with no statistics yet, Postgres would scan every change for each bug.
+// `needs` isn't a join, since with no statistics yet, Postgres would scan every change for each
+// bug.
 pub fn fixes() -> sql.Rows<Fix> {
   """
     select main.id, main.title,

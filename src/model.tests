@@ -611,9 +611,8 @@ fn Model.if_published(self, note: Note, release: Release) -> Publication? {
 fn Model.corrections_in(self, release: Release, asked: Str) -> List<Correction> {
   var shown = List<Correction>()
   for note_id, note in @notes {
-    publication = copy note.publications.get(release.channel)
-      else @if_published(note, release)
-      else continue
+    publication =
+      copy note.publications.get(release.channel) else @if_published(note, release) else continue
     quoted = @note_entry(note_id, release.channel, asked)
     told_of = if quoted.is_published { @live(release.channel) } else { @shipped(release.channel) }
     foreseen = @corrected(publication, told_of, is_published: false)
