@@ -1,19 +1,13 @@
 # Notes
 
-## Open questions about the spec
-
-- **Should a late record in a dot release reach a higher one that shipped with its record?** A change
-  lands in the planned 128.1, and 129 ships with it. Then 128.1 is published, and the change is backed
-  out of it. That reaches 129, as it always has, since 129 had the change from there. It doesn't if the
-  landing was made or altered after 129 shipped, or if 128.1 has had another number since.
-
 ## Rules that must always hold
 
 1. Nobody reads the same note in two versions of one channel.
 2. A draft is in the first version that has all the changes it needs, and never in a canceled one.
 3. What was published stays where it is, in the same words. Only advice can be revised or removed.
 4. If a published note's fix is backed out, or isn't in a higher version, its readers are told, and
-   they aren't told so otherwise.
+   they aren't told so otherwise. No new correction says `backed_out` unless an engineer recorded a
+   backout.
 5. The public never sees a restricted bug, a note that's linked to one, or a draft.
 6. No fix goes out unnoticed: if no note covers it, its release lists it as lacking text. The first
    published release with a whole fix shows a note for it or lists it, unless earlier notes told of
@@ -23,22 +17,21 @@
 8. Where no note stands, a release that lost a shipped fix goes on listing the bug when a replacement
    lands only in a higher version. Where one does, rule 7 wins, and it takes a new report.
 9. A published note never loses a bug that it was published with.
-10. No new correction says `backed_out` unless an engineer recorded a backout.
-11. The public reads only advice that a manager published in that channel, or a translation of those
-    same words that was published with them, and none for a private bug.
-12. `fixed_in` never names an unpublished version, or one at or below a published version that lists
+10. The public reads only advice that a manager published in that channel since its bug was last
+    private, or a translation of those same words that was published with them. So it reads none for a
+    private bug, and lifting a restriction brings none back.
+11. `fixed_in` never names an unpublished version, or one at or below a published version that lists
     the bug.
-13. Nothing that a writer does changes a public page.
-14. A published or canceled release keeps its number for good.
-15. Renumbering loses nothing that engineers recorded, and alters no other channel.
-16. Renumbering never changes which changes a published release contains.
-17. What a published release contains never depends on later work that's still unpublished, or that
-    was undone while unpublished, unless an engineer deletes a record of the service's.
-18. Deleting an engineer's record from a published release leaves it containing what it would if no
+12. Nothing that a writer does changes a public page.
+13. A published or canceled release keeps its number for good.
+14. Renumbering loses nothing that engineers recorded, and alters no other channel.
+15. Renumbering never changes which changes a published release contains. Nor does what it contains
+    ever depend on later work that's still unpublished, or that was undone while unpublished, unless an
+    engineer deletes a record of the service's.
+16. Deleting an engineer's record from a published release leaves it containing what it would if no
     engineer had ever recorded that change there.
-19. Advice that a restriction hid is never public again unless a manager publishes it again.
-20. Publishing a note adds no correction for it that its release's team view didn't show just before.
-21. A report counts from its release's number upward, as if it had been entered there. So renumbering
+17. Publishing a note adds no correction for it that its release's team view didn't show just before.
+18. A report counts from its release's number upward, as if it had been entered there. So renumbering
     a release with reports may change a public page, and renumbering it back undoes that.
 
 ## Other rules
@@ -64,10 +57,10 @@
 - 128, 128.0 and 128.0.0 are one version. A canceled version can't be planned again.
 - Releases may be published in any order. A published one can't be canceled.
 - A canceled release takes no new landing or known issue, but its old ones can be removed.
-- A record in a published release is a late report of what shipped, so higher versions inherit it
-  even if they're published too. README.md gives the exception for dot releases.
-- The exception lasts even if the dot release's record is deleted and entered again. It only covers
-  that release's own records, so late ones in a lower release still pass it.
+- A late record in a dot release reaches a higher release that shipped with that release's own record.
+  It doesn't if the own record was made or altered after the higher one shipped, or if the dot release
+  has had another number since. That lasts even if the record is deleted and entered again. It only
+  covers the dot release's own records, so late ones in a lower release still pass it.
 - A published release gets a `landed` or `absent` record of the service's at the first work between it
   and the published release below, if there were no records there, and whenever it would otherwise
   inherit the wrong thing. That record stays if the work is undone. An engineer's record hides it, and

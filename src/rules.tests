@@ -47,7 +47,7 @@ pub fn check_rules(before: Snapshot, request: Request, after: Snapshot) {
   for release, page in before.team {
     now = after.number_of(before, release)
 
-    // Rule 14.
+    // Rule 13.
     expect now == release
       or (page.release.state == "planned" and request == :renumber(release, now.version))
     check_nothing_published_is_lost(page, after.team[now])
@@ -75,7 +75,7 @@ fn Snapshot.number_of(self, earlier: Snapshot, release: Release) -> Release {
     else panic("no release is ever deleted")
 }
 
-// Rule 15.
+// Rule 14.
 fn check_renumbering_loses_nothing(before: Snapshot, after: Snapshot, channel: Str) {
   for id, change in before.model.changes {
     for release, presence in change.records {
@@ -93,7 +93,7 @@ fn check_renumbering_loses_nothing(before: Snapshot, after: Snapshot, channel: S
   }
 }
 
-// Rule 16. So the public can only tell of a renumbering by the reports that move.
+// Rule 15, for a renumbering. So the public can only tell of one by the reports that move.
 fn check_what_shipped_is_kept(before: Snapshot, after: Snapshot, moved: Release) {
   for release, page in before.public {
     expect after.public[release].notes == page.notes
@@ -106,7 +106,7 @@ fn check_what_shipped_is_kept(before: Snapshot, after: Snapshot, moved: Release)
   expect after.public == before.public or before.model.sightings.any(seen => seen.release == moved)
 }
 
-// Rule 21. Rule 15's check has the reports move with their release.
+// Rule 18. Rule 14's check has the reports move with their release.
 fn check_renumbering_can_be_undone(before: Snapshot, after: Snapshot, moved: Release) {
   var mended = copy after.model
   mended.apply(:renumber(after.number_of(before, moved), moved.version), new_id: 0)
@@ -130,7 +130,7 @@ fn Page.published_corrections(self) -> List<Text> {
 
 fn Correction.summary(self) -> Text { "{@note_id} {@kind} in {@version}" }
 
-// Rule 20. Nor was the team warned of any that doesn't come.
+// Rule 17. Nor was the team warned of any that doesn't come.
 fn check_corrections_were_foreseen(before: Page, after: Page) {
   for draft in before.notes.filter(note => not note.is_published) {
     added = after.corrections.filter(entry => entry.note_id == draft.id and entry.is_published)
@@ -180,7 +180,7 @@ fn check_other_words_are_left_alone(before: Snapshot, after: Snapshot, id: Int, 
   }
 }
 
-// Rule 10. Only an engineer's request puts `backed_out` in the model's records.
+// Rule 4, for its backouts. Only an engineer's request puts `backed_out` in the model's records.
 fn check_backouts_happened(before: Page, after: Snapshot, release: Release) {
   for entry in after.team[release].corrections.filter(entry => entry.kind == "backed_out") {
     is_old = entry.is_published and before.published_corrections().has(entry.summary())
@@ -198,7 +198,7 @@ fn check_backouts_happened(before: Page, after: Snapshot, release: Release) {
 // By channel and bug, the draft that the team's view had when a manager last published it.
 pub data Approvals { entries: Map<(Text, Int), AdviceEntry> = Map() }
 
-// Rules 11 and 19. This doesn't look at the model's own copies.
+// Rule 10. This doesn't look at the model's own copies.
 pub fn Approvals.check_advice(edit self, request: Request, after: Snapshot) {
   if request is :publish(release) and after.public.has(release) {
     for issue in after.team[release].known_issues.filter(issue => not issue.is_private) {
@@ -218,7 +218,7 @@ pub fn Approvals.check_advice(edit self, request: Request, after: Snapshot) {
   }
 }
 
-// Rule 12.
+// Rule 11.
 fn check_upgrading_helps(now: Snapshot, release: Release, page: Page) {
   for issue in page.known_issues {
     named = issue.fixed_in else continue
@@ -230,7 +230,7 @@ fn check_upgrading_helps(now: Snapshot, release: Release, page: Page) {
   }
 }
 
-// Rules 5 and 13: the public can't tell of any work on drafts, or anything that a writer does.
+// Rules 5 and 12: the public can't tell of any work on drafts, or anything that a writer does.
 fn is_draft_work(model: Model, request: Request) -> Bool {
   match request {
     :plan(_) | :cancel(_) | :add_note(_, _) | :delete_note(_) => true
