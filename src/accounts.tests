@@ -24,6 +24,16 @@ test "someone whose token is revoked can read nothing more" {
   })
 }
 
+test "a token outlasts that of the manager who made it" {
+  with_server(() => {
+    first = add_member(:manager)
+    id = first.post("/accounts", `{"name":"Bo","role":"manager"}`).int_at("id")
+    second = with_token("Bo", first.post("/accounts/{id}/token", "").text_at("token"))
+    expect admin().delete("/accounts/2/token").status() == 204
+    expect first.get("/accounts").status() == 401 and second.get("/accounts").status() == 200
+  })
+}
+
 test "no manager can make or revoke a token for the admin account" {
   with_server(() => {
     for manager in [add_member(:manager), admin()] {

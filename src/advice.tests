@@ -253,6 +253,22 @@ test "a bug loses its copies whichever of its merged bugs is restricted, and whe
   })
 }
 
+test "a writer may delete advice once a restriction has removed its copies" {
+  with_server(() => {
+    plan("stable", ["128"])
+    add_bug(1)
+    report(1, "stable/128")
+    advise(1, "Restart.")
+    publish("stable/128")
+    writer = team.add_member(:writer)
+    expect writer.delete("/bugs/1/advice").status() == 403
+
+    for is_restricted in [true, false] { restrict(1, is_restricted) }
+    expect writer.delete("/bugs/1/advice").status() == 204
+    expect writer.get("/bugs/1/advice").status() == 404
+  })
+}
+
 test "no statement can make a bug private and leave its copies" {
   with_server(() => {
     publish_in_both_channels()

@@ -1,8 +1,8 @@
 import tasks
 import server/scenarios
 import ./team {
-  add_change, add_fix, add_note, admin, back_out, cancel, database_allows, ids, land, make_obsolete,
-  plan, public_view, publish, translate, try_record, view, with_server,
+  add_change, add_fix, add_note, admin, back_out, cancel, database_allows, forget, ids, land,
+  make_obsolete, plan, public_view, publish, records, translate, try_record, view, with_server,
 }
 
 with scenarios
@@ -162,6 +162,50 @@ test "a backout from a dot release says nothing false of a higher version that h
     back_out(change, "stable/128.1")
     publish("stable/128.1")
     expect shown("128") == ["backed_out in 128.1", "restored in 129"]
+  })
+}
+
+test "a planned dot release holds a draft correction, which a higher one gets if it ships first" {
+  with_server(() => {
+    change = publish_a_note()
+    plan("stable", ["128.1"])
+    back_out(change, "stable/128.1")
+    expect shown("128") == ["backed_out in 128.1, draft"] and shown("128.1") == shown("128")
+    expect shown("129") == []
+
+    publish("stable/129")
+    for version in ["128", "129"] { expect shown_in_public(version) == ["backed_out in 129"] }
+    expect ids(public_view("stable/129"), "known_issues") == [1]
+  })
+}
+
+test "a release that shipped with a backout which is then deleted just doesn't include the fix" {
+  with_server(() => {
+    plan("stable", ["128", "128.1", "129"])
+    change = add_fix(1, "stable/128")
+    _ = add_note("Words", [1])
+    back_out(change, "stable/128.1")
+    publish("stable/129")
+    expect shown("128") == ["backed_out in 129, draft"]
+
+    forget(change, "stable/128.1")
+    publish("stable/128")
+    expect shown_in_public("128") == ["not_included in 129"]
+    expect records(change) == ["128 landed", "129 absent"]
+  })
+}
+
+test "deleting a backout doesn't bring back the landing that it replaced" {
+  with_server(() => {
+    change = publish_a_note()
+    back_out(change, "stable/128")
+    forget(change, "stable/128")
+    page = public_view("stable/128")
+    expect records(change) == [] and shown_in_public("128") == ["backed_out in 128"]
+    expect ids(page, "notes") == [1] and ids(page, "known_issues") == []
+
+    land(change, "stable/128")
+    expect shown_in_public("128") == ["backed_out in 128", "restored in 128"]
   })
 }
 

@@ -51,6 +51,30 @@ test "a late report that races a record in a dot release reaches the next publis
   })
 }
 
+test "a dot release's late record reaches a higher release just if that shipped with its own" {
+  shipped_with_it = each(true, false)
+  with_server(() => {
+    plan("stable", ["128", "128.1", "129"])
+    add_bug(1)
+    change = add_change(1)
+    report(1, "stable/128")
+    publish("stable/128")
+    if shipped_with_it { land(change, "stable/128.1") }
+    publish("stable/129")
+    if not shipped_with_it { land(change, "stable/128.1") }
+    publish("stable/128.1")
+
+    in_129: List<Int> = if shipped_with_it { [] } else { [1] }
+    expect missing_from("stable/128.1") == [] and missing_from("stable/129") == in_129
+
+    back_out(change, "stable/128.1")
+    expect missing_from("stable/128.1") == [1] and missing_from("stable/129") == [1]
+
+    land(change, "stable/128.1")
+    expect missing_from("stable/128.1") == [] and missing_from("stable/129") == in_129
+  })
+}
+
 const twins: List<Text> = ["quiet", "busy"]
 const dot_releases: List<Text> = ["1.1", "1.2", "2.1"]
 

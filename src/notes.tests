@@ -27,6 +27,18 @@ test "a writer adds, edits and deletes a note" {
   })
 }
 
+test "a note that's sent twice with one idempotency key is added once" {
+  with_server(() => {
+    plan("stable", ["128"])
+    _ = add_fix(1, "stable/128")
+    client = admin().with_header("idempotency-key", "the-first-note")
+    body = `{"text":"Faster tabs","bugs":[1]}`
+    (first, repeat) = (client.post("/notes", body), client.post("/notes", body))
+    expect first.status() == 201 and repeat.status() == 201 and repeat.body == first.body
+    expect ids(team.view("stable/128"), "notes") == [first.int_at("id")]
+  })
+}
+
 test "a draft follows its change through an uplift and a backout, in each channel" {
   with_server(() => {
     for channel in ["beta", "stable"] { plan(channel, ["128", "129"]) }
