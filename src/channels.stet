@@ -5,7 +5,7 @@ import sql { Row }
 import server/db { Tx }
 import server/row_ids { Id }
 import ./access { Changes, Releases }
-import ./timeline { History, Ledger, Presence, State }
+import ./timeline { History, Presence, State }
 import ./versions { Version }
 
 pub type ChannelName = Text where is_channel_name(it), "must be 1 to 40 of a-z, 0-9 and -"
@@ -88,21 +88,11 @@ fn Channel.marks(self, edit tx: Tx, changes: [Id<Changes>]) -> List<Mark> {
 pub fn Channel.histories(self, edit tx: Tx, changes: [Id<Changes>]) -> Map<Id<Changes>, History> {
   var histories = Map.of(changes, change => (change, History {}))
   for mark in @marks(edit tx, changes) {
-    histories[mark.change_id].marks[@position(mark.release_id)] = mark.state
+    edit history = histories[mark.change_id]
+    at = @position(mark.release_id)
+    history.marks[at] = mark.state
+    if mark.source_id is some(source) { history.sources[at] = @position(source) }
   }
 
   histories
-}
-
-// The same, with the releases that the service's own records follow.
-pub fn Channel.ledgers(self, edit tx: Tx, changes: [Id<Changes>]) -> Map<Id<Changes>, Ledger> {
-  var ledgers = Map.of(changes, change => (change, Ledger { history: History {} }))
-  for mark in @marks(edit tx, changes) {
-    edit ledger = ledgers[mark.change_id]
-    at = @position(mark.release_id)
-    ledger.history.marks[at] = mark.state
-    if mark.source_id is some(source) { ledger.sources[at] = @position(source) }
-  }
-
-  ledgers
 }

@@ -121,10 +121,10 @@ fn due(
   notes: [Announced],
   scope: Scope,
 ) -> List<Event> {
-  ledgers = channel.ledgers(edit tx, notes.flat_map(note => note.needs))
+  histories = channel.histories(edit tx, notes.flat_map(note => note.needs))
   var told = what_readers_know(edit tx, channel, notes), events = List<Event>()
   for note in notes {
-    fix = note.needs.map(change => ledgers[change].traced(states))
+    fix = note.needs.map(change => histories[change].traced(states))
     edit story = told[note.note_id]
     corrected = story.correct(states, fix, channel.position(note.release_id), scope)
     for at in corrected {

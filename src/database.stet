@@ -210,7 +210,7 @@ pub Migrations is db.Schema {
           and not exists (select 1 from bug where main_id = new.id))
         """,
     ),
-    // Set on a record that the service keeps in step with a lower release (see timeline.Ledger).
+    // Set on a record that the service keeps in step with a lower release (see timeline.History).
     db.step(
       "add_landing_source",
       "alter table landing add column source_id bigint references release",

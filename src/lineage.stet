@@ -2,6 +2,9 @@
 // A position here may also be a version number that no release has any more.
 part of timeline
 
+// The engineers' own records of one change, by position.
+pub type Records = Map<Size, Presence>
+
 // What a published release inherits one change from. It looks down through the positions from its
 // own to `start`, and then takes after the published release just below those, if there is one.
 pub data Basis {
@@ -13,7 +16,7 @@ pub data Basis {
 // One change's records in a channel. A published release gets a basis at the first work in the
 // unpublished ones just below it. Until then, it's like the release before it.
 pub data Lineage {
-  records: History = History {},  // The engineers' own.
+  records: Records = Map(),
   bases: Map<Size, Basis> = Map(),
   listed: Set<Size> = Set(),  // Those that have a record of the service's, under any engineer's.
 }
@@ -29,11 +32,11 @@ spec fn is_sound(bases: Map<Size, Basis>, states: [State]) -> Bool {
 // Records that are set or removed later, to ask what a release would contain then.
 pub type Late = Map<Size, Presence?>
 
-spec fn entered(records: History, late: Late, at: Int) -> Presence? {
-  if late.get(at) is some(mark) { mark } else { records.marks.get(at) }
+spec fn entered(records: Records, late: Late, at: Int) -> Presence? {
+  if late.get(at) is some(mark) { mark } else { records.get(at) }
 }
 
-spec fn seen_at(records: History, late: Late, basis: Basis, at: Int) -> Presence? {
+spec fn seen_at(records: Records, late: Late, basis: Basis, at: Int) -> Presence? {
   if basis.ignored.has(at) or entered(records, late, at) is none {
     basis.kept.get(at)
   } else {
@@ -41,12 +44,12 @@ spec fn seen_at(records: History, late: Late, basis: Basis, at: Int) -> Presence
   }
 }
 
-spec fn nearest_seen(records: History, late: Late, basis: Basis, at: Int) -> Presence? {
+spec fn nearest_seen(records: Records, late: Late, basis: Basis, at: Int) -> Presence? {
   if at < basis.start { return none }
   seen_at(records, late, basis, at) else nearest_seen(records, late, basis, at - 1)
 }
 
-spec fn holds(records: History, late: Late, bases: Map<Size, Basis>, at: Int) -> Bool {
+spec fn holds(records: Records, late: Late, bases: Map<Size, Basis>, at: Int) -> Bool {
   decreases max(at + 1, 0)
 
   if at < 0 { return false }
@@ -70,7 +73,7 @@ pub fn Lineage.record(edit self, states: [State], at: Size, mark: Presence?) {
 
   // No other record of an engineer's is touched.
   claim every other: Size {
-    @records.marks.get(other) == if other == at { mark } else { (old @records).marks.get(other) }
+    @records.get(other) == if other == at { mark } else { (old @records).get(other) }
   }
 
   claim if is_sound(old @bases, states) { is_sound(@bases, states) }
@@ -101,7 +104,7 @@ pub fn Lineage.record(edit self, states: [State], at: Size, mark: Presence?) {
   // only takes that release's own.
   claim if states[at] == :published {
     every shipped: Size {
-      if shipped != at or mark is not none or (old @records).marks.has(at) {
+      if shipped != at or mark is not none or (old @records).has(at) {
         identical(@bases.get(shipped), (old @bases).get(shipped))
       }
     }
@@ -109,24 +112,22 @@ pub fn Lineage.record(edit self, states: [State], at: Size, mark: Presence?) {
 
   if states[at] != :published {
     @shield(states, at, mark)
-  } else if mark is none and not @records.marks.has(at) {
+  } else if mark is none and not @records.has(at) {
     _ = @bases.swap_remove(at)
     _ = @listed.swap_remove(at)
   }
 
-  if mark is some(said) { @records.marks[at] = said } else { _ = @records.marks.swap_remove(at) }
+  if mark is some(said) { @records[at] = said } else { _ = @records.swap_remove(at) }
 }
 
 // Takes a planned release's record to its new number. `states` has the release at both numbers.
 pub fn Lineage.move_record(edit self, states: [State], from: Size, to: Size) {
   require states.get(from) is some(:planned), states.get(to) is some(:planned)
-  require @records.marks.has(from), not @records.marks.has(to)
+  require @records.has(from), not @records.has(to)
 
-  claim @records.marks.get(to) == (old @records).marks.get(from) and not @records.marks.has(from)
+  claim @records.get(to) == (old @records).get(from) and not @records.has(from)
   claim every other: Size {
-    if other != from and other != to {
-      @records.marks.get(other) == (old @records).marks.get(other)
-    }
+    if other != from and other != to { @records.get(other) == (old @records).get(other) }
   }
 
   // No published release gains or loses the change, now or after any late records in other
@@ -140,7 +141,7 @@ pub fn Lineage.move_record(edit self, states: [State], from: Size, to: Size) {
   }
 
   // In the other order, a published release above both numbers could get a needless record.
-  @record(states, to, @records.marks[from])
+  @record(states, to, @records[from])
   @record(states, from, none)
 }
 
@@ -168,7 +169,7 @@ spec fn is_shielded(
     if before.bases.get(shipped) is some(earlier) {
       bases.get(shipped) is some(basis)
         and if earlier.start <= at < shipped {
-          shows_same(earlier, basis, at, before.records.marks.get(at), mark)
+          shows_same(earlier, basis, at, before.records.get(at), mark)
         } else {
           identical(basis, earlier)
         }
@@ -177,7 +178,7 @@ spec fn is_shielded(
         and basis.start <= at
         and (basis.start == 0 or states[basis.start - 1] == :published)
         and (every between in basis.start..at { states[between] != :published })
-        and shows_same(Basis { start: basis.start }, basis, at, before.records.marks.get(at), mark)
+        and shows_same(Basis { start: basis.start }, basis, at, before.records.get(at), mark)
     } else {
       not bases.has(shipped)
     }
@@ -203,9 +204,7 @@ fn Lineage.shield(edit self, states: [State], at: Size, mark: Presence?) {
   if not @bases.has(next) {
     start = arrivals_start(states, next, :shipped)
     @bases[next] = Basis { start }
-    if start > 0 and not @records.marks.any((marked, _) => start <= marked < next) {
-      @listed.add(next)
-    }
+    if start > 0 and not @records.any((marked, _) => start <= marked < next) { @listed.add(next) }
   }
 
   spec before = @bases
@@ -214,8 +213,7 @@ fn Lineage.shield(edit self, states: [State], at: Size, mark: Presence?) {
       if before.get(other) is some(earlier)
           and earlier.start <= at < other
           and not _rest.has(other) {
-        @bases.get(other) is some(now)
-          and shows_same(earlier, now, at, @records.marks.get(at), mark)
+        @bases.get(other) is some(now) and shows_same(earlier, now, at, @records.get(at), mark)
       } else {
         identical(@bases.get(other), before.get(other))
       }
@@ -225,8 +223,8 @@ fn Lineage.shield(edit self, states: [State], at: Size, mark: Presence?) {
   }
 }
 
-fn Basis.sees(self, records: History, at: Size) -> Presence? {
-  if @ignored.has(at) { @kept.get(at) } else { records.marks.get(at) else @kept.get(at) }
+fn Basis.sees(self, records: Records, at: Size) -> Presence? {
+  if @ignored.has(at) { @kept.get(at) } else { records.get(at) else @kept.get(at) }
 }
 
 // Only a difference is stored, so work that's undone leaves nothing here.
@@ -240,71 +238,66 @@ fn Basis.hold(edit self, at: Size, seen: Presence?, mark: Presence?) {
 
 // The engineers' records together with the service's. A release gets one of those once it would
 // otherwise inherit something else than its basis gives it, and then keeps it.
-pub fn Lineage.settle(edit self, states: [State]) -> Ledger {
+pub fn Lineage.settle(edit self, states: [State]) -> History {
   claim identical(@records, old @records) and identical(@bases, old @bases)
 
   // Pages read just what the lineage says.
   claim if is_sound(@bases, states) {
-    is_in_step(result, states) and every at in 0..states.size {
-      is_present(result.history, at) == would_contain(self, Map(), at)
-    }
+    is_in_step(result, states)
+      and every at in 0..states.size { is_present(result, at) == would_contain(self, Map(), at) }
   }
 
   // No record of an engineer's is touched. The service's go in published releases, and are never
   // backouts.
-  claim every at, said in @records.marks {
-    result.history.marks.get(at) == some(said) and not result.sources.has(at)
+  claim every at, said in @records {
+    result.marks.get(at) == some(said) and not result.sources.has(at)
   }
 
   claim if is_sound(@bases, states) {
-    every at, said in result.history.marks {
-      @records.marks.has(at) or (states.get(at) is some(:published) and said != :backed_out)
+    every at, said in result.marks {
+      @records.has(at) or (states.get(at) is some(:published) and said != :backed_out)
     }
   }
 
-  var ledger = Ledger { history: copy @records }
+  var history = History { marks: @records }
   for at in 0..states.size {
-    invariant every later in at..states.size {
-      ledger.history.marks.get(later) == @records.marks.get(later)
-    }
+    invariant every later in at..states.size { history.marks.get(later) == @records.get(later) }
 
-    invariant every follower, _ in ledger.sources { follower < at }
+    invariant every follower, _ in history.sources { follower < at }
     invariant if is_sound(@bases, states) {
-      is_in_step(ledger, states) and every done in 0..at {
-        is_present(ledger.history, done) == would_contain(self, Map(), done)
+      is_in_step(history, states) and every done in 0..at {
+        is_present(history, done) == would_contain(self, Map(), done)
       }
     }
 
-    spec before = ledger
+    spec before = history
     basis = @bases.get(at) else continue
-    (said, source) = basis.inheritance(@records, ledger.history, at)
-    if at > 0 and said != ledger.history.presence(at - 1) { @listed.add(at) }
-    if @listed.has(at) and not @records.marks.has(at) {
-      ledger.history.marks[at] = if said == :landed { :landed } else { :absent }
-      if source is some(lower) { ledger.sources[at] = lower }
+    (said, source) = basis.inheritance(@records, history, at)
+    if at > 0 and said != history.presence(at - 1) { @listed.add(at) }
+    if @listed.has(at) and not @records.has(at) {
+      history.marks[at] = if said == :landed { :landed } else { :absent }
+      if source is some(lower) { history.sources[at] = lower }
     }
 
-    prove every done in 0..at {
-      nearest(ledger.history, done) == nearest(before.history, done)
-    }
+    prove every done in 0..at { nearest(history, done) == nearest(before, done) }
   }
 
-  ledger
+  history
 }
 
 // What the release inherits, and from which position if that still says so. `settled` has the
 // service's records below it.
-fn Basis.inheritance(self, records: History, settled: History, at: Size) -> (Presence, Size?) {
+fn Basis.inheritance(self, records: Records, settled: History, at: Size) -> (Presence, Size?) {
   claim if nearest_seen(records, Map(), self, at - 1) is some(said) {
     result.0 == said
-      and if result.1 is some(lower) { lower < at and records.marks.get(lower) == some(said) }
+      and if result.1 is some(lower) { lower < at and records.get(lower) == some(said) }
   } else {
     result.0 == nearest(settled, @start - 1) and (result.1 else -1) == @start - 1
   }
 
   for lower in reverse @start..at {
     said = @sees(records, lower) else continue
-    is_there = records.marks.has(lower) and not @ignored.has(lower)
+    is_there = records.has(lower) and not @ignored.has(lower)
     return (said, if is_there { lower } else { none })
   }
 
@@ -323,8 +316,8 @@ fn next_published(states: [State], after: Size) -> Size? {
 }
 
 proof fn same_is_seen(
-  before: History,
-  after: History,
+  before: Records,
+  after: Records,
   late: Late,
   earlier: Basis,
   basis: Basis,
@@ -342,7 +335,7 @@ proof fn same_is_seen(
 
 proof fn lower_is_untouched(before: Lineage, after: Lineage, late: Late, to: Int) {
   require every at in 0..=to {
-    after.records.marks.get(at) == before.records.marks.get(at)
+    after.records.get(at) == before.records.get(at)
       and identical(after.bases.get(at), before.bases.get(at))
   }
 
@@ -381,11 +374,9 @@ proof fn work_is_unseen(
 ) {
   require at < states.size, states[at] != :published, not late.has(at), to < states.size
   require is_sound(before.bases, states)
-  require is_shielded(states, before, after.bases, at, after.records.marks.get(at))
+  require is_shielded(states, before, after.bases, at, after.records.get(at))
   require every other: Size {
-    if other != at {
-      after.records.marks.get(other) == before.records.marks.get(other)
-    }
+    if other != at { after.records.get(other) == before.records.get(other) }
   }
 
   require to < at or any shipped in at..=to { states[shipped] == :published }

@@ -73,7 +73,7 @@ pub fn load(
   var chart = lay_out(channel, spare_keys + bases.flat_map(basis => basis.kept.value.keys()))
   chart.lineages = Map.of(changes, change => (change, Lineage {}))
   for row in records {
-    chart.lineages[row.change_id].records.marks[chart.positions[row.release_id]] = row.state
+    chart.lineages[row.change_id].records[chart.positions[row.release_id]] = row.state
   }
 
   for row in bases {
@@ -111,7 +111,7 @@ pub fn Chart.save(edit self, edit tx: Tx) {
   var bases = List<StoredBasis>(), landings = List<StoredLanding>()
   for change_id, edit lineage in @lineages {
     if lineage.bases.is_empty() { continue }
-    ledger = lineage.settle(@states)
+    history = lineage.settle(@states)
     for at, basis in lineage.bases {
       release_id = @releases[at]
       bases.push(StoredBasis {
@@ -125,9 +125,9 @@ pub fn Chart.save(edit self, edit tx: Tx) {
         is_listed: lineage.listed.has(at),
       })
 
-      if lineage.records.marks.has(at) { continue }
-      state = ledger.history.marks.get(at) else continue
-      source_id = ledger.sources.get(at).map(lower => @releases[lower])
+      if lineage.records.has(at) { continue }
+      state = history.marks.get(at) else continue
+      source_id = history.sources.get(at).map(lower => @releases[lower])
       landings.push(StoredLanding { change_id, release_id, state, source_id, is_service: true })
     }
   }

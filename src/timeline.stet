@@ -16,8 +16,13 @@ pub type Presence = landed | backed_out | absent
 pub Presence is Json
 pub Presence is Row
 
-// What has been said about one change, at each position that has a record.
-pub data History { marks: Map<Size, Presence> = Map() }
+// One change's records in a channel, as pages read them: the engineers' and the service's together.
+pub data History {
+  marks: Map<Size, Presence> = Map(),  // What's said at each position that has a record.
+
+  // If a record of the service's says what a lower release does, this has that one's position.
+  sources: Map<Size, Size> = Map(),
+}
 
 // A release with no record of its own is like the one before it, even if that one was canceled.
 spec fn nearest(history: History, at: Int) -> Presence {
@@ -53,54 +58,47 @@ pub fn History.is_in(self, at: Size) -> Bool {
   @presence(at) == :landed
 }
 
-// One change's records, as pages read them. The service adds some of its own, so that a published
-// release inherits nothing from later work in an unpublished one (see Lineage). If such a record
-// says what a lower release does, `sources` has that one's position.
-pub data Ledger { history: History, sources: Map<Size, Size> = Map() }
-
-spec fn is_in_step(ledger: Ledger, states: [State]) -> Bool {
-  every follower, source in ledger.sources {
+spec fn is_in_step(history: History, states: [State]) -> Bool {
+  every follower, source in history.sources {
     source < follower < states.size
       and states[follower] == :published
-      and ledger.history.marks.get(follower) is some(said)
-      and (said == :landed) == is_present(ledger.history, source)
+      and history.marks.get(follower) is some(said)
+      and (said == :landed) == is_present(history, source)
   }
 }
 
 // The nearest record, where one that follows a lower release stands for that release's own nearest.
-spec fn origin(ledger: Ledger, at: Int) -> Presence {
+spec fn origin(history: History, at: Int) -> Presence {
   decreases max(at + 1, 0)
 
   if at < 0 { return :absent }
-  if ledger.sources.get(at) is some(source) and source < at { return origin(ledger, source) }
-  ledger.history.marks.get(at) else origin(ledger, at - 1)
+  if history.sources.get(at) is some(source) and source < at { return origin(history, source) }
+  history.marks.get(at) else origin(history, at - 1)
 }
 
 // The history as a correction reads it, with backouts showing through the service's own records.
-pub fn Ledger.traced(self, states: [State]) -> History {
+pub fn History.traced(self, states: [State]) -> History {
   claim if is_in_step(self, states) {
     every at in 0..states.size { nearest(result, at) == origin(self, at) }
   }
 
   // So it can change a correction's kind, but not whether there is one.
   claim if is_in_step(self, states) {
-    every at in 0..states.size { is_present(result, at) == is_present(@history, at) }
+    every at in 0..states.size { is_present(result, at) == is_present(self, at) }
   }
 
   // It makes up no backout, and takes none from a higher version.
   claim if is_in_step(self, states) {
     every at in 0..states.size {
       if nearest(result, at) == :backed_out {
-        any lower in 0..=at { @history.marks.get(lower) is some(:backed_out) }
+        any lower in 0..=at { @marks.get(lower) is some(:backed_out) }
       }
     }
   }
 
-  var history = copy @history
+  var history = History { marks: @marks }
   for follower in 0..states.size {
-    invariant every later in follower..states.size {
-      history.marks.get(later) == @history.marks.get(later)
-    }
+    invariant every later in follower..states.size { history.marks.get(later) == @marks.get(later) }
 
     invariant if is_in_step(self, states) {
       every done in 0..follower { nearest(history, done) == origin(self, done) }

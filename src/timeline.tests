@@ -1,6 +1,6 @@
 // Reads a character for each release: + for landed, - for backed out, o for absent and . for no
 // record.
-fn history(drawn: Str) -> History {
+fn history(drawn: Str, sources: [(Size, Size)] = []) -> History {
   var marks = Map<Size, Presence>()
   for at, mark in drawn.bytes {
     marks[at] = match mark {
@@ -11,7 +11,7 @@ fn history(drawn: Str) -> History {
     }
   }
 
-  History { marks }
+  History { marks, sources: Map.of_pairs(sources) }
 }
 
 const all_planned: List<State> = [:planned, :planned, :planned, :planned]
@@ -45,19 +45,18 @@ test "a draft follows an uplift, and a published note doesn't" {
   expect place_note([:planned, :published], [history("++")], 1) == 1
 }
 
-fn lineage(drawn: Str) -> Lineage { Lineage { records: history(drawn) } }
+fn lineage(drawn: Str) -> Lineage { Lineage { records: history(drawn).marks } }
 
 test "a record in a planned release leaves a higher published one as it shipped" {
   states: List<State> = [:published, :planned, :published, :planned]
   var change = lineage("+...")
   change.record(states, 1, :backed_out)
-  expect change.settle(states)
-    == Ledger { history: history("+-+."), sources: Map.of_pairs([(2, 0)]) }
+  expect change.settle(states) == history("+-+.", sources: [(2, 0)])
 
   // A late record in a published release says what did ship, so it reaches the later ones.
   var forgotten = lineage("....")
   forgotten.record(states, 0, :landed)
-  expect forgotten.settle(states) == Ledger { history: history("+...") }
+  expect forgotten.settle(states) == history("+...")
 }
 
 test "a late report passes through the service's own records, and stops at an engineer's" {
@@ -65,18 +64,18 @@ test "a late report passes through the service's own records, and stops at an en
   var change = lineage(".....")
   for at in [3, 1] { change.record(states, at, :backed_out) }
   change.record(states, 0, :landed)
-  expect change.settle(states).history == history("+-+-+")
+  expect change.settle(states).marks == history("+-+-+").marks
 
   change.record(states, 2, :landed)
   change.record(states, 0, :backed_out)
-  expect change.settle(states).history == history("--+-+")
+  expect change.settle(states).marks == history("--+-+").marks
 }
 
 test "a backout shows through a chain of records that follow it, and through no other" {
   states: List<State> = [:published, :planned, :published, :planned, :published, :published]
-  sources: Map<Size, Size> = Map.of_pairs([(4, 2), (2, 0)])
-  expect Ledger { history: history("-+o+oo"), sources }.traced(states) == history("-+-+-o")
-  expect Ledger { history: history(".-o-o."), sources }.traced(states) == history(".-o-o.")
+  sources: List<(Size, Size)> = [(4, 2), (2, 0)]
+  expect history("-+o+oo", sources).traced(states) == history("-+-+-o")
+  expect history(".-o-o.", sources).traced(states) == history(".-o-o.")
 }
 
 test "a release that took a change from an unpublished one keeps it, whatever's reported below" {
@@ -84,10 +83,10 @@ test "a release that took a change from an unpublished one keeps it, whatever's 
   var change = lineage(".+.")
   change.record(states, 1, none)
   change.record(states, 0, :backed_out)
-  expect change.settle(states) == Ledger { history: history("-.+") }
+  expect change.settle(states) == history("-.+")
 }
 
-fn moved(drawn: Str, from: Size, to: Size) -> Ledger {
+fn moved(drawn: Str, from: Size, to: Size) -> History {
   states: List<State> = [:published, :planned, :canceled, :planned, :published, :planned]
   var change = lineage(drawn)
   change.move_record(states, from, to)
@@ -95,17 +94,15 @@ fn moved(drawn: Str, from: Size, to: Size) -> Ledger {
 }
 
 test "a record that moves past a published release leaves that as it shipped" {
-  expect moved(".+....", from: 1, to: 5) == Ledger { history: history("....++") }
-  expect moved("+....-", from: 5, to: 1)
-    == Ledger { history: history("+-..+."), sources: Map.of_pairs([(4, 0)]) }
+  expect moved(".+....", from: 1, to: 5) == history("....++")
+  expect moved("+....-", from: 5, to: 1) == history("+-..+.", sources: [(4, 0)])
 }
 
 test "a record that stays below a published release only gives it one if it would inherit another" {
-  expect moved(".+....", from: 1, to: 3) == Ledger { history: history("...+..") }
-  expect moved("...+..", from: 3, to: 1) == Ledger { history: history(".+....") }
-  expect moved(".+-...", from: 1, to: 3)
-    == Ledger { history: history("..-+o."), sources: Map.of_pairs([(4, 2)]) }
-  expect moved("..-+..", from: 3, to: 1) == Ledger { history: history(".+-.+.") }
+  expect moved(".+....", from: 1, to: 3) == history("...+..")
+  expect moved("...+..", from: 3, to: 1) == history(".+....")
+  expect moved(".+-...", from: 1, to: 3) == history("..-+o.", sources: [(4, 2)])
+  expect moved("..-+..", from: 3, to: 1) == history(".+-.+.")
 }
 
 test "a correction falls on the first release in scope that differs from what readers were told" {
