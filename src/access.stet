@@ -135,7 +135,7 @@ Bases is tables.Shared { name = "basis" }
 
 pub fn bases() -> sql.Rows<Bases> { Bases.rows().read_only() }
 
-// The service writes these itself. package.stet lets only lineages.stet call them.
+// The service writes these itself. package.stet lets only records.stet call them.
 pub fn edit_bases() -> Writable<Bases> { Bases.rows() }
 pub fn edit_service_landings() -> Writable<Landings> { Landings.rows().where("is_service") }
 

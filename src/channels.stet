@@ -1,11 +1,11 @@
-// Reads a channel's releases and landings into the form that timeline.stet's rules take.
+// Reads a channel's releases in order, which gives each the position that the rules know it by.
 import error
 import json { Json }
 import sql { Row }
 import server/db { Tx }
 import server/row_ids { Id }
-import ./access { Changes, Releases }
-import ./timeline { History, Presence, State }
+import ./access { Releases }
+import ./timeline { State }
 import ./versions { Version }
 
 pub type ChannelName = Text where is_channel_name(it), "must be 1 to 40 of a-z, 0-9 and -"
@@ -67,32 +67,4 @@ pub fn locate(edit tx: Tx, name: Str, version: Version) -> Location {
 
   channel = load(edit tx, name)
   Location { at: channel.position(id), channel }
-}
-
-data Mark is Row {
-  change_id: Id<Changes>,
-  release_id: Id<Releases>,
-  state: Presence,
-  source_id: Id<Releases>?,
-}
-
-fn Channel.marks(self, edit tx: Tx, changes: [Id<Changes>]) -> List<Mark> {
-  tx.all<Mark>("""
-    select change_id, release_id, landing.state, source_id
-    from {access.landings()} join {access.releases()} on release.id = landing.release_id
-    where change_id = any({changes}) and release.channel = {@name}
-    """)
-}
-
-// Has an entry for each of the changes, even one with no record in this channel.
-pub fn Channel.histories(self, edit tx: Tx, changes: [Id<Changes>]) -> Map<Id<Changes>, History> {
-  var histories = Map.of(changes, change => (change, History {}))
-  for mark in @marks(edit tx, changes) {
-    edit history = histories[mark.change_id]
-    at = @position(mark.release_id)
-    history.marks[at] = mark.state
-    if mark.source_id is some(source) { history.sources[at] = @position(source) }
-  }
-
-  histories
 }

@@ -9,6 +9,7 @@ import ./access { Changes, Notes, Publications, Releases }
 import ./channels { Channel, Location }
 import ./links { LinkedNote }
 import ./locales { Language }
+import ./records
 import ./timeline { History, Presence, Scope, State }
 import ./translations { Translated }
 
@@ -121,7 +122,7 @@ fn due(
   notes: [Announced],
   scope: Scope,
 ) -> List<Event> {
-  histories = channel.histories(edit tx, notes.flat_map(note => note.needs))
+  histories = records.histories(edit tx, channel, notes.flat_map(note => note.needs))
   var told = what_readers_know(edit tx, channel, notes), events = List<Event>()
   for note in notes {
     fix = note.needs.map(change => histories[change].traced(states))

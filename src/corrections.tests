@@ -2,7 +2,7 @@ import tasks
 import server/scenarios
 import ./team {
   add_change, add_fix, add_note, admin, back_out, cancel, database_allows, forget, ids, land,
-  make_obsolete, plan, public_view, publish, records, translate, try_record, view, with_server,
+  landings_of, make_obsolete, plan, public_view, publish, translate, try_record, view, with_server,
 }
 
 with scenarios
@@ -191,7 +191,7 @@ test "a release that shipped with a backout which is then deleted just doesn't i
     forget(change, "stable/128.1")
     publish("stable/128")
     expect shown_in_public("128") == ["not_included in 129"]
-    expect records(change) == ["128 landed", "129 absent"]
+    expect landings_of(change) == ["128 landed", "129 absent"]
   })
 }
 
@@ -201,7 +201,7 @@ test "deleting a backout doesn't bring back the landing that it replaced" {
     back_out(change, "stable/128")
     forget(change, "stable/128")
     page = public_view("stable/128")
-    expect records(change) == [] and shown_in_public("128") == ["backed_out in 128"]
+    expect landings_of(change) == [] and shown_in_public("128") == ["backed_out in 128"]
     expect ids(page, "notes") == [1] and ids(page, "known_issues") == []
 
     land(change, "stable/128")

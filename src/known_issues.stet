@@ -9,6 +9,7 @@ import ./access { Bugs, Changes, Engineer, Releases }
 import ./bugs
 import ./channels { Channel, ChannelName, Location }
 import ./links { Fix }
+import ./records
 import ./timeline { Announcement, Evidence, History, Report }
 import ./versions { Version }
 
@@ -74,7 +75,7 @@ pub fn of(edit tx: Tx, here: Location) -> List<Issue> {
 
   suspects = backed_out + seen
   fixes = tx.all<Fix>("select * from {links.fixes()} fix where id = any({suspects}) order by id")
-  histories = here.channel.histories(edit tx, fixes.flat_map(fix => fix.needs))
+  histories = records.histories(edit tx, here.channel, fixes.flat_map(fix => fix.needs))
 
   // Most were fixed long ago, and nothing more has to be read about those.
   unfixed =
@@ -102,7 +103,7 @@ fn gather_evidence(
     where bug.main_id = any({main_bugs})
     """)
 
-  histories = channel.histories(edit tx, changes.map(change => change.id))
+  histories = records.histories(edit tx, channel, changes.map(change => change.id))
   var evidence = Map.of(main_bugs, bug => (bug, Evidence {}))
   for change in changes {
     edit bug = evidence[change.main_id]

@@ -7,9 +7,9 @@ import server/row_ids { Id }
 import server/verbs { Verbs }
 import ./access { Changes, Engineer, Member }
 import ./changes
-import ./channels { ChannelName, Location, Release }
+import ./channels { ChannelName, Location }
 import ./corrections
-import ./lineages
+import ./records
 import ./timeline { Presence }
 import ./versions { Version }
 
@@ -63,33 +63,11 @@ fn record(
   change: Id<Changes>,
   presence: Presence?,
 ) {
-  var chart = lineages.load(edit tx, here.channel, [change])
-  chart.record(change, here.release().id, presence)
-  save(engineer, edit tx, change, here.release(), presence)
-  chart.save(edit tx)
+  records.set(engineer, edit tx, here.channel, here.release().id, change, presence)
 
   // Only a record in a published release can change what one contains.
   if here.release().state == :published {
     affected = access.publications().where("{change} = any(needs)")
     corrections.publish_due(edit tx, here.channel, affected)
-  }
-}
-
-fn save(
-  engineer: Engineer,
-  edit tx: Tx,
-  change: Id<Changes>,
-  release: Release,
-  presence: Presence?,
-) {
-  rows = access.edit_landings(engineer)
-  if presence is some(state) {
-    tx.execute("""
-      insert into {rows} (change_id, release_id, state) values ({change}, {release.id}, {state})
-      on conflict (change_id, release_id)
-      do update set state = excluded.state, source_id = null, is_service = false
-      """)
-  } else {
-    tx.must_change("delete from {rows} where change_id = {change} and release_id = {release.id}")
   }
 }

@@ -2,8 +2,8 @@ import random
 import tasks
 import server/scenarios
 import ./team {
-  add_bug, add_change, add_fix, add_note, admin, back_out, forget, ids, land, merge, plan,
-  public_view, publish, records, renumber, report, try_record, with_server,
+  add_bug, add_change, add_fix, add_note, admin, back_out, forget, ids, land, landings_of, merge,
+  plan, public_view, publish, renumber, report, try_record, with_server,
 }
 
 with scenarios
@@ -13,14 +13,14 @@ test "a change has one record in each release, which can be replaced or removed"
     plan("stable", ["100", "99"])
     change = add_fix(1, "stable/100")
     land(change, "stable/99.0")
-    expect records(change) == ["99 landed", "100 landed"]
+    expect landings_of(change) == ["99 landed", "100 landed"]
 
     back_out(change, "stable/99")
-    expect records(change) == ["99 backed_out", "100 landed"]
+    expect landings_of(change) == ["99 backed_out", "100 landed"]
 
     expect admin().delete("/releases/stable/99/changes/{change}").status() == 204
     expect admin().delete("/releases/stable/99/changes/{change}").status() == 404
-    expect records(change) == ["100 landed"]
+    expect landings_of(change) == ["100 landed"]
 
     expect try_record(change, "beta/100", "landed").status() == 404
     expect try_record(change + 1, "stable/100", "landed").status() == 404
@@ -47,7 +47,7 @@ test "a late report that races a record in a dot release reaches the next publis
       tasks.all(() => back_out(change, "stable/128.1"), () => land(change, "stable/128"))
     })
 
-    expect records(change) == ["128 landed", "128.1 backed_out", "129 landed"]
+    expect landings_of(change) == ["128 landed", "128.1 backed_out", "129 landed"]
   })
 }
 

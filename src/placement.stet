@@ -6,6 +6,7 @@ import server/row_ids { Id }
 import ./access { Bugs, Changes, Notes, Releases }
 import ./channels { Channel, Location }
 import ./links { Fix, LinkedNote }
+import ./records
 import ./timeline { History, Scope }
 
 pub data Placed { note: LinkedNote, at: Size, is_published: Bool }
@@ -14,7 +15,7 @@ data Pinned is Row { note_id: Id<Notes>, release_id: Id<Releases> }
 
 // Leaves out the notes that no release of the channel shows yet.
 pub fn place(edit tx: Tx, channel: Channel, notes: [LinkedNote]) -> List<Placed> {
-  histories = channel.histories(edit tx, notes.flat_map(note => note.needs))
+  histories = records.histories(edit tx, channel, notes.flat_map(note => note.needs))
   pinned = tx.all<Pinned>("""
     select note_id, release_id from {access.publications()}
     where channel = {channel.name} and note_id = any({notes.map(note => note.id)})
@@ -59,7 +60,7 @@ pub fn gaps(edit tx: Tx, here: Location, drafts: [Id<Notes>]) -> Gaps {
 
   untold = tx.all<Fix>("select * from {links.fixes()} fix where id = any({ids}) order by id")
     .filter(fix => not fix.needs.all(change => told.has(change)))
-  histories = channel.histories(edit tx, untold.flat_map(fix => fix.needs))
+  histories = records.histories(edit tx, channel, untold.flat_map(fix => fix.needs))
   var found = Gaps {}
   for fix in untold {
     changes = fix.needs.map(change => histories[change])

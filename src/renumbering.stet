@@ -4,11 +4,10 @@ import error
 import json { Json }
 import server/db { Tx }
 import server/http
-import server/row_ids { Id }
 import server/verbs { Verbs }
-import ./access { Changes, Manager }
+import ./access { Manager }
 import ./channels { ChannelName, Release }
-import ./lineages
+import ./records
 import ./versions { Version }
 
 pub fn add_routes(edit router: http.Router<Text>) {
@@ -41,12 +40,6 @@ fn renumber_release(
     fail if e.cause is :duplicate(..) { channels.version_taken() } else { e }
   }
 
-  changes =
-    tx.all<Id<Changes>>("select change_id from {access.landings()} where release_id = {release.id}")
-
-  // The channel is still in its old order here.
-  var chart = lineages.load(edit tx, here.channel, changes, spare_keys: [sort_key])
-  chart.renumber(release.id, sort_key)
-  chart.save(edit tx)
+  records.renumber(edit tx, here.channel, release.id, sort_key)
   Release { ..release, version: new.version }
 }

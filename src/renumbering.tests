@@ -1,7 +1,7 @@
 import server/scenarios
 import ./team {
   add_bug, add_change, add_fix, add_member, add_note, admin, back_out, cancel, database_allows, ids,
-  land, places, plan, public_view, publish, records, renumber, report, try_renumber, view,
+  land, landings_of, places, plan, public_view, publish, renumber, report, try_renumber, view,
   with_server,
 }
 
@@ -25,7 +25,7 @@ test "a renumbered release keeps its id and its records, and its old number is f
     expect reply.status() == 200 and reply.int_at("id") == id
     expect reply.text_at("version") == "129.0" and reply.text_at("state") == "planned"
     expect listed("stable") == ["128", "129.0", "130"]
-    expect places(note) == "stable/129.0" and records(change) == ["129.0 landed"]
+    expect places(note) == "stable/129.0" and landings_of(change) == ["129.0 landed"]
     for release in ["stable/129.0", "stable/130"] {
       expect ids(view(release), "known_issues") == [2]
     }
@@ -177,8 +177,8 @@ test "a release that moves below a published one gives it neither its landings n
 
     renumber("stable/130", "128.1")
     expect public_pages() == before
-    expect records(shipped) == ["128 landed", "128.1 backed_out", "129 landed"]
-    expect records(unshipped) == ["128.1 landed", "129 absent"]
+    expect landings_of(shipped) == ["128 landed", "128.1 backed_out", "129 landed"]
+    expect landings_of(unshipped) == ["128.1 landed", "129 absent"]
 
     publish("stable/129")
     expect public_pages() == before
@@ -200,12 +200,12 @@ test "a published release keeps what it had from one that moves above it" {
     before = public_pages()
 
     renumber("stable/128.1", "128.3")
-    expect records(inherited) == ["128.3 landed"]
+    expect landings_of(inherited) == ["128.3 landed"]
 
     renumber("stable/128.3", "130")
     expect public_pages() == before and places(notes[1]) == "stable/129"
-    expect records(inherited) == ["129 landed", "130 landed"]
-    expect records(pulled) == ["128 landed", "129 absent", "130 backed_out"]
+    expect landings_of(inherited) == ["129 landed", "130 landed"]
+    expect landings_of(pulled) == ["128 landed", "129 absent", "130 backed_out"]
   })
 }
 
@@ -234,6 +234,6 @@ test "whatever fails during a renumbering, the number and the service's records 
     publish("stable/128")
     change = add_fix(1, "stable/129")
     _ = simulate(() => try_renumber("stable/129", "127"))
-    expect records(change) is ["129 landed"] | ["127 landed", "128 absent"]
+    expect landings_of(change) is ["129 landed"] | ["127 landed", "128 absent"]
   })
 }

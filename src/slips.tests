@@ -3,8 +3,8 @@ import json
 import sql
 import server/scenarios
 import ./team {
-  add_bug, add_change, add_fix, add_note, back_out, forget, land, plan, public_view, publish,
-  records, renumber, report, with_server,
+  add_bug, add_change, add_fix, add_note, back_out, forget, land, landings_of, plan, public_view,
+  publish, renumber, report, with_server,
 }
 
 with scenarios
@@ -85,10 +85,10 @@ test "deleting a record of the service's lets a release inherit from the planned
     publish_all(["128", "129"])
     change = add_fix(1, "stable/128.1")
     report(1, "stable/128")
-    expect records(change) == ["128.1 landed", "129 absent"] and page("129") == ["issue"]
+    expect landings_of(change) == ["128.1 landed", "129 absent"] and page("129") == ["issue"]
 
     forget(change, "stable/129")
-    expect records(change) == ["128.1 landed"] and page("129") == []
+    expect landings_of(change) == ["128.1 landed"] and page("129") == []
   })
 }
 

@@ -83,7 +83,7 @@ pub fn forget(change: Int, release: Str) {
 }
 
 // A change's landings, as in ["128 landed", "129 backed_out"].
-pub fn records(change: Int) -> List<Text> {
+pub fn landings_of(change: Int) -> List<Text> {
   landings = json.parse(admin().get("/changes/{change}/landings").body)
   landings.root()
     .items()
