@@ -2,7 +2,16 @@
 //
 // A release is known here by its position in the channel, from the lowest version up. So the
 // channel is a list of its releases' states, and a fix is a list with a History for each change.
-part issue_proofs, lineage
+//
+// A change's records have two forms, and records.stet reads and writes both:
+// - Pages read a History. A release is like the nearest record at or below it.
+// - A write works on a Lineage (lineage.stet). That has the engineers' records alone, and a Basis
+//   for each published release which has to be kept from later work in an unpublished one below it.
+//
+// Lineage.settle turns the second into the first. Where a release would otherwise inherit something
+// that its basis doesn't give it, that adds a record of the service's own. Those are saved beside
+// the engineers', so a page never reads a basis.
+part issue_proofs, lineage, lineage_proofs
 
 import json { Json }
 import sql { Row }

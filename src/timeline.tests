@@ -59,6 +59,24 @@ test "a record in a planned release leaves a higher published one as it shipped"
   expect forgotten.settle(states) == history("+...")
 }
 
+// Positions 1 and 2 are the 128.1 and 128.2 of the example on Basis.
+fn basis_after(work: [(Size, Presence?)]) -> Basis {
+  var change = lineage(".+..")
+  for (at, mark) in work {
+    change.record([:published, :planned, :planned, :published], at, mark)
+  }
+
+  change.bases[3]
+}
+
+test "a basis stores only how the records differ from those that its release shipped with" {
+  kept: Map<Size, Presence> = Map.of_pairs([(1, :landed)])
+  expect basis_after([(1, none)]) == Basis { start: 1, kept }
+  expect basis_after([(1, :backed_out)]) == Basis { start: 1, ignored: Set.of([1]), kept }
+  expect basis_after([(2, :backed_out)]) == Basis { start: 1, ignored: Set.of([2]) }
+  expect basis_after([(1, none), (2, :backed_out), (1, :landed), (2, none)]) == Basis { start: 1 }
+}
+
 test "a late report passes through the service's own records, and stops at an engineer's" {
   states: List<State> = [:published, :planned, :published, :canceled, :published]
   var change = lineage(".....")
