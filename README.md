@@ -147,7 +147,7 @@ signs in as one. Below, R stands for `/releases/:channel/:version`.
 
 NOTES.md lists the rules, and what was decided where the spec is silent.
 
-**Proved** of the rules in src/timeline.stet, src/lineage.stet and src/issue_proofs.stet. These proofs
+**Proved** of the rules in src/timeline.stet, src/lineage.stet and the three src/*_rules.stet. These proofs
 stop at the database: they take the releases, records, notes and reports that they're given to be right,
 and in the right order. They also assume that the service's own records are up to date, and that a new
 change, a merge or a replacement alters those lists in the expected way. All of that is only tested.

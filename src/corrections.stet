@@ -7,6 +7,7 @@ import server/db { Tx }
 import server/row_ids { Id }
 import ./access { Changes, Notes, Publications, Releases }
 import ./channels { Channel, Location }
+import ./correction_rules
 import ./links { LinkedNote }
 import ./locales { Language }
 import ./records
@@ -125,9 +126,10 @@ fn due(
   histories = records.histories(edit tx, channel, notes.flat_map(note => note.needs))
   var told = what_readers_know(edit tx, channel, notes), events = List<Event>()
   for note in notes {
-    fix = note.needs.map(change => histories[change].traced(states))
+    fix = note.needs.map(change => correction_rules.traced(histories[change], states))
     edit story = told[note.note_id]
-    corrected = story.correct(states, fix, channel.position(note.release_id), scope)
+    corrected =
+      correction_rules.correct(edit story, states, fix, channel.position(note.release_id), scope)
     for at in corrected {
       row = Stored {
         note_id: note.note_id,

@@ -1,6 +1,6 @@
 // Rules 7 and 8 in NOTES.md, which compare a bug before some work with the same bug after it.
 // Nothing calls these. Their `require` lines say what that work does to the bug's Evidence.
-part of timeline
+part of issue_rules
 
 // A change that's just been recorded has landed nowhere.
 pub proof fn new_change_lists_nothing(

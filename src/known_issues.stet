@@ -1,5 +1,5 @@
 // Engineers say which release a bug was seen in. This records that, and gathers the evidence that
-// timeline.is_known_issue and timeline.fixed_in weigh.
+// issue_rules.stet weighs.
 import sql { Row }
 import server/db { Tx }
 import server/http
@@ -8,9 +8,10 @@ import server/verbs { Verbs }
 import ./access { Bugs, Changes, Engineer, Releases }
 import ./bugs
 import ./channels { Channel, ChannelName, Location }
+import ./issue_rules { Announcement, Evidence, Report }
 import ./links { Fix }
 import ./records
-import ./timeline { Announcement, Evidence, History, Report }
+import ./timeline { History }
 import ./versions { Version }
 
 pub fn add_routes(edit router: http.Router<Text>) {
@@ -82,8 +83,8 @@ pub fn of(edit tx: Tx, here: Location) -> List<Issue> {
     fixes.filter(fix => not timeline.has_fix(fix.needs.map(change => histories[change]), here.at))
   evidence = gather_evidence(edit tx, here.channel, unfixed.map(fix => fix.id))
   states = here.channel.states
-  unfixed.filter(bug => timeline.is_known_issue(states, evidence[bug.id], here.at)).map(bug => {
-    fixed = timeline.fixed_in(states, evidence[bug.id], here.at)
+  unfixed.filter(bug => issue_rules.is_known_issue(states, evidence[bug.id], here.at)).map(bug => {
+    fixed = issue_rules.fixed_in(states, evidence[bug.id], here.at)
     Issue { bug, fixed_in: fixed.map(at => copy here.channel.releases[at].version) }
   })
 }

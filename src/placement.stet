@@ -6,6 +6,7 @@ import server/row_ids { Id }
 import ./access { Bugs, Changes, Notes, Releases }
 import ./channels { Channel, Location }
 import ./links { Fix, LinkedNote }
+import ./placement_rules
 import ./records
 import ./timeline { History, Scope }
 
@@ -29,7 +30,7 @@ pub fn place(edit tx: Tx, channel: Channel, notes: [LinkedNote]) -> List<Placed>
       note.needs.map(change => histories[change])
     }
 
-    at = try timeline.place_note(channel.states, fix, published.get(note.id))
+    at = try placement_rules.place_note(channel.states, fix, published.get(note.id))
     Placed { note, at, is_published: published.has(note.id) }
   })
 }
@@ -49,7 +50,7 @@ pub data Gaps { without_text: List<Fix> = [], unannounced: List<Fix> = [] }
 // `drafts` are the ones that the release shows.
 pub fn gaps(edit tx: Tx, here: Location, drafts: [Id<Notes>]) -> Gaps {
   channel = here.channel
-  ids = possible_arrivals(edit tx, here, timeline.scope_of(here.release().state))
+  ids = possible_arrivals(edit tx, here, placement_rules.scope_of(here.release().state))
   shown = Set.of(drafts)
   var with_text = Set<Id<Changes>>(), told = Set<Id<Changes>>()
   for cover in covers(edit tx, channel, ids) {
@@ -65,7 +66,7 @@ pub fn gaps(edit tx: Tx, here: Location, drafts: [Id<Notes>]) -> Gaps {
   for fix in untold {
     changes = fix.needs.map(change => histories[change])
     has_text = fix.needs.all(change => with_text.has(change))
-    match timeline.gap_in(channel.states, changes, has_text, here.at) else continue {
+    match placement_rules.gap_in(channel.states, changes, has_text, here.at) else continue {
       :without_text => found.without_text.push(fix)
       :unannounced => found.unannounced.push(fix)
     }

@@ -1,48 +1,8 @@
-// Reads a character for each release: + for landed, - for backed out, o for absent and . for no
-// record.
-fn history(drawn: Str, sources: [(Size, Size)] = []) -> History {
-  var marks = Map<Size, Presence>()
-  for at, mark in drawn.bytes {
-    marks[at] = match mark {
-      '+' => :landed
-      '-' => :backed_out
-      'o' => :absent
-      else => continue
-    }
-  }
-
-  History { marks, sources: Map.of_pairs(sources) }
-}
-
-const all_planned: List<State> = [:planned, :planned, :planned, :planned]
+import ./drawings { history }
 
 test "a change stays until it's backed out" {
   change = history(".+.-.+")
   expect List.filled_by(7, at => change.is_in(at)) == [false, true, true, false, false, true, true]
-}
-
-test "a note waits for all of its changes to be present together" {
-  expect first_with(all_planned, [history("+..."), history("..+.")], :upcoming) == 2
-  expect first_with(all_planned, [history("+-.+"), history("..+.")], :upcoming) == 3
-  expect first_with(all_planned, [history("+-.."), history("..+.")], :upcoming) is none
-  expect first_with(all_planned, [], :upcoming) is none
-  expect first_with([], [history("+")], :upcoming) is none
-}
-
-test "a canceled release passes its changes on" {
-  expect first_with([:canceled, :canceled, :planned], [history("+..")], :upcoming) == 2
-  expect first_with([:planned, :canceled], [history(".+")], :upcoming) is none
-}
-
-test "a fix that a planned release has first is also listed by the first to ship it" {
-  states: List<State> = [:planned, :canceled, :published, :published]
-  gaps = List.filled_by(4, at => gap_in(states, [history("+...")], has_text: false, at))
-  expect gaps == [some(:without_text), none, some(:unannounced), none]
-}
-
-test "a draft follows an uplift, and a published note doesn't" {
-  expect place_note([:planned, :published], [history("++")], none) == 0
-  expect place_note([:planned, :published], [history("++")], 1) == 1
 }
 
 fn lineage(drawn: Str) -> Lineage { Lineage { records: history(drawn).marks } }
@@ -89,13 +49,6 @@ test "a late report passes through the service's own records, and stops at an en
   expect change.settle(states).marks == history("--+-+").marks
 }
 
-test "a backout shows through a chain of records that follow it, and through no other" {
-  states: List<State> = [:published, :planned, :published, :planned, :published, :published]
-  sources: List<(Size, Size)> = [(4, 2), (2, 0)]
-  expect history("-+o+oo", sources).traced(states) == history("-+-+-o")
-  expect history(".-o-o.", sources).traced(states) == history(".-o-o.")
-}
-
 test "a release that took a change from an unpublished one keeps it, whatever's reported below" {
   states: List<State> = [:published, :planned, :published]
   var change = lineage(".+.")
@@ -121,13 +74,4 @@ test "a record that stays below a published release only gives it one if it woul
   expect moved("...+..", from: 3, to: 1) == history(".+....")
   expect moved(".+-...", from: 1, to: 3) == history("..-+o.", sources: [(4, 2)])
   expect moved("..-+..", from: 3, to: 1) == history(".+-.+.")
-}
-
-test "a correction falls on the first release in scope that differs from what readers were told" {
-  states: List<State> = [:published, :canceled, :planned, :published, :published]
-  fix = [history("+-..+")]
-  var shipped = history("+"), upcoming = history("+")
-  expect shipped.correct(states, fix, 0, :shipped) == [3, 4]
-  expect shipped.correct(states, fix, 0, :shipped) == []
-  expect upcoming.correct(states, fix, 0, :upcoming) == [2, 4]
 }
