@@ -170,11 +170,12 @@ pub fn corrections() -> sql.Rows<Corrections> { Corrections.rows().read_only() }
 // The service writes these itself. package.stet lets only corrections.stet call this.
 pub fn edit_corrections() -> Writable<Corrections> { Corrections.rows() }
 
-pub type Sightings {}
-Sightings is tables.Shared { name = "sighting" }
+// A report says that a bug was seen in a release. Only the table has another name for it.
+pub type Reports {}
+Reports is tables.Shared { name = "sighting" }
 
-pub fn sightings() -> sql.Rows<Sightings> { Sightings.rows().read_only() }
-pub fn edit_sightings(_: Engineer) -> Writable<Sightings> { Sightings.rows() }
+pub fn reports() -> sql.Rows<Reports> { Reports.rows().read_only() }
+pub fn edit_reports(_: Engineer) -> Writable<Reports> { Reports.rows() }
 
 pub type Translations {}
 Translations is tables.Shared { name = "translation" }

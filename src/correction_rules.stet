@@ -1,7 +1,8 @@
 // The rules for which releases correct a published note, and with what kind of correction.
 // corrections.stet reads what they need, and stores their answers.
 import ./timeline {
-  History, Presence, Scope, State, covers, has_fix, is_complete, is_in_step, is_present, nearest,
+  History, Presence, Scope, State, has_fix, is_complete, is_in_scope, is_in_step, is_present,
+  nearest,
 }
 
 // The nearest record, where one that follows a lower release stands for that release's own nearest.
@@ -118,7 +119,7 @@ pub fn correct(
       told.marks.get(later) == (old told).marks.get(later)
     }
 
-    if covers(scope, states[at]) and told.is_in(at) != has_fix(fix, at) {
+    if is_in_scope(scope, states[at]) and told.is_in(at) != has_fix(fix, at) {
       spec before = told
       told.marks[at] = presence_of(fix, at)
       corrected.push(at)

@@ -120,6 +120,7 @@ pub Migrations is db.Schema {
     ),
     db_rules.on_update("correction_never_changes", "correction", "false"),
     db_rules.on_delete("correction_never_erased", "correction", "false"),
+    // Each row is a report.
     db.step(
       "create_sighting",
       """
@@ -163,7 +164,7 @@ pub Migrations is db.Schema {
       "index_publication_by_serial",
       "create index concurrently if not exists publication_by_serial on publication (channel, serial)",
     ),
-    // The channel's highest serial when the sighting was last recorded. 0 is before every note.
+    // The channel's highest serial when the report was last recorded. 0 is before every note.
     db.step(
       "add_sighting_after_serial",
       "alter table sighting add column after_serial bigint not null default 0",

@@ -54,7 +54,7 @@ fn draw(model: Model, edit rng: random.Rng, kind: Kind, step: Step) -> Request {
   // A step that undoes something picks what there is to undo.
   obsolete = model.changes.keys().filter(id => model.changes[id].is_obsolete)
   recorded = copy rng.choice(model.changes[change].records.keys()) else release
-  seen_in = copy rng.choice(model.sightings)?.release else release
+  seen_in = copy rng.choice(model.reports)?.release else release
 
   match step {
     :plan => :plan(release)

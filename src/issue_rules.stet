@@ -6,7 +6,7 @@ import ./timeline { History, State, has_fix, is_complete, is_present }
 
 // A published note, with those of one bug's changes that it was published with. A note that was
 // published later has a higher serial.
-pub data Announcement { at: Size, serial: Int, changes: List<History> }
+pub data NoteOnBug { at: Size, serial: Int, changes: List<History> }
 
 // Says that a bug was seen in a release. It was last recorded after the notes up to that serial.
 pub data Report { at: Size, after_serial: Int }
@@ -15,13 +15,11 @@ pub data Report { at: Size, after_serial: Int }
 pub data Evidence {
   fix: List<History> = [],
   obsolete: List<History> = [],  // The changes that the fix no longer needs.
-  notes: List<Announcement> = [],
+  notes: List<NoteOnBug> = [],
   reports: List<Report> = [],
 }
 
-spec fn stands(note: Announcement, at: Int) -> Bool {
-  note.at <= at and is_complete(note.changes, at)
-}
+spec fn stands(note: NoteOnBug, at: Int) -> Bool { note.at <= at and is_complete(note.changes, at) }
 
 spec fn no_note_stands(bug: Evidence, at: Int) -> Bool {
   every note in bug.notes { not stands(note, at) }
@@ -124,9 +122,9 @@ fn Evidence.is_clear_in(self, states: [State], at: Size) -> Bool {
     or (@notes.any(note => note.stands_in(at)) and not is_known_issue(states, self, at))
 }
 
-fn Announcement.stands_in(self, at: Size) -> Bool { @at <= at and has_fix(@changes, at) }
+fn NoteOnBug.stands_in(self, at: Size) -> Bool { @at <= at and has_fix(@changes, at) }
 
-fn Announcement.answers(self, report: Report) -> Bool {
+fn NoteOnBug.answers(self, report: Report) -> Bool {
   report.at < @at or report.after_serial < @serial
 }
 

@@ -1,5 +1,5 @@
-// Engineers say which release a bug was seen in. This records that, and gathers the evidence that
-// issue_rules.stet weighs.
+// Engineers report which release a bug was seen in. This stores their reports, and gathers the
+// evidence that issue_rules.stet weighs.
 import sql { Row }
 import server/db { Tx }
 import server/http
@@ -8,19 +8,19 @@ import server/verbs { Verbs }
 import ./access { Bugs, Changes, Engineer, Releases }
 import ./bugs
 import ./channels { Channel, ChannelName, Location }
-import ./issue_rules { Announcement, Evidence, Report }
+import ./issue_rules { Evidence, NoteOnBug, Report }
 import ./links { Fix }
 import ./records
 import ./timeline { History }
 import ./versions { Version }
 
 pub fn add_routes(edit router: http.Router<Text>) {
-  router.change("PUT /releases/:channel/:version/known-issues/:id", add_sighting)
-  router.change("DELETE /releases/:channel/:version/known-issues/:id", remove_sighting)
+  router.change("PUT /releases/:channel/:version/known-issues/:id", add_report)
+  router.change("DELETE /releases/:channel/:version/known-issues/:id", remove_report)
 }
 
 // Recording it again makes it newer than the notes published so far, to say that a fix didn't work.
-fn add_sighting(
+fn add_report(
   engineer: Engineer,
   edit tx: Tx,
   channel: ChannelName,
@@ -36,14 +36,14 @@ fn add_sighting(
     """)
 
   tx.execute("""
-    insert into {access.edit_sightings(engineer)} (bug_id, release_id, after_serial)
+    insert into {access.edit_reports(engineer)} (bug_id, release_id, after_serial)
     values ({bug.id}, {here.release().id}, {latest else 0})
     on conflict (release_id, bug_id) do update set after_serial = excluded.after_serial
     """)
 }
 
-// A view only names the main bug, so this takes back its duplicates' sightings too.
-fn remove_sighting(
+// A view only names the main bug, so this takes back its duplicates' reports too.
+fn remove_report(
   engineer: Engineer,
   edit tx: Tx,
   channel: ChannelName,
@@ -53,7 +53,7 @@ fn remove_sighting(
   release = channels.locate(edit tx, channel, version).release()
   main_id = bugs.find(edit tx, id).main_id()
   tx.must_change("""
-    delete from {access.edit_sightings(engineer)} where release_id = {release.id}
+    delete from {access.edit_reports(engineer)} where release_id = {release.id}
       and bug_id in (select bug.id from {access.bugs()} where bug.main_id = {main_id})
     """)
 }
@@ -63,7 +63,7 @@ pub data Issue { bug: Fix, fixed_in: Text? }
 pub fn of(edit tx: Tx, here: Location) -> List<Issue> {
   so_far = here.channel.releases[..here.at + 1].map(release => release.id)
   seen = tx.all<Id<Bugs>>("""
-    select bug.main_id from {access.sightings()} join {access.bugs()} on bug.id = bug_id
+    select bug.main_id from {access.reports()} join {access.bugs()} on bug.id = bug_id
     where release_id = any({so_far})
     """)
 
@@ -90,7 +90,7 @@ pub fn of(edit tx: Tx, here: Location) -> List<Issue> {
 }
 
 data BugChange is Row { id: Id<Changes>, main_id: Id<Bugs>, is_obsolete: Bool }
-data Sighting is Row { main_id: Id<Bugs>, release_id: Id<Releases>, after_serial: Int }
+data StoredReport is Row { main_id: Id<Bugs>, release_id: Id<Releases>, after_serial: Int }
 
 // This reads the whole channel, since a report in a higher release can move `fixed_in`.
 fn gather_evidence(
@@ -123,20 +123,20 @@ fn gather_evidence(
 
     at = channel.position(note.release_id)
     for bug, needed in by_bug {
-      evidence[bug].notes.push(Announcement { at, serial: note.serial, changes: needed })
+      evidence[bug].notes.push(NoteOnBug { at, serial: note.serial, changes: needed })
     }
   }
 
-  sightings = tx.all<Sighting>("""
+  reports = tx.all<StoredReport>("""
     select bug.main_id, release_id, after_serial
-    from {access.bugs()} join {access.sightings()} on sighting.bug_id = bug.id
-    join {access.releases()} on release.id = sighting.release_id
+    from {access.bugs()} join {access.reports()} report on report.bug_id = bug.id
+    join {access.releases()} on release.id = report.release_id
     where bug.main_id = any({main_bugs}) and release.channel = {channel.name}
     """)
 
-  for sighting in sightings {
-    at = channel.position(sighting.release_id)
-    evidence[sighting.main_id].reports.push(Report { at, after_serial: sighting.after_serial })
+  for report in reports {
+    at = channel.position(report.release_id)
+    evidence[report.main_id].reports.push(Report { at, after_serial: report.after_serial })
   }
 
   evidence

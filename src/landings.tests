@@ -37,7 +37,7 @@ test "a bug's changes include those of its duplicates" {
   })
 }
 
-test "a late report that races a record in a dot release reaches the next published release" {
+test "a late record that races work in a dot release reaches the next published release" {
   with_server(() => {
     plan("stable", ["128", "128.1", "129"])
     for release in ["stable/128", "stable/129"] { publish(release) }
@@ -82,7 +82,7 @@ fn remove_any_record(change: Int, release: Str) {
   expect admin().delete("/releases/{release}/changes/{change}").status() is 204 | 404
 }
 
-// Both channels get the late reports and the publishing, but only one has work in its dot releases.
+// Both channels get the late records and the publishing, but only one has work in its dot releases.
 fn take_random_step(edit rng: random.Rng, change: Int, note_version: Int) {
   state = Presence.all[rng.below(Presence.all.size)].name
   dot_release = "busy/{dot_releases[rng.below(dot_releases.size)]}"

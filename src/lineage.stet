@@ -32,7 +32,8 @@ pub data Basis {
 pub data Lineage {
   records: Records = Map(),
   bases: Map<Size, Basis> = Map(),
-  listed: Set<Size> = Set(),  // Those that have a record of the service's, under any engineer's.
+  // Those that have a record of the service's, under any engineer's.
+  with_service_record: Set<Size> = Set(),
 }
 
 spec fn is_sound(bases: Map<Size, Basis>, states: [State]) -> Bool {
@@ -128,7 +129,7 @@ pub fn Lineage.record(edit self, states: [State], at: Size, mark: Presence?) {
     @shield(states, at, mark)
   } else if mark is none and not @records.has(at) {
     _ = @bases.swap_remove(at)
-    _ = @listed.swap_remove(at)
+    _ = @with_service_record.swap_remove(at)
   }
 
   if mark is some(said) { @records[at] = said } else { _ = @records.swap_remove(at) }
@@ -172,7 +173,9 @@ fn Lineage.shield(edit self, states: [State], at: Size, mark: Presence?) {
   if not @bases.has(next) {
     start = arrivals_start(states, next, :shipped)
     @bases[next] = Basis { start }
-    if start > 0 and not @records.any((marked, _) => start <= marked < next) { @listed.add(next) }
+    if start > 0 and not @records.any((marked, _) => start <= marked < next) {
+      @with_service_record.add(next)
+    }
   }
 
   spec before = @bases
@@ -241,8 +244,8 @@ pub fn Lineage.settle(edit self, states: [State]) -> History {
     spec before = history
     basis = @bases.get(at) else continue
     (said, source) = basis.inheritance(@records, history, at)
-    if at > 0 and said != history.presence(at - 1) { @listed.add(at) }
-    if @listed.has(at) and not @records.has(at) {
+    if at > 0 and said != history.presence(at - 1) { @with_service_record.add(at) }
+    if @with_service_record.has(at) and not @records.has(at) {
       history.marks[at] = if said == :landed { :landed } else { :absent }
       if source is some(lower) { history.sources[at] = lower }
     }

@@ -11,7 +11,7 @@ pub data Plan { id: Int, state: State = :planned }
 pub type Presence = landed | backed_out | absent
 pub type Kind = backed_out | not_included | restored
 pub data Told { version: Int, kind: Kind, is_published: Bool }
-pub data Sighting { bug: Int, release: Release, time: Int }
+pub data Report { bug: Int, release: Release, time: Int }
 
 pub data Change {
   bug: Int,
@@ -73,7 +73,7 @@ pub data Model {
   restricted: Set<Int> = Set(),
   duplicate_of: Map<Int, Int> = Map(),
   titles: Map<Int, Text> = Map(),
-  sightings: List<Sighting> = [],
+  reports: List<Report> = [],
   changes: Map<Int, Change> = Map(),
   notes: Map<Int, Note> = Map(),
   advice: Map<Int, Advice> = Map(),
@@ -190,9 +190,9 @@ pub fn Model.standing(self, release: Release, bug: Int) -> List<Publication> {
   })
 }
 
-// The bug's sightings in this release and those below it.
-pub fn Model.reports(self, release: Release, bug: Int) -> List<Sighting> {
-  @sightings.filter(seen => {
+// The bug's reports in this release and those below it.
+pub fn Model.reports_up_to(self, release: Release, bug: Int) -> List<Report> {
+  @reports.filter(seen => {
     seen.release.channel == release.channel
       and seen.release.version <= release.version
       and @is_linked([bug], seen.bug)
@@ -201,7 +201,7 @@ pub fn Model.reports(self, release: Release, bug: Int) -> List<Sighting> {
 
 fn Model.is_known_issue(self, release: Release, bug: Int) -> Bool {
   standing = @standing(release, bug)
-  was_seen = @reports(release, bug).any(seen => {
+  was_seen = @reports_up_to(release, bug).any(seen => {
     standing.all(note => seen.release.version >= note.home.version and seen.time > note.time)
   })
 
@@ -288,7 +288,7 @@ fn Model.settle(edit self, change: Int) {
 fn Model.renumber(edit self, from: Release, to: Release) {
   plan = @releases.swap_remove(from) else panic("a missing release is refused")
   @releases[to] = plan
-  for edit seen in @sightings {
+  for edit seen in @reports {
     if seen.release == from { seen.release = to }
   }
 
@@ -404,7 +404,7 @@ pub fn Model.status(self, request: Request) -> Int {
     :plan(release) => if @releases.has(release) { 409 } else { 201 }
     :record(_, release, _) | :report(_, release) => @refusal(release, :canceled) else 204
     :forget(change, release) => if @changes[change].records.has(release) { 204 } else { 404 }
-    :retract(bug, release) => if @sightings.any(seen => @is_sighting_of(seen, bug, release)) {
+    :retract(bug, release) => if @reports.any(seen => @is_report_of(seen, bug, release)) {
       204
     } else {
       404
@@ -463,8 +463,8 @@ fn Model.edit_refusal(self, id: Int, bugs: [Int], by: Editor) -> Int? {
   if note.publications.all((_, first) => first.bugs.all(bug => bugs.has(bug))) { none } else { 409 }
 }
 
-fn Model.is_sighting_of(self, sighting: Sighting, bug: Int, release: Release) -> Bool {
-  sighting.release == release and @is_linked([bug], sighting.bug)
+fn Model.is_report_of(self, report: Report, bug: Int, release: Release) -> Bool {
+  report.release == release and @is_linked([bug], report.bug)
 }
 
 fn Model.may_merge(self, bug: Int, into: Int) -> Bool {
@@ -505,9 +505,9 @@ pub fn Model.apply(edit self, request: Request, new_id: Int) {
     :restrict(bug, true) => @restricted.add(bug)
     :restrict(bug, false) => _ = @restricted.swap_remove(bug)
     :retitle(bug, title) => @titles[bug] = title
-    :report(bug, release) => @sightings.push(Sighting { bug, release, time: @time })
+    :report(bug, release) => @reports.push(Report { bug, release, time: @time })
     :retract(bug, release) =>
-      @sightings = @sightings.filter(seen => not @is_sighting_of(seen, bug, release))
+      @reports = @reports.filter(seen => not @is_report_of(seen, bug, release))
     :renumber(release, version) => @renumber(release, Release { ..release, version })
     :cancel(release) => @releases[release].state = :canceled
     :publish(release) => @publish(release)

@@ -1,7 +1,7 @@
 // The rules for which release of a channel shows a note, and which lists a fix that lacks one.
 // placement.stet reads what they need.
 import ./timeline {
-  History, Scope, State, arrivals_start, covers, has_fix, is_complete, is_present, is_within,
+  History, Scope, State, arrivals_start, has_fix, is_complete, is_in_scope, is_present, is_within,
 }
 
 spec fn delivers(states: [State], fix: [History], at: Int, scope: Scope) -> Bool {
@@ -26,7 +26,7 @@ pub fn first_with(states: [State], fix: [History], scope: Scope) -> Size? {
   }
 
   for at, state in states {
-    if covers(scope, state) and has_fix(fix, at) { return at }
+    if is_in_scope(scope, state) and has_fix(fix, at) { return at }
   }
 
   none

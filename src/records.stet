@@ -113,14 +113,16 @@ fn Batch.position_of(self, sort_key: Str) -> Size {
   @sort_keys.partition_point(other => other < sort_key)
 }
 
-data StoredBasis is Row {
+data StoredBasis {
   change_id: Id<Changes>,
   release_id: Id<Releases>,
   floor_id: Id<Releases>?,
   ignored: List<Text>,
   kept: json.AsText<Map<Text, Presence>>,
-  is_listed: Bool,
+  has_service_record: Bool,
 }
+
+StoredBasis is Row { has_service_record as "is_listed" }
 
 fn load(edit tx: Tx, channel: Channel, changes: [Id<Changes>], spare_keys: [Text]) -> Batch {
   bases = tx.all<StoredBasis>("""
@@ -144,7 +146,7 @@ fn load(edit tx: Tx, channel: Channel, changes: [Id<Changes>], spare_keys: [Text
     }
 
     batch.lineages[row.change_id].bases[at] = basis
-    if row.is_listed { batch.lineages[row.change_id].listed.add(at) }
+    if row.has_service_record { batch.lineages[row.change_id].with_service_record.add(at) }
     batch.with_bases.add(row.change_id)
   }
 
@@ -181,7 +183,7 @@ fn Batch.save(edit self, edit tx: Tx) {
         kept: json.AsText(
           Map.of_pairs(basis.kept.map((lower, said) => (copy @sort_keys[lower], said)))
         ),
-        is_listed: lineage.listed.has(at),
+        has_service_record: lineage.with_service_record.has(at),
       })
 
       if lineage.records.has(at) { continue }

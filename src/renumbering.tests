@@ -183,7 +183,7 @@ test "a release that moves below a published one gives it neither its landings n
     publish("stable/129")
     expect public_pages() == before
 
-    // A late report in 128 still reaches 129.
+    // A late record in 128 still reaches 129.
     land(unshipped, "stable/128")
     expect ids(public_view("stable/129"), "known_issues") == []
   })

@@ -1,7 +1,7 @@
 // The rules in NOTES.md that compare the pages before a request with those after it. They don't
 // call the model's rule for a known issue, so they still object if it and the service change
 // together.
-import ./model { AdviceEntry, Correction, Model, Page, Release, Request, Sighting }
+import ./model { AdviceEntry, Correction, Model, Page, Release, Report, Request }
 
 pub data Snapshot { model: Model, team: Map<Release, Page>, public: Map<Release, Page> }
 
@@ -83,7 +83,7 @@ fn check_renumbering_loses_nothing(before: Snapshot, after: Snapshot, channel: S
     }
   }
 
-  expect after.model.sightings == before.model.sightings.map(seen => Sighting {
+  expect after.model.reports == before.model.reports.map(seen => Report {
     ..seen,
     release: after.number_of(before, seen.release),
   })
@@ -103,7 +103,7 @@ fn check_what_shipped_is_kept(before: Snapshot, after: Snapshot, moved: Release)
     }
   }
 
-  expect after.public == before.public or before.model.sightings.any(seen => seen.release == moved)
+  expect after.public == before.public or before.model.reports.any(seen => seen.release == moved)
 }
 
 // Rule 18. Rule 14's check has the reports move with their release.
@@ -273,13 +273,13 @@ fn check_no_fix_ships_silently(model: Model, release: Release, page: Page, bug: 
 
   main = model.main_bug(bug)
   has_note = page.notes.any(note => note.bugs.any(named => model.main_bug(named) == main))
-  is_listed = page.lacking_text().has(main) or page.unannounced().has(main)
+  is_in_a_list = page.lacking_text().has(main) or page.unannounced().has(main)
   told_earlier = model.notes.values()
     .filter_map(note => copy note.publications.get(release.channel))
     .filter(publication => publication.home.version < release.version)
     .flat_map(publication => copy publication.changes)
 
-  expect has_note or is_listed or fix.all(change => told_earlier.has(change))
+  expect has_note or is_in_a_list or fix.all(change => told_earlier.has(change))
 }
 
 // Writers are only asked for text if there's a change that no note has told readers of.
@@ -320,7 +320,7 @@ fn check_fixed_bug_stays_fixed(
 
   now = after.model
   has_newer_report =
-    now.reports(release, bug).any(seen => standing.all(note => seen.time > note.time))
+    now.reports_up_to(release, bug).any(seen => standing.all(note => seen.time > note.time))
   if request is :add_change(_) {
     expect not after.lists(release, bug) or has_newer_report
     return

@@ -92,7 +92,7 @@ pub fn has_fix(fix: [History], at: Size) -> Bool {
 // The releases that readers are told about: those that have shipped, or all that are going to.
 pub type Scope = shipped | upcoming
 
-pub table covers(scope: Scope, state: State) -> Bool {
+pub table is_in_scope(scope: Scope, state: State) -> Bool {
   _         | :published => true
   :upcoming | :planned   => true
   _         | _          => false
@@ -111,7 +111,7 @@ pub fn arrivals_start(states: [State], at: Size, scope: Scope) -> Size {
   claim every skipped in result..at { not is_within(scope, states[skipped]) }
 
   var start = at
-  while start > 0 and not covers(scope, states[start - 1]) { start -= 1 }
+  while start > 0 and not is_in_scope(scope, states[start - 1]) { start -= 1 }
   start
 }
 

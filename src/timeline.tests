@@ -37,7 +37,7 @@ test "a basis stores only how the records differ from those that its release shi
   expect basis_after([(1, none), (2, :backed_out), (1, :landed), (2, none)]) == Basis { start: 1 }
 }
 
-test "a late report passes through the service's own records, and stops at an engineer's" {
+test "a late record passes through the service's own records, and stops at an engineer's" {
   states: List<State> = [:published, :planned, :published, :canceled, :published]
   var change = lineage(".....")
   for at in [3, 1] { change.record(states, at, :backed_out) }
@@ -49,7 +49,7 @@ test "a late report passes through the service's own records, and stops at an en
   expect change.settle(states).marks == history("--+-+").marks
 }
 
-test "a release that took a change from an unpublished one keeps it, whatever's reported below" {
+test "a release that took a change from an unpublished one keeps it, whatever's recorded below" {
   states: List<State> = [:published, :planned, :published]
   var change = lineage(".+.")
   change.record(states, 1, none)
