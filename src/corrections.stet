@@ -5,11 +5,12 @@ import json { Json }
 import sql { Row }
 import server/db { Tx }
 import server/row_ids { Id }
-import ./access { Changes, Notes, Publications, Releases }
+import ./access { Notes, Publications, Releases }
 import ./channels { Channel, Location }
 import ./correction_rules
 import ./links { LinkedNote }
 import ./locales { Language }
+import ./published_notes { PublishedNote }
 import ./records
 import ./timeline { History, Presence, Scope, State }
 import ./translations { Translated }
@@ -58,7 +59,7 @@ pub fn at_risk() -> sql.Rows<Publications> {
 
 // Stores the corrections that published releases call for, to any of these publications.
 pub fn publish_due(edit tx: Tx, channel: Channel, among: sql.Rows<Publications>) {
-  notes = announced(edit tx, channel, among)
+  notes = published_notes.among(edit tx, channel.name, among)
   rows = due(edit tx, channel, channel.states, notes, :shipped).map(event => event.row)
   _ = tx.insert_all(access.edit_corrections(), rows)
 }
@@ -79,7 +80,7 @@ pub fn published(edit tx: Tx, here: Location, language: Language) -> List<Correc
 // The same, for those that will be published if the planned releases ship as they are.
 pub fn drafts(edit tx: Tx, here: Location, language: Language) -> List<Correction> {
   id = here.release().id
-  notes = announced(edit tx, here.channel, at_risk())
+  notes = published_notes.among(edit tx, here.channel.name, at_risk())
   events = due(edit tx, here.channel, here.channel.states, notes, :upcoming)
     .filter(event => event.row.release_id == id or event.note_release_id == id)
 
@@ -99,9 +100,10 @@ pub fn foreseen(
   if not states[here.at + 1..].has(:published) { return [] }
   states[here.at] = :published
 
+  // A draft has no serial yet, and no correction depends on one.
   public = drafts.filter(note => not note.is_private)
   notes = public.map(note => {
-    Announced { note_id: note.id, release_id: here.release().id, needs: note.needs }
+    PublishedNote { note_id: note.id, release_id: here.release().id, needs: note.needs, serial: 0 }
   })
 
   events = due(edit tx, here.channel, states, notes, :shipped)
@@ -110,17 +112,11 @@ pub fn foreseen(
   describe(edit tx, here.channel, events, quotes, is_published: false)
 }
 
-data Announced is Row { note_id: Id<Notes>, release_id: Id<Releases>, needs: List<Id<Changes>> }
-
-fn announced(edit tx: Tx, channel: Channel, among: sql.Rows<Publications>) -> List<Announced> {
-  tx.all<Announced>("select * from {among} where channel = {channel.name} order by note_id")
-}
-
 fn due(
   edit tx: Tx,
   channel: Channel,
   states: [State],
-  notes: [Announced],
+  notes: [PublishedNote],
   scope: Scope,
 ) -> List<Event> {
   histories = records.histories(edit tx, channel, notes.flat_map(note => note.needs))
@@ -146,7 +142,11 @@ fn due(
 }
 
 // A note says that its fix is in its release. Of two corrections in one release, the later stands.
-fn what_readers_know(edit tx: Tx, channel: Channel, notes: [Announced]) -> Map<Id<Notes>, History> {
+fn what_readers_know(
+  edit tx: Tx,
+  channel: Channel,
+  notes: [PublishedNote],
+) -> Map<Id<Notes>, History> {
   stored = tx.all<Stored>("""
     select * from {access.corrections()}
     where channel = {channel.name} and note_id = any({notes.map(note => note.note_id)}) order by id

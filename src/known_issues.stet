@@ -10,6 +10,7 @@ import ./bugs
 import ./channels { Channel, ChannelName, Location }
 import ./issue_rules { Evidence, NoteOnBug, Report }
 import ./links { Fix }
+import ./published_notes
 import ./records
 import ./timeline { History }
 import ./versions { Version }
@@ -114,7 +115,7 @@ fn gather_evidence(
 
   // A note counts for each of these bugs that it was published with any changes of.
   main_bug_of = Map.of(changes, change => (change.id, change.main_id))
-  for note in published_notes(edit tx, channel.name, main_bugs) {
+  for note in published_notes.of(edit tx, channel.name, links.notes_of(edit tx, main_bugs)) {
     var by_bug = Map<Id<Bugs>, List<History>>()
     for change in note.needs {
       bug = main_bug_of.get(change) else continue
@@ -140,16 +141,4 @@ fn gather_evidence(
   }
 
   evidence
-}
-
-data PublishedNote is Row { release_id: Id<Releases>, serial: Int, needs: List<Id<Changes>> }
-
-// This joins no other table. A publishing can add thousands of rows at once, and a join that
-// Postgres had planned for a few would then take many seconds.
-fn published_notes(edit tx: Tx, channel: Str, main_bugs: [Id<Bugs>]) -> List<PublishedNote> {
-  notes = links.notes_of(edit tx, main_bugs)
-  tx.all<PublishedNote>("""
-    select release_id, serial, needs from {access.publications()}
-    where channel = {channel} and note_id = any({notes})
-    """)
 }

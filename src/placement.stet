@@ -7,22 +7,17 @@ import ./access { Bugs, Changes, Notes, Releases }
 import ./channels { Channel, Location }
 import ./links { Fix, LinkedNote }
 import ./placement_rules
+import ./published_notes
 import ./records
 import ./timeline { History, Scope }
 
 pub data Placed { note: LinkedNote, at: Size, is_published: Bool }
 
-data Pinned is Row { note_id: Id<Notes>, release_id: Id<Releases> }
-
 // Leaves out the notes that no release of the channel shows yet.
 pub fn place(edit tx: Tx, channel: Channel, notes: [LinkedNote]) -> List<Placed> {
   histories = records.histories(edit tx, channel, notes.flat_map(note => note.needs))
-  pinned = tx.all<Pinned>("""
-    select note_id, release_id from {access.publications()}
-    where channel = {channel.name} and note_id = any({notes.map(note => note.id)})
-    """)
-
-  published = Map.of(pinned, pin => (pin.note_id, channel.position(pin.release_id)))
+  pinned = published_notes.of(edit tx, channel.name, notes.map(note => note.id))
+  published = Map.of(pinned, note => (note.note_id, channel.position(note.release_id)))
   notes.filter_map(note => {
     fix: List<History> = if note.has_unfixed_bug {
       []

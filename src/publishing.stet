@@ -20,7 +20,7 @@ pub fn add_routes(edit router: http.Router<Text>) {
   router.change("POST /releases/:channel/:version/publish", publish_release)
 }
 
-data Publication is Row {
+data NewPublication is Row {
   note_id: Id<Notes>,
   channel: Text,
   release_id: Id<Releases>,
@@ -48,7 +48,7 @@ fn publish_release(
   release_id = here.release().id
   drafts = placement.drafts_at(edit tx, here)
   publications = drafts.filter(note => not note.is_private).map(note => {
-    Publication { note_id: note.id, channel, release_id, text: note.text, needs: note.needs }
+    NewPublication { note_id: note.id, channel, release_id, text: note.text, needs: note.needs }
   })
 
   tx.must_change(
