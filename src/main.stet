@@ -12,7 +12,6 @@ import server/http
 import ./access { Role }
 import ./accounts
 import ./advice
-import ./advice_translations
 import ./bugs
 import ./changes
 import ./database
@@ -36,7 +35,6 @@ fn add_routes(edit router: http.Router<Text>) {
   known_issues.add_routes(edit router)
   translations.add_routes(edit router)
   advice.add_routes(edit router)
-  advice_translations.add_routes(edit router)
   router.health("/healthz", () => true)
 
   // These go through every draft, landing or unfixed bug of a release, which may have thousands.

@@ -1,5 +1,5 @@
-// Writers translate notes. A language has a translation for each wording, which is only shown or
-// published beside those same words.
+// Writers translate notes and advice. A language has a translation for each wording, which is only
+// shown or published beside those same words.
 import json { Json }
 import sql { Row }
 import server/db { Page, Tx }
@@ -7,30 +7,74 @@ import server/http
 import server/owned
 import server/row_ids { Id }
 import server/verbs { Verbs }
-import ./access { Manager, Member, Notes, Releases, Writer }
+import ./access { Bugs, Manager, Member, Notes, Releases, Writable, Writer }
+import ./advice
 import ./links
 import ./locales { Language, Locale }
 import ./notes { Wording }
 
 pub fn add_routes(edit router: http.Router<Text>) {
-  router.query("GET /notes/:id/translations", list_translations)
-  router.change("PUT /notes/:id/translations/:locale", set_translation)
-  router.change("DELETE /notes/:id/translations/:locale", delete_translation)
+  router.query("GET /notes/:id/translations", list_for_note)
+  router.change("PUT /notes/:id/translations/:locale", set_for_note)
+  router.change("DELETE /notes/:id/translations/:locale", delete_for_note)
+  router.query("GET /bugs/:id/advice/translations", list_for_advice)
+  router.change("PUT /bugs/:id/advice/translations/:locale", set_for_advice)
+  router.change("DELETE /bugs/:id/advice/translations/:locale", delete_for_advice)
 }
 
-pub data Translation is Json, Row { locale: Text, text: Text, is_outdated: Bool }
+// ## Handlers
+// Each only names its table and finds its current words. The rules are in the next section.
+
+type Paging = owned.Wanted<100>
+
+fn list_for_note(_: Member, edit tx: Tx, id: Id<Notes>, paging: Paging) -> Page<Translation> {
+  list(edit tx, access.translations().where("note_id = {id}"), notes.find(edit tx, id).text, paging)
+}
+
+fn list_for_advice(_: Member, edit tx: Tx, id: Id<Bugs>, paging: Paging) -> Page<Translation> {
+  stored = access.advice_translations().where("bug_id = {id}")
+  list(edit tx, stored, advice.find(edit tx, id).text, paging)
+}
+
+fn set_for_note(writer: Writer, edit tx: Tx, id: Id<Notes>, locale: Locale, new: NewTranslation) {
+  sent = new.row(locale, current: notes.find(edit tx, id).text)
+  tx.execute("""
+    insert into {access.edit_translations(writer)} (note_id, locale, text, original, original_hash)
+    select {id}, locale, text, original, original_hash from {sent} sent
+    on conflict (note_id, locale, original_hash) {replace_earlier}
+    """)
+}
+
+fn set_for_advice(writer: Writer, edit tx: Tx, id: Id<Bugs>, locale: Locale, new: NewTranslation) {
+  sent = new.row(locale, current: advice.find(edit tx, id).text)
+  tx.execute("""
+    insert into {access.edit_advice_translations(writer)} (bug_id, locale, text, original, original_hash)
+    select {id}, locale, text, original, original_hash from {sent} sent
+    on conflict (bug_id, locale, original_hash) {replace_earlier}
+    """)
+}
+
+fn delete_for_note(writer: Writer, edit tx: Tx, id: Id<Notes>, locale: Locale) {
+  delete(edit tx, access.edit_translations(writer).where("note_id = {id}"), locale)
+}
+
+fn delete_for_advice(writer: Writer, edit tx: Tx, id: Id<Bugs>, locale: Locale) {
+  delete(edit tx, access.edit_advice_translations(writer).where("bug_id = {id}"), locale)
+}
+
+// ## The rules for both
+
+data Translation is Json, Row { locale: Text, text: Text, is_outdated: Bool }
 
 // For each language, the current wording's translation, or else the last one stored.
-fn list_translations(
-  _: Member,
+fn list<T: sql.Named>(
   edit tx: Tx,
-  id: Id<Notes>,
-  paging: owned.Wanted<100>,
+  stored: sql.Rows<T>,
+  current: Str,
+  paging: Paging,
 ) -> Page<Translation> {
-  note = notes.find(edit tx, id)
   rows: sql.Rows<Translation> = """
-    select distinct on (locale) locale, text, original <> {note.text} as is_outdated
-    from {access.translations()} where note_id = {id}
+    select distinct on (locale) locale, text, original <> {current} as is_outdated from {stored}
     order by locale, is_outdated, serial desc
     """
 
@@ -38,35 +82,27 @@ fn list_translations(
 }
 
 // Without `original`, it's taken to translate the current text.
-pub data NewTranslation is Json { text: Wording, original: Wording? = none }
+data NewTranslation is Json { text: Wording, original: Wording? = none }
 
-fn set_translation(
-  writer: Writer,
-  edit tx: Tx,
-  id: Id<Notes>,
-  locale: Locale,
-  new: NewTranslation,
-) {
-  note = notes.find(edit tx, id)
-  original = new.original else note.text
-  tx.execute("""
-    insert into {access.edit_translations(writer)}
-      (note_id, locale, text, original, original_hash)
-    values (
-      {id}, {locales.normalize(locale)}, {new.text}, {original},
-      sha256(convert_to({original}, 'UTF8')))
-    on conflict (note_id, locale, original_hash)
-    do update set text = excluded.text, serial = excluded.serial
-    """)
+data Stored is Row { locale: Text, text: Text, original: Text, original_hash: List<u8> }
+
+fn NewTranslation.row(self, locale: Locale, current: Wording) -> sql.Rows<Stored> {
+  original = @original else current
+  """
+    select {locales.normalize(locale)} as locale, {@text} as text, {original} as original,
+      sha256(convert_to({original}, 'UTF8')) as original_hash
+    """
 }
+
+// One that's sent again also becomes the last one stored.
+const replace_earlier: Sql = "do update set text = excluded.text, serial = excluded.serial"
 
 // Removes the language for every wording.
-fn delete_translation(writer: Writer, edit tx: Tx, id: Id<Notes>, locale: Locale) {
-  tx.must_change("""
-    delete from {access.edit_translations(writer)}
-    where note_id = {id} and locale = {locales.normalize(locale)}
-    """)
+fn delete<T: sql.Named>(edit tx: Tx, stored: Writable<T>, locale: Locale) {
+  tx.must_change("delete from {stored} where locale = {locales.normalize(locale)}")
 }
+
+// ## Notes in a reader's language
 
 // Gives each of the release's public notes the languages that it doesn't have yet.
 pub fn publish_new(manager: Manager, edit tx: Tx, release: Id<Releases>) {
