@@ -13,7 +13,7 @@ import ./locales { Language }
 import ./published_notes { PublishedNote }
 import ./records
 import ./timeline { History, Presence, Scope, State }
-import ./translations { Translated }
+import ./translations { Words }
 
 pub table Kind | tells: Presence {
   backed_out   | :backed_out
@@ -108,7 +108,7 @@ pub fn foreseen(
 
   events = due(edit tx, here.channel, states, notes, :shipped)
   translated = translations.of_drafts(edit tx, events.map(event => event.row.note_id), language)
-  quotes = quote(public.map(note => Quote { note_id: note.id, text: note.text }), translated)
+  quotes = Map.of(public, note => (note.id, translated.words(note.id, note.text)))
   describe(edit tx, here.channel, events, quotes, is_published: false)
 }
 
@@ -168,7 +168,7 @@ fn describe(
   edit tx: Tx,
   channel: Channel,
   events: [Event],
-  quotes: Map<Id<Notes>, Quote>,
+  quotes: Map<Id<Notes>, Words>,
   is_published: Bool,
 ) -> List<Correction> {
   ids = events.map(event => event.row.note_id)
@@ -189,8 +189,7 @@ fn describe(
   })
 }
 
-data Quote { note_id: Id<Notes>, text: Text, locale: Text? = none }
-Quote is Row { skip locale }
+data Original is Row { note_id: Id<Notes>, text: Text }
 
 // Each note's words, as the channel's readers have them in this language.
 fn quote_published(
@@ -198,21 +197,13 @@ fn quote_published(
   events: [Event],
   channel: Str,
   language: Language,
-) -> Map<Id<Notes>, Quote> {
+) -> Map<Id<Notes>, Words> {
   ids = events.map(event => event.row.note_id)
-  originals = tx.all<Quote>("""
+  originals = tx.all<Original>("""
     select note_id, text from {access.publications()}
     where note_id = any({ids}) and channel = {channel}
     """)
 
-  quote(originals, translations.of_published(edit tx, ids, channel, language))
-}
-
-fn quote(originals: [Quote], translated: [Translated]) -> Map<Id<Notes>, Quote> {
-  var quotes = Map.of(originals, original => (original.note_id, original))
-  for found in translated {
-    quotes[found.note_id] = Quote { note_id: found.note_id, text: found.text, locale: found.locale }
-  }
-
-  quotes
+  translated = translations.of_published(edit tx, ids, channel, language)
+  Map.of(originals, note => (note.note_id, translated.words(note.note_id, note.text)))
 }

@@ -8,11 +8,11 @@ import server/verbs { Verbs }
 import ./access
 import ./channels { ChannelName, Release }
 import ./corrections { Correction }
+import ./entries { IssueEntry, NoteEntry }
 import ./known_issues
 import ./locales { Language }
 import ./releases { Filter }
 import ./versions { Version }
-import ./views { IssueEntry, NoteEntry }
 
 pub fn add_routes(edit router: http.Router<Text>) {
   router.read("GET /public/releases", list_releases)
@@ -62,9 +62,9 @@ fn show_release(
   issues = known_issues.of(edit tx, here)
   redact(Contents {
     release,
-    notes: views.published_notes(edit tx, here, language),
+    notes: entries.of_published_notes(edit tx, here, language),
     corrections: corrections.published(edit tx, here, language),
-    known_issues: views.issue_entries(edit tx, issues, channel, language),
+    known_issues: entries.of_issues(edit tx, issues, channel, language),
   })
 }
 

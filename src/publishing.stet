@@ -10,11 +10,11 @@ import ./access { Changes, Manager, Notes, Releases }
 import ./advice
 import ./channels { ChannelName, Release }
 import ./corrections
+import ./entries { BugEntry }
 import ./known_issues
 import ./placement
 import ./translations
 import ./versions { Version }
-import ./views { BugEntry }
 
 pub fn add_routes(edit router: http.Router<Text>) {
   router.change("POST /releases/:channel/:version/publish", publish_release)
@@ -70,7 +70,7 @@ fn publish_release(
     release: shipped.release(),
     published: publications.map(publication => publication.note_id),
     withheld,
-    unannounced_fixes: placement.gaps(edit tx, shipped, withheld).unannounced.map(views.bug_entry),
-    issues_without_advice: advice.lacking(edit tx, issues).map(views.bug_entry),
+    unannounced_fixes: placement.gaps(edit tx, shipped, withheld).unannounced.map(entries.of_bug),
+    issues_without_advice: advice.lacking(edit tx, issues).map(entries.of_bug),
   }
 }

@@ -119,26 +119,43 @@ pub fn publish_new(manager: Manager, edit tx: Tx, release: Id<Releases>) {
 }
 
 // A note's text in the most specific locale that suits a reader.
-pub data Translated is Row { note_id: Id<Notes>, locale: Text, text: Text }
+pub data Words { text: Text, locale: Text? = none }  // The locale is set if it's a translation.
 
-pub fn of_drafts(edit tx: Tx, ids: [Id<Notes>], language: Language) -> List<Translated> {
-  tx.all<Translated>("""
+// The translations that one reader gets of some notes.
+pub type Translated { by_note: Map<Id<Notes>, Words> }
+
+pub fn Translated.words(self, note: Id<Notes>, take original: Text) -> Words {
+  copy @by_note.get(note) else Words { text: original }
+}
+
+data Found is Row { note_id: Id<Notes>, locale: Text, text: Text }
+
+fn index(take rows: List<Found>) -> Translated {
+  var by_note = Map<Id<Notes>, Words>()
+  for row in take rows {
+    by_note[row.note_id] = Words { text: row.text, locale: row.locale }
+  }
+
+  Translated { by_note }
+}
+
+pub fn of_drafts(edit tx: Tx, ids: [Id<Notes>], language: Language) -> Translated {
+  found = tx.all<Found>("""
     select distinct on (note_id) note_id, locale, translation.text
     from {access.translations()} join {access.notes()} on note.id = note_id
     where note_id = any({ids}) and locale = any({language.tags()}) and original = note.text
     order by note_id, length(locale) desc
     """)
+
+  index(found)
 }
 
-pub fn of_published(
-  edit tx: Tx,
-  ids: [Id<Notes>],
-  channel: Str,
-  language: Language,
-) -> List<Translated> {
-  tx.all<Translated>("""
+pub fn of_published(edit tx: Tx, ids: [Id<Notes>], channel: Str, language: Language) -> Translated {
+  found = tx.all<Found>("""
     select distinct on (note_id) note_id, locale, text from {access.published_translations()}
     where note_id = any({ids}) and locale = any({language.tags()}) and channel = {channel}
     order by note_id, length(locale) desc
     """)
+
+  index(found)
 }
