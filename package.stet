@@ -7,6 +7,7 @@ limits src/main.stet
 
   // One file says which rows a statement can reach. Plain SQL can reach any (stet doc POSTGRES).
   only src/access may use server/tables
+  only src/advice may use src/access.published_advice_to_hide
   only src/corrections may use src/access.edit_corrections
   only src/records may use src/access.edit_bases, src/access.edit_service_landings
   only src/public may use http.Anyone.admit, http.IfSignedIn.admit, http.Visitor.admit

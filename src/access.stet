@@ -217,16 +217,8 @@ PublishedAdvice is tables.Shared { name = "published_advice" }
 pub fn published_advice() -> sql.Rows<PublishedAdvice> { PublishedAdvice.rows().read_only() }
 pub fn edit_published_advice(_: Manager) -> Writable<PublishedAdvice> { PublishedAdvice.rows() }
 
-// The copies of a main bug's advice and its duplicates', if any of those bugs is restricted.
-pub fn withdraw_private_advice(
-  _: Engineer,
-  main_id: row_ids.Id<Bugs>,
-) -> Writable<PublishedAdvice> {
-  PublishedAdvice.rows().where("""
-    bug_id in (select bug.id from {bugs()} where bug.main_id = {main_id})
-    and exists (select 1 from {bugs()} where bug.main_id = {main_id} and bug.is_restricted)
-    """)
-}
+// An engineer's restriction or merge removes copies. package.stet lets only advice.stet call this.
+pub fn published_advice_to_hide(_: Engineer) -> Writable<PublishedAdvice> { PublishedAdvice.rows() }
 
 // Fails with 403 unless the writer is a manager.
 pub fn withdraw_published_advice(writer: Writer) -> Writable<PublishedAdvice> {

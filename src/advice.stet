@@ -7,7 +7,7 @@ import server/db { Tx }
 import server/http
 import server/row_ids { Id }
 import server/verbs { Verbs }
-import ./access { Bugs, Manager, Member, Writer }
+import ./access { Bugs, Engineer, Manager, Member, Writer }
 import ./bugs
 import ./known_issues { Issue }
 import ./links { Fix }
@@ -66,6 +66,17 @@ pub fn replace_copies(manager: Manager, edit tx: Tx, channel: Str, issues: [Issu
     select bug_id, {channel}, translated.locale, translated.text
     from {access.advice()} join {access.advice_translations()} translated using (bug_id)
     where bug_id = any({advised}) and translated.original = advice.text
+    """)
+}
+
+// A private bug keeps no published advice, so lifting its restriction can't bring any back. Call
+// this after a restriction or a merge, or the database's private_bug_keeps_no_advice will refuse
+// it.
+pub fn withdraw_if_private(engineer: Engineer, edit tx: Tx, main_id: Id<Bugs>) {
+  tx.execute("""
+    delete from {access.published_advice_to_hide(engineer)}
+    where bug_id in (select bug.id from {access.bugs()} where bug.main_id = {main_id})
+      and exists (select 1 from {access.bugs()} where bug.main_id = {main_id} and bug.is_restricted)
     """)
 }
 

@@ -8,6 +8,7 @@ import server/owned
 import server/row_ids { Id }
 import server/verbs { Verbs }
 import ./access { Bugs, Engineer, Member }
+import ./advice
 
 pub fn add_routes(edit router: http.Router<Text>) {
   router.read("GET /bugs", list_bugs)
@@ -61,7 +62,7 @@ fn edit_bug(engineer: Engineer, edit tx: Tx, id: Id<Bugs>, patch: http.Patch<Edi
   wanted = patch.applied_to(Editable { title: bug.title, is_restricted: bug.is_restricted })
   edited = Bug { ..bug, title: wanted.title, is_restricted: wanted.is_restricted }
   tx.save(access.edit_bugs(engineer), bug, edited)
-  if edited.is_restricted { withdraw_private_advice(engineer, edit tx, bug.main_id()) }
+  if edited.is_restricted { advice.withdraw_if_private(engineer, edit tx, bug.main_id()) }
   edited
 }
 
@@ -84,11 +85,6 @@ fn merge_bug(engineer: Engineer, edit tx: Tx, id: Id<Bugs>, merge: Merge) -> Bug
   tx.execute(
     "update {access.edit_bugs(engineer)} set duplicate_of = {main_id} where main_id = {id}"
   )
-  withdraw_private_advice(engineer, edit tx, main_id)
+  advice.withdraw_if_private(engineer, edit tx, main_id)
   Bug { ..bug, duplicate_of: main_id }
-}
-
-// A private bug keeps no published advice, so lifting its restriction can't bring any back.
-fn withdraw_private_advice(engineer: Engineer, edit tx: Tx, main_id: Id<Bugs>) {
-  tx.execute("delete from {access.withdraw_private_advice(engineer, main_id)}")
 }
