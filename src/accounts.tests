@@ -54,7 +54,7 @@ const old_tokens: Sql = """
   """
 
 test "a token that an older build stored for the admin account stops working, and no other does" {
-  with_old_rows(migrations: 29, [old_tokens], () => {
+  with_old_rows(:before_wordings, [old_tokens], () => {
     expect with_token("namesake", "a-token-for-its-namesake").get("/bugs").status() == 200
     expect with_token("former", "a-token-for-the-admin-account").get("/bugs").status() == 401
   })

@@ -290,7 +290,7 @@ const old_copies: Sql = """
   """
 
 test "the upgrade removes the copies of private bugs, and no others" {
-  team.with_old_rows(migrations: 41, [old_copies], () => {
+  team.with_old_rows(:before_bases, [old_copies], () => {
     restrict(2, false)
     page = view("stable/128?locale=de")
     expect page.int_at("known_issues.0.advice.size") == 0

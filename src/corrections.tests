@@ -1,8 +1,9 @@
 import tasks
 import server/scenarios
 import ./team {
-  add_change, add_fix, add_note, admin, back_out, cancel, database_allows, forget, ids, land,
-  landings_of, make_obsolete, plan, public_view, publish, translate, try_record, view, with_server,
+  add_change, add_fix, add_note, admin, back_out, cancel, corrections_in, database_allows, forget,
+  ids, land, landings_of, make_obsolete, plan, public_view, publish, translate, try_record, view,
+  with_server,
 }
 
 with scenarios
@@ -16,11 +17,9 @@ fn publish_a_note() -> Int {
   change
 }
 
-fn shown(version: Str) -> List<Text> {
-  json.decode<List<Correction>>(view("stable/{version}").json_at("corrections")).map(entry => {
-    "{entry.kind} in {entry.version}{if entry.is_published { "" } else { ", draft" }}"
-  })
-}
+fn shown(version: Str) -> List<Text> { corrections_in(view("stable/{version}")) }
+
+fn shown_in_public(version: Str) -> List<Text> { corrections_in(public_view("stable/{version}")) }
 
 test "a backout from a published release adds a correction at once, and only once" {
   with_server(() => {
@@ -55,17 +54,12 @@ test "a correction follows a backout until its release is published" {
 test "a fix that's moved after publishing is corrected, and its note isn't repeated" {
   with_server(() => {
     change = publish_a_note()
-    expect admin().delete("/releases/stable/128/changes/{change}").status() == 204
+    forget(change, "stable/128")
     land(change, "stable/130")
     publish("stable/130")
     expect shown("128") == ["not_included in 128", "restored in 130"]
     expect ids(view("stable/130"), "notes") == []
   })
-}
-
-fn shown_in_public(version: Str) -> List<Text> {
-  json.decode<List<Correction>>(public_view("stable/{version}").json_at("corrections"))
-    .map(entry => "{entry.kind} in {entry.version}")
 }
 
 test "a release that never had a fix isn't said to have backed it out, and a correction keeps its kind" {
@@ -221,7 +215,7 @@ test "a landing that's recorded in the wrong release, and moved, makes no correc
     plan_dot_release()
     change = add_fix(1, "stable/128.1")
     if not is_removed_first { land(change, "stable/128") }
-    expect admin().delete("/releases/stable/128.1/changes/{change}").status() == 204
+    forget(change, "stable/128.1")
     if is_removed_first { land(change, "stable/128") }
 
     _ = add_note("Words", [1])
@@ -237,7 +231,7 @@ test "a backout that's recorded in the wrong release, and moved, restores nothin
     _ = add_note("Words", [1])
     publish("stable/128")
     back_out(change, "stable/128.1")
-    expect admin().delete("/releases/stable/128.1/changes/{change}").status() == 204
+    forget(change, "stable/128.1")
     back_out(change, "stable/128")
     expect shown("128") == ["backed_out in 128"]
   })
@@ -289,7 +283,7 @@ const old_correction: Sql = """
   """
 
 test "a correction that an older build stored quotes its note, and keeps its kind" {
-  team.with_old_rows(migrations: 36, [old_correction], () => {
+  team.with_old_rows(:before_advice, [old_correction], () => {
     publish("stable/129")
     expect shown("129") == ["not_included in 129"] and quoted(public_view("stable/129")) == "Words"
   })

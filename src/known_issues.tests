@@ -196,7 +196,7 @@ const rows_without_serials: Sql = """
   """
 
 test "a report that an older build stored is older than every note, until it's recorded again" {
-  with_old_rows(migrations: 19, [rows_without_serials], () => {
+  with_old_rows(:before_serials, [rows_without_serials], () => {
     expect issues("128") == []
     report(1, "stable/128")
     expect issues("128") == [1]

@@ -3,7 +3,7 @@ import tasks
 import server/scenarios
 import ./team {
   add_bug, add_change, add_fix, add_note, admin, back_out, forget, ids, land, landings_of, merge,
-  plan, public_view, publish, renumber, report, try_record, with_server,
+  plan, public_view, publish, renumber, report, try_forget, try_record, with_server,
 }
 
 with scenarios
@@ -18,8 +18,8 @@ test "a change has one record in each release, which can be replaced or removed"
     back_out(change, "stable/99")
     expect landings_of(change) == ["99 backed_out", "100 landed"]
 
-    expect admin().delete("/releases/stable/99/changes/{change}").status() == 204
-    expect admin().delete("/releases/stable/99/changes/{change}").status() == 404
+    forget(change, "stable/99")
+    expect try_forget(change, "stable/99").status() == 404
     expect landings_of(change) == ["100 landed"]
 
     expect try_record(change, "beta/100", "landed").status() == 404
@@ -79,7 +79,7 @@ const twins: List<Text> = ["quiet", "busy"]
 const dot_releases: List<Text> = ["1.1", "1.2", "2.1"]
 
 fn remove_any_record(change: Int, release: Str) {
-  expect admin().delete("/releases/{release}/changes/{change}").status() is 204 | 404
+  expect try_forget(change, release).status() is 204 | 404
 }
 
 // Both channels get the late records and the publishing, but only one has work in its dot releases.

@@ -1,19 +1,13 @@
 // Makes the same requests of the service and the model, and compares what they show.
-import json { Json }
+import json
 import server/scenarios { Reply, TestClient }
 import ./histories { Kind, locales, play }
 import ./model {
   BugEntry, Editor, Landing, Listed, Model, Page, Place, Request, listed_translations,
 }
-import ./team { admin, with_server }
+import ./team { admin, note_body, with_server }
 
 with scenarios
-
-data Translated is Json { text: Text, original: Text? }
-
-fn note_body(text: Str, bugs: List<Int>) -> Text {
-  json.object().put("text", text).put("bugs", bugs).finish()
-}
 
 fn client_of(editor: Editor) -> TestClient {
   if editor == :writer { team.add_member(:writer) } else { admin() }
@@ -23,26 +17,21 @@ pub fn send(request: Request) -> Reply {
   match request {
     :plan(release) => team.try_plan(release.channel, "{release.version}")
     :record(change, release, presence) => team.try_record(change, release.path(), presence.name)
-    :forget(change, release) => admin().delete("/releases/{release.path()}/changes/{change}")
-    :add_change(bug) => admin().post("/bugs/{bug}/changes", `{"summary":"A patch"}`)
-    :set_obsolete(change, is_obsolete) =>
-      admin().patch("/changes/{change}", json.object().put("is_obsolete", is_obsolete).finish())
-    :add_note(text, bugs) => admin().post("/notes", note_body(text, bugs))
+    :forget(change, release) => team.try_forget(change, release.path())
+    :add_change(bug) => team.try_add_change(bug)
+    :set_obsolete(change, is_obsolete) => team.try_set_obsolete(change, is_obsolete)
+    :add_note(text, bugs) => team.try_add_note(text, bugs)
     :edit_note(id, text, bugs, by) => client_of(by).patch("/notes/{id}", note_body(text, bugs))
     :delete_note(id) => admin().delete("/notes/{id}")
-    :translate(id, locale, text, original) =>
-      admin().put("/notes/{id}/translations/{locale}", json.encode(Translated { text, original }))
+    :translate(id, locale, text, original) => team.try_translate(id, locale, text, original)
     :delete_translation(id, locale) => admin().delete("/notes/{id}/translations/{locale}")
     :advise(bug, text) => team.try_advise(bug, text)
     :delete_advice(bug, by) => client_of(by).delete("/bugs/{bug}/advice")
-    :translate_advice(bug, locale, text, original) => {
-      body = json.encode(Translated { text, original })
-      admin().put("/bugs/{bug}/advice/translations/{locale}", body)
-    }
+    :translate_advice(bug, locale, text, original) =>
+      team.try_translate_advice(bug, locale, text, original)
     :untranslate_advice(bug, locale) => admin().delete("/bugs/{bug}/advice/translations/{locale}")
     :merge(bug, into) => team.try_merge(bug, into)
-    :restrict(bug, is_restricted) =>
-      admin().patch("/bugs/{bug}", json.object().put("is_restricted", is_restricted).finish())
+    :restrict(bug, is_restricted) => team.try_restrict(bug, is_restricted)
     :retitle(bug, title) => admin().patch("/bugs/{bug}", json.object().put("title", title).finish())
     :report(bug, release) => team.try_report(bug, release.path())
     :retract(bug, release) => admin().delete("/releases/{release.path()}/known-issues/{bug}")

@@ -66,7 +66,7 @@ test "a draft waits for every change of its bugs, unless one is obsolete" {
 
     abandoned = add_change(1)
     expect places(note) == ""
-    expect admin().patch("/changes/{abandoned}", `{"is_obsolete":true}`).status() == 200
+    team.make_obsolete(abandoned)
     expect places(note) == "stable/129"
   })
 }
@@ -190,7 +190,7 @@ const old_note: Sql = """
   """
 
 test "a note that an older build published keeps all the bugs that it named" {
-  with_old_rows(migrations: 29, [old_note], () => {
+  with_old_rows(:before_wordings, [old_note], () => {
     expect set_bugs(admin(), [1, 2, 3]).status() == 200
     expect set_bugs(admin(), [1, 3]).text_at("code") == "note_published"
     expect set_bugs(admin(), [1, 2]).status() == 200

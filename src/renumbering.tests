@@ -1,8 +1,8 @@
 import server/scenarios
 import ./team {
-  add_bug, add_change, add_fix, add_member, add_note, admin, back_out, cancel, database_allows, ids,
-  land, landings_of, places, plan, public_view, publish, renumber, report, try_renumber, view,
-  with_server,
+  add_bug, add_change, add_fix, add_member, add_note, admin, back_out, cancel, corrections_in,
+  database_allows, ids, land, landings_of, places, plan, public_view, publish, renumber, report,
+  try_renumber, view, with_server,
 }
 
 with scenarios
@@ -70,12 +70,6 @@ test "a fix lacks text where the new order completes it" {
   })
 }
 
-fn corrections(page: scenarios.Reply) -> List<Text> {
-  List.filled_by(page.int_at("corrections.size"), at => {
-    "{page.text_at("corrections.{at}.kind")} in {page.text_at("corrections.{at}.version")}"
-  })
-}
-
 test "a draft correction takes the new number, and is published under it" {
   with_server(() => {
     plan("stable", ["128", "129"])
@@ -86,13 +80,12 @@ test "a draft correction takes the new number, and is published under it" {
 
     renumber("stable/129", "128.0.1")
     for release in ["stable/128", "stable/128.0.1"] {
-      expect corrections(view(release)) == ["backed_out in 128.0.1"]
-      expect view(release).json_at("corrections.0.is_published") == "false"
+      expect corrections_in(view(release)) == ["backed_out in 128.0.1, draft"]
     }
 
     publish("stable/128.0.1")
     for release in ["stable/128", "stable/128.0.1"] {
-      expect corrections(public_view(release)) == ["backed_out in 128.0.1"]
+      expect corrections_in(public_view(release)) == ["backed_out in 128.0.1"]
     }
   })
 }

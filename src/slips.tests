@@ -11,16 +11,14 @@ with scenarios
 
 // A public page, as in ["note", "backed_out in 128", "issue, fixed in 129"].
 fn page(version: Str) -> List<Text> {
-  shown = json.parse(public_view("stable/{version}").body)
+  reply = public_view("stable/{version}")
+  shown = json.parse(reply.body)
   notes: List<Text> = shown.at("notes").items().map(_ => "note")
-  corrections = shown.at("corrections")
-    .items()
-    .map(entry => "{entry.at("kind").text()} in {entry.at("version").text()}")
   issues: List<Text> = shown.at("known_issues").items().map(issue => {
     if issue.at("fixed_in").opt_text() is some(fixed) { "issue, fixed in {fixed}" } else { "issue" }
   })
 
-  notes + corrections + issues
+  notes + team.corrections_in(reply) + issues
 }
 
 fn publish_all(versions: [Str]) {
@@ -192,7 +190,7 @@ const old_records: Sql = """
 fn missing_from_129() -> List<Int> { team.ids(public_view("stable/129"), "known_issues") }
 
 test "an older build's records let late ones through, and keep unpublished ones out" {
-  team.with_old_rows(migrations: 41, [old_records], () => {
+  team.with_old_rows(:before_bases, [old_records], () => {
     expect missing_from_129() == [1, 2, 3]
     forget(4, "stable/129")
     land(3, "stable/128.1")

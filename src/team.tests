@@ -1,10 +1,11 @@
 // Helpers for the scenes, which run the real server beside an empty database.
-import json
+import json { Json }
 import sql
 import server/db { Schema }
 import server/scenarios { Reply, TestClient, anonymous, as_user }
 import server/test_db
 import ./access { Role }
+import ./corrections { Correction }
 import ./database
 import ./main
 
@@ -14,9 +15,22 @@ pub fn with_server(scene: fn()) {
   test_db.run(main.main, database.Migrations.steps, settings: ["ADMIN_TOKEN={admin_token}"], scene)
 }
 
-// Starts the server on rows from an older build, which had only the first of the migrations.
-pub fn with_old_rows(migrations: Size, inserts: [Sql], scene: fn()) {
-  steps = database.Migrations.steps[..migrations]
+// Older builds, and how many of the migrations each had.
+pub table OldBuild | migrations: Size {
+  // Nothing said whether a report was newer than a note.
+  before_serials   | 19
+  // The admin could have a stored token, a language had one translation for all of a note's
+  // wordings, and nothing said when a note gained a bug.
+  before_wordings  | 29
+  // There was no advice, and no renumbering.
+  before_advice    | 36
+  // A published release had no basis, and a private bug kept its published advice.
+  before_bases     | 41
+}
+
+// Starts the server on rows from an older build.
+pub fn with_old_rows(build: OldBuild, inserts: [Sql], scene: fn()) {
+  steps = database.Migrations.steps[..build.migrations]
   test_db.run(main.main, steps, settings: ["ADMIN_TOKEN={admin_token}"], inserts: inserts, scene)
 }
 
@@ -46,9 +60,12 @@ pub fn add_bug(id: Int, is_restricted: Bool = false) {
   expect admin().post("/bugs", body.finish()).status() == 201
 }
 
+pub fn try_restrict(bug: Int, is_restricted: Bool) -> Reply {
+  admin().patch("/bugs/{bug}", json.object().put("is_restricted", is_restricted).finish())
+}
+
 pub fn restrict(bug: Int, is_restricted: Bool) {
-  body = json.object().put("is_restricted", is_restricted).finish()
-  expect admin().patch("/bugs/{bug}", body).status() == 200
+  expect try_restrict(bug, is_restricted).status() == 200
 }
 
 pub fn try_merge(bug: Int, into: Int) -> Reply {
@@ -57,13 +74,17 @@ pub fn try_merge(bug: Int, into: Int) -> Reply {
 
 pub fn merge(bug: Int, into: Int) { expect try_merge(bug, into).status() == 200 }
 
-pub fn add_change(bug: Int) -> Int {
-  admin().post("/bugs/{bug}/changes", `{"summary":"A patch"}`).int_at("id")
+pub fn try_add_change(bug: Int) -> Reply {
+  admin().post("/bugs/{bug}/changes", `{"summary":"A patch"}`)
 }
 
-pub fn make_obsolete(change: Int) {
-  expect admin().patch("/changes/{change}", `{"is_obsolete":true}`).status() == 200
+pub fn add_change(bug: Int) -> Int { try_add_change(bug).int_at("id") }
+
+pub fn try_set_obsolete(change: Int, is_obsolete: Bool) -> Reply {
+  admin().patch("/changes/{change}", json.object().put("is_obsolete", is_obsolete).finish())
 }
+
+pub fn make_obsolete(change: Int) { expect try_set_obsolete(change, true).status() == 200 }
 
 // A release is named as in a path, such as "stable/128".
 pub fn try_record(change: Int, release: Str, state: Str) -> Reply {
@@ -78,9 +99,11 @@ pub fn back_out(change: Int, release: Str) {
   expect try_record(change, release, "backed_out").status() == 204
 }
 
-pub fn forget(change: Int, release: Str) {
-  expect admin().delete("/releases/{release}/changes/{change}").status() == 204
+pub fn try_forget(change: Int, release: Str) -> Reply {
+  admin().delete("/releases/{release}/changes/{change}")
 }
+
+pub fn forget(change: Int, release: Str) { expect try_forget(change, release).status() == 204 }
 
 // A change's landings, as in ["128 landed", "129 backed_out"].
 pub fn landings_of(change: Int) -> List<Text> {
@@ -98,13 +121,25 @@ pub fn add_fix(bug: Int, release: Str) -> Int {
   change
 }
 
-pub fn add_note(text: Str, bugs: List<Int>) -> Int {
-  admin().post("/notes", json.object().put("text", text).put("bugs", bugs).finish()).int_at("id")
+pub fn note_body(text: Str, bugs: List<Int>) -> Text {
+  json.object().put("text", text).put("bugs", bugs).finish()
 }
 
-pub fn translate(note: Int, locale: Str, text: Str) {
-  body = json.object().put("text", text).finish()
-  expect admin().put("/notes/{note}/translations/{locale}", body).status() == 204
+pub fn try_add_note(text: Str, bugs: List<Int>) -> Reply {
+  admin().post("/notes", note_body(text, bugs))
+}
+
+pub fn add_note(text: Str, bugs: List<Int>) -> Int { try_add_note(text, bugs).int_at("id") }
+
+data TranslationBody is Json { text: Text, original: Text? }
+
+pub fn try_translate(note: Int, locale: Str, text: Text, original: Text? = none) -> Reply {
+  admin()
+    .put("/notes/{note}/translations/{locale}", json.encode(TranslationBody { text, original }))
+}
+
+pub fn translate(note: Int, locale: Str, text: Text, original: Text? = none) {
+  expect try_translate(note, locale, text, original).status() == 204
 }
 
 // The releases that show a note, as in "beta/129 stable/128".
@@ -134,6 +169,13 @@ pub fn view(release: Str) -> Reply { admin().get("/releases/{release}") }
 // The ids in one of a reply's lists.
 pub fn ids(reply: Reply, list: Str) -> List<Int> {
   List.filled_by(reply.int_at("{list}.size"), at => reply.int_at("{list}.{at}.id"))
+}
+
+// A page's corrections, as in ["backed_out in 128", "restored in 129, draft"].
+pub fn corrections_in(page: Reply) -> List<Text> {
+  json.decode<List<Correction>>(page.json_at("corrections")).map(entry => {
+    "{entry.kind} in {entry.version}{if entry.is_published { "" } else { ", draft" }}"
+  })
 }
 
 // An entry's words, as in "Hello", or "Hallo (de)" if they're a translation.
@@ -173,7 +215,11 @@ pub fn try_advise(bug: Int, text: Str) -> Reply {
 
 pub fn advise(bug: Int, text: Str) { expect try_advise(bug, text).status() == 204 }
 
-pub fn translate_advice(bug: Int, locale: Str, text: Str) {
-  body = json.object().put("text", text).finish()
-  expect admin().put("/bugs/{bug}/advice/translations/{locale}", body).status() == 204
+pub fn try_translate_advice(bug: Int, locale: Str, text: Text, original: Text? = none) -> Reply {
+  body = json.encode(TranslationBody { text, original })
+  admin().put("/bugs/{bug}/advice/translations/{locale}", body)
+}
+
+pub fn translate_advice(bug: Int, locale: Str, text: Text) {
+  expect try_translate_advice(bug, locale, text).status() == 204
 }

@@ -15,9 +15,8 @@ fn add_draft() {
   expect add_note("Hello", [1]) == 1
 }
 
-fn translate(locale: Str, text: Wording, original: Wording? = none) {
-  body = json.encode(NewTranslation { text, original })
-  expect admin().put("/notes/1/translations/{locale}", body).status() == 204
+fn translate(locale: Str, text: Text, original: Text? = none) {
+  team.translate(1, locale, text, original)
 }
 
 fn draft_in(locale: Str) -> Text { view("stable/128?locale={locale}").text_at("notes.0.text") }
@@ -152,7 +151,7 @@ test "wordings are told apart however long or alike they are" {
   wordings: List<Text> = [long + "a", long + "b", `A`, `\101`, `\x41`, `A\`, `A\\`, "a"]
   with_server(() => {
     add_draft()
-    for at, words in wordings { translate("de", "Nummer {at}", original: Wording.of(words)) }
+    for at, words in wordings { translate("de", "Nummer {at}", original: words) }
     for at, words in wordings {
       reword(words)
       expect draft_in("de") == "Nummer {at}"
@@ -168,7 +167,7 @@ const old_translation: Sql = """
   """
 
 test "a translation that an older build stored is kept, and counts as stored first" {
-  team.with_old_rows(migrations: 29, [old_translation], () => {
+  team.with_old_rows(:before_wordings, [old_translation], () => {
     translate("de", "Eins", original: "One")
     expect listed() == ["de Hallo"]
     reword("Goodbye")
