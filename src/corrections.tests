@@ -1,9 +1,9 @@
 import tasks
 import server/scenarios
 import ./team {
-  add_change, add_fix, add_note, admin, back_out, cancel, corrections_in, database_allows, forget,
-  ids, land, landings_of, make_obsolete, plan, public_view, publish, translate, try_record, view,
-  with_server,
+  add_bug, add_change, add_fix, add_note, admin, back_out, cancel, corrections_in, database_allows,
+  forget, ids, land, landings_of, make_obsolete, plan, public_view, publish, translate, try_record,
+  view, with_server,
 }
 
 with scenarios
@@ -200,6 +200,20 @@ test "deleting a backout doesn't bring back the landing that it replaced" {
 
     land(change, "stable/128")
     expect shown_in_public("128") == ["backed_out in 128", "restored in 128"]
+  })
+}
+
+test "a backout from a planned release doesn't make a published one's correction say so" {
+  with_server(() => {
+    plan("stable", ["128", "128.1", "129"])
+    publish("stable/129")
+    add_bug(1)
+    change = add_change(1)
+    _ = add_note("Words", [1])
+    back_out(change, "stable/128.1")
+    land(change, "stable/128")
+    publish("stable/128")
+    expect team.public_summary("stable/128") == ["note", "not_included in 129"]
   })
 }
 

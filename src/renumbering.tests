@@ -1,8 +1,8 @@
 import server/scenarios
 import ./team {
   add_bug, add_change, add_fix, add_member, add_note, admin, back_out, cancel, corrections_in,
-  database_allows, ids, land, landings_of, places, plan, public_view, publish, renumber, report,
-  try_renumber, view, with_server,
+  database_allows, forget, ids, land, landings_of, places, plan, public_summary, public_view,
+  publish, renumber, report, try_renumber, view, with_server,
 }
 
 with scenarios
@@ -199,6 +199,23 @@ test "a published release keeps what it had from one that moves above it" {
     expect public_pages() == before and places(notes[1]) == "stable/129"
     expect landings_of(inherited) == ["129 landed", "130 landed"]
     expect landings_of(pulled) == ["128 landed", "129 absent", "130 backed_out"]
+  })
+}
+
+test "a landing that a release shipped with goes on counting from its old number" {
+  (late, is_reached) = each(("128.1", false), ("128.3", true))
+  with_server(() => {
+    plan("stable", ["128", "128.1", "128.2", "128.3", "129"])
+    change = add_fix(1, "stable/128.2")
+    report(1, "stable/128")
+    for release in ["stable/128", "stable/129"] { publish(release) }
+    renumber("stable/128.2", "130")
+    publish("stable/{late}")
+    back_out(change, "stable/{late}")
+    expect public_summary("stable/129").has("issue") == is_reached
+
+    forget(change, "stable/{late}")
+    expect public_summary("stable/129") == []
   })
 }
 

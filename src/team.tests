@@ -209,6 +209,18 @@ pub fn report(bug: Int, release: Str) { expect try_report(bug, release).status()
 
 pub fn public_view(release: Str) -> Reply { anonymous().get("/public/releases/{release}") }
 
+// A public page, as in ["note", "backed_out in 128", "issue, fixed in 129"].
+pub fn public_summary(release: Str) -> List<Text> {
+  reply = public_view(release)
+  shown = json.parse(reply.body)
+  notes: List<Text> = shown.at("notes").items().map(_ => "note")
+  issues: List<Text> = shown.at("known_issues").items().map(issue => {
+    if issue.at("fixed_in").opt_text() is some(fixed) { "issue, fixed in {fixed}" } else { "issue" }
+  })
+
+  notes + corrections_in(reply) + issues
+}
+
 pub fn try_advise(bug: Int, text: Str) -> Reply {
   admin().put("/bugs/{bug}/advice", json.object().put("text", text).finish())
 }
