@@ -1,9 +1,9 @@
-import random
 import tasks
 import server/scenarios
 import ./team {
-  add_bug, add_change, add_fix, add_note, admin, back_out, forget, ids, land, landings_of, merge,
-  plan, public_summary, public_view, publish, renumber, report, try_forget, try_record, with_server,
+  add_bug, add_change, add_fix, add_note, admin, back_out, forget, land, landings_of, merge,
+  missing_from, plan, public_summary, publish, renumber, report, try_forget, try_record,
+  with_server,
 }
 
 with scenarios
@@ -218,205 +218,5 @@ test "an older build's records let late ones through, and keep unpublished ones 
     publish("stable/128.2")
     for change in 1..=4 { land(change, "stable/128.2") }
     expect missing_from("stable/129") == []
-  })
-}
-
-const twins: List<Text> = ["quiet", "busy"]
-const dot_releases: List<Text> = ["1.1", "1.2", "2.1"]
-
-fn remove_any_record(change: Int, release: Str) {
-  expect try_forget(change, release).status() is 204 | 404
-}
-
-// Both channels get the late records and the publishing, but only one has work in its dot releases.
-fn take_random_step(edit rng: random.Rng, change: Int, note_version: Int) {
-  state = Presence.all[rng.below(Presence.all.size)].name
-  dot_release = "busy/{dot_releases[rng.below(dot_releases.size)]}"
-  version = max(1, rng.below(4))
-  match rng.below(10) {
-    0..=2 => expect try_record(change, dot_release, state).status() == 204
-    3 => remove_any_record(change, dot_release)
-    4 => for channel in twins { remove_any_record(change, "{channel}/1") }
-    5..=7 => for channel in twins {
-      expect try_record(change, "{channel}/{version}", state).status() == 204
-    }
-    else => for channel in twins { publish("{channel}/{note_version}") }
-  }
-}
-
-test "work in unpublished releases makes no difference to published ones, then or later" {
-  set_time_limit(5m)
-  var rng = random.new(each(0..4))
-
-  // A dot release could rightly take a draft, unless that's for version 1 or waits for a change
-  // in 3.
-  note_version = each(1, 3)
-  with_server(() => {
-    for channel in twins {
-      for version in dot_releases + ["1", "2", "3"] { plan(channel, [version]) }
-      for version in 1..=3 { publish("{channel}/{version}") }
-    }
-
-    for bug in 1..=12 {
-      add_bug(bug)
-      change = add_change(bug)
-      if note_version == 3 {
-        last = add_change(bug)
-        for channel in twins { land(last, "{channel}/3") }
-      }
-
-      _ = add_note("Words", [bug])
-      for _ in 0..10 { take_random_step(edit rng, change, note_version) }
-      for version in 1..=3 {
-        (quiet, busy) = (public_view("quiet/{version}"), public_view("busy/{version}"))
-        for list in ["notes", "corrections", "known_issues"] {
-          expect quiet.json_at(list) == busy.json_at(list)
-        }
-      }
-    }
-  })
-}
-
-// Engineers who make the same requests in each of these channels, and only delete their own
-// records.
-data Engineers { channels: List<Text>, recorded: Set<(Int, Int)> = Set() }
-
-fn Engineers.withdraw(edit self, change: Int, version: Int) {
-  if not @recorded.has((change, version)) { return }
-  _ = @recorded.swap_remove((change, version))
-  for channel in @channels { forget(change, "{channel}/{version}") }
-}
-
-fn Engineers.work_on(edit self, edit rng: random.Rng, change: Int, version: Int) {
-  if @recorded.has((change, version)) and rng.below(2) == 0 { return @withdraw(change, version) }
-  state: Presence = [Presence.landed, :landed, :backed_out, :absent][rng.below(4)]
-  @recorded.add((change, version))
-  for channel in @channels {
-    expect try_record(change, "{channel}/{version}", state.name).status() == 204
-  }
-}
-
-// Each bug has one change, with the same number, and is a known issue wherever that's missing.
-fn plan_twins(versions: [Int], bug_count: Int) {
-  for channel in twins {
-    plan(channel, versions.map(version => "{version}").map(text => text[..]))
-  }
-
-  for bug in 1..=bug_count {
-    add_bug(bug)
-    expect add_change(bug) == bug
-    for channel in twins { report(bug, "{channel}/{versions[0]}") }
-  }
-}
-
-fn missing_from(release: Str) -> List<Int> { ids(public_view(release), "known_issues") }
-
-test "once its own record is deleted, a published release contains what it would have without it" {
-  set_time_limit(5m)
-  var rng = random.new(each(0..4))
-  var versions: List<Int> = [1, 2, 3, 4, 5, 6]
-  with_server(() => {
-    plan_twins(versions, bug_count: 12)
-    rng.shuffle(edit versions)
-    var both = Engineers { channels: twins }, mistaken = Engineers { channels: ["busy"] }
-
-    // Each change has one release that only gets records by mistake, before or after it's
-    // published.
-    for round, next in versions {
-      for change in 1..=12 {
-        slipped = 3 + change % 4
-        for _ in 0..2 {
-          version = 1 + rng.below(slipped)
-          edit by = if version == slipped { mistaken } else { both }
-          by.work_on(edit rng, change, version)
-        }
-
-        if versions[..round].has(slipped) and rng.below(2) == 0 {
-          mistaken.withdraw(change, slipped)
-          expect missing_from("busy/{slipped}").has(change)
-            == missing_from("quiet/{slipped}").has(change)
-        }
-      }
-
-      for channel in twins { publish("{channel}/{next}") }
-    }
-  })
-}
-
-// Does something to a planned release of the busy channel, and takes it back.
-fn slip_and_undo(edit rng: random.Rng, change: Int, version: Int) {
-  release = "busy/{version}"
-  if rng.below(3) == 0 {
-    spare = 5 + 10 * rng.below(10)
-    renumber(release, "{spare}.1")
-    return renumber("busy/{spare}.1", "{version}")
-  }
-
-  said = json.parse(admin().get("/changes/{change}/landings").body)
-    .root()
-    .items()
-    .filter(row => row.at("channel").text() == "busy" and row.at("version").text() == "{version}")
-    .map(row => row.at("state").text())
-
-  state = Presence.all[rng.below(Presence.all.size)]
-  expect try_record(change, release, state.name).status() == 204
-  if rng.below(2) == 0 { forget(change, release) }
-  if said is [original] {
-    expect try_record(change, release, original).status() == 204
-  } else {
-    remove_any_record(change, release)
-  }
-}
-
-test "late records reach a published release as they would without any later unpublished work" {
-  set_time_limit(5m)
-  var rng = random.new(each(0..6))
-  var first: List<Int> = [10, 50, 90], later: List<Int> = [30, 40, 70]
-  var unshipped: List<Int> = [20, 35, 60, 80]
-  with_server(() => {
-    versions = (first + later + unshipped).sorted()
-    plan_twins(versions, bug_count: 10)
-    var both = Engineers { channels: twins }
-
-    // Now and then, a release that ships first has none below it.
-    rng.shuffle(edit first)
-    if rng.below(2) == 0 { later.push(first.remove(0)) }
-    rng.shuffle(edit later)
-    for next in first {
-      for change in 1..=10 {
-        both.work_on(edit rng, change, versions[rng.below(versions.size)])
-      }
-
-      for channel in twins { publish("{channel}/{next}") }
-    }
-
-    for round, next in later {
-      for change in 1..=10 {
-        slip_and_undo(edit rng, change, later[round + rng.below(later.size - round)])
-        left = "busy/{unshipped[rng.below(unshipped.size)]}"
-        if rng.below(3) == 0 {
-          remove_any_record(change, left)
-        } else {
-          expect try_record(change, left, Presence.all[rng.below(3)].name).status() == 204
-        }
-      }
-
-      moved = rng.below(unshipped.size)
-      number = 1 + round + 10 * rng.below(10)
-      renumber("busy/{unshipped[moved]}", "{number}")
-      unshipped[moved] = number
-
-      for channel in twins { publish("{channel}/{next}") }
-      shared = first + later
-      for change in 1..=10 {
-        for version in [shared[rng.below(shared.size)], later[rng.below(round + 1)]] {
-          both.work_on(edit rng, change, version)
-        }
-      }
-
-      for version in first {
-        expect missing_from("busy/{version}") == missing_from("quiet/{version}")
-      }
-    }
   })
 }

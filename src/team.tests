@@ -209,6 +209,9 @@ pub fn report(bug: Int, release: Str) { expect try_report(bug, release).status()
 
 pub fn public_view(release: Str) -> Reply { anonymous().get("/public/releases/{release}") }
 
+// The public page's known issues. If each bug was reported, those are the fixes that it lacks.
+pub fn missing_from(release: Str) -> List<Int> { ids(public_view(release), "known_issues") }
+
 // A public page, as in ["note", "backed_out in 128", "issue, fixed in 129"].
 pub fn public_summary(release: Str) -> List<Text> {
   reply = public_view(release)
