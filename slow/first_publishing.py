@@ -4,36 +4,15 @@
 It takes a few minutes, so the gate leaves it out. After `stet build`, run
     DATA=$(mktemp -d) kit/bin/with-database slow/first_publishing.py
 """
-import json
-import os
 import statistics
 import subprocess
+import sys
 import time
-import urllib.error
-import urllib.request
 from concurrent.futures import ThreadPoolExecutor
+from pathlib import Path
 
-TOKEN = "the-admin-token-for-this-script"
-
-
-def call(method, path, body=None):
-    request = urllib.request.Request(
-        f"http://127.0.0.1:{os.environ.get('PORT', 8080)}{path}",
-        data=None if body is None else json.dumps(body).encode(),
-        headers={"Authorization": "Bearer " + TOKEN, "Content-Type": "application/json"},
-        method=method,
-    )
-    with urllib.request.urlopen(request, timeout=60) as reply:
-        return json.loads(reply.read() or "null")
-
-
-def wait_until_ready():
-    for _ in range(300):
-        try:
-            return call("GET", "/releases")
-        except urllib.error.URLError:
-            time.sleep(0.1)
-    raise SystemExit("the server didn't start")
+sys.path.insert(0, str(Path(__file__).resolve().parents[1] / "test"))
+from service import call, plan, running
 
 
 def add_fix(bug):
@@ -51,15 +30,8 @@ def seconds_for_page():
     return time.monotonic() - started
 
 
-server = subprocess.Popen(
-    [os.environ.get("PROGRAM", "tmp/main")],
-    env={**os.environ, "ADMIN_TOKEN": TOKEN},
-    stderr=subprocess.DEVNULL,
-)
-try:
-    wait_until_ready()
-    for version in ["128", "129"]:
-        call("POST", "/releases", {"channel": "stable", "version": version})
+with running(stderr=subprocess.DEVNULL):
+    plan(128, 129)
     call("POST", "/releases/stable/128/publish")
     with ThreadPoolExecutor(4) as pool:
         list(pool.map(add_fix, range(1, 10_001)))
@@ -70,6 +42,3 @@ try:
     after = max(seconds_for_page() for _ in range(10))
     print(f"{before:.2f} s before the publishing, and at most {after:.2f} s after it")
     assert after < 1
-finally:
-    server.terminate()
-    server.wait()

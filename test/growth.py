@@ -5,14 +5,10 @@ A new database is filled a table or two at a time. Before each step, Postgres an
 plans the statements of the pages and of publishing. After the step, it has only those plans
 and statistics, as it does for up to a minute in real use.
 """
-import json
 import os
-import subprocess
 import time
-import urllib.error
-import urllib.request
 
-TOKEN = "the-admin-token-for-this-script"
+from service import call, plan, run_sql, running
 
 # A page takes well under a second, but other scripts share the cores. A stall is 15 s or more.
 LIMIT = 8
@@ -55,46 +51,13 @@ insert into advice_translation (bug_id, locale, text, original, original_hash)
 BACKOUTS = "insert into landing select id, 4, 'backed_out' from note"
 
 
-def run_sql(statements):
-    subprocess.run(
-        ["psql", "-Xq", os.environ["DATABASE_URL"], "-c", statements],
-        check=True,
-        stdout=subprocess.DEVNULL,
-        stderr=subprocess.DEVNULL,
-    )
-
-
-def call(method, path, body=None):
-    request = urllib.request.Request(
-        os.environ["URL"] + path,
-        data=None if body is None else json.dumps(body).encode(),
-        headers={"Authorization": "Bearer " + TOKEN, "Content-Type": "application/json"},
-        method=method,
-    )
-    started = time.monotonic()
-    with urllib.request.urlopen(request, timeout=60) as reply:
-        answer = json.loads(reply.read() or "null")
-    seconds = time.monotonic() - started
-    assert seconds < LIMIT, f"{method} {path} took {seconds:.1f} s"
-    return answer
-
-
-def wait_until_ready():
-    for _ in range(300):
-        try:
-            return call("GET", "/releases")
-        except urllib.error.URLError:
-            time.sleep(0.1)
-    raise SystemExit("the server didn't start")
-
-
 def publish(version):
-    call("POST", f"/releases/stable/{version}/publish")
+    call("POST", f"/releases/stable/{version}/publish", limit=LIMIT)
 
 
 def read_pages():
     for path in PAGES:
-        call("GET", path)
+        call("GET", path, limit=LIMIT)
 
 
 def grow(name, step):
@@ -110,13 +73,9 @@ def grow(name, step):
 # Postgres keeps a plan if it seems cheap enough. This has it keep them all, on the fewest connections.
 url = os.environ["DATABASE_URL"]
 url += ("&" if "?" in url else "?") + "options=-c%20plan_cache_mode%3Dforce_generic_plan"
-settings = {"ADMIN_TOKEN": TOKEN, "DATABASE_URL": url, "SQL_POOL": "3"}
-server = subprocess.Popen([os.environ["PROGRAM"]], env={**os.environ, **settings})
-try:
-    wait_until_ready()
+with running(DATABASE_URL=url, SQL_POOL="3"):
     run_sql(NO_AUTOVACUUM)
-    for version in ["127", "128", "129", "130"]:
-        call("POST", "/releases", {"channel": "stable", "version": version})
+    plan(127, 128, 129, 130)
     for version in [127, 128, 129]:
         publish(version)
 
@@ -128,7 +87,4 @@ try:
     grow("published notes", lambda: publish(129))
     grow("backouts", lambda: run_sql(BACKOUTS))
     grow("corrections", lambda: publish(130))
-    assert len(call("GET", "/public/releases/stable/129")["corrections"]) == 2000
-finally:
-    server.terminate()
-    server.wait()
+    assert len(call("GET", "/public/releases/stable/129", limit=LIMIT)["corrections"]) == 2000

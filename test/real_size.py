@@ -1,14 +1,10 @@
 #!/usr/bin/env python3
 """Runs the built server on a long history with one very large release, and many callers at once."""
-import json
-import os
-import subprocess
 import time
-import urllib.error
-import urllib.request
 from concurrent.futures import ThreadPoolExecutor
 
-TOKEN = "the-admin-token-for-this-script"
+from service import call, plan, run_sql, running, timed
+
 LONGEST_TEXT = "\U0001F98A" * 5000
 
 # Versions 1 to 200 are published, with 500 fixes and 50 notes each. One fix in 20 was backed out of
@@ -66,41 +62,6 @@ insert into landing select id, (select max(id) from release), 'landed'
 """
 
 
-def run_sql(statements):
-    subprocess.run(
-        ["psql", "-Xq", os.environ["DATABASE_URL"], "-c", statements],
-        check=True,
-        stdout=subprocess.DEVNULL,
-    )
-
-
-def call(method, path, body=None):
-    request = urllib.request.Request(
-        os.environ["URL"] + path,
-        data=None if body is None else json.dumps(body).encode(),
-        headers={"Authorization": "Bearer " + TOKEN, "Content-Type": "application/json"},
-        method=method,
-    )
-    with urllib.request.urlopen(request, timeout=60) as reply:
-        return json.loads(reply.read() or "null")
-
-
-def timed(method, path, body=None):
-    started = time.monotonic()
-    reply = call(method, path, body)
-    print(f"{time.monotonic() - started:6.2f} s  {method} {path}", flush=True)
-    return reply
-
-
-def wait_until_ready():
-    for _ in range(300):
-        try:
-            return call("GET", "/releases")
-        except urllib.error.URLError:
-            time.sleep(0.1)
-    raise SystemExit("the server didn't start")
-
-
 def foreseen_corrections(version):
     view = timed("GET", f"/releases/stable/{version}?locale=l7")
     return sum(entry["note_version"] == str(version) for entry in view["corrections"])
@@ -111,7 +72,7 @@ def check_large_release():
     assert (len(view["notes"]), len(view["fixes_without_text"])) == (2000, 8000)
 
     # Another release ships those fixes first, while their drafts wait in 201.
-    call("POST", "/releases", {"channel": "stable", "version": "202.1"})
+    plan("202.1")
     assert len(timed("POST", "/releases/stable/202.1/publish")["unannounced_fixes"]) == 10_000
     assert len(timed("GET", "/releases/stable/202.1")["unannounced_fixes"]) == 10_000
 
@@ -216,7 +177,7 @@ def check_many_known_issues():
 
 
 def check_large_renumbering():
-    call("POST", "/releases", {"channel": "stable", "version": "204"})
+    plan(204)
     run_sql(LAND_FOLLOW_UPS)
     before = timed("GET", "/public/releases/stable/203")
     timed("POST", "/releases/stable/204/renumber", {"version": "202.2"})
@@ -228,11 +189,8 @@ def check_large_renumbering():
     assert states == {"202.2": "landed", "203": "absent"}
 
 
-server = subprocess.Popen([os.environ["PROGRAM"]], env={**os.environ, "ADMIN_TOKEN": TOKEN})
-try:
-    wait_until_ready()
-    for version in range(1, 204):
-        call("POST", "/releases", {"channel": "stable", "version": str(version)})
+with running():
+    plan(*range(1, 204))
     run_sql(HISTORY)
     measure_public_pages("over all releases", range(2, 201, 2))
     measure_public_pages("for the oldest", list(range(1, 11)) * 10)
@@ -244,6 +202,3 @@ try:
     check_follow_ups()
     check_many_known_issues()
     check_large_renumbering()
-finally:
-    server.terminate()
-    server.wait()
