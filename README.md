@@ -234,9 +234,9 @@ no other channel. Beside the examples:
 | races.tests | A restriction, a merge, an edit, a deletion, a cancellation or work on advice at the same time as a publishing. A renumbering at the same time as a plan, a publishing, a cancellation, a backout, a report or another renumbering. The gate tries only a few orders of each |
 
 Other tests race landings and reports, and crash the server while it publishes or renumbers.
-test/real_size.py runs it with 110,000 bugs and 10,000 reports, where a release of 10,000 fixes and
+The scripts in test/ run it with 110,000 bugs and 10,000 reports, where a release of 10,000 fixes and
 2,000 notes takes a few seconds to show or publish, and one of 10,000 landings about a second to
-renumber. test/growth.py checks that no page stalls just after a table has grown, while Postgres still
+renumber. test/main/growth.py checks that no page stalls just after a table has grown, while Postgres still
 has its old plans and statistics. slow/first_publishing.py, which the gate doesn't run, does so for a
 first large release that's entered through the API.
 

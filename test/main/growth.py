@@ -4,10 +4,15 @@
 A new database is filled a table or two at a time. Before each step, Postgres analyzes the tables and
 plans the statements of the pages and of publishing. After the step, it has only those plans
 and statistics, as it does for up to a minute in real use.
+
+This script is in test/main/ so that it starts with an empty database.
 """
 import os
+import sys
 import time
+from pathlib import Path
 
+sys.path.insert(0, str(Path(__file__).resolve().parents[1]))
 from service import call, plan, run_sql, running
 
 # A page takes well under a second, but other scripts share the cores. A stall is 15 s or more.
