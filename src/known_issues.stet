@@ -76,18 +76,22 @@ pub fn of(edit tx: Tx, here: Location) -> List<Issue> {
     """)
 
   suspects = backed_out + seen
-  fixes = tx.all<Fix>("select * from {links.fixes()} fix where id = any({suspects}) order by id")
+  var fixes =
+    tx.all<Fix>("select * from {links.fixes()} fix where id = any({suspects}) order by id")
   histories = records.histories(edit tx, here.channel, fixes.flat_map(fix => fix.needs))
 
   // Most were fixed long ago, and nothing more has to be read about those.
-  unfixed =
-    fixes.filter(fix => not timeline.has_fix(fix.needs.map(change => histories[change]), here.at))
-  evidence = gather_evidence(edit tx, here.channel, unfixed.map(fix => fix.id))
+  fixes.retain(fix => not timeline.has_fix(fix.needs.map(change => histories[change]), here.at))
+  evidence = gather_evidence(edit tx, here.channel, fixes.map(fix => fix.id))
   states = here.channel.states
-  unfixed.filter(bug => issue_rules.is_known_issue(states, evidence[bug.id], here.at)).map(bug => {
+  var issues = List<Issue>()
+  for bug in take fixes {
+    if not issue_rules.is_known_issue(states, evidence[bug.id], here.at) { continue }
     fixed = issue_rules.fixed_in(states, evidence[bug.id], here.at)
-    Issue { bug, fixed_in: fixed.map(at => copy here.channel.releases[at].version) }
-  })
+    issues.push(Issue { bug, fixed_in: fixed.map(at => copy here.channel.releases[at].version) })
+  }
+
+  issues
 }
 
 data BugChange is Row { id: Id<Changes>, main_id: Id<Bugs>, is_obsolete: Bool }
@@ -123,7 +127,7 @@ fn gather_evidence(
     }
 
     at = channel.position(note.release_id)
-    for bug, needed in by_bug {
+    for bug, needed in take by_bug {
       evidence[bug].notes.push(NoteOnBug { at, serial: note.serial, changes: needed })
     }
   }

@@ -15,11 +15,14 @@ pub data Placed { note: LinkedNote, at: Size, is_published: Bool }
 
 // Leaves out the notes that no release of the channel shows yet.
 pub fn place(edit tx: Tx, channel: Channel, notes: [LinkedNote]) -> List<Placed> {
-  histories = records.histories(edit tx, channel, notes.flat_map(note => note.needs))
   pinned = published_notes.of(edit tx, channel.name, notes.map(note => note.id))
   published = Map.of(pinned, note => (note.note_id, channel.position(note.release_id)))
+
+  // A published note's place doesn't depend on its changes, so those aren't read.
+  needed = notes.flat_map(note => if published.has(note.id) { [] } else { copy note.needs })
+  histories = records.histories(edit tx, channel, needed)
   notes.filter_map(note => {
-    fix: List<History> = if note.has_unfixed_bug {
+    fix: List<History> = if note.has_unfixed_bug or published.has(note.id) {
       []
     } else {
       note.needs.map(change => histories[change])

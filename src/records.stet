@@ -13,7 +13,6 @@ data StoredLanding is Row {
   release_id: Id<Releases>,
   state: Presence,
   source_id: Id<Releases>?,
-  is_service: Bool,
 }
 
 fn stored_landings(
@@ -23,7 +22,8 @@ fn stored_landings(
   among: sql.Rows<Landings>,
 ) -> List<StoredLanding> {
   tx.all<StoredLanding>("""
-    select landing.* from {among} join {access.releases()} on release.id = landing.release_id
+    select change_id, release_id, landing.state, source_id
+    from {among} join {access.releases()} on release.id = landing.release_id
     where change_id = any({changes}) and release.channel = {channel.name}
     """)
 }
@@ -167,9 +167,11 @@ fn lay_out(channel: Channel, other_keys: [Text]) -> Batch {
   batch
 }
 
+data ServiceLanding is Row { row: StoredLanding, is_service: Bool }
+
 // Replaces the bases and the service's records.
 fn Batch.save(edit self, edit tx: Tx) {
-  var bases = List<StoredBasis>(), landings = List<StoredLanding>()
+  var bases = List<StoredBasis>(), landings = List<ServiceLanding>()
   for change_id, edit lineage in @lineages {
     if lineage.bases.is_empty() { continue }
     history = lineage.settle(@states)
@@ -189,7 +191,8 @@ fn Batch.save(edit self, edit tx: Tx) {
       if lineage.records.has(at) { continue }
       state = history.marks.get(at) else continue
       source_id = history.sources.get(at).map(lower => @releases[lower])
-      landings.push(StoredLanding { change_id, release_id, state, source_id, is_service: true })
+      row = StoredLanding { change_id, release_id, state, source_id }
+      landings.push(ServiceLanding { row, is_service: true })
     }
   }
 
