@@ -34,6 +34,22 @@ test "a token outlasts that of the manager who made it" {
   })
 }
 
+test "a manager who took another's token is only locked out once that's revoked too" {
+  with_server(() => {
+    leaver = add_member(:manager)
+    _ = add_member(:manager)
+    taken = with_token("leaver", leaver.post("/accounts/3/token", "").text_at("token"))
+    expect admin().delete("/accounts/2/token").status() == 204
+    renewed = with_token("leaver", taken.post("/accounts/2/token", "").text_at("token"))
+
+    for id in [2, 3] {
+      expect admin().delete("/accounts/{id}/token").status() == 204
+    }
+
+    for client in [leaver, taken, renewed] { expect client.get("/bugs").status() == 401 }
+  })
+}
+
 test "no manager can make or revoke a token for the admin account" {
   with_server(() => {
     for manager in [add_member(:manager), admin()] {

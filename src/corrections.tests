@@ -173,6 +173,17 @@ test "a planned dot release holds a draft correction, which a higher one gets if
   })
 }
 
+test "a higher release that's recorded as having the fix doesn't get a dot release's correction" {
+  with_server(() => {
+    change = publish_a_note()
+    plan("stable", ["128.1"])
+    back_out(change, "stable/128.1")
+    land(change, "stable/129")
+    publish("stable/129")
+    expect shown_in_public("128") == [] and team.public_summary("stable/129") == []
+  })
+}
+
 test "a release that shipped with a backout which is then deleted just doesn't include the fix" {
   with_server(() => {
     plan("stable", ["128", "128.1", "129"])

@@ -338,3 +338,38 @@ test "a release isn't clear of a bug only because it doesn't list it" {
     expect issues("129") == [] and fixed_in("128") is none
   })
 }
+
+test "a warning can name a higher version with the same change, until the bug is reported there" {
+  with_server(() => {
+    plan("stable", ["128.1", "129"])
+    change = add_fix(1, "stable/129")
+    _ = add_note("Words", [1])
+    publish("stable/129")
+    land(change, "stable/128.1")
+    publish("stable/128.1")
+    _ = add_change(1)
+    report(1, "stable/128.1")
+    expect fixed_in("128.1") == "129"
+
+    report(1, "stable/129")
+    expect fixed_in("128.1") is none and issues("129") == [1]
+  })
+}
+
+test "a late note cancels a warning unless the change came first, and a new report mends that" {
+  is_change_first = each(false, true)
+  with_server(() => {
+    plan("stable", ["128"])
+    _ = add_fix(1, "stable/128")
+    publish("stable/128")
+    _ = add_note("Late", [1])
+    if is_change_first { _ = add_change(1) }
+    report(1, "stable/128")
+    publish("stable/128")
+    if not is_change_first { _ = add_change(1) }
+    expect issues("128").has(1) == is_change_first
+
+    report(1, "stable/128")
+    expect issues("128") == [1]
+  })
+}

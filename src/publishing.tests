@@ -115,3 +115,38 @@ test "a note appears once when an uplift races the publishing of two releases" {
     expect ids(view("stable/128"), "notes") + ids(view("stable/129"), "notes") == [note]
   })
 }
+
+test "a higher release that shipped first gets a dot release's note once that has let it go" {
+  is_canceled = each(false, true)
+  with_server(() => {
+    plan("stable", ["128.1", "129"])
+    change = add_fix(1, "stable/128.1")
+    land(change, "stable/129")
+    note = add_note("Words", [1])
+    outcome = try_publish("stable/129")
+    expect outcome.json_at("published") == "[]" and ids(outcome, "unannounced_fixes") == [1]
+
+    if is_canceled { cancel("stable/128.1") } else { team.forget(change, "stable/128.1") }
+    expect try_publish("stable/129").json_at("published") == "[{note}]"
+    if not is_canceled { land(change, "stable/128.1") }
+    expect places(note) == "stable/129"
+  })
+}
+
+test "a later release neither publishes a withheld note nor mentions it" {
+  with_server(() => {
+    plan("stable", ["128", "129"])
+    _ = add_fix(1, "stable/128")
+    note = add_note("A security fix", [1])
+    restrict(1, true)
+    publish("stable/128")
+    restrict(1, false)
+
+    outcome = try_publish("stable/129")
+    for list in ["published", "withheld", "unannounced_fixes"] {
+      expect outcome.json_at(list) == "[]"
+    }
+
+    expect try_publish("stable/128").json_at("published") == "[{note}]"
+  })
+}
