@@ -36,78 +36,71 @@
 
 ## Other rules
 
-- A version inherits the changes of earlier ones in its channel, until a backout is recorded. A
-  canceled release passes its landings and its backouts on.
-- If a published note's bug is restricted later, the public stops seeing the note, and sees it again
-  in the same place once the restriction is lifted.
-- A published note stays where it is, even if its fix is then copied to an earlier version.
-- Private means hidden from the public. Everyone with an account is trusted with restricted bugs.
-- A note is linked to its bugs' duplicates, in both directions. It needs their changes too, and it's
-  private if any of them is restricted.
-- A known issue is a bug, shown by its title, and not a note. It's listed in each release that lacks
-  its whole fix, and that has a report which no standing note answers or has lost a shipped change.
-  README.md gives the exact rule.
-- A report that was stored before publications had serials is older than every note, until it's
-  recorded again.
-- A report made after a note lists nothing while the release has the bug's whole fix. It takes
-  effect once the bug gets a change that the release lacks. Until then, `fixed_in` can name the release.
-- A duplicate brings its reports and its lost changes into a merge, and those can list the main bug
-  even where a note stands. A note that was published for both bugs needs the changes of both once
-  they're merged, so it stops standing in a release that lacks any of those.
-- 128, 128.0 and 128.0.0 are one version. A canceled version can't be planned again.
-- Releases may be published in any order. A published one can't be canceled.
-- A canceled release takes no new landing or known issue, but its old ones can be removed.
+These are the ones that neither SPEC.md nor README.md gives.
+
+Releases and records:
+
+- 128, 128.0 and 128.0.0 are one version. A canceled version can't be planned again, and a published
+  one can't be canceled.
+- A canceled release passes its landings and its backouts on. It takes no new record or report, but its
+  old ones can be removed.
 - A late record in a dot release reaches a higher release that shipped with that release's own record.
   It doesn't if the own record was made or altered after the higher one shipped, or if the dot release
   has had another number since. That lasts even if the record is deleted and entered again. It only
   covers the dot release's own records, so late ones in a lower release still pass it.
-- A published release gets a `landed` or `absent` record of the service's at the first work between it
-  and the published release below, if there were no records there, and whenever it would otherwise
-  inherit the wrong thing. That record stays if the work is undone. An engineer's record hides it, and
-  deleting theirs shows it again.
+- A published release gets a record of the service's at the first work between it and the published
+  release below, if there were no records there, and whenever it would otherwise inherit the wrong
+  thing. That record stays if the work is undone. An engineer's record hides it, and deleting theirs
+  shows it again.
+- A backout replaces an engineer's landing in the same release, and deleting it doesn't bring that back.
+  If it was the change's only landing, the note is corrected, but the bug isn't a known issue until
+  someone reports it.
 - Renumbering gives published releases the records that they'd get if the release's own were entered
   at the new number and then removed from the old. So for one that has shipped, they go on counting
-  from the old number.
-- Renumbering doesn't count as recording a report again, so the report gets no newer than any note.
+  from the old number. It makes no report newer than a note.
+
+Bugs and notes:
+
 - A bug with no changes, or only obsolete ones, isn't fixed anywhere, and its notes wait for it.
-- A merge is final. Known issues and both lists of fixes name only the main bug. Both bugs' notes
-  are kept, and go on naming the bugs that their writers chose.
-- A published note can't be deleted. The public sees a manager's change to its bugs at once, and a
-  restricted one hides the note until it's taken off. Editing its text only alters its drafts in
-  other channels.
+- A merge is final. A note needs the changes of all the bugs that its own are merged with. Both bugs'
+  notes are kept, and go on naming the bugs that their writers chose, but known issues and both lists of
+  fixes name only the main bug.
+- Editing a published note's text only alters its drafts in other channels. The public sees a manager's
+  change to its bugs at once.
+- A published note that becomes private shows again in the same place once it no longer is. Until then,
+  it gets no new language when its release is published again.
 - A note that was published before bugs could be taken off keeps all that it named then.
-- A private note gets no new language when its release is published again.
-- A published note answers for the changes that it needed then. Only those cause corrections, even
-  if they're made obsolete, and a later change to its bug is listed as lacking text. So record a
-  relanding on the same change.
-- A fix has text if each of its changes does, even from different notes.
-- A fix that isn't whole is in neither list of fixes.
 - A draft counts as text for each of its bugs, even while it's private or waits for another bug. A
   private note that a release shows the team also keeps its fix from being unannounced there.
-- A backed-out change that another has replaced still makes its correction `backed_out`.
-- For a new correction's kind, a record of the service's that follows a lower release counts as
-  whatever that release's nearest record says, even through several of them. A change's landings
-  still list it as `landed` or `absent`. One that stands for a backout which has since been removed
-  counts as `absent`.
-- A correction quotes its note as published in that channel, so it gains each language that the note
-  does.
+
+Corrections:
+
+- A published note answers for the changes that it needed then. Only those cause corrections, even if
+  they're made obsolete, and one that was backed out and replaced still makes its correction
+  `backed_out`. So record a relanding on the same change.
+- A backout shows through any number of records of the service's that follow one another. One that stands
+  for a backout which has since been removed counts as `absent`.
 - A published correction keeps its kind, and no new one is added only because the kind would differ.
+
+Known issues and advice:
+
 - A known issue in a published release is public at once, by its bug's current title.
+- A report that was stored before publications had serials is older than every note, until it's
+  recorded again.
+- A duplicate brings its reports and its lost changes into a merge, and those can list the main bug
+  even where a note stands. A note that was published for both bugs needs the changes of both once
+  they're merged, so it stops standing in a release that lacks any of those.
 - `fixed_in` follows the records at once. A private note counts towards it, and so does a report in
   an unpublished release, where that lists the bug in a published one.
 - Advice belongs to the bug that it was written for, even a duplicate. `/bugs/:id/advice` never
   reaches the advice of the bugs that it's merged with.
-- Advice covers no fix, and doesn't change which bugs are known issues.
-- A channel has one copy of a bug's advice. Publishing a release replaces it only if the release lists
-  the bug once its notes are out, and the bug isn't private.
-- A copy is kept while its bug isn't listed, and shows again when that ends. Deleting the advice takes
-  a manager even while no page shows the copy. Once a restriction has removed the copies, a writer may.
-- A language that's deleted from advice stays in each channel's copy, until that's next replaced.
-- A backout that replaces a change's only landing corrects its note, but isn't a known issue until
-  someone records the bug as seen.
+- Publishing a release only replaces a bug's advice if it still lists the bug once its notes are out.
+- A copy of advice is kept while its bug isn't listed, and shows again when that ends. Deleting the advice
+  takes a manager even while no page shows the copy.
+
+Access:
+
 - A missing release and an unpublished one look the same to the public.
-- The ids of notes and releases keep their gaps, which show the public that something isn't listed.
-- Public pages aren't cached, since a restriction has to hide things at once.
 - A token outlasts the token of the manager who made it.
-- ADMIN_TOKEN is the only token of the `admin` account. To revoke it, restart the server with another.
-  That account is number 1, and a later one with the same name is like any other.
+- ADMIN_TOKEN is the only token of the `admin` account. That account is number 1, and a later one with the
+  same name is like any other.
